@@ -1,0 +1,59 @@
+// What a clue sheet can say about a mountain.
+import ./grid { Cell, Heights, Mark, Width }
+
+// Two cells that touch, of which one is higher.
+pub data Slope { low: Cell, high: Cell }
+
+// A path of two or three cells, and the sum of their heights.
+pub data Ridge { first: Cell, second: Cell, third: Cell? = none, total: Int }
+
+// A mark is a cairn that both teams can see, or a height that came over the radio.
+pub type Clue = mark(Mark) | slope(Slope) | ridge(Ridge)
+
+// All that one team knows.
+pub data Sheet { width: Width, clues: List<Clue> }
+
+pub fn Ridge.cells(self) -> List<Cell> {
+  if @third is some(third) { [@first, @second, third] } else { [@first, @second] }
+}
+
+pub fn Ridge.sum(self, heights: Heights) -> Int {
+  heights[@first] + heights[@second] + if @third is some(third) { heights[third] } else { 0 }
+}
+
+pub fn Clue.cells(self) -> List<Cell> {
+  match self {
+    :mark(mark) => [mark.cell]
+    :slope(slope) => [slope.low, slope.high]
+    :ridge(ridge) => ridge.cells()
+  }
+}
+
+pub fn Clue.is_true(self, heights: Heights) -> Bool {
+  match self {
+    :mark(mark) => heights[mark.cell] == mark.height
+    :slope(slope) => heights[slope.low] < heights[slope.high]
+    :ridge(ridge) => ridge.sum(heights) == ridge.total
+  }
+}
+
+// Whether these heights make a mountain of which every clue is true.
+pub fn Sheet.fits(self, heights: Heights) -> Bool {
+  grid.is_mountain(heights, @width) and @clues.all(clue => clue.is_true(heights))
+}
+
+pub fn Sheet.knowing(self, marks: [Mark]) -> Sheet {
+  Sheet { width: @width, clues: @clues + marks.map(mark => Clue.mark(mark)) }
+}
+
+pub fn Sheet.marks(self) -> List<Mark> {
+  @clues.filter_map(clue => if clue is :mark(mark) { mark } else { none })
+}
+
+pub fn Sheet.slopes(self) -> List<Slope> {
+  @clues.filter_map(clue => if clue is :slope(slope) { slope } else { none })
+}
+
+pub fn Sheet.ridges(self) -> List<Ridge> {
+  @clues.filter_map(clue => if clue is :ridge(ridge) { ridge } else { none })
+}

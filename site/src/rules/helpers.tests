@@ -1,0 +1,27 @@
+// Ways to write cells, clues and mountains in tests.
+import ./clues { Clue, Ridge, Slope }
+import ./grid { Cell, Height, Heights, Mark }
+
+pub fn at(name: Str) -> Cell {
+  grid.cells(6).first_where(cell => grid.name(cell) == name) else panic("no such cell")
+}
+
+pub fn mark(name: Str, height: Height) -> Mark { Mark { cell: at(name), height } }
+pub fn cairn(name: Str, height: Height) -> Clue { :mark(mark(name, height)) }
+pub fn slope(low: Str, high: Str) -> Clue { :slope(Slope { low: at(low), high: at(high) }) }
+
+// Reads a path such as "A1 A2 B2".
+pub fn ridge(path: Str, total: Int) -> Clue {
+  cells = path.words().list().map(name => at(name))
+  :ridge(Ridge { first: cells[0], second: cells[1], third: cells.get(2), total })
+}
+
+// Reads rows such as "1234 2143 3412 4321".
+pub fn heights_of(rows: Str) -> Heights {
+  var heights: Heights = [1; grid.max_cells]
+  for row, digits in rows.words().list() {
+    for column, digit in digits.bytes { heights[grid.cell_at(row, column)] = digit - '0' }
+  }
+
+  heights
+}
