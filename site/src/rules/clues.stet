@@ -4,8 +4,10 @@ import ./grid { Cell, Heights, Mark, Width }
 // Two cells that touch, of which one is higher.
 pub data Slope { low: Cell, high: Cell }
 
+pub type Total = Int where 2 <= it <= 3 * grid.max_width
+
 // A path of two or three cells, and the sum of their heights.
-pub data Ridge { first: Cell, second: Cell, third: Cell? = none, total: Int }
+pub data Ridge { first: Cell, second: Cell, third: Cell? = none, total: Total }
 
 // A mark is a cairn that both teams can see, or a height that came over the radio.
 pub type Clue = mark(Mark) | slope(Slope) | ridge(Ridge)
@@ -29,8 +31,8 @@ pub fn Clue.cells(self) -> List<Cell> {
   }
 }
 
-pub fn Clue.is_true(self, heights: Heights) -> Bool {
-  match self {
+pub fn Clue.is_true(self, heights: Heights, width: Width) -> Bool {
+  @cells().all(cell => grid.is_on_map(cell, width)) and match self {
     :mark(mark) => heights[mark.cell] == mark.height
     :slope(slope) => heights[slope.low] < heights[slope.high]
     :ridge(ridge) => ridge.sum(heights) == ridge.total
@@ -39,7 +41,7 @@ pub fn Clue.is_true(self, heights: Heights) -> Bool {
 
 // Whether these heights make a mountain of which every clue is true.
 pub fn Sheet.fits(self, heights: Heights) -> Bool {
-  grid.is_mountain(heights, @width) and @clues.all(clue => clue.is_true(heights))
+  grid.is_mountain(heights, @width) and @clues.all(clue => clue.is_true(heights, @width))
 }
 
 pub fn Sheet.knowing(self, marks: [Mark]) -> Sheet {

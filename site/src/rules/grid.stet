@@ -73,21 +73,36 @@ pub fn Mark.words(self) -> Text { "{name(@cell)} is {@height}" }
 pub fn is_mountain(heights: Heights, width: Width) -> Bool {
   cells(width).all(cell => {
     heights[cell] <= width
+      and cells(width).all(other => not are_in_line(cell, other) or heights[other] != heights[cell])
       and has_each_height(heights, width, cell, :row)
       and has_each_height(heights, width, cell, :column)
-      and cells(width).all(other => not are_in_line(cell, other) or heights[other] != heights[cell])
   })
 }
 
-fn has_each_height(heights: Heights, width: Width, cell: Cell, direction: Direction) -> Bool {
-  for height in 1..=width {
-    var is_found = false
-    for position in 0..width {
-      if heights[along(cell, direction, position)] == height { is_found = true }
-    }
+pub fn has_each_height(heights: Heights, width: Width, cell: Cell, direction: Direction) -> Bool {
+  claim result == every height in 1..=width {
+    any position in 0..width { heights[along(cell, direction, position)] == height }
+  }
 
-    if not is_found { return false }
+  for height in 1..=width {
+    if not line_has(heights, width, cell, direction, height) { return false }
   }
 
   true
+}
+
+fn line_has(
+  heights: Heights,
+  width: Width,
+  cell: Cell,
+  direction: Direction,
+  height: Height,
+) -> Bool {
+  claim result == any position in 0..width { heights[along(cell, direction, position)] == height }
+
+  for position in 0..width {
+    if heights[along(cell, direction, position)] == height { return true }
+  }
+
+  false
 }

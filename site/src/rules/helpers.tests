@@ -11,7 +11,7 @@ pub fn cairn(name: Str, height: Height) -> Clue { :mark(mark(name, height)) }
 pub fn slope(low: Str, high: Str) -> Clue { :slope(Slope { low: at(low), high: at(high) }) }
 
 // Reads a path such as "A1 A2 B2".
-pub fn ridge(path: Str, total: Int) -> Clue {
+pub fn ridge(path: Str, total: clues.Total) -> Clue {
   cells = path.words().list().map(name => at(name))
   :ridge(Ridge { first: cells[0], second: cells[1], third: cells.get(2), total })
 }

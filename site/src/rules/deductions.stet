@@ -1,0 +1,177 @@
+// The four ways to cross off heights. Each returns the options that it leaves a cell, and claims
+// that the cell's height in any mountain that's still possible is among them.
+import ./clues { Clue, Ridge, Total }
+import ./grid { Cell, Direction, Height, Heights, Width }
+import ./options { Chart, Options }
+
+pub spec fn is_possible(heights: Heights, chart: Chart, width: Width) -> Bool {
+  grid.is_mountain(heights, width) and options.allows(chart, heights, width)
+}
+
+// A height that's settled elsewhere in a cell's row or column can't be used again.
+pub fn untaken(chart: Chart, cell: Cell, direction: Direction, width: Width) -> Options {
+  claim every heights: Heights {
+    if is_possible(heights, chart, width) and grid.is_on_map(cell, width) {
+      options.has(result, heights[cell])
+    }
+  }
+
+  var left = chart[cell]
+  for position in 0..width {
+    invariant every heights: Heights {
+      if is_possible(heights, chart, width) and grid.is_on_map(cell, width) {
+        options.has(left, heights[cell])
+      }
+    }
+
+    other = grid.along(cell, direction, position)
+    if other != cell and options.sole(chart[other]) is some(height) {
+      prove grid.are_in_line(cell, other)
+      prove if grid.is_on_map(cell, width) { grid.is_on_map(other, width) }
+      left = options.without(left, options.only(height))
+    }
+  }
+
+  left
+}
+
+// A height that has no room in the rest of a line has to go in this cell.
+pub fn only_place(chart: Chart, cell: Cell, direction: Direction, width: Width) -> Options {
+  claim every heights: Heights {
+    if is_possible(heights, chart, width) and grid.is_on_map(cell, width) {
+      options.has(result, heights[cell])
+    }
+  }
+
+  elsewhere = room_elsewhere(chart, cell, direction, width)
+  for height in 1..=width {
+    if not options.has(elsewhere, height) {
+      prove every heights: Heights {
+        if is_possible(heights, chart, width) and grid.is_on_map(cell, width) {
+          grid.has_each_height(heights, width, cell, direction) and heights[cell] == height
+        }
+      }
+
+      return options.only(height)
+    }
+  }
+
+  chart[cell]
+}
+
+fn room_elsewhere(chart: Chart, cell: Cell, direction: Direction, width: Width) -> Options {
+  claim every position in 0..width {
+    every height: Height {
+      other = grid.along(cell, direction, position)
+      if other != cell and options.has(chart[other], height) { options.has(result, height) }
+    }
+  }
+
+  var room = options.nothing
+  for position in 0..width {
+    other = grid.along(cell, direction, position)
+    if other != cell { room = options.either(room, chart[other]) }
+  }
+
+  room
+}
+
+pub fn by_clue(chart: Chart, cell: Cell, clue: Clue, width: Width) -> Options {
+  claim every heights: Heights {
+    if is_possible(heights, chart, width)
+        and grid.is_on_map(cell, width)
+        and clue.is_true(heights, width) {
+      options.has(result, heights[cell])
+    }
+  }
+
+  match clue {
+    :mark(mark) if cell == mark.cell => options.only(mark.height)
+    :slope(slope) if cell == slope.high => options.above_any(chart[slope.low])
+    :slope(slope) if cell == slope.low => options.below_any(chart[slope.high])
+    :ridge(ridge) => fitting_total(chart, cell, ridge, width)
+    else => chart[cell]
+  }
+}
+
+// The heights of `cell` with which the rest of a ridge can make up its total.
+fn fitting_total(chart: Chart, cell: Cell, ridge: Ridge, width: Width) -> Options {
+  claim every heights: Heights {
+    if is_possible(heights, chart, width)
+        and grid.is_on_map(cell, width)
+        and Clue.ridge(ridge).is_true(heights, width) {
+      options.has(result, heights[cell])
+    }
+  }
+
+  if cell == ridge.first {
+    return fitting(chart, cell, ridge.second, ridge.third, ridge.total)
+  }
+
+  if cell == ridge.second {
+    return fitting(chart, cell, ridge.first, ridge.third, ridge.total)
+  }
+
+  if cell == ridge.third {
+    return fitting(chart, cell, ridge.first, ridge.second, ridge.total)
+  }
+
+  chart[cell]
+}
+
+fn fitting(chart: Chart, cell: Cell, second: Cell, third: Cell?, total: Total) -> Options {
+  claim every height: Height {
+    if options.has(chart[cell], height) and can_total(chart, cell, height, second, third, total) {
+      options.has(result, height)
+    }
+  }
+
+  var left = chart[cell]
+  for height in 1..grid.max_width + 1 {
+    if options.has(left, height) and not can_total(chart, cell, height, second, third, total) {
+      left = options.without(left, options.only(height))
+    }
+  }
+
+  left
+}
+
+fn can_total(
+  chart: Chart,
+  cell: Cell,
+  height: Height,
+  second: Cell,
+  third: Cell?,
+  total: Total,
+) -> Bool {
+  claim every next: Height {
+    if completes(chart, cell, height, second, next, third, total) { result }
+  }
+
+  for next in 1..grid.max_width + 1 {
+    if completes(chart, cell, height, second, next, third, total) { return true }
+  }
+
+  false
+}
+
+fn completes(
+  chart: Chart,
+  cell: Cell,
+  height: Height,
+  second: Cell,
+  next: Height,
+  third: Cell?,
+  total: Total,
+) -> Bool {
+  if not options.has(chart[second], next) or clash(cell, height, second, next) { return false }
+  last = third else return height + next == total
+  rest = Height.of(total - height - next) else return false
+  options.has(chart[last], rest)
+    and not clash(cell, height, last, rest)
+    and not clash(second, next, last, rest)
+}
+
+fn clash(a: Cell, a_height: Height, b: Cell, b_height: Height) -> Bool {
+  a_height == b_height and grid.are_in_line(a, b)
+}

@@ -1,0 +1,99 @@
+// A solver that reasons as a person does. It crosses off heights a cell at a time, and never
+// guesses, so it stalls when no single rule can cross off any more.
+import ./clues { Clue, Sheet }
+import ./deductions
+import ./grid { Cell, Direction, Heights, Mark, Width }
+import ./options { Chart, Options }
+
+pub type Reason = taken(Direction) | only_place(Direction) | clue(Clue)
+
+// One way to narrow the options of one cell.
+pub data Move { cell: Cell, reason: Reason }
+
+// Whether every one of these moves rests on something that's true of these heights.
+pub spec fn are_fair(moves: [Move], heights: Heights, width: Width) -> Bool {
+  every move in moves { is_fair(move, heights, width) }
+}
+
+spec fn is_fair(move: Move, heights: Heights, width: Width) -> Bool {
+  grid.is_mountain(heights, width)
+    and grid.is_on_map(move.cell, width)
+    and if move.reason is :clue(clue) { clue.is_true(heights, width) } else { true }
+}
+
+// Lists every move that a sheet allows.
+pub fn moves_for(sheet: Sheet) -> List<Move> {
+  claim every heights: Heights {
+    if sheet.fits(heights) { are_fair(result, heights, sheet.width) }
+  }
+
+  var moves = List<Move>()
+  for clue in sheet.clues {
+    for cell in clue.cells() { moves.push(Move { cell, reason: :clue(clue) }) }
+  }
+
+  for cell in grid.cells(sheet.width) {
+    for direction in Direction.all {
+      moves.push(Move { cell, reason: :taken(direction) })
+      moves.push(Move { cell, reason: :only_place(direction) })
+    }
+  }
+
+  moves
+}
+
+// Makes moves until none of them helps.
+pub fn settle(edit chart: Chart, moves: [Move], width: Width) {
+  claim every heights: Heights {
+    if are_fair(moves, heights, width) and options.allows(old chart, heights, width) {
+      options.allows(chart, heights, width)
+    }
+  }
+
+  var has_changed = true
+  while has_changed {
+    has_changed = false
+    for move in moves {
+      if make(edit chart, move, width) { has_changed = true }
+    }
+  }
+}
+
+// Returns whether the move crossed anything off.
+pub fn make(edit chart: Chart, move: Move, width: Width) -> ignorable Bool {
+  claim every heights: Heights {
+    if is_fair(move, heights, width) and options.allows(old chart, heights, width) {
+      options.allows(chart, heights, width)
+    }
+  }
+
+  before = chart[move.cell]
+  chart[move.cell] = options.both(before, permitted(chart, move, width))
+  chart[move.cell] != before
+}
+
+// Returns the chart at which the solver stalls.
+pub fn solve(sheet: Sheet) -> Chart {
+  // The solver never crosses off a height that some mountain could have.
+  claim every heights: Heights {
+    if sheet.fits(heights) { options.allows(result, heights, sheet.width) }
+  }
+
+  var chart = options.blank_chart(sheet.width)
+  settle(edit chart, moves_for(sheet), sheet.width)
+  chart
+}
+
+// Lists the cells that have just one height left.
+pub fn settled_marks(chart: Chart, width: Width) -> List<Mark> {
+  grid.cells(width)
+    .filter_map(cell => options.sole(chart[cell]).map(height => Mark { cell, height }))
+}
+
+fn permitted(chart: Chart, move: Move, width: Width) -> Options {
+  match move.reason {
+    :taken(direction) => deductions.untaken(chart, move.cell, direction, width)
+    :only_place(direction) => deductions.only_place(chart, move.cell, direction, width)
+    :clue(clue) => deductions.by_clue(chart, move.cell, clue, width)
+  }
+}
