@@ -1,6 +1,15 @@
 // What a clue sheet can say about a mountain.
 import ./grid { Cell, Heights, Mark, Width }
 
+pub table Team | title: Str {
+  north        | "North"
+  south        | "South"
+}
+
+pub fn Team.partner(self) -> Team {
+  if self == :north { :south } else { :north }
+}
+
 // Two cells that touch, of which one is higher.
 pub data Slope { low: Cell, high: Cell }
 

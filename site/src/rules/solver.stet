@@ -90,6 +90,10 @@ pub fn settled_marks(chart: Chart, width: Width) -> List<Mark> {
     .filter_map(cell => options.sole(chart[cell]).map(height => Mark { cell, height }))
 }
 
+pub fn is_complete(chart: Chart, width: Width) -> Bool {
+  grid.cells(width).all(cell => options.sole(chart[cell]) is not none)
+}
+
 fn permitted(chart: Chart, move: Move, width: Width) -> Options {
   match move.reason {
     :taken(direction) => deductions.untaken(chart, move.cell, direction, width)

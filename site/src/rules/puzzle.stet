@@ -1,0 +1,63 @@
+// A mountain and its two sheets. `accept` is the only way to make one.
+import ./clues { Sheet, Team }
+import ./grid { Cell, Heights, Width }
+import ./relay
+import ./solver
+
+pub type Puzzle {
+  pub readonly mountain: Heights,
+  pub readonly north: Sheet,
+  pub readonly south: Sheet,
+}
+  claim @north.width == @south.width
+  claim @north.fits(@mountain) and @south.fits(@mountain)
+  // North sees no ridges, and south sees no slopes.
+  claim every clue in @north.clues { clue is not :ridge(_) }
+  claim every clue in @south.clues { clue is not :slope(_) }
+  // The solver stalls on either sheet alone, and finishes after several exchanges.
+  claim stalls(@north) and stalls(@south)
+  claim solver.is_complete(relay.play(@north, @south).chart, @north.width)
+  claim relay.play(@north, @south).exchanges.size >= 3
+  claim every team: Team { relay.play(@north, @south).unlocks(team) >= 2 }
+  // Nobody has to guess, since no other mountain fits both sheets.
+  claim every other: Heights, cell: Cell {
+    if @north.fits(other) and @south.fits(other) and grid.is_on_map(cell, @north.width) {
+      other[cell] == @mountain[cell]
+    }
+  }
+
+const min_unlocks = 2
+
+// Returns none unless these sheets make a puzzle that needs both teams, again and again.
+pub fn accept(mountain: Heights, north: Sheet, south: Sheet) -> Puzzle? {
+  if north.width != south.width or not north.fits(mountain) or not south.fits(mountain) {
+    return none
+  }
+
+  if north.clues.any(clue => clue is :ridge(_)) or south.clues.any(clue => clue is :slope(_)) {
+    return none
+  }
+
+  if not stalls(north) or not stalls(south) { return none }
+
+  climb = relay.play(north, south)
+  if not solver.is_complete(climb.chart, north.width) { return none }
+  if climb.unlocks(:north) < min_unlocks or climb.unlocks(:south) < min_unlocks { return none }
+
+  // Neither player should begin by waiting for the other.
+  opening = climb.exchanges[0]
+  if opening.from_north == 0 or opening.from_south == 0 { return none }
+
+  Puzzle { mountain, north, south }
+}
+
+fn stalls(sheet: Sheet) -> Bool { not solver.is_complete(solver.solve(sheet), sheet.width) }
+
+pub fn Puzzle.width(self) -> Width { @north.width }
+
+pub fn Puzzle.sheet(self, team: Team) -> Sheet {
+  match team {
+    :north => @north
+    :south => @south
+  }
+}

@@ -1,0 +1,72 @@
+// Plays out a whole climb with the solver on both sides. Each team works until it stalls, and then
+// they exchange every height that they have proved.
+import ./clues { Sheet, Team }
+import ./grid { Cell, Heights }
+import ./options { Chart }
+import ./solver
+
+// How many heights each team has to tell the other, once both have stalled.
+pub data Exchange { from_north: Size, from_south: Size }
+
+// `chart` is where both teams stand once neither has anything left to tell.
+pub data Relay { exchanges: List<Exchange>, chart: Chart }
+
+pub fn play(north: Sheet, south: Sheet) -> Relay {
+  require north.width == south.width
+  claim every heights: Heights {
+    if north.fits(heights) and south.fits(heights) {
+      options.allows(result.chart, heights, north.width)
+    }
+  }
+
+  width = north.width
+  north_moves = solver.moves_for(north)
+  south_moves = solver.moves_for(south)
+  var north_chart = options.blank_chart(width), south_chart = options.blank_chart(width)
+  var exchanges = List<Exchange>()
+  loop {
+    invariant every heights: Heights {
+      if north.fits(heights) and south.fits(heights) {
+        options.allows(north_chart, heights, width) and options.allows(south_chart, heights, width)
+      }
+    }
+
+    solver.settle(edit north_chart, north_moves, width)
+    solver.settle(edit south_chart, south_moves, width)
+    from_north = tell(north_chart, edit south_chart)
+    from_south = tell(south_chart, edit north_chart)
+    if from_north == 0 and from_south == 0 { return Relay { exchanges, chart: north_chart } }
+    exchanges.push(Exchange { from_north, from_south })
+  }
+}
+
+// Passes on the speaker's settled heights, and returns how many were news to the listener.
+fn tell(speaker: Chart, edit listener: Chart) -> Size {
+  claim every cell: Cell {
+    listener[cell] == speaker[cell] or listener[cell] == (old listener)[cell]
+  }
+
+  var news = 0
+  for cell, left in speaker {
+    if options.sole(left) is not none and options.sole(listener[cell]) is none {
+      listener[cell] = left
+      news += 1
+    }
+  }
+
+  news
+}
+
+// How many times a team got going again after an exchange, and proved something that the other
+// team couldn't. The first exchange only carries what each proved alone, so it doesn't count.
+pub fn Relay.unlocks(self, team: Team) -> Size {
+  if @exchanges.is_empty() { return 0 }
+  @exchanges[1..].count(exchange => exchange.news_from(team) > 0)
+}
+
+pub fn Exchange.news_from(self, team: Team) -> Size {
+  match team {
+    :north => @from_north
+    :south => @from_south
+  }
+}
