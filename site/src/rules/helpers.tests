@@ -1,6 +1,9 @@
 // Ways to write cells, clues and mountains in tests.
 import ./clues { Clue, Ridge, Slope }
+import ./generator
 import ./grid { Cell, Height, Heights, Mark }
+import ./puzzle
+import ./seed
 
 pub fn at(name: Str) -> Cell {
   grid.cells(6).first_where(cell => grid.name(cell) == name) else panic("no such cell")
@@ -24,4 +27,23 @@ pub fn heights_of(rows: Str) -> Heights {
   }
 
   heights
+}
+
+pub fn rows_of(heights: Heights, width: grid.Width) -> Text {
+  grid.cells(width).map(cell => "{heights[cell]}").chunks(width).map(row => row.join("")).join(" ")
+}
+
+// Writes a sheet's clues as in "A1=1, A2<B2, C1+C2=7".
+pub fn written(sheet: clues.Sheet) -> Text {
+  sheet.clues
+    .map(clue => match clue {
+      :mark(it) => "{grid.name(it.cell)}={it.height}"
+      :slope(it) => "{grid.name(it.low)}<{grid.name(it.high)}"
+      :ridge(it) => "{it.cells().map(grid.name).join("+")}={it.total}"
+    })
+    .join(", ")
+}
+
+pub fn puzzle_for(text: Str) -> puzzle.Puzzle {
+  generator.generate(seed.parse(text) else panic("not a seed")) else panic("no puzzle")
 }

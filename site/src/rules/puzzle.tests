@@ -1,0 +1,46 @@
+import ./clues { Clue }
+import ./helpers { cairn, heights_of, ridge, slope }
+
+const mountain = heights_of("13452 24315 41523 52134 35241")
+
+const north_clues: List<Clue> = [
+  cairn("D2", 1), slope("A1", "B1"), slope("A5", "B5"), slope("B1", "B2"), slope("D3", "D4"),
+  slope("C4", "B4"), slope("C2", "C3"),
+]
+
+const south_clues: List<Clue> = [
+  cairn("D2", 1), ridge("E5 D5 C5", 7), ridge("A2 A3", 6), ridge("D4 C4", 4), ridge("D1 E1", 7),
+]
+
+fn is_accepted(north: [Clue], south: [Clue]) -> Bool {
+  accept(mountain, Sheet { width: 5, clues: north }, Sheet { width: 5, clues: south }) is not none
+}
+
+fn cairns(count: Size) -> List<Clue> {
+  grid.cells(5)[..count].map(cell => Clue.mark(grid.Mark { cell, height: mountain[cell] }))
+}
+
+expect is_accepted(north_clues, south_clues)
+
+test "a sheet that can be finished alone is refused" {
+  expect not is_accepted(north_clues + cairns(20), south_clues)
+  expect not is_accepted(north_clues, south_clues + cairns(20))
+}
+
+test "sheets that can't be finished together are refused" {
+  expect not is_accepted(north_clues, south_clues[..4])
+}
+
+test "sheets that finish after just two exchanges are refused" {
+  north = Sheet { width: 5, clues: north_clues + cairns(3) }
+  south = Sheet { width: 5, clues: south_clues }
+  climb = relay.play(north, south)
+  expect stalls(north) and stalls(south) and solver.is_complete(climb.chart, 5)
+  expect climb.exchanges.size == 2
+  expect accept(mountain, north, south) is none
+}
+
+test "a false clue is refused, and so is a clue on the wrong sheet" {
+  expect not is_accepted(north_clues + [slope("B1", "A1")], south_clues)
+  expect not is_accepted(south_clues, north_clues)
+}
