@@ -1,6 +1,7 @@
 // A mountain and its two sheets. `accept` is the only way to make one.
+import ./certainty
 import ./clues { Sheet, Team }
-import ./grid { Cell, Heights, Width }
+import ./grid { Cell, Heights, Mark, Width }
 import ./relay
 import ./solver
 
@@ -40,6 +41,8 @@ pub fn accept(mountain: Heights, north: Sheet, south: Sheet) -> Puzzle? {
 
   if not stalls(north) or not stalls(south) { return none }
 
+  if not leaves_doubt(north, mountain) or not leaves_doubt(south, mountain) { return none }
+
   climb = relay.play(north, south)
   if not solver.is_complete(climb.chart, north.width) { return none }
   if climb.unlocks(:north) < min_unlocks or climb.unlocks(:south) < min_unlocks { return none }
@@ -52,6 +55,12 @@ pub fn accept(mountain: Heights, north: Sheet, south: Sheet) -> Puzzle? {
 }
 
 fn stalls(sheet: Sheet) -> Bool { not solver.is_complete(solver.solve(sheet), sheet.width) }
+
+// A person may be cleverer than the solver, so each sheet must really fit another mountain too.
+fn leaves_doubt(sheet: Sheet, mountain: Heights) -> Bool {
+  grid.cells(sheet.width)
+    .any(cell => not certainty.is_proved(sheet, Mark { cell, height: mountain[cell] }))
+}
 
 pub fn Puzzle.width(self) -> Width { @north.width }
 

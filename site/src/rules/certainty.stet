@@ -1,0 +1,45 @@
+// Decides what a team has proved. People can reason in ways that the solver doesn't, so this asks
+// only whether any mountain that fits their sheet disagrees, and tries them all to find out.
+import ./clues { Sheet }
+import ./grid { Cell, Heights, Mark, Width }
+import ./options { Chart }
+import ./solver { Move }
+
+// Whether every mountain that fits the sheet has this height at this cell.
+pub fn is_proved(sheet: Sheet, mark: Mark) -> Bool {
+  claim every heights: Heights {
+    if result and sheet.fits(heights) { heights[mark.cell] == mark.height }
+  }
+
+  if not grid.is_on_map(mark.cell, sheet.width) { return false }
+  var chart = options.blank_chart(sheet.width)
+  chart[mark.cell] = options.without(chart[mark.cell], options.only(mark.height))
+  not can_be_filled(chart, solver.moves_for(sheet), sheet.width)
+}
+
+fn can_be_filled(take chart: Chart, moves: [Move], width: Width) -> Bool {
+  claim every heights: Heights {
+    if solver.are_fair(moves, heights, width) and options.allows(old chart, heights, width) {
+      result
+    }
+  }
+
+  solver.settle(edit chart, moves, width)
+  cells = grid.cells(width)
+  if cells.any(cell => chart[cell] == options.nothing) { return false }
+  cell = cell_to_guess(chart, moves) else return true
+  guess = options.only(options.list(chart[cell])[0])
+  can_be_filled(narrowed(chart, cell, guess), moves, width)
+    or can_be_filled(narrowed(chart, cell, options.without(chart[cell], guess)), moves, width)
+}
+
+// Clues' moves come first. Guessing at those cells finds a dead end before the rest of the map has
+// been filled in thousands of ways that make no difference to it.
+fn cell_to_guess(chart: Chart, moves: [Move]) -> Cell? {
+  moves.first_where(move => options.sole(chart[move.cell]) is none)?.cell
+}
+
+fn narrowed(take chart: Chart, cell: Cell, left: options.Options) -> Chart {
+  chart[cell] = left
+  chart
+}
