@@ -1,5 +1,6 @@
 // Ways to write cells, clues and mountains in tests.
-import ./clues { Clue, Ridge, Slope }
+import ./climb { Climb }
+import ./clues { Clue, Ridge, Slope, Team }
 import ./generator
 import ./grid { Cell, Height, Heights, Mark }
 import ./puzzle
@@ -46,4 +47,8 @@ pub fn written(sheet: clues.Sheet) -> Text {
 
 pub fn puzzle_for(text: Str) -> puzzle.Puzzle {
   generator.generate(seed.parse(text) else panic("not a seed")) else panic("no puzzle")
+}
+
+pub fn start(text: Str, team: Team) -> Climb {
+  Climb(seed.parse(text) else panic("not a seed"), puzzle_for(text), team, [])
 }

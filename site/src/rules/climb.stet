@@ -1,0 +1,109 @@
+// One team's side of a game: its puzzle, and the reports that have gone over the radio.
+import ./certainty
+import ./clues { Sheet, Team }
+import ./grid { Cell, Mark, Width }
+import ./options
+import ./puzzle { Puzzle }
+import ./radio { Call }
+import ./seed { Seed }
+import ./solver
+
+pub data Report { from: Team, mark: Mark }
+
+pub type Climb {
+  pub readonly seed: Seed,
+  pub readonly puzzle: Puzzle,
+  pub readonly team: Team,
+  pub readonly log: List<Report>,
+}
+  // No false height ever gets into the log, whatever is typed or was saved.
+  claim every report in @log { is_true(report.mark, @puzzle) }
+
+pub type Refusal = not_proved | already_known | own_team | wrong_word
+
+// Picks up from a saved log, and leaves out anything in it that's false or repeated.
+pub fn Climb.new(seed: Seed, puzzle: Puzzle, team: Team, saved: [Report]) -> Climb {
+  var log = List<Report>()
+  for report in saved {
+    if is_true(report.mark, puzzle)
+        and not log.any(earlier => earlier.mark.cell == report.mark.cell) {
+      log.push(report)
+    }
+  }
+
+  Climb { seed, puzzle, team, log }
+}
+
+fn is_true(mark: Mark, puzzle: Puzzle) -> Bool {
+  grid.is_on_map(mark.cell, puzzle.width()) and puzzle.mountain[mark.cell] == mark.height
+}
+
+pub fn Climb.width(self) -> Width { @puzzle.width() }
+
+// A team's own clues, and the heights that it has heard from the other team.
+pub fn Climb.known_to(self, team: Team) -> Sheet {
+  claim result.fits(@puzzle.mountain) and result.width == @width()
+
+  @puzzle.sheet(team).knowing(marks_from(@log, team.partner()))
+}
+
+pub fn Climb.sheet(self) -> Sheet { @known_to(@team) }
+
+pub fn marks_from(log: [Report], team: Team) -> List<Mark> {
+  log.filter(report => report.from == team).map(report => report.mark)
+}
+
+// The heights that both teams have: base camp, and whatever has been on the air.
+pub fn Climb.shared(self) -> List<Mark> {
+  @puzzle.sheet(@team).marks() + @log.map(report => report.mark)
+}
+
+pub fn Climb.is_shared(self, cell: Cell) -> Bool { @shared().any(mark => mark.cell == cell) }
+
+pub fn Climb.call_for(self, report: Report) -> Call {
+  radio.call_for(@seed, report.from, report.mark)
+}
+
+// A guess is refused whether it's right or wrong, so the answer says nothing about the other sheet.
+pub fn Climb.send(edit self, mark: Mark) {
+  claim succeeds == (not old @is_shared(mark.cell) and certainty.is_proved(old @sheet(), mark))
+  claim if succeeds {
+    @log == old @log + [Report { from: @team, mark }]
+  } else {
+    identical(self, old self)
+  }
+
+  if @is_shared(mark.cell) { fail Refusal.already_known }
+  if not certainty.is_proved(@sheet(), mark) { fail Refusal.not_proved }
+  @log.push(Report { from: @team, mark })
+}
+
+pub fn Climb.receive(edit self, call: Call) {
+  spec heard = Report { from: (old @team).partner(), mark: call.mark }
+  claim succeeds
+    == (call == @call_for(heard)
+      and is_true(call.mark, @puzzle)
+      and not old @is_shared(call.mark.cell))
+  claim if succeeds { @log == old @log + [heard] } else { identical(self, old self) }
+
+  report = Report { from: @team.partner(), mark: call.mark }
+  if call != @call_for(report) or not is_true(call.mark, @puzzle) {
+    fail if call == radio.call_for(@seed, @team, call.mark) {
+      Refusal.own_team
+    } else {
+      Refusal.wrong_word
+    }
+  }
+
+  if @is_shared(call.mark.cell) { fail Refusal.already_known }
+  @log.push(report)
+}
+
+// What the guide says when it plays the other team. It knows only that team's sheet and what it has
+// been sent, and it leaves out whatever the player can already work out.
+pub fn Climb.guide_calls(self) -> List<Call> {
+  own = solver.solve(@sheet())
+  proved = solver.settled_marks(solver.solve(@known_to(@team.partner())), @width())
+  news = proved.filter(mark => options.sole(own[mark.cell]) is none and not @is_shared(mark.cell))
+  news.map(mark => @call_for(Report { from: @team.partner(), mark }))
+}
