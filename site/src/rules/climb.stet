@@ -2,6 +2,7 @@
 import ./certainty
 import ./clues { Sheet, Team }
 import ./grid { Cell, Mark, Width }
+import ./hints { Hint }
 import ./options
 import ./puzzle { Puzzle }
 import ./radio { Call }
@@ -97,6 +98,25 @@ pub fn Climb.receive(edit self, call: Call) {
 
   if @is_shared(call.mark.cell) { fail Refusal.already_known }
   @log.push(report)
+}
+
+pub fn Climb.hint(self, written: [Mark]) -> Hint {
+  // A hint never quotes a clue of the kind that only the partner has.
+  claim if result is :reasoning(_, steps) {
+    every step in steps {
+      if @team == :north { step.move.reason is not :clue(:ridge(_)) } else { step.move.reason is not :clue(:slope(_)) }
+    }
+  }
+
+  hints.find(@sheet(), written)
+}
+
+// A hint can't expose the partner's clues, since it would be the same if they were different, and
+// even if the mountain were.
+pub proof fn hints_ignore_the_partner(a: Climb, b: Climb, written: [Mark]) {
+  require a.team == b.team and identical(a.log, b.log)
+  require identical(a.puzzle.sheet(a.team), b.puzzle.sheet(b.team))
+  claim if a.hint(written) returns first and b.hint(written) returns second { first == second }
 }
 
 // What the guide says when it plays the other team. It knows only that team's sheet and what it has

@@ -28,6 +28,8 @@ pub fn Ridge.cells(self) -> List<Cell> {
   if @third is some(third) { [@first, @second, third] } else { [@first, @second] }
 }
 
+pub fn Ridge.name(self) -> Text { @cells().map(grid.name).join("–") }
+
 pub fn Ridge.sum(self, heights: Heights) -> Int {
   heights[@first] + heights[@second] + if @third is some(third) { heights[third] } else { 0 }
 }

@@ -21,8 +21,14 @@ spec fn is_fair(move: Move, heights: Heights, width: Width) -> Bool {
     and if move.reason is :clue(clue) { clue.is_true(heights, width) } else { true }
 }
 
+// Whether a move needs no clue but those on this sheet.
+pub spec fn is_from(move: Move, sheet: Sheet) -> Bool {
+  if move.reason is :clue(clue) { sheet.clues.has(clue) } else { true }
+}
+
 // Lists every move that a sheet allows.
 pub fn moves_for(sheet: Sheet) -> List<Move> {
+  claim every move in result { is_from(move, sheet) }
   claim every heights: Heights {
     if sheet.fits(heights) { are_fair(result, heights, sheet.width) }
   }

@@ -1,0 +1,157 @@
+// Finds the shortest piece of reasoning that settles one more cell. Nothing here is ever given the
+// mountain or the partner's sheet, so a hint has no way to give them away.
+import ./certainty
+import ./clues { Sheet }
+import ./deductions
+import ./grid { Cell, Mark, Width }
+import ./options { Chart }
+import ./solver { Move }
+import ./wording
+
+// A move, and the chart just after it.
+pub data Step { move: Move, chart: Chart }
+
+pub type Hint =
+  // A height that the player has written down doesn't follow from what they know.
+  | unproved(Mark)
+  // Every other height is already in this cell's row or column.
+  | last_height(Mark)
+  | reasoning(mark: Mark, steps: List<Step>)
+  | stalled
+
+// Of the cells that the solver settles, only this many of the first are compared.
+const cells_compared = 8
+
+pub fn find(sheet: Sheet, written: [Mark]) -> Hint {
+  claim if result is :reasoning(_, steps) {
+    every step in steps { solver.is_from(step.move, sheet) }
+  }
+
+  if written.first_where(mark => not certainty.is_proved(sheet, mark)) is some(guess) {
+    return :unproved(guess)
+  }
+
+  known = sheet.marks() + written
+  start = chart_at_a_glance(known, sheet.width)
+  if solver.settled_marks(start, sheet.width).first_where(mark => not known.has(mark))
+      is some(mark) {
+    return :last_height(mark)
+  }
+
+  trail = useful_moves(start, solver.moves_for(sheet), sheet.width)
+  (mark, moves) = shortest_route(start, trail, sheet.width) else return :stalled
+  :reasoning(mark, replay(start, moves, sheet.width))
+}
+
+// What anyone can see without thinking: a known height isn't anywhere else in its row or column.
+fn chart_at_a_glance(known: [Mark], width: Width) -> Chart {
+  var bare = options.blank_chart(width)
+  for mark in known { bare[mark.cell] = options.only(mark.height) }
+
+  var chart = copy bare
+  for cell in grid.cells(width) {
+    chart[cell] = options.both(
+      deductions.untaken(bare, cell, :row, width),
+      deductions.untaken(bare, cell, :column, width),
+    )
+  }
+
+  chart
+}
+
+// Runs the solver, and lists the moves that crossed something off.
+fn useful_moves(take chart: Chart, moves: [Move], width: Width) -> List<Move> {
+  claim every move in result { moves.has(move) }
+
+  var trail = List<Move>()
+  loop {
+    before = trail.size
+    for move in moves {
+      if solver.make(edit chart, move, width) { trail.push(move) }
+    }
+
+    if trail.size == before { return trail }
+  }
+}
+
+fn shortest_route(start: Chart, trail: [Move], width: Width) -> (Mark, List<Move>)? {
+  claim if result is some((_, moves)) {
+    every move in moves { trail.has(move) }
+  }
+
+  var routes = List<(Mark, List<Move>)>()
+  var chart = copy start
+  for i, move in trail {
+    solver.make(edit chart, move, width)
+    height = options.sole(chart[move.cell]) else continue
+    routes.push(
+      (Mark { cell: move.cell, height }, trimmed(start, trail[..i + 1], move.cell, width))
+    )
+    if routes.size == cells_compared { break }
+  }
+
+  routes.min_by(((_, moves)) => moves.size)
+}
+
+// Drops each move that the target can be settled without.
+fn trimmed(start: Chart, moves: [Move], target: Cell, width: Width) -> List<Move> {
+  claim every move in result { moves.has(move) }
+
+  var kept: List<Move> = copy moves
+  for i in reverse 0..moves.size {
+    dropped = kept.remove(i)
+    if not settles(start, kept, target, width) { kept.insert(i, dropped) }
+  }
+
+  kept
+}
+
+fn settles(take chart: Chart, moves: [Move], target: Cell, width: Width) -> Bool {
+  for move in moves { solver.make(edit chart, move, width) }
+  options.sole(chart[target]) is not none
+}
+
+fn replay(take chart: Chart, moves: [Move], width: Width) -> List<Step> {
+  claim every step in result { moves.has(step.move) }
+
+  var steps = List<Step>()
+  for move in moves {
+    solver.make(edit chart, move, width)
+    steps.push(Step { move, chart })
+  }
+
+  steps
+}
+
+// Puts a step into a sentence.
+pub fn Step.words(self) -> Text {
+  cell = @move.cell
+  name = grid.name(cell)
+  left = one_of(options.list(@chart[cell]))
+  match @move.reason {
+    :taken(direction) => "The rest of {line_name(cell, direction)} leaves {name} only {left}."
+    :only_place(direction) => "In {line_name(cell, direction)}, only {name} has room for a {left}."
+    :clue(:mark(_)) => "{name} is known to be {left}."
+    :clue(:slope(slope)) if cell == slope.high => {
+      least = options.list(@chart[slope.low])[0]
+      "{name} is higher than {grid.name(slope.low)}, which is at least {least}, so {name} is {left}."
+    }
+    :clue(:slope(slope)) => {
+      most = options.list(@chart[slope.high]).reversed()[0]
+      "{name} is lower than {grid.name(slope.high)}, which is at most {most}, so {name} is {left}."
+    }
+    :clue(:ridge(ridge)) =>
+      "For the ridge {ridge.name()} to total {ridge.total}, {name} has to be {left}."
+  }
+}
+
+fn line_name(cell: Cell, direction: grid.Direction) -> Text {
+  match direction {
+    :row => "row {grid.row_of(cell) + 1}"
+    :column => "column {grid.column_name(grid.column_of(cell))}"
+  }
+}
+
+fn one_of(heights: [grid.Height]) -> Text {
+  wording.listed(heights.map(height => "{height}"), "or")
+}

@@ -1,0 +1,76 @@
+import ./helpers { cairn, mark, puzzle_for, ridge, slope }
+
+fn sentences(hint: Hint) -> List<Text> {
+  if hint is :reasoning(_, steps) { steps.map(step => step.words()) } else { [] }
+}
+
+test "a hint gives only the steps that its height needs" {
+  sheet = Sheet {
+    width: 4,
+    clues: [slope("C4", "D4"), slope("A1", "B1"), slope("B1", "B2"), cairn("D2", 4)],
+  }
+
+  expect sentences(find(sheet, [])) == [
+    "B1 is higher than A1, which is at least 1, so B1 is 2, 3 or 4.",
+    "B1 is lower than B2, which is at most 3, so B1 is 2.",
+  ]
+}
+
+test "a ridge's hint names its cells and its total" {
+  sheet = Sheet { width: 5, clues: [cairn("D2", 1), ridge("D4 C4", 4)] }
+  expect sentences(find(sheet, [])) == ["For the ridge D4–C4 to total 4, D4 has to be 3."]
+  expect sentences(find(sheet, [mark("D4", 3)]))
+    == ["For the ridge D4–C4 to total 4, C4 has to be 1."]
+  expect find(sheet, [mark("D4", 3), mark("C4", 1)]) == :stalled
+}
+
+test "a height with only one place left is pointed out" {
+  sheet = Sheet { width: 4, clues: [cairn("B2", 4), cairn("C3", 4), cairn("D1", 1)] }
+  expect sentences(find(sheet, [])) == ["In row 1, only A1 has room for a 4."]
+}
+
+test "a cell with only one height left comes first" {
+  sheet = Sheet {
+    width: 4,
+    clues: [cairn("A2", 1), cairn("B2", 2), cairn("D4", 3), slope("A1", "A3")],
+  }
+
+  expect find(sheet, []) == :last_height(mark("D2", 4))
+}
+
+test "a guess is pointed out, whichever height it is" {
+  guess = mark("A1", each(1, 2, 3, 4))
+  expect find(Sheet { width: 4, clues: [slope("A1", "B1")] }, [guess]) == :unproved(guess)
+}
+
+// Returns every height that hints lead to, until they stall.
+fn follow_hints(sheet: Sheet) -> List<Mark> {
+  var written = List<Mark>()
+  loop {
+    match find(sheet, written) {
+      :last_height(next) => written.push(next)
+      :reasoning(next, steps) => {
+        expect steps.last()?.move.cell == next.cell and steps.all(step => step.words() != "")
+        written.push(next)
+      }
+      :unproved(_) => panic("a hint led to a guess")
+      :stalled => return written
+    }
+  }
+}
+
+test "hints are true, and go just as far as the solver does" {
+  set_time_limit(120s)
+  made = puzzle_for("{each("", "great")} peak {each(0..4)}")
+  width = made.width()
+  var sheets = [made.north, made.south]
+  for turn in 0..20 {
+    sheet = sheets[turn % 2]
+    found = follow_hints(sheet)
+    expect found.all(it => made.mountain[it.cell] == it.height)
+    expect Set.of(found + sheet.marks()) == Set.of(solver.settled_marks(solver.solve(sheet), width))
+    sheets = [sheets[0].knowing(found), sheets[1].knowing(found)]
+  }
+
+  expect Set.of(sheets[0].marks()).size == width * width
+}
