@@ -1,0 +1,74 @@
+// The first screen, where two friends agree on a seed and each picks a team.
+import icons { Icon }
+import random
+import ../rules/clues { Team }
+import ../rules/grid { Mark }
+import ../rules/landscape { Scene }
+import ../rules/seed { Seed }
+import ./relief { Relief }
+
+// The picture mustn't be of the seed's mountain, which would give the answer away.
+const poster_rows = ["12321", "24532", "34643", "23452", "11231"]
+
+pub view Lobby(invited_to: Seed?) {
+  var text = (invited_to else fresh_seed(is_great: false)).phrase()
+  live chosen = seed.parse(@text)
+
+  <main class="lobby">
+    <title>"Two Faces of the Mountain"</title>
+    <header>
+      <div class="pitch">
+        <p class="eyebrow">"A height puzzle for two"</p>
+        <h1>"Two Faces " <span>"of the Mountain"</span></h1>
+        <p>"You and a friend map the same mountain from opposite sides. Neither of you can finish alone. When you're stuck, get on the radio: what one of you has proved is just what the other needs."</p>
+      </div>
+      <Relief scene={poster()} label="A mountain, blue on its north face and amber on its south"></Relief>
+    </header>
+    <section class="panel">
+      <h2><span class="step">"1"</span>"Agree on a mountain"</h2>
+      <label>"Seed" <input value={edit @text} maxlength="60" autocapitalize="none" autocomplete="off" spellcheck="false"/></label>
+      <div class="row">
+        <button on.click={@text = fresh_seed(is_great: false).phrase()}><Icon name={icons.dices}/>"New 5 × 5"</button>
+        <button on.click={@text = fresh_seed(is_great: true).phrase()}><Icon name={icons.dices}/>"New 6 × 6"</button>
+      </div>
+      <p class="muted" role="status">
+        if @chosen is some(chosen) {
+          "This one is {chosen.width()} × {chosen.width()}. Any words will do, as long as you both type the same ones."
+        } else {
+          "Type a word or two to name your mountain."
+        }
+      </p>
+    </section>
+    <section class="panel">
+      <h2><span class="step">"2"</span>"Take one face each"</h2>
+      <div class="teams">
+        for team in Team.all { <TeamCard team={team} seed={@chosen}/> }
+      </div>
+    </section>
+  </main>
+}
+
+view TeamCard(team: Team, seed: Seed?) {
+  <article class="team-card {team.name}">
+    <h3>"{team.title} face"</h3>
+    match team {
+      :north => <p>"You see " <strong>"slopes"</strong> ": which of two neighbors is higher."</p>
+      :south => <p>"You see " <strong>"ridges"</strong> ": what the heights along a path add up to."</p>
+    }
+    if seed is some(chosen) {
+      <a class="button team" href="?seed={chosen.slug()}&team={team.name}">"Climb the {team.name} face"</a>
+    } else {
+      <button class="team" disabled>"Climb the {team.name} face"</button>
+    }
+  </article>
+}
+
+fn fresh_seed(is_great: Bool = false) -> Seed {
+  var rng = random.new(Random.below(1 << 40))
+  seed.invent(edit rng, is_great)
+}
+
+fn poster() -> Scene {
+  marks = grid.cells(5).map(cell => Mark { cell, height: poster_rows[grid.row_of(cell)][grid.column_of(cell)] - '0' })
+  Scene { levels: landscape.levels_of(marks), width: 5, turn: 258.0 }
+}
