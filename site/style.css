@@ -11,8 +11,22 @@
   --soft-text: #bcc8dc;
   --north: #86ccff;
   --south: #ffb866;
+  --north-ink: #14619f;
+  --south-ink: #a24a08;
+  --wrong: #c4162a;
   --paper: #f5efdf;
   --ink: #25303f;
+}
+
+/* The look's own surfaces are gray, so these tint them to suit the night sky. */
+:root, :root.dark {
+  --background: var(--night);
+  --card: #17233b;
+  --popover: #17233b;
+  --secondary: #25334f;
+  --muted: #25334f;
+  --accent: #304163;
+  --muted-foreground: #a5b3ca;
 }
 
 body {
@@ -25,8 +39,8 @@ body {
 }
 
 /* A team has a bright color for the night sky, and a deep one for the paper map. */
-.north { --team: var(--north); --team-ink: #14619f }
-.south { --team: var(--south); --team-ink: #a24a08 }
+.north { --team: var(--north); --team-ink: var(--north-ink) }
+.south { --team: var(--south); --team-ink: var(--south-ink) }
 
 h1, h2, h3 { margin: 0; font-family: var(--font-heading) }
 h2 { font-size: 1.25rem }

@@ -1,7 +1,10 @@
 // Two Faces of the Mountain: a height puzzle for two people, each on their own device.
 import router
 import site
+import ./expedition { Route }
+import ./rules/clues { Team }
 import ./rules/seed
+import ./views/game { Game }
 import ./views/lobby { Lobby }
 
 // A game's address is all in its query, so the page works from any folder of any static host.
@@ -10,5 +13,10 @@ const config = site.Config { base: "./" }
 view Page() {
   live named = seed.parse(router.query("seed") else "")
 
-  <Lobby invited_to={@named}/>
+  if @named is some(named) and Team.from_name(router.query("team") else "") is some(team) {
+    route = Route { seed: named, team }
+    <Game key={route.key()} route={route}/>
+  } else {
+    <Lobby invited_to={@named}/>
+  }
 }

@@ -104,7 +104,11 @@ pub fn Climb.hint(self, written: [Mark]) -> Hint {
   // A hint never quotes a clue of the kind that only the partner has.
   claim if result is :reasoning(_, steps) {
     every step in steps {
-      if @team == :north { step.move.reason is not :clue(:ridge(_)) } else { step.move.reason is not :clue(:slope(_)) }
+      if @team == :north {
+        step.move.reason is not :clue(:ridge(_))
+      } else {
+        step.move.reason is not :clue(:slope(_))
+      }
     }
   }
 

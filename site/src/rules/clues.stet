@@ -42,6 +42,14 @@ pub fn Clue.cells(self) -> List<Cell> {
   }
 }
 
+pub fn Clue.words(self) -> Text {
+  match self {
+    :mark(mark) => "{mark.words()}."
+    :slope(slope) => "{grid.name(slope.high)} is higher than {grid.name(slope.low)}."
+    :ridge(ridge) => "The ridge {ridge.name()} totals {ridge.total}."
+  }
+}
+
 pub fn Clue.is_true(self, heights: Heights, width: Width) -> Bool {
   @cells().all(cell => grid.is_on_map(cell, width)) and match self {
     :mark(mark) => heights[mark.cell] == mark.height

@@ -26,7 +26,7 @@ const south_light = Color { red: 1.22, green: 0.86, blue: 0.56 }
 
 // From the valley floor to the snow.
 const ground_colors = [
-  Color { red: 34.0, green: 52.0, blue: 78.0 },
+  Color { red: 48.0, green: 72.0, blue: 98.0 },
   Color { red: 62.0, green: 110.0, blue: 104.0 },
   Color { red: 112.0, green: 134.0, blue: 128.0 },
   Color { red: 160.0, green: 156.0, blue: 168.0 },
@@ -38,6 +38,14 @@ const ground_colors = [
 pub fn levels_of(marks: [Mark]) -> Levels {
   var levels: Levels = [0.0; grid.max_cells]
   for mark in marks { levels[mark.cell] = F64(mark.height) }
+  levels
+}
+
+// Eases from one set of levels to another, as `share` goes from 0 to 1.
+pub fn part_way(from: Levels, to: Levels, share: F64) -> Levels {
+  var levels = copy to
+  left = (1.0 - min(share, 1.0)).pow(3.0)
+  for cell, edit level in levels { level += (from[cell] - level) * left }
   levels
 }
 

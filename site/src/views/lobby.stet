@@ -20,16 +20,34 @@ pub view Lobby(invited_to: Seed?) {
       <div class="pitch">
         <p class="eyebrow">"A height puzzle for two"</p>
         <h1>"Two Faces " <span>"of the Mountain"</span></h1>
-        <p>"You and a friend map the same mountain from opposite sides. Neither of you can finish alone. When you're stuck, get on the radio: what one of you has proved is just what the other needs."</p>
+        <p>
+          "You and a friend map the same mountain from opposite sides. Neither of you can finish alone. When you're stuck, get on the radio: what one of you has proved is just what the other needs."
+        </p>
       </div>
-      <Relief scene={poster()} label="A mountain, blue on its north face and amber on its south"></Relief>
+      <Relief
+        scene={poster()}
+        label="A mountain, blue on its north face and amber on its south"
+      ></Relief>
     </header>
     <section class="panel">
       <h2><span class="step">"1"</span>"Agree on a mountain"</h2>
-      <label>"Seed" <input value={edit @text} maxlength="60" autocapitalize="none" autocomplete="off" spellcheck="false"/></label>
+      <label>
+        "Seed"
+        <input
+          value={edit @text}
+          maxlength="60"
+          autocapitalize="none"
+          autocomplete="off"
+          spellcheck="false"
+        />
+      </label>
       <div class="row">
-        <button on.click={@text = fresh_seed(is_great: false).phrase()}><Icon name={icons.dices}/>"New 5 × 5"</button>
-        <button on.click={@text = fresh_seed(is_great: true).phrase()}><Icon name={icons.dices}/>"New 6 × 6"</button>
+        <button on.click={@text = fresh_seed(is_great: false).phrase()}>
+          <Icon name={icons.dices}/>"New 5 × 5"
+        </button>
+        <button on.click={@text = fresh_seed(is_great: true).phrase()}>
+          <Icon name={icons.dices}/>"New 6 × 6"
+        </button>
       </div>
       <p class="muted" role="status">
         if @chosen is some(chosen) {
@@ -53,10 +71,14 @@ view TeamCard(team: Team, seed: Seed?) {
     <h3>"{team.title} face"</h3>
     match team {
       :north => <p>"You see " <strong>"slopes"</strong> ": which of two neighbors is higher."</p>
-      :south => <p>"You see " <strong>"ridges"</strong> ": what the heights along a path add up to."</p>
+      :south => <p>
+        "You see " <strong>"ridges"</strong> ": what the heights along a path add up to."
+      </p>
     }
     if seed is some(chosen) {
-      <a class="button team" href="?seed={chosen.slug()}&team={team.name}">"Climb the {team.name} face"</a>
+      <a class="button team" href="?seed={chosen.slug()}&team={team.name}">
+        "Climb the {team.name} face"
+      </a>
     } else {
       <button class="team" disabled>"Climb the {team.name} face"</button>
     }
@@ -69,6 +91,7 @@ fn fresh_seed(is_great: Bool = false) -> Seed {
 }
 
 fn poster() -> Scene {
-  marks = grid.cells(5).map(cell => Mark { cell, height: poster_rows[grid.row_of(cell)][grid.column_of(cell)] - '0' })
+  marks = grid.cells(5)
+    .map(cell => Mark { cell, height: poster_rows[grid.row_of(cell)][grid.column_of(cell)] - '0' })
   Scene { levels: landscape.levels_of(marks), width: 5, turn: 258.0 }
 }

@@ -1,0 +1,62 @@
+// The state of one player's game, which is saved on their device as it changes.
+import storage
+import extra/undo
+import ./rules/climb { Climb }
+import ./rules/clues { Team }
+import ./rules/grid { Cell, Height }
+import ./rules/puzzle { Puzzle }
+import ./rules/seed { Seed }
+import ./rules/sketch { Sketch, Stroke }
+
+// What the page's address says about a game.
+pub data Route { seed: Seed, team: Team }
+
+// Each team's game is saved apart, so that two tabs of one browser can play each other.
+pub fn Route.key(self) -> Text { "{@seed.key()}/{@team.name}" }
+
+pub helper expedition(route: Route, puzzle: Puzzle) {
+  // Undo would erase another tab's work, so it forgets its steps when there's been any.
+  live saved_sketch =
+    storage.slot("sketch/{route.key()}", Sketch {}, on.outside_change: @history.clear())
+
+  var history = undo.History<Sketch>.new()
+  pub var selected: Cell = grid.cell_at(2, 2)
+  pub var is_penciling = false
+
+  pub live climb = Climb(route.seed, puzzle, route.team, [])
+  pub live sheet = @climb.sheet()
+  pub live sketch = @saved_sketch.value
+  pub live shown = @sketch.shown(@climb)
+  pub live can_write = not @climb.is_shared(@selected)
+  pub live can_undo = @history.can_undo()
+  pub live can_redo = @history.can_redo()
+
+  pub fn select(cell: Cell) { @selected = cell }
+  pub fn toggle_pencil() { @is_penciling = not @is_penciling }
+
+  pub fn write(height: Height) {
+    draw(if @is_penciling { :pencil(height) } else { :ink(height) })
+  }
+
+  pub fn erase() { draw(:erase) }
+
+  fn draw(stroke: Stroke) {
+    if not @can_write { return }
+    cell = @selected
+    var next = copy @sketch
+    @history.change(edit next, it => it.draw(cell, stroke))
+    save(next)
+  }
+
+  pub fn undo() {
+    var next = copy @sketch
+    if @history.undo(edit next) { save(next) }
+  }
+
+  pub fn redo() {
+    var next = copy @sketch
+    if @history.redo(edit next) { save(next) }
+  }
+
+  fn save(next: Sketch) { @saved_sketch.set(next) }
+}

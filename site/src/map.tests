@@ -1,0 +1,99 @@
+import test_tabs { css, open_tab, wait }
+import ./players { join, square, write }
+
+with test_tabs
+
+test "north sees its slopes, each pointing at the lower cell, and no ridges" {
+  tab = join("north")
+  expect tab.count(css(".slope")) == 6 and tab.count(css(".ridge")) == 0
+
+  // The middle point is the arrow's tip. A1 is lower than B1, and B1 is lower than B2.
+  expect tab.attribute(css("g.slope:nth-of-type(1) polyline"), "points") == "106,56 94,50 106,44"
+  expect tab.attribute(css("g.slope:nth-of-type(3) polyline"), "points") == "156,106 150,94 144,106"
+  tab.click(css("#cell-B1"))
+  expect tab.texts(css(".here")) == ["B1 is higher than A1. B2 is higher than B1."]
+}
+
+test "south sees its ridges and their totals, and no slopes" {
+  tab = join("south")
+  expect tab.texts(css(".ridge text")) == ["7", "6", "4", "7"] and tab.count(css(".slope")) == 0
+  expect tab.attribute(css("g.ridge:nth-of-type(1) polyline"), "points")
+    == "450,450 350,450 250,450"
+  expect tab.texts(css(".here")) == ["You have no ridge at C3."]
+  tab.click(css("#cell-A3"))
+  expect tab.texts(css(".here")) == ["The ridge A2–A3 totals 6."]
+}
+
+test "heights can be written, erased, undone and redone, and are there after a reload" {
+  tab = join("north")
+  write(tab, "B3", 1)
+  write(tab, "A1", 2)
+  tab.click("Erase")
+  expect square(tab, "A1") == "A1 is blank"
+  tab.click("Undo")
+  tab.click("Undo")
+  tab.click("Redo")
+  tab.reload()
+  expect tab.texts(css(".square .height")) == ["2", "1", "1"]
+  expect square(tab, "A1") == "A1 is 2" and tab.is_visible("3 of 25 heights")
+}
+
+test "base camp can't be written over" {
+  tab = join("north")
+  tab.click(css("#cell-D2"))
+  tab.press("4")
+  expect tab.is_disabled("Write 4") and tab.is_disabled("Undo") and square(tab, "D2") == "D2 is 1"
+}
+
+test "the keyboard moves within the map, and writes in pen or pencil" {
+  tab = join("north")
+  for key in ["up", "up", "up", "right", "p", "2", "5", "6", "p", "down", "right", "right", "5"] {
+    tab.press(key)
+  }
+
+  expect square(tab, "D1") == "D1 may be 2 or 5" and square(tab, "E2") == "E2 is 5"
+  expect tab.is_focused(css("#cell-E2"))
+  tab.press("backspace")
+  expect square(tab, "E2") == "E2 is blank"
+}
+
+test "a repeated height and a broken clue are shown up" {
+  tab = join("south")
+  write(tab, "A2", 1)
+  expect square(tab, "A2") == "A2 is 1, which clashes"
+    and square(tab, "D2") == "D2 is 1, which clashes"
+  write(tab, "A2", 2)
+  write(tab, "A3", 3)
+  expect tab.texts(css(".wrong .height")) == ["2", "3"] and tab.texts(css(".broken text")) == ["6"]
+  write(tab, "A3", 4)
+  expect tab.count(css(".wrong")) == 0 and tab.texts(css(".met text")) == ["6"]
+}
+
+test "each team and each seed has a map of its own" {
+  tab = join("north")
+  write(tab, "A1", 1)
+  tab.visit("/?seed=silent-horn-42&team=south")
+  expect square(tab, "A1") == "A1 is blank"
+  tab.visit("/?seed=great-iron-crown-17&team=north")
+  expect square(tab, "A1") == "A1 is blank" and tab.count(css(".square")) == 36
+  tab.visit("/?seed=Silent%20Horn%2042&team=north")
+  expect square(tab, "A1") == "A1 is 1"
+}
+
+test "two tabs of one game keep each other's work" {
+  (first, second) = (join("north"), join("north"))
+  write(first, "A1", 1)
+  wait(1s)
+  write(second, "B3", 1)
+  wait(1s)
+  expect first.is_disabled("Undo") and square(first, "B3") == "B3 is 1"
+  expect square(second, "A1") == "A1 is 1"
+}
+
+test "choosing a team in the lobby opens its map" {
+  tab = open_tab("/")
+  tab.type("Seed", "Silent Horn 42")
+  tab.click("Climb the south face")
+  expect tab.texts(css("hgroup > *")) == ["South face", "silent horn 42"]
+  expect square(tab, "D2") == "D2 is 1"
+}

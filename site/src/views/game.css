@@ -1,0 +1,55 @@
+.game {
+  max-width: 70rem;
+  margin: 0 auto;
+  padding: 0.9rem 1.5rem 2rem;
+  outline: none;
+}
+
+header {
+  display: flex;
+  align-items: center;
+  gap: 0.5rem;
+  margin-bottom: 1rem;
+}
+
+hgroup {
+  flex: 1;
+  min-width: 0;
+}
+
+hgroup .eyebrow { color: var(--team) }
+
+h1 {
+  overflow: hidden;
+  font-size: 1.6rem;
+  line-height: 1.25;
+  text-overflow: ellipsis;
+  text-transform: capitalize;
+  white-space: nowrap;
+}
+
+/* The map shrinks in a short window, so that the keypad stays in sight. */
+main {
+  display: grid;
+  grid-template-columns: clamp(22rem, 100dvh - 17.5rem, min(36rem, 52%)) minmax(0, 1fr);
+  align-items: start;
+  gap: 2rem;
+}
+
+.desk, aside {
+  display: grid;
+  grid-template-columns: minmax(0, 1fr);
+  gap: 0.9rem;
+}
+
+@media (max-width: 52rem) {
+  .game {
+    max-width: 36rem;
+    padding: 0.6rem 0.75rem 2rem;
+  }
+
+  main {
+    grid-template-columns: minmax(0, 1fr);
+    gap: 1rem;
+  }
+}

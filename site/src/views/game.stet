@@ -1,0 +1,55 @@
+// One team's screen.
+import icons { Icon }
+import widgets/shortcuts
+import ../expedition { Route, expedition }
+import ../rules/generator
+import ../rules/puzzle { Puzzle }
+import ./briefing { Briefing }
+import ./keypad { Keypad }
+import ./map { PaperMap }
+
+pub view Game(route: Route) {
+  live puzzle = generator.generate(route.seed)
+
+  if @puzzle is some(puzzle) {
+    <Ascent route={route} puzzle={puzzle}/>
+  } else {
+    <main class="flow narrow">
+      <h1>"There's no way up this mountain"</h1>
+      <a href="./">"Choose another seed"</a>
+    </main>
+  }
+}
+
+view Ascent(route: Route, puzzle: Puzzle) {
+  live game = expedition(route, puzzle)
+  live commands = keypad.commands(puzzle.width())
+  var listener = shortcuts.Listener()
+
+  <div
+    class="game {route.team.name}"
+    on.keydown={
+      if @listener.press(event, @commands) is some(command) { keypad.run(@game, command) }
+    }
+  >
+    <title>"{route.team.title} face of {route.seed.phrase()}"</title>
+    <header>
+      <a class="button ghost icon" href="./" aria-label="Choose another mountain">
+        <Icon name={icons.arrow_left}/>
+      </a>
+      <hgroup>
+        <p class="eyebrow">"{route.team.title} face"</p>
+        <h1>{route.seed.phrase()}</h1>
+      </hgroup>
+    </header>
+    <main>
+      <section class="desk" aria-label="Your map">
+        <PaperMap game={@game}/>
+        <Keypad game={@game}/>
+      </section>
+      <aside>
+        <section class="panel"><Briefing game={@game}/></section>
+      </aside>
+    </main>
+  </div>
+}
