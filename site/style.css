@@ -19,7 +19,7 @@
 }
 
 /* The look's own surfaces are gray, so these tint them to suit the night sky. */
-:root, :root.dark {
+:root.dark {
   --background: var(--night);
   --card: #17233b;
   --popover: #17233b;

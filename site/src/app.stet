@@ -14,7 +14,7 @@ view Page() {
   live named = seed.parse(router.query("seed") else "")
 
   if @named is some(named) and Team.from_name(router.query("team") else "") is some(team) {
-    route = Route { seed: named, team }
+    route = Route { seed: named, team, has_guide: router.query("with") == "guide" }
     <Game key={route.key()} route={route}/>
   } else {
     <Lobby invited_to={@named}/>

@@ -1,33 +1,47 @@
 // The state of one player's game, which is saved on their device as it changes.
 import storage
 import extra/undo
-import ./rules/climb { Climb }
+import ./rules/climb { Climb, Report }
 import ./rules/clues { Team }
-import ./rules/grid { Cell, Height }
+import ./rules/grid { Cell, Height, Mark }
 import ./rules/puzzle { Puzzle }
+import ./rules/radio { Call }
 import ./rules/seed { Seed }
 import ./rules/sketch { Sketch, Stroke }
 
 // What the page's address says about a game.
-pub data Route { seed: Seed, team: Team }
+pub data Route { seed: Seed, team: Team, has_guide: Bool }
 
 // Each team's game is saved apart, so that two tabs of one browser can play each other.
-pub fn Route.key(self) -> Text { "{@seed.key()}/{@team.name}" }
+pub fn Route.key(self) -> Text {
+  "{@seed.key()}/{@team.name}{if @has_guide { "/guided" } else { "" }}"
+}
+
+pub fn Route.address(self) -> Href {
+  if @has_guide {
+    "?seed={@seed.slug()}&team={@team.name}&with=guide"
+  } else {
+    "?seed={@seed.slug()}&team={@team.name}"
+  }
+}
 
 pub helper expedition(route: Route, puzzle: Puzzle) {
   // Undo would erase another tab's work, so it forgets its steps when there's been any.
   live saved_sketch =
     storage.slot("sketch/{route.key()}", Sketch {}, on.outside_change: @history.clear())
 
+  live saved_log = storage.slot("log/{route.key()}", List<Report>())
   var history = undo.History<Sketch>.new()
   pub var selected: Cell = grid.cell_at(2, 2)
   pub var is_penciling = false
 
-  pub live climb = Climb(route.seed, puzzle, route.team, [])
+  pub live climb = Climb(route.seed, puzzle, route.team, @saved_log.value)
+  pub live has_guide = route.has_guide
   pub live sheet = @climb.sheet()
   pub live sketch = @saved_sketch.value
   pub live shown = @sketch.shown(@climb)
   pub live can_write = not @climb.is_shared(@selected)
+  pub live reportable = @shown.first_where(mark => mark.cell == @selected and @can_write)
   pub live can_undo = @history.can_undo()
   pub live can_redo = @history.can_redo()
 
@@ -56,6 +70,28 @@ pub helper expedition(route: Route, puzzle: Puzzle) {
   pub fn redo() {
     var next = copy @sketch
     if @history.redo(edit next) { save(next) }
+  }
+
+  pub fn send(mark: Mark) {
+    var next = copy @climb
+    next.send(mark)
+    @saved_log.set(next.log)
+  }
+
+  pub fn receive(call: Call) {
+    var next = copy @climb
+    next.receive(call)
+    @saved_log.set(next.log)
+  }
+
+  // Returns whether the guide had anything to say.
+  pub fn ask_guide() -> Bool {
+    calls = @climb.guide_calls()
+    for call in calls {
+      receive(call) catch _ { panic("the guide only reports true news") }
+    }
+
+    not calls.is_empty()
   }
 
   fn save(next: Sketch) { @saved_sketch.set(next) }

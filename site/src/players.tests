@@ -16,3 +16,8 @@ pub fn write(tab: BrowserTab, cell: Str, height: Int) {
 pub fn square(tab: BrowserTab, cell: Str) -> Text {
   tab.attribute(css("#cell-{cell}"), "aria-label") else ""
 }
+
+pub fn hear(tab: BrowserTab, call: Str) {
+  tab.type(css("#heard"), call)
+  tab.click("Enter")
+}

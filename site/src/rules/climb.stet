@@ -1,4 +1,5 @@
 // One team's side of a game: its puzzle, and the reports that have gone over the radio.
+import json { Json }
 import ./certainty
 import ./clues { Sheet, Team }
 import ./grid { Cell, Mark, Width }
@@ -10,6 +11,7 @@ import ./seed { Seed }
 import ./solver
 
 pub data Report { from: Team, mark: Mark }
+Report is Json
 
 pub type Climb {
   pub readonly seed: Seed,
@@ -57,6 +59,17 @@ pub fn marks_from(log: [Report], team: Team) -> List<Mark> {
 // The heights that both teams have: base camp, and whatever has been on the air.
 pub fn Climb.shared(self) -> List<Mark> {
   @puzzle.sheet(@team).marks() + @log.map(report => report.mark)
+}
+
+// Groups the log into runs of reports from the same team.
+pub fn Climb.turns(self) -> List<List<Report>> {
+  var turns = List<List<Report>>()
+  for i, report in @log {
+    if i == 0 or @log[i - 1].from != report.from { turns.push([]) }
+    turns[turns.size - 1].push(report)
+  }
+
+  turns
 }
 
 pub fn Climb.is_shared(self, cell: Cell) -> Bool { @shared().any(mark => mark.cell == cell) }

@@ -1,10 +1,13 @@
 // What a clue sheet can say about a mountain.
+import json { Json }
 import ./grid { Cell, Heights, Mark, Width }
 
 pub table Team | title: Str {
   north        | "North"
   south        | "South"
 }
+
+Team is Json
 
 pub fn Team.partner(self) -> Team {
   if self == :north { :south } else { :north }

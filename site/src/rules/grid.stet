@@ -1,4 +1,5 @@
 // The squares of the map, their names, and the rule that every mountain keeps.
+import json { Json }
 
 pub const max_width = 6
 pub const max_cells = max_width * max_width
@@ -16,6 +17,7 @@ pub type Heights = [Height; max_cells]
 
 // The statement that a cell has a height, such as "C3 is 4".
 pub data Mark { cell: Cell, height: Height }
+Mark is Json
 
 pub fn cell_at(row: Index, column: Index) -> Cell { row * max_width + column }
 pub fn row_of(cell: Cell) -> Index { cell / max_width }

@@ -1,12 +1,14 @@
 // One team's screen.
 import icons { Icon }
 import widgets/shortcuts
+import widgets/toasts
 import ../expedition { Route, expedition }
 import ../rules/generator
 import ../rules/puzzle { Puzzle }
 import ./briefing { Briefing }
 import ./keypad { Keypad }
 import ./map { PaperMap }
+import ./radio_set { RadioSet }
 
 pub view Game(route: Route) {
   live puzzle = generator.generate(route.seed)
@@ -49,7 +51,9 @@ view Ascent(route: Route, puzzle: Puzzle) {
       </section>
       <aside>
         <section class="panel"><Briefing game={@game}/></section>
+        <RadioSet game={@game}/>
       </aside>
     </main>
+    <toasts.ToastList/>
   </div>
 }

@@ -56,7 +56,7 @@ h2 {
   font: 600 0.9rem var(--font-sans);
 }
 
-input {
+input:not([type]) {
   height: 2.9rem;
   font: 1.25rem var(--font-heading);
 }

@@ -1,6 +1,7 @@
 // The first screen, where two friends agree on a seed and each picks a team.
 import icons { Icon }
 import random
+import ../expedition { Route }
 import ../rules/clues { Team }
 import ../rules/grid { Mark }
 import ../rules/landscape { Scene }
@@ -12,6 +13,7 @@ const poster_rows = ["12321", "24532", "34643", "23452", "11231"]
 
 pub view Lobby(invited_to: Seed?) {
   var text = (invited_to else fresh_seed(is_great: false)).phrase()
+  var has_guide = false
   live chosen = seed.parse(@text)
 
   <main class="lobby">
@@ -60,13 +62,19 @@ pub view Lobby(invited_to: Seed?) {
     <section class="panel">
       <h2><span class="step">"2"</span>"Take one face each"</h2>
       <div class="teams">
-        for team in Team.all { <TeamCard team={team} seed={@chosen}/> }
+        for team in Team.all {
+          <TeamCard team={team} seed={@chosen} has_guide={@has_guide}/>
+        }
       </div>
+      <label>
+        <input type="checkbox" role="switch" checked={edit @has_guide}/>
+        "No friend at hand? Let a guide take the other face."
+      </label>
     </section>
   </main>
 }
 
-view TeamCard(team: Team, seed: Seed?) {
+view TeamCard(team: Team, seed: Seed?, has_guide: Bool) {
   <article class="team-card {team.name}">
     <h3>"{team.title} face"</h3>
     match team {
@@ -76,7 +84,7 @@ view TeamCard(team: Team, seed: Seed?) {
       </p>
     }
     if seed is some(chosen) {
-      <a class="button team" href="?seed={chosen.slug()}&team={team.name}">
+      <a class="button team" href={Route { seed: chosen, team, has_guide }.address()}>
         "Climb the {team.name} face"
       </a>
     } else {

@@ -96,3 +96,5 @@
   color: var(--team-ink);
   font-size: calc(20 * var(--unit));
 }
+
+.camp { color: var(--ink) }

@@ -53,7 +53,11 @@ view Square(game: expedition, cell: Cell) {
         }
       </span>
     }
-    if game.climb.is_shared(cell) { <span class="source"><Icon name={icons.tent}/></span> }
+    if game.climb.log.first_where(report => report.mark.cell == cell) is some(report) {
+      <span class="source {report.from.name}"><Icon name={icons.radio}/></span>
+    } else if game.climb.is_shared(cell) {
+      <span class="source camp"><Icon name={icons.tent}/></span>
+    }
   </button>
 }
 

@@ -1,0 +1,92 @@
+import test_tabs { css, open_tab, role }
+import ./players { hear, join, square, write }
+
+with test_tabs
+
+test "a height that north proves reaches south's map" {
+  (north, south) = (join("north"), join("south", browser: "phone"))
+  expect north.is_disabled("Select a height you wrote")
+  write(north, "B3", 1)
+  north.click("Report “B3 is 1”")
+  expect north.texts(css(".turn.own li")) == ["B3 is 1, glacier"] and north.is_disabled("Write 2")
+  north.click("Copy B3 is 1, glacier")
+  expect north.copied() == "B3 is 1, glacier"
+
+  write(south, "B3", 4)
+  hear(south, "b3 1 Glacier")
+  expect south.value("Heard from north") == ""
+  south.reload()
+  expect square(south, "B3") == "B3 is 1"
+    and south.texts(css(".turn.north li")) == ["B3 is 1, glacier"]
+}
+
+test "undo doesn't take back a report" {
+  tab = join("north")
+  write(tab, "B3", 1)
+  tab.click("Report “B3 is 1”")
+  tab.click("Undo")
+  expect square(tab, "B3") == "B3 is 1" and tab.count(css(".turn li")) == 1
+}
+
+test "a guess is refused in the same words, whether it's right or wrong" {
+  tab = join("north")
+  height = each(1, 2)
+  write(tab, "C4", height)
+  tab.click("Report “C4 is {height}”")
+  expect tab.texts(role(:alert))
+    == ["That isn't proved yet. From what you know, C4 could be something else."]
+  expect tab.count(css(".turn")) == 0
+  tab.click(css("#cell-A1"))
+  expect tab.count(role(:alert)) == 0
+}
+
+test "each mistake in a report is explained, and changes nothing" {
+  (typed, message) = each(
+    ("C4 is 1", "A report ends with a call word."),
+    ("the middle one", "Type the square, its height and the call word"),
+    ("C4 is 2, cricket", "“C4 is 2, cricket” doesn't check out."),
+    ("B3 is 1, glacier", "Did you both pick the same one?"),
+  )
+  tab = join("north")
+  hear(tab, typed)
+  expect tab.has_text(role(:alert), message) and tab.value("Heard from south") == typed
+  expect tab.is_visible("1 of 25 heights") and tab.count(css(".turn")) == 0
+}
+
+test "of several reports, the good ones are taken and the bad one is left to correct" {
+  tab = join("north")
+  hear(tab, "C4 is 1, cricket; D4 is 3, kitten; E5 is 1, lantern")
+  expect tab.texts(css(".turn li")) == ["C4 is 1, cricket", "E5 is 1, lantern"]
+  expect tab.value("Heard from south") == "D4 is 3, kitten"
+}
+
+test "a report that's entered twice is logged once" {
+  tab = join("north")
+  hear(tab, "C4 is 1, cricket")
+  hear(tab, "C4 is 1, cricket")
+  expect tab.texts(role(:alert)) == ["You both have C4 already."]
+    and tab.count(css(".turn li")) == 1
+}
+
+test "typing a report doesn't write on the map" {
+  tab = join("north")
+  tab.press_in("Heard from south", "3")
+  expect square(tab, "C3") == "C3 is blank"
+}
+
+test "the guide plays the other face, and waits to be told something" {
+  tab = open_tab("/?seed=silent-horn-42")
+  tab.click("No friend at hand? Let a guide take the other face.")
+  tab.click("Climb the north face")
+  tab.click("Ask the guide")
+  expect tab.is_visible("4 of 25 heights") and square(tab, "D4") == "D4 is 3"
+  tab.click("Ask the guide")
+  expect tab.has_text(css(".radio"), "Nothing that you can't work out yourself.")
+  write(tab, "B3", 1)
+  tab.click("Report “B3 is 1”")
+  expect not tab.has_text(css(".radio"), "Nothing that you can't work out yourself.")
+
+  // A game with a friend on the same mountain starts afresh.
+  tab.visit("/?seed=silent-horn-42&team=north")
+  expect tab.is_visible("1 of 25 heights")
+}

@@ -1,0 +1,97 @@
+.radio {
+  display: grid;
+  gap: 0.8rem;
+}
+
+h2 {
+  display: flex;
+  align-items: center;
+  gap: 0.5rem;
+}
+
+.controls {
+  display: grid;
+  grid-template-columns: minmax(0, 4fr) minmax(0, 5fr);
+  align-items: start;
+  gap: 0.9rem;
+}
+
+.side, form {
+  display: grid;
+  grid-template-columns: minmax(0, 1fr);
+  gap: 0.35rem;
+}
+
+.eyebrow {
+  color: var(--team);
+  font-size: 0.72rem;
+  line-height: 1.5;
+}
+
+.controls :is(button, input) { height: 2.5rem }
+
+.entry {
+  display: flex;
+  gap: 0.4rem;
+}
+
+/* A phone zooms in on a field whose text is any smaller. */
+.entry input {
+  flex: 1;
+  min-width: 0;
+  font-size: 1rem;
+}
+
+.problem { color: #ffb3b8 }
+
+.transcript {
+  display: flex;
+  flex-direction: column;
+  gap: 0.5rem;
+  max-height: 15rem;
+  padding-top: 0.8rem;
+  overflow-y: auto;
+  border-top: 1px solid var(--line);
+}
+
+.turn {
+  position: relative;
+  align-self: end;
+  max-width: 88%;
+  padding: 0.4rem 0.8rem 0.5rem;
+  border-radius: 12px 12px 3px 12px;
+  background: color-mix(in srgb, var(--team) 15%, transparent);
+  animation: arrive 0.3s ease-out;
+}
+
+.turn.own {
+  align-self: start;
+  padding-right: 2.6rem;
+  border-radius: 12px 12px 12px 3px;
+}
+
+.turn button {
+  position: absolute;
+  top: 0.25rem;
+  right: 0.25rem;
+}
+
+ul {
+  display: flex;
+  flex-wrap: wrap;
+  gap: 0 1.3rem;
+  margin: 0;
+  padding: 0;
+  list-style: none;
+  font: 1.15rem / 1.4 var(--font-heading);
+}
+
+li { margin: 0 }
+
+@keyframes arrive {
+  from { opacity: 0; translate: 0 -0.4rem }
+}
+
+@media (max-width: 34rem) {
+  .controls { grid-template-columns: minmax(0, 1fr) }
+}

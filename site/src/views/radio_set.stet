@@ -1,0 +1,166 @@
+// The radio, on which a player reports what they've proved and enters what they hear.
+import icons { Icon }
+import widgets/toasts
+import ../expedition { expedition }
+import ../rules/climb { Climb, Refusal, Report }
+import ../rules/clues { Team }
+import ../rules/grid { Mark }
+import ../rules/radio { Call, Garble }
+
+pub view RadioSet(game: expedition) {
+  live partner = game.climb.team.partner()
+
+  <section class="panel radio" aria-label="Radio">
+    <h2><Icon name={icons.radio_tower}/>"Radio"</h2>
+    <div class="controls">
+      <Transmitter game={game}/>
+      <div class="side {@partner.name}">
+        if game.has_guide { <GuideButton game={game}/> } else { <Receiver game={game}/> }
+      </div>
+    </div>
+    <Transcript climb={game.climb}/>
+  </section>
+}
+
+view Transmitter(game: expedition) {
+  var refused: Mark? = none
+
+  fn send(mark: Mark) {
+    @refused = none
+    game.send(mark) catch _ { @refused = mark }
+  }
+
+  // A refusal is only true of the sheet that it was made on.
+  task forget_refusal {
+    restart on game.climb.log.size
+
+    @refused = none
+  }
+
+  <div class="side">
+    <p class="eyebrow">"Tell {game.climb.team.partner().name}"</p>
+    if game.reportable is some(mark) {
+      <button class="team" on.click={send(mark)}>"Report “{mark.words()}”"</button>
+    } else {
+      <button disabled>"Select a height you wrote"</button>
+    }
+    if @refused is some(mark) and game.reportable == mark {
+      <p class="problem" role="alert">
+        "That isn't proved yet. From what you know, {grid.name(mark.cell)} could be something else."
+      </p>
+    }
+  </div>
+}
+
+view Receiver(game: expedition) {
+  var typed = ""
+  var problem: Text? = none
+
+  // The calls that are refused stay in the field, to be corrected.
+  fn enter() {
+    @problem = none
+    calls = radio.parse(@typed) catch garble {
+      @problem = explain_garble(garble)
+      return
+    }
+
+    var refused = List<Text>()
+    for call in calls {
+      game.receive(call) catch refusal {
+        if @problem is none { @problem = explain_refusal(refusal, call, game.climb.team) }
+        if refusal != :already_known { refused.push(call.words()) }
+      }
+    }
+
+    @typed = refused.join("; ")
+  }
+
+  <form on.submit={enter()}>
+    <label class="eyebrow" for="heard">"Heard from {game.climb.team.partner().name}"</label>
+    <div class="entry">
+      <input
+        id="heard"
+        value={edit @typed}
+        on.input={@problem = none}
+        placeholder="like C3 is 4, otter"
+        autocomplete="off"
+        autocapitalize="none"
+        spellcheck="false"
+      />
+      <button class="team" disabled={@typed.is_blank()}>"Enter"</button>
+    </div>
+  </form>
+  if @problem is some(message) { <p class="problem" role="alert">{message}</p> }
+}
+
+table explain_garble(garble: Garble) -> Str {
+  :no_call_word => "A report ends with a call word. Ask your partner to read theirs out."
+  :unreadable   => "Type the square, its height and the call word, like “C3 is 4, otter”."
+}
+
+fn explain_refusal(refusal: Refusal, call: Call, team: Team) -> Text {
+  match refusal {
+    :already_known => "You both have {grid.name(call.mark.cell)} already."
+    :own_team =>
+      "That's a call from the {team.name} face, which is yours. Did you both pick the same one?"
+    :wrong_word | :not_proved => "“{call.words()}” doesn't check out. Ask them to say it again, and make sure that you have the same seed."
+  }
+}
+
+view GuideButton(game: expedition) {
+  var silent_at: Size? = none
+
+  <p class="eyebrow">"The guide is on the {game.climb.team.partner().name} face"</p>
+  <button class="team" on.click={if not game.ask_guide() { @silent_at = game.climb.log.size }}>
+    "Ask the guide"
+  </button>
+  if @silent_at == game.climb.log.size {
+    <p role="status">
+      "“Nothing that you can't work out yourself. Report what you prove, and I'll look again.”"
+    </p>
+  }
+}
+
+// The newest is at the top, next to the controls.
+view Transcript(climb: Climb) {
+  live turns = climb.turns()
+
+  <div class="transcript" role="log" aria-label="Reports">
+    if @turns.is_empty() {
+      <p class="muted">
+        "All quiet. When you've proved a height, report it, and read out the words that appear here."
+      </p>
+    }
+    for i, turn in reverse @turns key i {
+      from = turn[0].from
+      lines = turn.map(report => climb.call_for(report).words())
+      <div class="turn {from.name}" class.own={from == climb.team}>
+        <p class="eyebrow">
+          if from == climb.team { "You say" } else { "{from.title} says" }
+        </p>
+        <ul>
+          for line in lines { <li>{line}</li> }
+        </ul>
+        if from == climb.team {
+          <button
+            class="ghost icon small"
+            aria-label="Copy {lines.join("; ")}"
+            on.click={copy_calls(lines.join("; "))}
+          >
+            <Icon name={icons.clipboard_copy}/>
+          </button>
+        }
+      </div>
+    }
+  </div>
+}
+
+action copy_calls(text: Text) {
+  restart if running
+
+  if await Clipboard.write(text) {
+    toasts.show("Copied. Your partner can paste it into their radio.", kind: :success)
+  } else {
+    toasts.show("This browser wouldn't copy it.", kind: :error)
+  }
+}
