@@ -14,6 +14,7 @@
   --north-ink: #14619f;
   --south-ink: #a24a08;
   --wrong: #c4162a;
+  --lamp: #ffe27a;
   --paper: #f5efdf;
   --ink: #25303f;
 }

@@ -4,6 +4,7 @@ import extra/undo
 import ./rules/climb { Climb, Report }
 import ./rules/clues { Team }
 import ./rules/grid { Cell, Height, Mark }
+import ./rules/hints { Hint }
 import ./rules/puzzle { Puzzle }
 import ./rules/radio { Call }
 import ./rules/seed { Seed }
@@ -25,6 +26,9 @@ pub fn Route.address(self) -> Href {
   }
 }
 
+// A hint holds only while the map and the log are as they were when it was asked for.
+data GivenHint { hint: Hint, shown: List<Mark>, reports: Size, is_explained: Bool = false }
+
 pub helper expedition(route: Route, puzzle: Puzzle) {
   // Undo would erase another tab's work, so it forgets its steps when there's been any.
   live saved_sketch =
@@ -32,6 +36,7 @@ pub helper expedition(route: Route, puzzle: Puzzle) {
 
   live saved_log = storage.slot("log/{route.key()}", List<Report>())
   var history = undo.History<Sketch>.new()
+  var given: GivenHint? = none
   pub var selected: Cell = grid.cell_at(2, 2)
   pub var is_penciling = false
 
@@ -42,6 +47,18 @@ pub helper expedition(route: Route, puzzle: Puzzle) {
   pub live shown = @sketch.shown(@climb)
   pub live can_write = not @climb.is_shared(@selected)
   pub live reportable = @shown.first_where(mark => mark.cell == @selected and @can_write)
+
+  pub live hint: Hint? = if @given is some(it)
+      and it.shown == @shown
+      and it.reports == @climb.log.size {
+    it.hint
+  } else {
+    none
+  }
+
+  pub live can_explain =
+    @hint is some(:last_height(_) | :reasoning(_, _)) and @given?.is_explained == false
+
   pub live can_undo = @history.can_undo()
   pub live can_redo = @history.can_redo()
 
@@ -92,6 +109,20 @@ pub helper expedition(route: Route, puzzle: Puzzle) {
     }
 
     not calls.is_empty()
+  }
+
+  // Asking again gives the reasoning.
+  pub fn ask_for_hint() {
+    is_repeat = @hint is not none
+    next = @hint else @climb.hint(@shown)
+    @given = GivenHint {
+      hint: next,
+      shown: @shown,
+      reports: @climb.log.size,
+      is_explained: is_repeat,
+    }
+
+    if next.cell() is some(cell) { @selected = cell }
   }
 
   fn save(next: Sketch) { @saved_sketch.set(next) }

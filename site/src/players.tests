@@ -21,3 +21,5 @@ pub fn hear(tab: BrowserTab, call: Str) {
   tab.type(css("#heard"), call)
   tab.click("Enter")
 }
+
+pub fn advice(tab: BrowserTab) -> Text { tab.texts(css(".hint .words")).join("") }

@@ -19,6 +19,14 @@ pub type Hint =
   | reasoning(mark: Mark, steps: List<Step>)
   | stalled
 
+// The cell that a hint is about.
+pub fn Hint.cell(self) -> Cell? {
+  match self {
+    :unproved(mark) | :last_height(mark) | :reasoning(mark, _) => mark.cell
+    :stalled => none
+  }
+}
+
 // Of the cells that the solver settles, only this many of the first are compared.
 const cells_compared = 8
 
@@ -133,16 +141,20 @@ pub fn Step.words(self) -> Text {
     :only_place(direction) => "In {line_name(cell, direction)}, only {name} has room for a {left}."
     :clue(:mark(_)) => "{name} is known to be {left}."
     :clue(:slope(slope)) if cell == slope.high => {
-      least = options.list(@chart[slope.low])[0]
-      "{name} is higher than {grid.name(slope.low)}, which is at least {least}, so {name} is {left}."
+      low = bound("at least", options.list(@chart[slope.low]))
+      "{name} is higher than {grid.name(slope.low)}, which is {low}, so {name} is {left}."
     }
     :clue(:slope(slope)) => {
-      most = options.list(@chart[slope.high]).reversed()[0]
-      "{name} is lower than {grid.name(slope.high)}, which is at most {most}, so {name} is {left}."
+      high = bound("at most", options.list(@chart[slope.high]).reversed())
+      "{name} is lower than {grid.name(slope.high)}, which is {high}, so {name} is {left}."
     }
     :clue(:ridge(ridge)) =>
       "For the ridge {ridge.name()} to total {ridge.total}, {name} has to be {left}."
   }
+}
+
+fn bound(phrase: Str, heights: [grid.Height]) -> Text {
+  if heights.size == 1 { "{heights[0]}" } else { "{phrase} {heights[0]}" }
 }
 
 fn line_name(cell: Cell, direction: grid.Direction) -> Text {

@@ -16,6 +16,11 @@ test "a hint gives only the steps that its height needs" {
   ]
 }
 
+test "a slope's hint gives a neighbor's height plainly if it's known" {
+  sheet = Sheet { width: 5, clues: [cairn("A1", 2), slope("B1", "A1")] }
+  expect sentences(find(sheet, [])) == ["B1 is lower than A1, which is 2, so B1 is 1."]
+}
+
 test "a ridge's hint names its cells and its total" {
   sheet = Sheet { width: 5, clues: [cairn("D2", 1), ridge("D4 C4", 4)] }
   expect sentences(find(sheet, [])) == ["For the ridge D4–C4 to total 4, D4 has to be 3."]

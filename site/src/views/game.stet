@@ -6,6 +6,7 @@ import ../expedition { Route, expedition }
 import ../rules/generator
 import ../rules/puzzle { Puzzle }
 import ./briefing { Briefing }
+import ./hint_note { HintNote }
 import ./keypad { Keypad }
 import ./map { PaperMap }
 import ./radio_set { RadioSet }
@@ -50,7 +51,7 @@ view Ascent(route: Route, puzzle: Puzzle) {
         <Keypad game={@game}/>
       </section>
       <aside>
-        <section class="panel"><Briefing game={@game}/></section>
+        <section class="panel"><Briefing game={@game}/><HintNote game={@game}/></section>
         <RadioSet game={@game}/>
       </aside>
     </main>

@@ -4,7 +4,7 @@ import widgets/shortcuts { Command }
 import ../expedition { expedition }
 import ../rules/grid { Height, Width }
 
-pub type Action = move(down: Int, right: Int) | write(Height) | erase | pencil | undo | redo
+pub type Action = move(down: Int, right: Int) | write(Height) | erase | pencil | undo | redo | hint
 
 pub view Keypad(game: expedition) {
   <div class="keypad" class.penciling={game.is_penciling}>
@@ -45,6 +45,7 @@ pub fn commands(width: Width) -> List<Command<Action>> {
     Command { id: :erase, label: "Erase", keys: "backspace" },
     Command { id: :erase, label: "Erase", keys: "delete" },
     Command { id: :pencil, label: "Switch between pen and pencil", keys: "p" },
+    Command { id: :hint, label: "Get a hint", keys: "h" },
     Command { id: :undo, label: "Undo", keys: "mod+z" },
     Command { id: :redo, label: "Redo", keys: "mod+shift+z" },
   ]
@@ -65,6 +66,7 @@ pub fn run(game: expedition, command: Action) {
     :write(height) => game.write(height)
     :erase => game.erase()
     :pencil => game.toggle_pencil()
+    :hint => game.ask_for_hint()
     :undo => game.undo()
     :redo => game.redo()
   }

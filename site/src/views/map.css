@@ -62,6 +62,8 @@
 
 .selected { box-shadow: inset 0 0 0 4px var(--ink) }
 
+.hinted { --tint: var(--lamp) }
+
 .height {
   font: 600 calc(46 * var(--unit)) / 1 var(--font-sans);
 }

@@ -35,6 +35,7 @@ view Square(game: expedition, cell: Cell) {
     id="cell-{grid.name(cell)}"
     class="plain square"
     class.selected={@is_selected}
+    class.hinted={game.hint?.cell() == cell}
     class.wrong={@is_wrong}
     data-band={@height.map(height => band(height, game.climb.width()))}
     tabindex={if @is_selected { 0 } else { -1 }}

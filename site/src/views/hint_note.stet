@@ -1,0 +1,58 @@
+// A hint comes in two stages: first where to look, and then the reasoning.
+import icons { Icon }
+import ../expedition { expedition }
+import ../rules/grid
+import ../rules/hints { Hint }
+import ../rules/wording
+
+pub view HintNote(game: expedition) {
+  <div class="hint" class.open={game.hint is not none}>
+    <div class="words" aria-live="polite">
+      if game.hint is some(hint) {
+        <Advice game={game} hint={hint}/>
+      } else {
+        <p class="muted">"Hints use only your own sheet."</p>
+      }
+    </div>
+    if game.hint is none or game.can_explain {
+      <button on.click={game.ask_for_hint()}>
+        <Icon name={icons.lightbulb}/>
+        if game.hint is none { "Hint" } else { "Show me why" }
+      </button>
+    }
+  </div>
+}
+
+view Advice(game: expedition, hint: Hint) {
+  match hint {
+    :unproved(mark) => <p>
+      "“{mark.words()}” doesn't follow from what you know. Erase it, or keep it in pencil."
+    </p>
+    :last_height(mark) | :reasoning(mark, _) if game.can_explain => <p>
+      "You can work out {grid.name(mark.cell)}."
+    </p>
+    :last_height(mark) => <p>
+      "Every other height is already in its row or column, so {mark.words()}."
+    </p>
+    :reasoning(_, steps) => {
+      <p class="muted">"Rule out the heights that are already in each row and column. Then:"</p>
+      <ol>
+        for i, step in steps key i { <li>{step.words()}</li> }
+      </ol>
+    }
+    :stalled => <p>{stalled_advice(game)}</p>
+  }
+}
+
+// Which report would help most depends on the partner's clues, so this doesn't say.
+fn stalled_advice(game: expedition) -> Text {
+  if game.shown.size == game.climb.width() * game.climb.width() { return "Your map is finished." }
+  partner = game.climb.team.partner().name
+  unsent =
+    game.shown.filter(mark => not game.climb.is_shared(mark.cell)).map(mark => grid.name(mark.cell))
+  if unsent.is_empty() {
+    return "You've reported all that you have. Now you need to hear from {partner}."
+  }
+
+  "It's time for the radio. Report {wording.listed(unsent, "and")}, and ask {partner} what they've proved."
+}
