@@ -46,7 +46,7 @@ pub helper expedition(route: Route, puzzle: Puzzle) {
   pub live sketch = @saved_sketch.value
   pub live shown = @sketch.shown(@climb)
   pub live can_write = not @climb.is_shared(@selected)
-  pub live reportable = @shown.first_where(mark => mark.cell == @selected and @can_write)
+  pub live unsent = @shown.filter(mark => not @climb.is_shared(mark.cell))
 
   pub live hint: Hint? = if @given is some(it)
       and it.shown == @shown

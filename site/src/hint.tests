@@ -35,7 +35,7 @@ test "a player who is stuck is sent to the radio, and a report gets them going a
   write(tab, "B3", 1)
   tab.click("Hint")
   expect advice(tab) == "It's time for the radio. Report B3, and ask south what they've proved."
-  tab.click("Report “B3 is 1”")
+  tab.click("Report B3 is 1")
   tab.click("Hint")
   expect advice(tab) == "You've reported all that you have. Now you need to hear from south."
   hear(tab, "C4 1 cricket D4 3 mitten E5 1 lantern")

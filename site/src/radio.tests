@@ -5,10 +5,13 @@ with test_tabs
 
 test "a height that north proves reaches south's map" {
   (north, south) = (join("north"), join("south", browser: "phone"))
-  expect north.is_disabled("Select a height you wrote")
+  expect north.count(css(".unsent button")) == 0
+  write(north, "A1", 2)
   write(north, "B3", 1)
-  north.click("Report “B3 is 1”")
+  expect north.texts(css(".unsent button")) == ["A1 is 2", "B3 is 1"]
+  north.click("Report B3 is 1")
   expect north.texts(css(".turn.own li")) == ["B3 is 1, glacier"] and north.is_disabled("Write 2")
+  expect north.texts(css(".unsent button")) == ["A1 is 2"]
   north.click("Copy B3 is 1, glacier")
   expect north.copied() == "B3 is 1, glacier"
 
@@ -23,7 +26,7 @@ test "a height that north proves reaches south's map" {
 test "undo doesn't take back a report" {
   tab = join("north")
   write(tab, "B3", 1)
-  tab.click("Report “B3 is 1”")
+  tab.click("Report B3 is 1")
   tab.click("Undo")
   expect square(tab, "B3") == "B3 is 1" and tab.count(css(".turn li")) == 1
 }
@@ -32,11 +35,11 @@ test "a guess is refused in the same words, whether it's right or wrong" {
   tab = join("north")
   height = each(1, 2)
   write(tab, "C4", height)
-  tab.click("Report “C4 is {height}”")
+  tab.click("Report C4 is {height}")
   expect tab.texts(role(:alert))
     == ["That isn't proved yet. From what you know, C4 could be something else."]
   expect tab.count(css(".turn")) == 0
-  tab.click(css("#cell-A1"))
+  tab.click("Erase")
   expect tab.count(role(:alert)) == 0
 }
 
@@ -83,7 +86,7 @@ test "the guide plays the other face, and waits to be told something" {
   tab.click("Ask the guide")
   expect tab.has_text(css(".radio"), "Nothing that you can't work out yourself.")
   write(tab, "B3", 1)
-  tab.click("Report “B3 is 1”")
+  tab.click("Report B3 is 1")
   expect not tab.has_text(css(".radio"), "Nothing that you can't work out yourself.")
 
   // A game with a friend on the same mountain starts afresh.

@@ -48,8 +48,7 @@ view Advice(game: expedition, hint: Hint) {
 fn stalled_advice(game: expedition) -> Text {
   if game.shown.size == game.climb.width() * game.climb.width() { return "Your map is finished." }
   partner = game.climb.team.partner().name
-  unsent =
-    game.shown.filter(mark => not game.climb.is_shared(mark.cell)).map(mark => grid.name(mark.cell))
+  unsent = game.unsent.map(mark => grid.name(mark.cell))
   if unsent.is_empty() {
     return "You've reported all that you have. Now you need to hear from {partner}."
   }

@@ -9,13 +9,6 @@ h2 {
   gap: 0.5rem;
 }
 
-.controls {
-  display: grid;
-  grid-template-columns: minmax(0, 4fr) minmax(0, 5fr);
-  align-items: start;
-  gap: 0.9rem;
-}
-
 .side, form {
   display: grid;
   grid-template-columns: minmax(0, 1fr);
@@ -28,7 +21,18 @@ h2 {
   line-height: 1.5;
 }
 
-.controls :is(button, input) { height: 2.5rem }
+.entry :is(button, input), .side > button { height: 2.5rem }
+
+.unsent {
+  display: flex;
+  flex-wrap: wrap;
+  align-items: center;
+  gap: 0.35rem;
+  min-height: 2rem;
+  outline: none;
+}
+
+.unsent button { padding-inline: 0.6rem }
 
 .entry {
   display: flex;
@@ -90,8 +94,4 @@ li { margin: 0 }
 
 @keyframes arrive {
   from { opacity: 0; translate: 0 -0.4rem }
-}
-
-@media (max-width: 34rem) {
-  .controls { grid-template-columns: minmax(0, 1fr) }
 }

@@ -12,12 +12,10 @@ pub view RadioSet(game: expedition) {
 
   <section class="panel radio" aria-label="Radio">
     <h2><Icon name={icons.radio_tower}/>"Radio"</h2>
-    <div class="controls">
-      <Transmitter game={game}/>
-      <div class="side {@partner.name}">
-        if game.has_guide { <GuideButton game={game}/> } else { <Receiver game={game}/> }
-      </div>
+    <div class="side {@partner.name}">
+      if game.has_guide { <GuideButton game={game}/> } else { <Receiver game={game}/> }
     </div>
+    <Transmitter game={game}/>
     <Transcript climb={game.climb}/>
   </section>
 }
@@ -39,12 +37,17 @@ view Transmitter(game: expedition) {
 
   <div class="side">
     <p class="eyebrow">"Tell {game.climb.team.partner().name}"</p>
-    if game.reportable is some(mark) {
-      <button class="team" on.click={send(mark)}>"Report “{mark.words()}”"</button>
-    } else {
-      <button disabled>"Select a height you wrote"</button>
-    }
-    if @refused is some(mark) and game.reportable == mark {
+    <div class="unsent" tabindex="-1">
+      for mark in game.unsent key mark.cell {
+        <button class="team" aria-label="Report {mark.words()}" on.click={send(mark)}>
+          {mark.words()}
+        </button>
+      }
+      if game.unsent.is_empty() {
+        <p class="muted">"The heights that you write will be here, ready to report."</p>
+      }
+    </div>
+    if @refused is some(mark) and game.unsent.has(mark) {
       <p class="problem" role="alert">
         "That isn't proved yet. From what you know, {grid.name(mark.cell)} could be something else."
       </p>
@@ -128,7 +131,7 @@ view Transcript(climb: Climb) {
   <div class="transcript" role="log" aria-label="Reports">
     if @turns.is_empty() {
       <p class="muted">
-        "All quiet. When you've proved a height, report it, and read out the words that appear here."
+        "All quiet. Each height that you report gets a call word, which you read out with it."
       </p>
     }
     for i, turn in reverse @turns key i {
