@@ -17,6 +17,21 @@ pub fn is_proved(sheet: Sheet, mark: Mark) -> Bool {
   not can_be_filled(chart, solver.moves_for(sheet), sheet.width)
 }
 
+// The same for several heights. Those that the solver finds need no search.
+pub fn are_proved(sheet: Sheet, marks: [Mark]) -> Bool {
+  claim every heights: Heights {
+    if result and sheet.fits(heights) {
+      every mark in marks { heights[mark.cell] == mark.height }
+    }
+  }
+
+  chart = solver.solve(sheet)
+  marks.all(
+    mark => grid.is_on_map(mark.cell, sheet.width)
+      and (options.sole(chart[mark.cell]) == mark.height or is_proved(sheet, mark))
+  )
+}
+
 fn can_be_filled(take chart: Chart, moves: [Move], width: Width) -> Bool {
   claim every heights: Heights {
     if solver.are_fair(moves, heights, width) and options.allows(old chart, heights, width) {

@@ -52,3 +52,20 @@ pub fn puzzle_for(text: Str) -> puzzle.Puzzle {
 pub fn start(text: Str, team: Team) -> Climb {
   Climb(seed.parse(text) else panic("not a seed"), puzzle_for(text), team, [])
 }
+
+// Plays a game in which, at each exchange, both teams report whatever the other can't work out.
+pub fn played(text: Str, team: Team) -> Climb {
+  first = start(text, team)
+  var log = List<climb.Report>()
+  loop {
+    before = log.size
+    sides = Team.all.map(listener => Climb(first.seed, first.puzzle, listener, log))
+    for side in reverse sides {
+      for call in side.guide_calls() {
+        log.push(climb.Report { from: side.team.partner(), mark: call.mark })
+      }
+    }
+
+    if log.size == before { return Climb(first.seed, first.puzzle, team, log) }
+  }
+}

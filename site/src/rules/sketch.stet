@@ -55,9 +55,8 @@ pub fn is_at_summit(climb: Climb, shown: [Mark]) -> Bool {
     }
   }
 
-  sheet = climb.sheet()
   grid.cells(climb.width()).all(cell => height_at(shown, cell) is not none)
-    and shown.all(mark => certainty.is_proved(sheet, mark))
+    and certainty.are_proved(climb.sheet(), shown)
 }
 
 pub fn is_repeated(shown: [Mark], mark: Mark) -> Bool {

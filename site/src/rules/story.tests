@@ -1,0 +1,66 @@
+import ./helpers { mark, played, start, written }
+
+fn summary(discovery: Discovery) -> Text {
+  needs = discovery.needs.map(need => " {grid.name(need.cell)}").join("")
+  "{discovery.pitch}: {discovery.report.from.name} {grid.name(discovery.report.mark.cell)} <-{needs}"
+}
+
+fn with_log(log: [Report]) -> Climb {
+  fresh = start("silent horn 42", :north)
+  Climb(fresh.seed, fresh.puzzle, :north, log)
+}
+
+fn north(name: Str, height: grid.Height) -> Report {
+  Report { from: :north, mark: mark(name, height) }
+}
+
+fn south(name: Str, height: grid.Height) -> Report {
+  Report { from: :south, mark: mark(name, height) }
+}
+
+// D4 is 3 and base camp is in the same column, so D3, which is lower, is 2. That takes 2 out of
+// column D, so on the ridge D1–E1, which totals 7, it has to be E1 that's 2.
+test "each discovery is traced to the reports that it needed, and no others" {
+  climb = with_log([south("C4", 1), south("D4", 3), north("B3", 1), north("D3", 2), south("E1", 2)])
+  story = tell(climb)
+  expect story.discoveries.map(summary) == [
+    "0: south C4 <-", "0: south D4 <-", "0: north B3 <-", "1: north D3 <- D4", "2: south E1 <- D3",
+  ]
+  expect story.pitches() == 3
+  expect story.unlocked_by(mark("D4", 3)).map(summary) == ["1: north D3 <- D4"]
+  expect story.chain_below(mark("E1", 2)) == [mark("E1", 2), mark("D3", 2), mark("D4", 3)]
+  expect written(Sheet { width: 5, clues: clues_behind(climb, story.discoveries[3]) })
+    == "D2=1, D3<D4"
+}
+
+test "a height that's beyond the solver is traced too" {
+  expect tell(with_log([south("A5", 3)])).discoveries.map(it => (it.needs, it.is_traced))
+    == [([], true)]
+}
+
+test "a report whose grounds aren't in the log isn't traced" {
+  expect not tell(with_log([south("E1", 2), north("D3", 2)])).discoveries[0].is_traced
+}
+
+test "in a whole game, what a discovery needed came earlier from the partner, and is enough" {
+  set_time_limit(120s)
+  climb = played("{each("", "great")} peak {each(0..4)}", :south)
+  story = tell(climb)
+  for i, discovery in story.discoveries {
+    team = discovery.report.from
+    expect discovery.is_traced
+    expect discovery.needs.all(need => climb.log[..i].has(Report {
+      from: team.partner(),
+      mark: need,
+    }))
+
+    grounds = Sheet { width: climb.width(), clues: clues_behind(climb, discovery) }
+    expect certainty.is_proved(grounds.knowing(discovery.needs), discovery.report.mark)
+  }
+
+  expect story.pitches() >= 3
+  expect solver.is_complete(
+    solver.solve(climb.puzzle.south.knowing(story.summit_needs)),
+    climb.width(),
+  )
+}
