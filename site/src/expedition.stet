@@ -45,6 +45,8 @@ pub helper expedition(route: Route, puzzle: Puzzle) {
   pub live sheet = @climb.sheet()
   pub live sketch = @saved_sketch.value
   pub live shown = @sketch.shown(@climb)
+  pub live is_at_summit = sketch.is_at_summit(@climb, @shown)
+  pub live is_full = @shown.size == puzzle.width() * puzzle.width()
   pub live can_write = not @climb.is_shared(@selected)
   pub live unsent = @shown.filter(mark => not @climb.is_shared(mark.cell))
 

@@ -23,3 +23,32 @@ pub fn hear(tab: BrowserTab, call: Str) {
 }
 
 pub fn advice(tab: BrowserTab) -> Text { tab.texts(css(".hint .words")).join("") }
+
+pub fn height_of(cell: Str) -> Int { rows[cell[1] - '1'][cell[0] - 'A'] - '0' }
+
+// Writes the true heights of cells such as "B3 D3", and reports them.
+pub fn report(tab: BrowserTab, cells: Str) {
+  for cell in cells.words() {
+    write(tab, cell, height_of(cell))
+    tab.click("Report {cell} is {height_of(cell)}")
+  }
+}
+
+// Writes the true height in every blank cell.
+pub fn fill_in(tab: BrowserTab) {
+  for column in "ABCDE".chars {
+    for row in 1..=5 {
+      cell = "{column}{row}"
+      if square(tab, cell).ends_with("blank") { write(tab, cell, height_of(cell)) }
+    }
+  }
+}
+
+// Takes north to the summit, on the fewest reports that will do.
+pub fn climb_north(tab: BrowserTab) {
+  report(tab, "B3")
+  hear(tab, "C4 1 cricket, D4 3 mitten, A4 5 river, A5 3 alpine")
+  report(tab, "D3")
+  hear(tab, "E1 2 orange")
+  fill_in(tab)
+}

@@ -136,6 +136,11 @@ pub proof fn hints_ignore_the_partner(a: Climb, b: Climb, written: [Mark]) {
   claim if a.hint(written) returns first and b.hint(written) returns second { first == second }
 }
 
+// Whether the partner has been sent enough for the solver to finish their map.
+pub fn Climb.can_partner_finish(self) -> Bool {
+  solver.is_complete(solver.solve(@known_to(@team.partner())), @width())
+}
+
 // What the guide says when it plays the other team. It knows only that team's sheet and what it has
 // been sent, and it leaves out whatever the player can already work out.
 pub fn Climb.guide_calls(self) -> List<Call> {

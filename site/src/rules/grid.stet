@@ -56,6 +56,9 @@ pub fn are_in_line(a: Cell, b: Cell) -> Bool {
   a != b and (row_of(a) == row_of(b) or column_of(a) == column_of(b))
 }
 
+// Grows with the square of a row's or a column's distance from the middle of the map.
+pub fn off_center(index: Index, width: Width) -> Int { (2 * index - (width - 1)).pow(2) }
+
 pub type Direction = row | column
 
 // Returns the cell at this position in the row or column that runs through `cell`.

@@ -64,6 +64,19 @@ fn leaves_doubt(sheet: Sheet, mountain: Heights) -> Bool {
 
 pub fn Puzzle.width(self) -> Width { @north.width }
 
+pub fn Puzzle.marks(self) -> List<Mark> {
+  grid.cells(@width()).map(cell => Mark { cell, height: @mountain[cell] })
+}
+
+// Every row has a highest cell, and the one that's nearest the middle of the map gets the flag.
+pub fn Puzzle.summit(self) -> Cell {
+  peaks = grid.cells(@width()).filter(cell => @mountain[cell] == @width())
+  peaks.min_by(
+    cell => grid.off_center(grid.row_of(cell), @width())
+      + grid.off_center(grid.column_of(cell), @width())
+  ) else panic("every row has a peak")
+}
+
 pub fn Puzzle.sheet(self, team: Team) -> Sheet {
   match team {
     :north => @north

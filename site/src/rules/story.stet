@@ -23,8 +23,7 @@ pub fn tell(climb: Climb) -> Story {
     discoveries.push(Discovery { report, needs, pitch, is_traced: traced is not none })
   }
 
-  whole_map =
-    grid.cells(climb.width()).map(cell => Mark { cell, height: climb.puzzle.mountain[cell] })
+  whole_map = climb.puzzle.marks()
   Story {
     discoveries,
     summit_needs: reports_needed(climb, climb.team, climb.log, whole_map) else [],

@@ -20,11 +20,10 @@ pub fn draw_mountain(edit rng: Rng, width: Width) -> Heights {
 // Every line has the same sum, so the less there is at the corners, the more is in the middle.
 fn mass_at_corners(heights: Heights, width: Width) -> Int {
   grid.cells(width).sum(cell => {
-    heights[cell] * off_center(grid.row_of(cell), width) * off_center(grid.column_of(cell), width)
+    heights[cell] * grid.off_center(grid.row_of(cell), width)
+      * grid.off_center(grid.column_of(cell), width)
   })
 }
-
-fn off_center(index: grid.Index, width: Width) -> Int { (2 * index - (width - 1)).pow(2) }
 
 // Fills the map a cell at a time. At a dead end it starts the row again, which always works out,
 // since any full rows that don't clash can be given another.

@@ -42,6 +42,17 @@ main {
   gap: 0.9rem;
 }
 
+.notice {
+  display: flex;
+  justify-content: space-between;
+  align-items: center;
+  gap: 1rem;
+  padding: 0.6rem 0.8rem 0.6rem 1.2rem;
+  border: 1px solid var(--lamp);
+  border-radius: 16px;
+  color: var(--lamp);
+}
+
 @media (max-width: 52rem) {
   .game {
     max-width: 36rem;

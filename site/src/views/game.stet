@@ -10,6 +10,7 @@ import ./hint_note { HintNote }
 import ./keypad { Keypad }
 import ./map { PaperMap }
 import ./radio_set { RadioSet }
+import ./summit { Summit }
 
 pub view Game(route: Route) {
   live puzzle = generator.generate(route.seed)
@@ -26,7 +27,9 @@ pub view Game(route: Route) {
 
 view Ascent(route: Route, puzzle: Puzzle) {
   live game = expedition(route, puzzle)
-  live commands = keypad.commands(puzzle.width())
+  var has_left_summit = false
+  live shows_summit = @game.is_at_summit and not @has_left_summit
+  live commands = if @shows_summit { [] } else { keypad.commands(puzzle.width()) }
   var listener = shortcuts.Listener()
 
   <div
@@ -45,16 +48,34 @@ view Ascent(route: Route, puzzle: Puzzle) {
         <h1>{route.seed.phrase()}</h1>
       </hgroup>
     </header>
-    <main>
-      <section class="desk" aria-label="Your map">
-        <PaperMap game={@game}/>
-        <Keypad game={@game}/>
-      </section>
-      <aside>
-        <section class="panel"><Briefing game={@game}/><HintNote game={@game}/></section>
-        <RadioSet game={@game}/>
-      </aside>
-    </main>
+    if @shows_summit {
+      <Summit climb={@game.climb} has_guide={route.has_guide} on.leave={@has_left_summit = true}/>
+    } else {
+      <Desk game={@game} on.summit={@has_left_summit = false}/>
+    }
     <toasts.ToastList/>
   </div>
+}
+
+view Desk(game: expedition, on.summit) {
+  <main>
+    <section class="desk" aria-label="Your map">
+      <PaperMap game={game}/>
+      <Keypad game={game}/>
+    </section>
+    <aside>
+      if game.is_at_summit {
+        <p class="notice">
+          "Your map is finished."
+          <button class="team" on.click={on.summit()}>"See the summit"</button>
+        </p>
+      } else if game.is_full {
+        <p class="notice" role="status">
+          "Every square is filled, but not every height is proved. A hint will show you one that isn't."
+        </p>
+      }
+      <section class="panel"><Briefing game={game}/><HintNote game={game}/></section>
+      <RadioSet game={game}/>
+    </aside>
+  </main>
 }

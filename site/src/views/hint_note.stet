@@ -46,7 +46,7 @@ view Advice(game: expedition, hint: Hint) {
 
 // Which report would help most depends on the partner's clues, so this doesn't say.
 fn stalled_advice(game: expedition) -> Text {
-  if game.shown.size == game.climb.width() * game.climb.width() { return "Your map is finished." }
+  if game.is_full { return "There's nothing left to find." }
   partner = game.climb.team.partner().name
   unsent = game.unsent.map(mark => grid.name(mark.cell))
   if unsent.is_empty() {

@@ -1,0 +1,107 @@
+import test_tabs { BrowserTab, css, open_tab, role }
+import ./players { advice, climb_north, fill_in, hear, join, report, square, write }
+
+with test_tabs
+
+fn at_summit() -> BrowserTab {
+  tab = join("north")
+  climb_north(tab)
+  tab
+}
+
+fn account(tab: BrowserTab) -> Text { tab.texts(css(".account")).join("") }
+
+test "the summit counts the reports, and shows the mountain under both sheets" {
+  tab = at_summit()
+  expect tab.is_visible("You're on the summit.")
+  expect tab.texts(css("dd")) == ["2", "5", "3"]
+  expect tab.texts(css(".sheet b")).join("") == players.rows.join("")
+  expect tab.count(css(".slope")) == 6 and tab.count(css(".ridge")) == 4
+  expect tab.texts(css(".sheet .north small")) == ["B3", "D3"]
+  expect tab.texts(css(".knot.south")) == ["C4 is 1", "D4 is 3", "A4 is 5", "A5 is 3", "E1 is 2"]
+  expect account(tab).starts_with("Your way to the top rested on D4, A4, A5 and E1, from south.")
+
+  // B3 leads to A4 and A5, D3 to E1 and D4 to D3, and four of south's reports lead to the summit.
+  expect tab.count(css(".rope.north")) == 3 and tab.count(css(".rope.south")) == 5
+}
+
+test "picking a discovery shows what it needed and what it led to" {
+  tab = at_summit()
+  tab.click("D3 is 2")
+  expect account(tab) == "North proved this after hearing D4 from south. It led south to E1."
+  expect tab.texts(css(".knot.team:not(.faded)")) == ["D4 is 3", "D3 is 2"]
+  expect tab.count(css(".rope:not(.faded)")) == 1
+  expect tab.texts(css(".cell:not(.faded) small")) == ["D2", "D3", "D4"]
+  expect tab.count(css(".slope")) == 1 and tab.count(css(".ridge")) == 0
+  tab.click("C4 is 1")
+  expect account(tab) == "South proved this unaided. No later report needed it."
+  tab.click("E1 is 2")
+  expect account(tab) == "South proved this after hearing D3 from north. It led you to the summit."
+  tab.click("Summit")
+  expect tab.count(css(".faded")) == 0
+}
+
+test "whoever finishes first can go back and help the other up" {
+  tab = at_summit()
+  expect tab.has_text(role(:status), "South may still need you.")
+  tab.click("Back to the radio")
+  for call in ["E2 is 5", "C3 is 5", "E3 is 3", "B1 is 3", "C1 is 4", "B2 is 4", "C2 is 3"] {
+    tab.click("Report {call}")
+  }
+
+  tab.click("See the summit")
+  expect tab.count(css(".waiting")) == 0 and tab.texts(css("dd")) == ["9", "5", "4"]
+}
+
+test "keys don't change the map from the summit, which is still there after a reload" {
+  tab = at_summit()
+  tab.press("backspace")
+  tab.press("3")
+  tab.reload()
+  expect tab.is_visible("You're on the summit.")
+}
+
+test "the right answer isn't the summit until it's proved" {
+  tab = join("north")
+  fill_in(tab)
+  expect tab.has_text(css(".notice"), "not every height is proved")
+    and tab.count(css(".summit")) == 0
+}
+
+// Follows hints until they stall, and reports everything. Returns the new calls, as they're shown.
+fn take_turn(tab: BrowserTab) -> Text {
+  while tab.count(css(".summit")) == 0 {
+    tab.press("h")
+    if not advice(tab).starts_with("You can work out") { break }
+    tab.press("h")
+    reasoning = advice(tab)
+    tab.press(reasoning[reasoning.size - 2..reasoning.size - 1])
+  }
+
+  if tab.count(css(".summit")) > 0 { tab.click("Back to the radio") }
+  unsent = tab.texts(css(".unsent button"))
+  for call in unsent { tab.click("Report {call}") }
+  tab.texts(css(".turn.own li"))
+    .filter(line => unsent.any(call => line.starts_with(call)))
+    .join("; ")
+}
+
+test "two friends reach the summit from their own devices, by hints and the radio alone" {
+  set_time_limit(120s)
+  north = open_tab("/?seed=amber-crag-10&team=north", browser: "laptop")
+  south = open_tab("/?seed=Amber+Crag+10&team=south", browser: "phone")
+  var exchanges = 0
+  while not north.is_visible("See the summit") or not south.is_visible("See the summit") {
+    (from_north, from_south) = (take_turn(north), take_turn(south))
+    for (listener, calls) in [(south, from_north), (north, from_south)] {
+      if calls != "" { hear(listener, calls) }
+      if listener.count(css(".summit")) > 0 { listener.click("Back to the radio") }
+    }
+
+    exchanges += 1
+    expect exchanges < 10
+  }
+
+  expect exchanges >= 3
+  expect north.texts(css(".height")) == south.texts(css(".height"))
+}
