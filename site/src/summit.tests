@@ -19,7 +19,7 @@ test "the summit counts the reports, and shows the mountain under both sheets" {
   expect tab.count(css(".slope")) == 6 and tab.count(css(".ridge")) == 4
   expect tab.texts(css(".sheet .north small")) == ["B3", "D3"]
   expect tab.texts(css(".knot.south")) == ["C4 is 1", "D4 is 3", "A4 is 5", "A5 is 3", "E1 is 2"]
-  expect account(tab).starts_with("Your way to the top rested on D4, A4, A5 and E1, from south.")
+  expect account(tab).starts_with("North's way to the top rests on D4, A4, A5 and E1. Heights")
 
   // B3 leads to A4 and A5, D3 to E1 and D4 to D3, and four of south's reports lead to the summit.
   expect tab.count(css(".rope.north")) == 3 and tab.count(css(".rope.south")) == 5
@@ -34,9 +34,10 @@ test "picking a discovery shows what it needed and what it led to" {
   expect tab.texts(css(".cell:not(.faded) small")) == ["D2", "D3", "D4"]
   expect tab.count(css(".slope")) == 1 and tab.count(css(".ridge")) == 0
   tab.click("C4 is 1")
-  expect account(tab) == "South proved this unaided. No later report needed it."
+  expect account(tab) == "South proved this unaided. Nothing else here needed it."
   tab.click("E1 is 2")
-  expect account(tab) == "South proved this after hearing D3 from north. It led you to the summit."
+  expect account(tab)
+    == "South proved this after hearing D3 from north. It led north to the summit."
   tab.click("Summit")
   expect tab.count(css(".faded")) == 0
 }
@@ -51,6 +52,7 @@ test "whoever finishes first can go back and help the other up" {
 
   tab.click("See the summit")
   expect tab.count(css(".waiting")) == 0 and tab.texts(css("dd")) == ["9", "5", "4"]
+  expect account(tab).contains("South's way to the top rests on")
 }
 
 test "keys don't change the map from the summit, which is still there after a reload" {

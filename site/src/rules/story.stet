@@ -10,7 +10,7 @@ import ./solver
 // One isn't traced if it rests on reports that the log lacks, as it may after starting over.
 pub data Discovery { report: Report, needs: List<Mark>, pitch: Size, is_traced: Bool }
 
-// `summit_needs` are the reports that lead to the player's whole map.
+// `summit_needs` are the reports that lead to a whole map, for each team that has heard enough.
 pub data Story { discoveries: List<Discovery>, summit_needs: List<Mark> }
 
 pub fn tell(climb: Climb) -> Story {
@@ -24,10 +24,9 @@ pub fn tell(climb: Climb) -> Story {
   }
 
   whole_map = climb.puzzle.marks()
-  Story {
-    discoveries,
-    summit_needs: reports_needed(climb, climb.team, climb.log, whole_map) else [],
-  }
+  summit_needs =
+    Team.all.flat_map(team => reports_needed(climb, team, climb.log, whole_map) else [])
+  Story { discoveries, summit_needs }
 }
 
 fn reports_needed(climb: Climb, team: Team, log: [Report], goals: [Mark]) -> List<Mark>? {
@@ -64,6 +63,12 @@ fn follows(given: Sheet, extras: [Clue], goals: [Mark], is_plain: Bool = false) 
   if not is_plain { return certainty.are_proved(sheet, goals) }
   found = solver.settled_marks(solver.solve(sheet), sheet.width)
   goals.all(goal => found.has(goal))
+}
+
+// The partner's reports on which a team's whole map rests.
+pub fn Story.summit_needs_of(self, team: Team) -> List<Mark> {
+  marks_from(@discoveries.map(discovery => discovery.report), team.partner())
+    .filter(mark => @summit_needs.has(mark))
 }
 
 // The discoveries that needed this one.

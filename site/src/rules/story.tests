@@ -59,8 +59,8 @@ test "in a whole game, what a discovery needed came earlier from the partner, an
   }
 
   expect story.pitches() >= 3
-  expect solver.is_complete(
-    solver.solve(climb.puzzle.south.knowing(story.summit_needs)),
-    climb.width(),
-  )
+  for team in Team.all {
+    sheet = climb.puzzle.sheet(team).knowing(story.summit_needs_of(team))
+    expect certainty.are_proved(sheet, climb.puzzle.marks())
+  }
 }

@@ -1,6 +1,5 @@
 // Shows each report as a knot on its team's face, roped to the discoveries that needed it.
 import icons { Icon }
-import ../rules/clues
 import ../rules/grid { Mark }
 import ../rules/rope { Diagram, Rope }
 import ../rules/story { Story }
@@ -55,20 +54,31 @@ pub view RopeDiagram(story: Story, edit picked: Mark?) {
 }
 
 view Faces(diagram: Diagram) {
-  height = diagram.height
-
-  for (team, side) in [(clues.Team.north, -1), (clues.Team.south, 1)] key team {
-    <polygon
-      class="face {team.name}"
-      points="50,4 {50 + side * 19},{height / 6 + 20} {50 + side * 26},{height / 4 + 20} {50 + side * 37},{height * 3 / 5} {50 + side * 43},{height * 7 / 10} {50 + side * 50},{height} 50,{height}"
-    />
-  }
-  for ledge in diagram.ledges[min(1, diagram.ledges.size)..] {
-    <line x1="0" x2="100" y1={ledge} y2={ledge}/>
+  <polygon class="face north" points={outline(-1, diagram.height)}/>
+  <polygon class="face south" points={outline(1, diagram.height)}/>
+  for pitch, ledge in diagram.ledges key pitch {
+    if pitch > 0 { <line x1="0" x2="100" y1={ledge} y2={ledge}/> }
   }
 }
 
-// A rope leaves its knot level, and sags on its way across.
+// `side` is -1 for the left half of the mountain, and 1 for the right.
+fn outline(side: Int, height: Int) -> Text {
+  below = height - 100
+  shoulders = [
+    (0, 4),
+    (13, 44),
+    (17, 52),
+    (29, 100),
+    (35, 100 + below / 5),
+    (37, 100 + below * 2 / 5),
+    (45, 100 + below * 3 / 5),
+    (50, height),
+    (0, height),
+  ]
+  shoulders.map(((out, y)) => "{50 + side * out},{y}").join(" ")
+}
+
+// A rope leaves its knot level, and climbs as it crosses the middle.
 fn curve(line: Rope) -> Text {
   (from, to) = (line.from.place, line.end())
   "M {from.x} {from.y} C 50 {from.y} 50 {if line.to is none { from.y } else { to.y }} {to.x} {to.y}"

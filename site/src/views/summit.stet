@@ -55,7 +55,7 @@ pub view Summit(climb: Climb, has_guide: Bool, on.leave) {
         if @discovery is some(it) {
           "{origin(it)} {outcome(it, @told)}"
         } else {
-          {summit_account(climb.team, @told)}
+          {summit_account(@told)}
         }
       </p>
       <BothSheets climb={climb} discovery={@discovery}/>
@@ -63,8 +63,16 @@ pub view Summit(climb: Climb, has_guide: Bool, on.leave) {
   </main>
 }
 
-fn summit_account(team: Team, told: Story) -> Text {
-  "Your way to the top rested on {names(told.summit_needs)}, from {team.partner().name}. Heights are colored by the team that reported them."
+fn summit_account(told: Story) -> Text {
+  var account = ""
+  for team in Team.all {
+    needs = told.summit_needs_of(team)
+    if not needs.is_empty() {
+      account.add("{team.title}'s way to the top rests on {names(needs)}. ")
+    }
+  }
+
+  account + "Heights are colored by the team that reported them."
 }
 
 fn origin(discovery: Discovery) -> Text {
@@ -83,9 +91,9 @@ fn outcome(discovery: Discovery, told: Story) -> Text {
   unlocked = told.unlocked_by(mark).map(later => later.report.mark)
   if not unlocked.is_empty() { return "It led {listener} to {names(unlocked)}." }
   if told.summit_needs.has(mark) {
-    "It led you to the summit."
+    "It led {listener} to the summit."
   } else {
-    "No later report needed it."
+    "Nothing else here needed it."
   }
 }
 
