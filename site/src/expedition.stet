@@ -127,5 +127,12 @@ pub helper expedition(route: Route, puzzle: Puzzle) {
     if next.cell() is some(cell) { @selected = cell }
   }
 
+  pub fn start_over() {
+    @saved_log.set([])
+    save(Sketch {})
+    @history.clear()
+    @given = none
+  }
+
   fn save(next: Sketch) { @saved_sketch.set(next) }
 }

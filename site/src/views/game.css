@@ -5,29 +5,6 @@
   outline: none;
 }
 
-header {
-  display: flex;
-  align-items: center;
-  gap: 0.5rem;
-  margin-bottom: 1rem;
-}
-
-hgroup {
-  flex: 1;
-  min-width: 0;
-}
-
-hgroup .eyebrow { color: var(--team) }
-
-h1 {
-  overflow: hidden;
-  font-size: 1.6rem;
-  line-height: 1.25;
-  text-overflow: ellipsis;
-  text-transform: capitalize;
-  white-space: nowrap;
-}
-
 /* The map shrinks in a short window, so that the keypad stays in sight. */
 main {
   display: grid;

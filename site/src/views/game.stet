@@ -1,5 +1,5 @@
 // One team's screen.
-import icons { Icon }
+import widgets/dialog
 import widgets/shortcuts
 import widgets/toasts
 import ../expedition { Route, expedition }
@@ -11,6 +11,7 @@ import ./keypad { Keypad }
 import ./map { PaperMap }
 import ./radio_set { RadioSet }
 import ./summit { Summit }
+import ./top_bar { TopBar }
 
 pub view Game(route: Route) {
   live puzzle = generator.generate(route.seed)
@@ -32,6 +33,11 @@ view Ascent(route: Route, puzzle: Puzzle) {
   live commands = if @shows_summit { [] } else { keypad.commands(puzzle.width()) }
   var listener = shortcuts.Listener()
 
+  fn start_over() {
+    @game.start_over()
+    @has_left_summit = false
+  }
+
   <div
     class="game {route.team.name}"
     on.keydown={
@@ -39,21 +45,14 @@ view Ascent(route: Route, puzzle: Puzzle) {
     }
   >
     <title>"{route.team.title} face of {route.seed.phrase()}"</title>
-    <header>
-      <a class="button ghost icon" href="./" aria-label="Choose another mountain">
-        <Icon name={icons.arrow_left}/>
-      </a>
-      <hgroup>
-        <p class="eyebrow">"{route.team.title} face"</p>
-        <h1>{route.seed.phrase()}</h1>
-      </hgroup>
-    </header>
+    <TopBar route={route} on.restart={start_over()}/>
     if @shows_summit {
       <Summit climb={@game.climb} has_guide={route.has_guide} on.leave={@has_left_summit = true}/>
     } else {
       <Desk game={@game} on.summit={@has_left_summit = false}/>
     }
     <toasts.ToastList/>
+    <dialog.ConfirmDialog/>
   </div>
 }
 

@@ -4,7 +4,7 @@
   gap: 1.25rem;
   max-width: 70rem;
   margin: 0 auto;
-  padding: 2.5rem 1.5rem 3rem;
+  padding: 1rem 1.5rem 2rem;
 }
 
 header {
@@ -79,6 +79,11 @@ input:not([type]) {
 h3 {
   color: var(--team);
   font-size: 1.2rem;
+}
+
+.rules {
+  grid-column: 1 / -1;
+  padding: 0.5rem 1.2rem 0;
 }
 
 @media (max-width: 52rem) {

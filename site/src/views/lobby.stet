@@ -6,6 +6,7 @@ import ../rules/clues { Team }
 import ../rules/grid { Mark }
 import ../rules/landscape { Scene }
 import ../rules/seed { Seed }
+import ./how_to_play { HowToPlay }
 import ./relief { Relief }
 
 // The picture mustn't be of the seed's mountain, which would give the answer away.
@@ -71,6 +72,7 @@ pub view Lobby(invited_to: Seed?) {
         "No friend at hand? Let a guide take the other face."
       </label>
     </section>
+    <section class="rules" aria-label="How to play"><HowToPlay/></section>
   </main>
 }
 

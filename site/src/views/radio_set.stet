@@ -1,11 +1,11 @@
 // The radio, on which a player reports what they've proved and enters what they hear.
 import icons { Icon }
-import widgets/toasts
 import ../expedition { expedition }
 import ../rules/climb { Climb, Refusal, Report }
 import ../rules/clues { Team }
 import ../rules/grid { Mark }
 import ../rules/radio { Call, Garble }
+import ./clipboard
 
 pub view RadioSet(game: expedition) {
   live partner = game.climb.team.partner()
@@ -148,7 +148,10 @@ view Transcript(climb: Climb) {
           <button
             class="ghost icon small"
             aria-label="Copy {lines.join("; ")}"
-            on.click={copy_calls(lines.join("; "))}
+            on.click={clipboard.put(
+              lines.join("; "),
+              "Copied. Your partner can paste it into their radio.",
+            )}
           >
             <Icon name={icons.clipboard_copy}/>
           </button>
@@ -156,14 +159,4 @@ view Transcript(climb: Climb) {
       </div>
     }
   </div>
-}
-
-action copy_calls(text: Text) {
-  restart if running
-
-  if await Clipboard.write(text) {
-    toasts.show("Copied. Your partner can paste it into their radio.", kind: :success)
-  } else {
-    toasts.show("This browser wouldn't copy it.", kind: :error)
-  }
 }

@@ -1,0 +1,52 @@
+import test_tabs { css, open_tab, role }
+import ./players { climb_north, join, report, square }
+
+with test_tabs
+
+test "an invitation opens the other face of the same mountain" {
+  tab = join("north")
+  tab.click("Invite partner")
+  link = tab.copied() else ""
+  expect link.starts_with("http") and link.ends_with("/?seed=silent-horn-42&team=south")
+}
+
+test "starting over asks first, and then wipes the map and the log for good" {
+  tab = join("north")
+  report(tab, "B3")
+  tab.click("Start over")
+  tab.click("Cancel")
+  expect square(tab, "B3") == "B3 is 1"
+  tab.click("Start over")
+  tab.click("Wipe them")
+  expect square(tab, "B3") == "B3 is blank"
+    and tab.count(css(".turn")) == 0
+    and tab.is_disabled("Undo")
+  tab.reload()
+  expect tab.is_visible("1 of 25 heights")
+}
+
+test "a second climb ends at the summit too" {
+  tab = join("north")
+  climb_north(tab)
+  tab.click("Back to the radio")
+  tab.click("Start over")
+  tab.click("Wipe them")
+  climb_north(tab)
+  expect tab.is_visible("You're on the summit.")
+}
+
+test "the rules can be read without writing on the map" {
+  tab = join("south")
+  tab.click("How to play")
+  tab.press("3")
+  expect tab.has_text(role(:dialog), "Radio what you prove")
+  tab.click("Back to the climb")
+  expect square(tab, "C3") == "C3 is blank"
+}
+
+test "someone who took the wrong face can go back and take the other" {
+  tab = join("north")
+  tab.click("Choose another mountain or face")
+  tab.click("Climb the south face")
+  expect tab.texts(css("hgroup > *")) == ["South face", "silent horn 42"]
+}
