@@ -43,6 +43,17 @@ test "a guess is refused in the same words, whether it's right or wrong" {
   expect tab.count(role(:alert)) == 0
 }
 
+test "a refusal goes once a report has made the height provable" {
+  tab = join("north")
+  write(tab, "D3", 2)
+  tab.click("Report D3 is 2")
+  expect tab.count(role(:alert)) == 1
+  hear(tab, "D4 is 3, mitten")
+  expect tab.count(role(:alert)) == 0
+  tab.click("Report D3 is 2")
+  expect tab.texts(css(".turn.own li")) == ["D3 is 2, carrot"]
+}
+
 test "each mistake in a report is explained, and changes nothing" {
   (typed, message) = each(
     ("C4 is 1", "A report ends with a call word."),

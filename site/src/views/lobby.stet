@@ -62,15 +62,15 @@ pub view Lobby(invited_to: Seed?) {
     </section>
     <section class="panel">
       <h2><span class="step">"2"</span>"Take one face each"</h2>
+      <label>
+        <input type="checkbox" role="switch" checked={edit @has_guide}/>
+        "No friend at hand? Let a guide take the other face."
+      </label>
       <div class="teams">
         for team in Team.all {
           <TeamCard team={team} seed={@chosen} has_guide={@has_guide}/>
         }
       </div>
-      <label>
-        <input type="checkbox" role="switch" checked={edit @has_guide}/>
-        "No friend at hand? Let a guide take the other face."
-      </label>
     </section>
     <section class="rules" aria-label="How to play"><HowToPlay/></section>
   </main>

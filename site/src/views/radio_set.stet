@@ -21,18 +21,12 @@ pub view RadioSet(game: expedition) {
 }
 
 view Transmitter(game: expedition) {
-  var refused: Mark? = none
+  // A refusal holds only for the log that it was made with, since a report may change the answer.
+  var refused: (Mark, List<Report>)? = none
 
   fn send(mark: Mark) {
     @refused = none
-    game.send(mark) catch _ { @refused = mark }
-  }
-
-  // A refusal is only true of the sheet that it was made on.
-  task forget_refusal {
-    restart on game.climb.log.size
-
-    @refused = none
+    game.send(mark) catch _ { @refused = (mark, game.climb.log) }
   }
 
   <div class="side">
@@ -47,7 +41,7 @@ view Transmitter(game: expedition) {
         <p class="muted">"The heights that you write will be here, ready to report."</p>
       }
     </div>
-    if @refused is some(mark) and game.unsent.has(mark) {
+    if @refused is some((mark, log)) and log == game.climb.log and game.unsent.has(mark) {
       <p class="problem" role="alert">
         "That isn't proved yet. From what you know, {grid.name(mark.cell)} could be something else."
       </p>
@@ -111,13 +105,13 @@ fn explain_refusal(refusal: Refusal, call: Call, team: Team) -> Text {
 }
 
 view GuideButton(game: expedition) {
-  var silent_at: Size? = none
+  var silent_at: List<Report>? = none
 
   <p class="eyebrow">"The guide is on the {game.climb.team.partner().name} face"</p>
-  <button class="team" on.click={if not game.ask_guide() { @silent_at = game.climb.log.size }}>
+  <button class="team" on.click={if not game.ask_guide() { @silent_at = game.climb.log }}>
     "Ask the guide"
   </button>
-  if @silent_at == game.climb.log.size {
+  if @silent_at == game.climb.log {
     <p role="status">
       "“Nothing that you can't work out yourself. Report what you prove, and I'll look again.”"
     </p>
