@@ -1,5 +1,8 @@
-import test_tabs { BrowserTab, css, open_tab, role }
+import json
+import test_tabs { BrowserTab, css, open_tab, role, wait }
 import ./players { advice, climb_north, fill_in, hear, join, report, square, write }
+import ./rules/climb { Report }
+import ./rules/helpers
 
 with test_tabs
 
@@ -52,6 +55,7 @@ test "whoever finishes first can go back and help the other up" {
 
   tab.click("See the summit")
   expect tab.count(css(".waiting")) == 0 and tab.texts(css("dd")) == ["9", "5", "4"]
+  expect tab.count(css(".rope.faded")) > 0 and tab.count(css(".knot.faded")) == 0
   expect account(tab).contains("South's way to the top rests on")
 }
 
@@ -68,6 +72,18 @@ test "the right answer isn't the summit until it's proved" {
   fill_in(tab)
   expect tab.has_text(css(".notice"), "not every height is proved")
     and tab.count(css(".summit")) == 0
+}
+
+test "a slope doesn't hide the total of a ridge on the same edge" {
+  tab = open_tab("/?seed=great-iron-crown-17&team=north")
+  made = helpers.puzzle_for("great iron crown 17")
+  tab.store(:local, "log/greatironcrown17/north", json.encode(made.marks()
+    .map(mark => Report { from: :south, mark })))
+  wait(1s)
+
+  // North knows that C4 is lower than D4, and south that they total 7. Their edge is at 300, 350.
+  expect tab.count(css(".slope circle[cx='300'][cy='331']")) == 1
+  expect tab.texts(css(".ridge text[x='300'][y='369']")) == ["7"]
 }
 
 // Follows hints until they stall, and reports everything. Returns the new calls, as they're shown.

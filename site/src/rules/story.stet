@@ -76,9 +76,9 @@ pub fn Story.unlocked_by(self, mark: Mark) -> List<Discovery> {
   @discoveries.filter(discovery => discovery.needs.has(mark))
 }
 
-// A discovery, all that it needed, all that those needed, and so on.
-pub fn Story.chain_below(self, mark: Mark) -> List<Mark> {
-  var chain: List<Mark> = [mark]
+// Some discoveries, all that they needed, all that those needed, and so on.
+pub fn Story.chain_below(self, marks: [Mark]) -> List<Mark> {
+  var chain: List<Mark> = copy marks
   for discovery in reverse @discoveries {
     if chain.has(discovery.report.mark) {
       chain.append(discovery.needs.filter(need => not chain.has(need)))

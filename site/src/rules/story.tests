@@ -28,7 +28,7 @@ test "each discovery is traced to the reports that it needed, and no others" {
   ]
   expect story.pitches() == 3
   expect story.unlocked_by(mark("D4", 3)).map(summary) == ["1: north D3 <- D4"]
-  expect story.chain_below(mark("E1", 2)) == [mark("E1", 2), mark("D3", 2), mark("D4", 3)]
+  expect story.chain_below([mark("E1", 2)]) == [mark("E1", 2), mark("D3", 2), mark("D4", 3)]
   expect written(Sheet { width: 5, clues: clues_behind(climb, story.discoveries[3]) })
     == "D2=1, D3<D4"
 }

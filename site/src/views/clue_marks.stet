@@ -11,8 +11,12 @@ pub view ClueMarks(clues: [Clue], width: Width, shown: [Mark]) {
     for i, clue in clues key i {
       standing = sketch.standing(clue, shown)
       match clue {
-        :slope(slope) => <g class="slope {standing.name}"><SlopeSign slope={slope}/></g>
-        :ridge(ridge) => <g class="ridge {standing.name}"><RidgeBand ridge={ridge}/></g>
+        :slope(slope) => <g class="slope {standing.name}">
+          <SlopeSign slope={slope} clues={clues}/>
+        </g>
+        :ridge(ridge) => <g class="ridge {standing.name}">
+          <RidgeBand ridge={ridge} clues={clues}/>
+        </g>
         :mark(_) => {}
       }
     }
@@ -20,8 +24,8 @@ pub view ClueMarks(clues: [Clue], width: Width, shown: [Mark]) {
 }
 
 // The arrow points downhill, so it can also be read as "<".
-view SlopeSign(slope: Slope) {
-  (x, y) = between(slope.low, slope.high)
+view SlopeSign(slope: Slope, clues: [Clue]) {
+  (x, y) = badge_place(slope.low, slope.high, clues, -19)
   across = (x_of(slope.high) - x_of(slope.low)) / cell_size * 6
   down = (y_of(slope.high) - y_of(slope.low)) / cell_size * 6
 
@@ -29,8 +33,8 @@ view SlopeSign(slope: Slope) {
   <polyline points="{x + across + down},{y + down + across} {x - across},{y - down} {x + across - down},{y + down - across}"/>
 }
 
-view RidgeBand(ridge: Ridge) {
-  (x, y) = between(ridge.first, ridge.second)
+view RidgeBand(ridge: Ridge, clues: [Clue]) {
+  (x, y) = badge_place(ridge.first, ridge.second, clues, 19)
 
   <polyline points={ridge.cells().map(cell => "{x_of(cell)},{y_of(cell)}").join(" ")}/>
   <circle cx={x} cy={y} r="17"/>
@@ -39,4 +43,16 @@ view RidgeBand(ridge: Ridge) {
 
 fn x_of(cell: Cell) -> Int { grid.column_of(cell) * cell_size + cell_size / 2 }
 fn y_of(cell: Cell) -> Int { grid.row_of(cell) * cell_size + cell_size / 2 }
-fn between(a: Cell, b: Cell) -> (Int, Int) { ((x_of(a) + x_of(b)) / 2, (y_of(a) + y_of(b)) / 2) }
+
+// A badge sits on the edge between two cells. On the summit's map a slope and a ridge may want the
+// same edge, and then each moves along it by its own `nudge`.
+fn badge_place(a: Cell, b: Cell, clues: [Clue], nudge: Int) -> (Int, Int) {
+  (x, y) = ((x_of(a) + x_of(b)) / 2, (y_of(a) + y_of(b)) / 2)
+  badges = clues.count(
+    clue => clue.cells() is [first, second, ..]
+      and [first, second].has(a)
+      and [first, second].has(b)
+  )
+  if badges < 2 { return (x, y) }
+  if x_of(a) == x_of(b) { (x + nudge, y) } else { (x, y + nudge) }
+}

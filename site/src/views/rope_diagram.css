@@ -22,12 +22,12 @@ line {
 .rope {
   fill: none;
   stroke: var(--team);
-  stroke-width: 1.8;
-  opacity: 0.8;
+  stroke-width: 2.2;
   transition: opacity 0.2s;
 }
 
-.rope.faded { opacity: 0.08 }
+.rope.faded { opacity: 0.08; stroke-width: 1.2 }
+.overview .rope.faded { opacity: 0.25 }
 
 .pitch {
   position: absolute;

@@ -4,22 +4,26 @@ import ../rules/grid { Mark }
 import ../rules/rope { Diagram, Rope }
 import ../rules/story { Story }
 
-// With nothing picked, every rope shows. Otherwise only those that lead to the pick stand out.
+// The ropes that lead to the picked discovery stand out, or with none picked, those to the summit.
 pub view RopeDiagram(story: Story, edit picked: Mark?) {
   live diagram = rope.lay_out(story)
-  live chain = @picked.map(mark => story.chain_below(mark))
-
-  fn is_faded(mark: Mark?) -> Bool {
-    @chain is some(chain) and not (mark is some(it) and chain.has(it))
+  live chain = if @picked is some(mark) {
+    story.chain_below([mark])
+  } else {
+    story.chain_below(story.summit_needs)
   }
 
-  <div class="diagram" style.height="{@diagram.height}px">
+  fn leads_to_pick(line: Rope) -> Bool {
+    if line.to is some(knot) { @chain.has(knot.mark()) } else { @picked is none }
+  }
+
+  <div class="diagram" class.overview={@picked is none} style.height="{@diagram.height}px">
     <svg viewBox="0 0 100 {@diagram.height}" preserveAspectRatio="none" aria-hidden="true">
       <Faces diagram={@diagram}/>
       for i, line in @diagram.ropes key i {
         <path
           class="rope {line.from.team().name}"
-          class.faded={is_faded(line.to?.mark())}
+          class.faded={not leads_to_pick(line)}
           d={curve(line)}
         />
       }
@@ -32,7 +36,7 @@ pub view RopeDiagram(story: Story, edit picked: Mark?) {
     for knot in @diagram.knots key knot.mark().cell {
       <button
         class="team knot {knot.team().name}"
-        class.faded={is_faded(knot.mark())}
+        class.faded={@picked is not none and not @chain.has(knot.mark())}
         style.left="{knot.place.x}%"
         style.top="{knot.place.y}px"
         aria-pressed={@picked == knot.mark()}

@@ -43,7 +43,7 @@ pub view Summit(climb: Climb, has_guide: Bool, on.leave) {
     <section class="panel">
       <h3>"How you pulled each other up"</h3>
       <p class="muted">
-        "Each rope runs up from a report to a discovery that needed it. Pick one to follow its ropes down."
+        "A rope runs up from each report to the discoveries that needed it. Pick a height to trace it back."
       </p>
       <RopeDiagram story={@told} picked={edit @picked}/>
     </section>
