@@ -17,10 +17,18 @@ const max_drafts = 100
 // More heights than this in one exchange would be a chore to read out.
 const comfortable_news = 3
 
-pub fn generate(seed: Seed) -> Puzzle? {
-  var rng = random.new(seed.number())
+pub fn generate(seed: Seed) -> Puzzle? { first_accepted(seed.number(), seed.width()) }
+
+// Nothing but the seed goes into a puzzle, so both teams get the same one.
+pub proof fn same_seed_same_puzzle(a: Seed, b: Seed) {
+  require a.key() == b.key()
+  claim if generate(a) returns first and generate(b) returns second { first == second }
+}
+
+fn first_accepted(number: u64, width: Width) -> Puzzle? {
+  var rng = random.new(number)
   for _ in 0..max_drafts {
-    if draft(edit rng, seed.width()) is some(accepted) { return accepted }
+    if draft(edit rng, width) is some(accepted) { return accepted }
   }
 
   none
