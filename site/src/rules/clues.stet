@@ -73,11 +73,3 @@ pub fn Sheet.knowing(self, marks: [Mark]) -> Sheet {
 pub fn Sheet.marks(self) -> List<Mark> {
   @clues.filter_map(clue => if clue is :mark(mark) { mark } else { none })
 }
-
-pub fn Sheet.slopes(self) -> List<Slope> {
-  @clues.filter_map(clue => if clue is :slope(slope) { slope } else { none })
-}
-
-pub fn Sheet.ridges(self) -> List<Ridge> {
-  @clues.filter_map(clue => if clue is :ridge(ridge) { ridge } else { none })
-}

@@ -1,27 +1,26 @@
-// The four ways to cross off heights. Each returns the options that it leaves a cell, and claims
+// The ways to cross off heights. Each returns the options that it leaves a cell, and claims
 // that the cell's height in any mountain that's still possible is among them.
 import ./clues { Clue, Ridge, Total }
 import ./grid { Cell, Direction, Height, Heights, Width }
 import ./options { Chart, Options }
 
-pub spec fn is_possible(heights: Heights, chart: Chart, width: Width) -> Bool {
-  grid.is_mountain(heights, width) and options.allows(chart, heights, width)
+// Whether these heights make a mountain that includes the cell, and that the chart still allows.
+spec fn is_possible(heights: Heights, chart: Chart, cell: Cell, width: Width) -> Bool {
+  grid.is_mountain(heights, width)
+    and grid.is_on_map(cell, width)
+    and options.allows(chart, heights, width)
 }
 
 // A height that's settled elsewhere in a cell's row or column can't be used again.
 pub fn untaken(chart: Chart, cell: Cell, direction: Direction, width: Width) -> Options {
   claim every heights: Heights {
-    if is_possible(heights, chart, width) and grid.is_on_map(cell, width) {
-      options.has(result, heights[cell])
-    }
+    if is_possible(heights, chart, cell, width) { options.has(result, heights[cell]) }
   }
 
   var left = chart[cell]
   for position in 0..width {
     invariant every heights: Heights {
-      if is_possible(heights, chart, width) and grid.is_on_map(cell, width) {
-        options.has(left, heights[cell])
-      }
+      if is_possible(heights, chart, cell, width) { options.has(left, heights[cell]) }
     }
 
     other = grid.along(cell, direction, position)
@@ -38,17 +37,23 @@ pub fn untaken(chart: Chart, cell: Cell, direction: Direction, width: Width) -> 
 // A height that has no room in the rest of a line has to go in this cell.
 pub fn only_place(chart: Chart, cell: Cell, direction: Direction, width: Width) -> Options {
   claim every heights: Heights {
-    if is_possible(heights, chart, width) and grid.is_on_map(cell, width) {
-      options.has(result, heights[cell])
-    }
+    if is_possible(heights, chart, cell, width) { options.has(result, heights[cell]) }
   }
 
   elsewhere = room_elsewhere(chart, cell, direction, width)
   for height in 1..=width {
     if not options.has(elsewhere, height) {
+      // The height is somewhere in the line, so this is the cell that has it.
       prove every heights: Heights {
-        if is_possible(heights, chart, width) and grid.is_on_map(cell, width) {
-          grid.has_each_height(heights, width, cell, direction) and heights[cell] == height
+        if is_possible(heights, chart, cell, width) {
+          grid.has_each_height(heights, width, cell, direction)
+        }
+      }
+
+      prove every heights: Heights, position: grid.Index {
+        other = grid.along(cell, direction, position)
+        if is_possible(heights, chart, cell, width) and position < width and other != cell {
+          grid.is_on_map(other, width) and heights[other] != height
         }
       }
 
@@ -78,9 +83,7 @@ fn room_elsewhere(chart: Chart, cell: Cell, direction: Direction, width: Width) 
 
 pub fn by_clue(chart: Chart, cell: Cell, clue: Clue, width: Width) -> Options {
   claim every heights: Heights {
-    if is_possible(heights, chart, width)
-        and grid.is_on_map(cell, width)
-        and clue.is_true(heights, width) {
+    if is_possible(heights, chart, cell, width) and clue.is_true(heights, width) {
       options.has(result, heights[cell])
     }
   }
@@ -89,37 +92,42 @@ pub fn by_clue(chart: Chart, cell: Cell, clue: Clue, width: Width) -> Options {
     :mark(mark) if cell == mark.cell => options.only(mark.height)
     :slope(slope) if cell == slope.high => options.above_any(chart[slope.low])
     :slope(slope) if cell == slope.low => options.below_any(chart[slope.high])
-    :ridge(ridge) => fitting_total(chart, cell, ridge, width)
+    :ridge(ridge) => by_ridge(chart, cell, ridge, width)
     else => chart[cell]
   }
 }
 
 // The heights of `cell` with which the rest of a ridge can make up its total.
-fn fitting_total(chart: Chart, cell: Cell, ridge: Ridge, width: Width) -> Options {
+fn by_ridge(chart: Chart, cell: Cell, ridge: Ridge, width: Width) -> Options {
   claim every heights: Heights {
-    if is_possible(heights, chart, width)
-        and grid.is_on_map(cell, width)
-        and Clue.ridge(ridge).is_true(heights, width) {
+    if is_possible(heights, chart, cell, width) and Clue.ridge(ridge).is_true(heights, width) {
       options.has(result, heights[cell])
     }
   }
 
   if cell == ridge.first {
-    return fitting(chart, cell, ridge.second, ridge.third, ridge.total)
+    return heights_that_total(chart, cell, ridge.second, ridge.third, ridge.total)
   }
 
   if cell == ridge.second {
-    return fitting(chart, cell, ridge.first, ridge.third, ridge.total)
+    return heights_that_total(chart, cell, ridge.first, ridge.third, ridge.total)
   }
 
   if cell == ridge.third {
-    return fitting(chart, cell, ridge.first, ridge.second, ridge.total)
+    return heights_that_total(chart, cell, ridge.first, ridge.second, ridge.total)
   }
 
   chart[cell]
 }
 
-fn fitting(chart: Chart, cell: Cell, second: Cell, third: Cell?, total: Total) -> Options {
+// The order of a ridge makes no difference to its total, so this takes `cell` as the first.
+fn heights_that_total(
+  chart: Chart,
+  cell: Cell,
+  second: Cell,
+  third: Cell?,
+  total: Total,
+) -> Options {
   claim every height: Height {
     if options.has(chart[cell], height) and can_total(chart, cell, height, second, third, total) {
       options.has(result, height)
@@ -155,6 +163,7 @@ fn can_total(
   false
 }
 
+// Whether a ridge can have `height` at `cell` and `next` at `second`.
 fn completes(
   chart: Chart,
   cell: Cell,

@@ -20,11 +20,13 @@ test "each of many seeds has a puzzle, with clues that can be drawn" {
   made = puzzle_for("{each("", "great")} peak {each(0..25)}")
   width = made.width()
   expect made.north.marks() == made.south.marks() and made.north.marks().map(it => it.height) == [1]
-  for slope in made.north.slopes() { expect grid.neighbors(slope.low, width).has(slope.high) }
+  for clue in made.north.clues {
+    if clue is :slope(slope) { expect grid.neighbors(slope.low, width).has(slope.high) }
+  }
 
   var covered = Set<grid.Cell>()
-  for ridge in made.south.ridges() {
-    path = ridge.cells()
+  for clue in made.south.clues.filter(it => it is :ridge(_)) {
+    path = clue.cells()
     for i, cell in path {
       expect not covered.has(cell)
       expect i == 0 or grid.neighbors(path[i - 1], width).has(cell)

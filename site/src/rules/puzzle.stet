@@ -2,6 +2,7 @@
 import ./certainty
 import ./clues { Sheet, Team }
 import ./grid { Cell, Heights, Mark, Width }
+import ./options
 import ./relay
 import ./solver
 
@@ -31,6 +32,10 @@ const min_unlocks = 2
 
 // Returns none unless these sheets make a puzzle that needs both teams, again and again.
 pub fn accept(mountain: Heights, north: Sheet, south: Sheet) -> Puzzle? {
+  claim if result is some(made) {
+    made.mountain == mountain and made.north == north and made.south == south
+  }
+
   if north.width != south.width or not north.fits(mountain) or not south.fits(mountain) {
     return none
   }
@@ -50,6 +55,11 @@ pub fn accept(mountain: Heights, north: Sheet, south: Sheet) -> Puzzle? {
   // Neither player should begin by waiting for the other.
   opening = climb.exchanges[0]
   if opening.from_north == 0 or opening.from_south == 0 { return none }
+
+  // The solver left each cell one height, and never crossed off one that a fitting mountain has.
+  prove every cell: Cell {
+    if grid.is_on_map(cell, north.width) { options.sole(climb.chart[cell]) == mountain[cell] }
+  }
 
   Puzzle { mountain, north, south }
 }
