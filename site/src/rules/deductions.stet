@@ -50,13 +50,6 @@ pub fn only_place(chart: Chart, cell: Cell, direction: Direction, width: Width) 
         }
       }
 
-      prove every heights: Heights, position: grid.Index {
-        other = grid.along(cell, direction, position)
-        if is_possible(heights, chart, cell, width) and position < width and other != cell {
-          grid.is_on_map(other, width) and heights[other] != height
-        }
-      }
-
       return options.only(height)
     }
   }
