@@ -1,4 +1,4 @@
-import test_tabs { css, open_tab, wait }
+import test_tabs { BrowserTab, css, open_tab, wait }
 import ./players { join, square, write }
 
 with test_tabs
@@ -36,6 +36,24 @@ test "heights can be written, erased, undone and redone, and are there after a r
   tab.reload()
   expect tab.texts(css(".square .height")) == ["2", "1", "1"]
   expect square(tab, "A1") == "A1 is 2" and tab.is_visible("3 of 25 heights")
+}
+
+fn skyline(tab: BrowserTab) -> List<Text> {
+  [100, 150, 200, 250, 300].map(
+    n => tab.attribute(css(".relief polygon:nth-of-type({n})"), "points") else ""
+  )
+}
+
+test "a height tints its square, and the small mountain rises to match" {
+  tab = join("north")
+  flat = skyline(tab)
+  for (cell, height) in [("B2", 4), ("C3", 5), ("D4", 3)] { write(tab, cell, height) }
+  expect tab.attribute(css("#cell-B2"), "data-band") == "4"
+  expect tab.attribute(css("#cell-C3"), "data-band") == "6"
+  wait(1s)
+  risen = skyline(tab)
+  tab.reload()
+  expect risen != flat and risen == skyline(tab)
 }
 
 test "base camp can't be written over" {

@@ -23,6 +23,14 @@ test "a height that north proves reaches south's map" {
     and south.texts(css(".turn.north li")) == ["B3 is 1, glacier"]
 }
 
+test "the newest turn is on top, and the map shows who reported each height" {
+  tab = join("north")
+  players.report(tab, "B3")
+  hear(tab, "C4 is 1, cricket")
+  expect tab.texts(css(".turn .eyebrow")) == ["South says", "You say"]
+  expect tab.count(css("#cell-B3 .north, #cell-C4 .south, #cell-D2 .camp")) == 3
+}
+
 test "undo doesn't take back a report" {
   tab = join("north")
   write(tab, "B3", 1)

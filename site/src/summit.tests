@@ -45,6 +45,18 @@ test "picking a discovery shows what it needed and what it led to" {
   expect tab.count(css(".faded")) == 0
 }
 
+test "a rope runs from the knot of a report to the knot of what it unlocked" {
+  tab = at_summit()
+  tab.click("D3 is 2")
+  (from, to) =
+    (tab.attribute("D4 is 3", "style") else "", tab.attribute("D3 is 2", "style") else "")
+  expect from.contains("82%")
+    and from.contains("268px")
+    and to.contains("23%")
+    and to.contains("208px")
+  expect tab.attribute(css(".rope.south:not(.faded)"), "d") == "M 82 268 C 50 268 50 208 23 208"
+}
+
 test "whoever finishes first can go back and help the other up" {
   tab = at_summit()
   expect tab.has_text(role(:status), "South may still need you.")

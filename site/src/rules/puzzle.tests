@@ -44,3 +44,9 @@ test "a false clue is refused, and so is a clue on the wrong sheet" {
   expect not is_accepted(north_clues + [slope("B1", "A1")], south_clues)
   expect not is_accepted(south_clues, north_clues)
 }
+
+test "the flag goes on the highest cell that's nearest the middle" {
+  made =
+    accept(mountain, Sheet { width: 5, clues: north_clues }, Sheet { width: 5, clues: south_clues })
+  expect made?.summit() == helpers.at("C3")
+}
