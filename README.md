@@ -43,6 +43,8 @@ The proofs are about calls that return. None of them says that a search ends, or
 - A report is one exact height. Its call word comes from the seed, so the other device can catch a
   slip, a different seed or two players on one face. It isn't a secret from someone who reads the
   code or opens the other face.
+- Only a seed's letters and digits count, in any script and with their accents. Emoji and invisible
+  characters don't. ß and ss are different letters, and so are the Turkish ı and i.
 - "Proved" means that no other height is possible, and not just that the solver found it. A guess is
   refused in the same words whether it's right or wrong.
 - The summit can't know how a person really reasoned. It shows reports that were enough for each

@@ -39,6 +39,13 @@ test "a seed in another alphabet opens its mountain" {
   expect tab.texts(css("h1")) == ["富士山 écrins"]
 }
 
+test "an emoji in a seed doesn't change its mountain" {
+  tab = open_tab("/")
+  tab.type("Seed", each("peak", "🏔\u{fe0f} peak"))
+  tab.click("Climb the north face")
+  expect tab.texts(css("h1")) == ["peak"] and tab.count(css("#cell-E1 .camp")) == 1
+}
+
 test "a damaged save is ignored, and a false report in one is dropped" {
   tab = players.join("north")
   false_report = Report { from: :south, mark: helpers.mark("A1", 5) }

@@ -25,6 +25,14 @@ pub proof fn same_seed_same_puzzle(a: Seed, b: Seed) {
   claim if generate(a) returns first and generate(b) returns second { first == second }
 }
 
+// The same, starting from what the two friends typed.
+pub proof fn same_letters_same_puzzle(typed: Str, retyped: Str) {
+  require seed.letters_and_digits(typed) == seed.letters_and_digits(retyped)
+  claim if seed.parse(typed) returns some(a) and seed.parse(retyped) returns some(b) {
+    if generate(a) returns first and generate(b) returns second { first == second }
+  }
+}
+
 fn first_accepted(number: u64, width: Width) -> Puzzle? {
   var rng = random.new(number)
   for _ in 0..max_drafts {

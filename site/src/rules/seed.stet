@@ -4,22 +4,57 @@ import random { Rng }
 import unicode
 import ./grid { Width }
 
-// A seed is often read aloud, so capitals, spaces and punctuation make no difference to it.
-pub type Seed { words: List<Text> }
+// A seed is often read aloud, so capitals, spaces and punctuation make no difference to it, and nor
+// does anything that can't be seen. `spelling` is all that's left of the text without them.
+pub type Seed { pub readonly spelling: Text, words: List<Text> }
 
 // Returns none if there are no letters or digits in the text.
 pub fn parse(text: Str) -> Seed? {
-  var spaced = ""
-  for letter in unicode.nfc(unicode.lower(text)).chars {
-    spaced.push_char(if unicode.is_word_char(letter) and letter != '_' { letter } else { ' ' })
+  claim (result is none) == letters_and_digits(text).is_empty()
+  claim if result is some(made) { made.spelling == letters_and_digits(text) }
+
+  var spelling = "", spaced = ""
+  var is_in_word = false
+  for letter in text.chars {
+    invariant spelling + spelled(utf8_chars(_rest), is_in_word) == letters_and_digits(text)
+
+    // An emoji often ends in one of these, which Unicode files with the accents.
+    if unicode.is_default_ignorable(letter) { continue }
+    if not is_accent(letter) { is_in_word = is_letter_or_digit(letter) }
+    if is_in_word { spelling.push_char(letter) }
+    spaced.push_char(if is_in_word { letter } else { ' ' })
   }
 
-  words: List<Text> = spaced.words().list().map(word => "{word}")
-  if words.is_empty() { none } else { Seed { words } }
+  if spelling.is_empty() { return none }
+  Seed { spelling, words: spaced.words().list().map(word => unicode.nfc(unicode.lower(word))) }
 }
 
-// Two seeds name the same mountain if they have the same key.
-pub fn Seed.key(self) -> Text { @words.join("") }
+// A text's visible letters and digits, in any script, with the accents that are on them.
+pub spec fn letters_and_digits(text: Str) -> [u8] { spelled(utf8_chars(text), false) }
+
+spec fn spelled(codes: [Int], is_in_word: Bool) -> [u8] {
+  code = codes.first() else return []
+  letter = Char.of(code) else return []
+  if unicode.is_default_ignorable(letter) { return spelled(codes[1..], is_in_word) }
+  if (is_accent(letter) and is_in_word) or (not is_accent(letter) and is_letter_or_digit(letter)) {
+    return "{letter}".bytes + spelled(codes[1..], true)
+  }
+
+  spelled(codes[1..], false)
+}
+
+fn is_letter_or_digit(letter: Char) -> Bool {
+  unicode.is_letter(letter) or unicode.category(letter) is :decimal_number | :letter_number
+}
+
+// Many scripts write their vowels this way. It leaves out the box round a keycap emoji's digit.
+fn is_accent(letter: Char) -> Bool { unicode.category(letter) is :nonspacing_mark | :spacing_mark }
+
+// Two seeds name the same mountain if they have the same key. Folding is for Greek, where the small
+// form of Σ depends on whether a space follows it.
+pub fn Seed.key(self) -> Text {
+  unicode.nfc(unicode.fold_simple(unicode.nfc(unicode.lower(@spelling))))
+}
 
 pub fn Seed.slug(self) -> Text { @words.join("-") }
 pub fn Seed.phrase(self) -> Text { @words.join(" ") }
@@ -43,10 +78,8 @@ const landforms: List<Text> = [
 
 // Makes up a seed such as "silent horn 42".
 pub fn invent(edit rng: Rng, is_great: Bool) -> Seed {
-  words = [
-    moods[rng.below(moods.size)],
-    landforms[rng.below(landforms.size)],
-    "{rng.between(10, 99)}",
-  ]
-  Seed { words: if is_great { ["great"] + words } else { words } }
+  mood = moods[rng.below(moods.size)]
+  landform = landforms[rng.below(landforms.size)]
+  parse("{if is_great { "great" } else { "" }} {mood} {landform} {rng.between(10, 99)}")
+    else panic("it has letters")
 }

@@ -6,7 +6,59 @@ test "a seed is the same however it's spelled out" {
   expect seed(text).number() == seed("silent horn 42").number()
 }
 
+test "an emoji, a stray accent or a character that can't be seen isn't part of a seed" {
+  text = each(
+    "🏔\u{fe0f} peak",
+    "peak🏔\u{fe0f}",
+    "#\u{fe0f}\u{20e3}peak",
+    "❤\u{fe0f}\u{200d}🔥 peak",
+    "\u{301}peak =\u{338}",
+    "pe\u{fe0f}a\u{ad}k",
+    "\u{3164}peak",
+  )
+  expect seed(text).key() == "peak" and seed(text).phrase() == "peak"
+}
+
+expect seed("peak 1\u{fe0f}\u{20e3}").key() == "peak1"
+expect seed("🏔\u{fe0f} great peak").width() == 6
+expect parse("🏔\u{fe0f}") is none
+
+test "a space or a capital doesn't change a Greek seed" {
+  expect seed(each("ΑΓΙΟΣ ΟΡΟΣ", "ΑΓΙΟΣΟΡΟΣ", "αγιος ορος", "αγιοσορος")).key() == "αγιοσοροσ"
+}
+
+test "every character either shows in a seed and counts, or does neither" {
+  set_time_limit(120s)
+
+  // Unicode has nothing but Han characters, private ones and gaps in its other planes.
+  plane = each(0, 1, 14)
+  for code in plane * 0x10000..(plane + 1) * 0x10000 {
+    letter = Char.of(code) else continue
+    alone = seed("{letter} peak")
+    is_spelled = unicode.category(letter).label is "Lu" | "Ll" | "Lt" | "Lm" | "Lo" | "Nd" | "Nl"
+      and not unicode.is_default_ignorable(letter)
+    expect (alone.key() != "peak") == is_spelled and (alone.phrase() != "peak") == is_spelled
+
+    // A partner gets the seed from its title or its link.
+    within = seed("a{letter}b")
+    expect seed(within.phrase()).key() == within.key() and seed(within.slug()).key() == within.key()
+  }
+}
+
+test "a letter and its capital make the same seed" {
+  set_time_limit(120s)
+  for code in 0..0x20000 {
+    letter = Char.of(code) else continue
+    capital = unicode.upper_char(letter)
+
+    // Turkish pairs I with ı, but other languages pair it with i.
+    if capital == letter or letter == 'ı' { continue }
+    expect seed("a{capital}b").key() == seed("a{letter}b").key()
+  }
+}
+
 test "seeds in any alphabet are told apart" {
+  expect seed("कि").key() != seed("का").key() and seed("écrins").key() != seed("ecrins").key()
   expect seed("富士山").key() != seed("阿蘇山").key()
   expect seed("Écrins").key() == seed("e\u{301}crins").key()
 }
