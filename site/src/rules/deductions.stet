@@ -1,5 +1,6 @@
-// The ways to cross off heights. Each returns the options that it leaves a cell, and claims
-// that the cell's height in any mountain that's still possible is among them.
+// The ways to cross off heights. Each returns the options that it leaves a cell. It claims that the
+// cell's height in any mountain that's still possible is among them, and that it has crossed off
+// all that its rule can.
 import ./clues { Clue, Ridge, Total }
 import ./grid { Cell, Direction, Height, Heights, Width }
 import ./options { Chart, Options }
@@ -11,10 +12,87 @@ spec fn is_possible(heights: Heights, chart: Chart, cell: Cell, width: Width) ->
     and options.allows(chart, heights, width)
 }
 
+// Whether another cell of this line has been settled at this height.
+pub spec fn is_taken(
+  chart: Chart,
+  cell: Cell,
+  direction: Direction,
+  width: Width,
+  height: Height,
+) -> Bool {
+  any position in 0..width {
+    other = grid.along(cell, direction, position)
+    other != cell and options.sole(chart[other]) == height
+  }
+}
+
+// Whether another cell of this line could still have this height.
+pub spec fn has_other_place(
+  chart: Chart,
+  cell: Cell,
+  direction: Direction,
+  width: Width,
+  height: Height,
+) -> Bool {
+  any position in 0..width {
+    other = grid.along(cell, direction, position)
+    other != cell and options.has(chart[other], height)
+  }
+}
+
+// Whether the rest of a clue's cells have options that would make it true, if `cell` had this
+// height.
+pub spec fn can_meet(chart: Chart, cell: Cell, height: Height, clue: Clue) -> Bool {
+  match clue {
+    :mark(mark) if cell == mark.cell => height == mark.height
+    :slope(slope) if cell == slope.high => any low in 1..height {
+      options.has(chart[slope.low], low)
+    }
+    :slope(slope) if cell == slope.low => any high in height + 1..=grid.max_width {
+      options.has(chart[slope.high], high)
+    }
+    :ridge(ridge) if cell == ridge.first =>
+      can_add_up(chart, cell, height, ridge.second, ridge.third, ridge.total)
+    :ridge(ridge) if cell == ridge.second =>
+      can_add_up(chart, cell, height, ridge.first, ridge.third, ridge.total)
+    :ridge(ridge) if cell == ridge.third =>
+      can_add_up(chart, cell, height, ridge.first, ridge.second, ridge.total)
+    else => true
+  }
+}
+
+spec fn can_add_up(
+  chart: Chart,
+  cell: Cell,
+  height: Height,
+  second: Cell,
+  third: Cell?,
+  total: Total,
+) -> Bool {
+  any next: Height {
+    options.has(chart[second], next)
+      and (next != height or not grid.are_in_line(cell, second))
+      and if third is some(last) {
+        rest = total - height - next
+        1 <= rest <= grid.max_width
+          and options.has(chart[last], rest)
+          and (rest != height or not grid.are_in_line(cell, last))
+          and (rest != next or not grid.are_in_line(second, last))
+      } else {
+        height + next == total
+      }
+  }
+}
+
 // A height that's settled elsewhere in a cell's row or column can't be used again.
 pub fn untaken(chart: Chart, cell: Cell, direction: Direction, width: Width) -> Options {
   claim every heights: Heights {
     if is_possible(heights, chart, cell, width) { options.has(result, heights[cell]) }
+  }
+
+  claim every height: Height {
+    options.has(result, height)
+      == (options.has(chart[cell], height) and not is_taken(chart, cell, direction, width, height))
   }
 
   var left = chart[cell]
@@ -38,6 +116,12 @@ pub fn untaken(chart: Chart, cell: Cell, direction: Direction, width: Width) -> 
 pub fn only_place(chart: Chart, cell: Cell, direction: Direction, width: Width) -> Options {
   claim every heights: Heights {
     if is_possible(heights, chart, cell, width) { options.has(result, heights[cell]) }
+  }
+
+  claim every height in 1..=width {
+    if not has_other_place(chart, cell, direction, width, height) {
+      options.sole(result) is not none
+    }
   }
 
   elsewhere = room_elsewhere(chart, cell, direction, width)
@@ -65,6 +149,10 @@ fn room_elsewhere(chart: Chart, cell: Cell, direction: Direction, width: Width) 
     }
   }
 
+  claim every height: Height {
+    if options.has(result, height) { has_other_place(chart, cell, direction, width, height) }
+  }
+
   var room = options.nothing
   for position in 0..width {
     other = grid.along(cell, direction, position)
@@ -79,6 +167,10 @@ pub fn by_clue(chart: Chart, cell: Cell, clue: Clue, width: Width) -> Options {
     if is_possible(heights, chart, cell, width) and clue.is_true(heights, width) {
       options.has(result, heights[cell])
     }
+  }
+
+  claim every height: Height {
+    if options.has(result, height) { can_meet(chart, cell, height, clue) }
   }
 
   match clue {
@@ -96,6 +188,10 @@ fn by_ridge(chart: Chart, cell: Cell, ridge: Ridge, width: Width) -> Options {
     if is_possible(heights, chart, cell, width) and Clue.ridge(ridge).is_true(heights, width) {
       options.has(result, heights[cell])
     }
+  }
+
+  claim every height: Height {
+    if options.has(result, height) { can_meet(chart, cell, height, :ridge(ridge)) }
   }
 
   if cell == ridge.first {
@@ -122,9 +218,9 @@ fn heights_that_total(
   total: Total,
 ) -> Options {
   claim every height: Height {
-    if options.has(chart[cell], height) and can_total(chart, cell, height, second, third, total) {
-      options.has(result, height)
-    }
+    options.has(result, height)
+      == (options.has(chart[cell], height)
+        and can_add_up(chart, cell, height, second, third, total))
   }
 
   var left = chart[cell]
@@ -145,9 +241,7 @@ fn can_total(
   third: Cell?,
   total: Total,
 ) -> Bool {
-  claim every next: Height {
-    if completes(chart, cell, height, second, next, third, total) { result }
-  }
+  claim result == can_add_up(chart, cell, height, second, third, total)
 
   for next in 1..grid.max_width + 1 {
     if completes(chart, cell, height, second, next, third, total) { return true }

@@ -48,6 +48,10 @@ pub fn sole(options: Options) -> Height? {
     every other: Height { has(options, other) == (other == height) }
   }
 
+  claim if result is none and options != nothing {
+    any low: Height, high: Height { low < high and has(options, low) and has(options, high) }
+  }
+
   match options {
     2 => 1
     4 => 2
@@ -65,6 +69,12 @@ pub fn above_any(options: Options) -> Options {
     if has(options, low) and low < high { has(result, high) }
   }
 
+  claim every high: Height {
+    if has(result, high) {
+      any low in 1..high { has(options, low) }
+    }
+  }
+
   ((options << 1) | (options <<% 2) | (options <<% 3) | (options <<% 4) | (options <<% 5))
     & up_to(grid.max_width)
 }
@@ -73,6 +83,12 @@ pub fn above_any(options: Options) -> Options {
 pub fn below_any(options: Options) -> Options {
   claim every low: Height, high: Height {
     if has(options, high) and low < high { has(result, low) }
+  }
+
+  claim every low: Height {
+    if has(result, low) {
+      any high in low + 1..=grid.max_width { has(options, high) }
+    }
   }
 
   ((options >> 1) | (options >> 2) | (options >> 3) | (options >> 4) | (options >> 5))
@@ -89,6 +105,13 @@ pub fn list(options: Options) -> List<Height> {
 }
 
 pub fn blank_chart(width: Width) -> Chart { [up_to(width); grid.max_cells] }
+
+// Whether `after` has no height that `before` had crossed off.
+pub spec fn is_within(after: Chart, before: Chart) -> Bool {
+  every cell: Cell, height: Height {
+    if has(after[cell], height) { has(before[cell], height) }
+  }
+}
 
 // Whether a chart has ruled out none of these heights.
 pub spec fn allows(chart: Chart, heights: Heights, width: Width) -> Bool {

@@ -2,7 +2,7 @@
 // guesses, so it stalls when no single rule can cross off any more.
 import ./clues { Clue, Sheet }
 import ./deductions
-import ./grid { Cell, Direction, Heights, Mark, Width }
+import ./grid { Cell, Direction, Height, Heights, Mark, Width }
 import ./options { Chart, Options }
 
 pub type Reason = taken(Direction) | only_place(Direction) | clue(Clue)
@@ -26,19 +26,69 @@ pub spec fn is_from(move: Move, sheet: Sheet) -> Bool {
   if move.reason is :clue(clue) { sheet.clues.has(clue) } else { true }
 }
 
+// Whether a move has nothing left to cross off.
+pub spec fn is_spent(move: Move, chart: Chart, width: Width) -> Bool {
+  left = chart[move.cell]
+  match move.reason {
+    :taken(direction) => every height: Height {
+      if options.has(left, height) {
+        not deductions.is_taken(chart, move.cell, direction, width, height)
+      }
+    }
+    :only_place(direction) => every height in 1..=width {
+      if not deductions.has_other_place(chart, move.cell, direction, width, height) {
+        left == options.nothing or options.sole(left) is not none
+      }
+    }
+    :clue(clue) => every height: Height {
+      if options.has(left, height) { deductions.can_meet(chart, move.cell, height, clue) }
+    }
+  }
+}
+
+// Whether a move is about one of a clue's own cells, or about a line through a cell of the map.
+pub spec fn is_allowed(move: Move, sheet: Sheet) -> Bool {
+  if move.reason is :clue(clue) {
+    sheet.clues.has(clue) and clue.cells().has(move.cell)
+  } else {
+    grid.is_on_map(move.cell, sheet.width)
+  }
+}
+
+// Whether no move that the sheet allows would help.
+pub spec fn is_stalled(chart: Chart, sheet: Sheet) -> Bool {
+  every move: Move {
+    if is_allowed(move, sheet) { is_spent(move, chart, sheet.width) }
+  }
+}
+
 // Lists every move that a sheet allows.
 pub fn moves_for(sheet: Sheet) -> List<Move> {
   claim every move in result { is_from(move, sheet) }
+  claim every move: Move {
+    if is_allowed(move, sheet) { result.has(move) }
+  }
+
   claim every heights: Heights {
     if sheet.fits(heights) { are_fair(result, heights, sheet.width) }
   }
 
   var moves = List<Move>()
-  for clue in sheet.clues {
+  for done, clue in sheet.clues {
+    invariant every earlier in sheet.clues[..done] {
+      every cell in earlier.cells() { moves.has(Move { cell, reason: :clue(earlier) }) }
+    }
+
     for cell in clue.cells() { moves.push(Move { cell, reason: :clue(clue) }) }
   }
 
-  for cell in grid.cells(sheet.width) {
+  cells = grid.cells(sheet.width)
+  for done, cell in cells {
+    invariant every earlier in cells[..done], direction: Direction {
+      moves.has(Move { cell: earlier, reason: :taken(direction) })
+        and moves.has(Move { cell: earlier, reason: :only_place(direction) })
+    }
+
     for direction in Direction.all {
       moves.push(Move { cell, reason: :taken(direction) })
       moves.push(Move { cell, reason: :only_place(direction) })
@@ -55,6 +105,9 @@ pub fn settle(edit chart: Chart, moves: [Move], width: Width) {
       options.allows(chart, heights, width)
     }
   }
+
+  claim every move in moves { is_spent(move, chart, width) }
+  claim options.is_within(chart, old chart)
 
   var has_changed = true
   while has_changed {
@@ -73,6 +126,9 @@ pub fn make(edit chart: Chart, move: Move, width: Width) -> ignorable Bool {
     }
   }
 
+  claim if not result { chart == old chart and is_spent(move, chart, width) }
+  claim options.is_within(chart, old chart)
+
   before = chart[move.cell]
   chart[move.cell] = options.both(before, permitted(chart, move, width))
   chart[move.cell] != before
@@ -85,6 +141,9 @@ pub fn solve(sheet: Sheet) -> Chart {
     if sheet.fits(heights) { options.allows(result, heights, sheet.width) }
   }
 
+  // It stops only when no move helps.
+  claim is_stalled(result, sheet)
+
   var chart = options.blank_chart(sheet.width)
   settle(edit chart, moves_for(sheet), sheet.width)
   chart
@@ -92,6 +151,11 @@ pub fn solve(sheet: Sheet) -> Chart {
 
 // Lists the cells that have just one height left.
 pub fn settled_marks(chart: Chart, width: Width) -> List<Mark> {
+  claim every mark: Mark {
+    result.has(mark)
+      == (grid.is_on_map(mark.cell, width) and options.sole(chart[mark.cell]) == mark.height)
+  }
+
   grid.cells(width)
     .filter_map(cell => options.sole(chart[cell]).map(height => Mark { cell, height }))
 }
