@@ -66,6 +66,13 @@ pub fn Sheet.fits(self, heights: Heights) -> Bool {
   grid.is_mountain(heights, @width) and @clues.all(clue => clue.is_true(heights, @width))
 }
 
+// Whether every clue is about cells that are on the map.
+pub spec fn Sheet.is_on_map(self) -> Bool {
+  every clue in @clues {
+    every cell in clue.cells() { grid.is_on_map(cell, @width) }
+  }
+}
+
 pub fn Sheet.knowing(self, marks: [Mark]) -> Sheet {
   Sheet { width: @width, clues: @clues + marks.map(mark => Clue.mark(mark)) }
 }

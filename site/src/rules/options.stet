@@ -96,6 +96,8 @@ pub fn below_any(options: Options) -> Options {
 }
 
 pub fn list(options: Options) -> List<Height> {
+  claim every height: Height { result.has(height) == has(options, height) }
+
   var heights = List<Height>()
   for height in 1..=grid.max_width {
     if has(options, height) { heights.push(height) }

@@ -1,7 +1,7 @@
 // A mountain and its two sheets. `accept` is the only way to make one.
 import ./certainty
 import ./clues { Sheet, Team }
-import ./grid { Cell, Heights, Mark, Width }
+import ./grid { Cell, Height, Heights, Mark, Width }
 import ./options
 import ./relay
 import ./solver
@@ -21,12 +21,32 @@ pub type Puzzle {
   claim solver.is_complete(relay.play(@north, @south).chart, @north.width)
   claim relay.play(@north, @south).exchanges.size >= 3
   claim every team: Team { relay.play(@north, @south).unlocks(team) >= 2 }
+  // Even a player who outthinks the solver needs a partner.
+  claim fits_another(@north, @mountain) and fits_another(@south, @mountain)
+  claim has_open_cell(@north) and has_open_cell(@south)
   // Nobody has to guess, since no other mountain fits both sheets.
   claim every other: Heights, cell: Cell {
     if @north.fits(other) and @south.fits(other) and grid.is_on_map(cell, @north.width) {
       other[cell] == @mountain[cell]
     }
   }
+
+spec fn fits_another(sheet: Sheet, mountain: Heights) -> Bool {
+  any other: Heights, cell: Cell {
+    sheet.fits(other) and grid.is_on_map(cell, sheet.width) and other[cell] != mountain[cell]
+  }
+}
+
+// Whether the solver, with no move left to make, still has two heights for some cell.
+spec fn has_open_cell(sheet: Sheet) -> Bool {
+  chart = solver.solve(sheet)
+  solver.is_stalled(chart, sheet) and any cell: Cell, low: Height, high: Height {
+    grid.is_on_map(cell, sheet.width)
+      and low < high
+      and options.has(chart[cell], low)
+      and options.has(chart[cell], high)
+  }
+}
 
 const min_unlocks = 2
 
@@ -68,6 +88,8 @@ fn stalls(sheet: Sheet) -> Bool { not solver.is_complete(solver.solve(sheet), sh
 
 // A person may be cleverer than the solver, so each sheet must really fit another mountain too.
 fn leaves_doubt(sheet: Sheet, mountain: Heights) -> Bool {
+  claim if sheet.fits(mountain) { result == fits_another(sheet, mountain) }
+
   grid.cells(sheet.width)
     .any(cell => not certainty.is_proved(sheet, Mark { cell, height: mountain[cell] }))
 }
