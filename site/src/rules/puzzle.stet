@@ -21,6 +21,10 @@ pub type Puzzle {
   claim solver.is_complete(relay.play(@north, @south).chart, @north.width)
   claim relay.play(@north, @south).exchanges.size >= 3
   claim every team: Team { relay.play(@north, @south).unlocks(team) >= 2 }
+  claim relay.play(@north, @south).exchanges[1..].count(it => it.from_north > 0) >= 2
+  claim relay.play(@north, @south).exchanges[1..].count(it => it.from_south > 0) >= 2
+  // Neither player begins by waiting for the other.
+  claim can_open(@north, @south) and can_open(@south, @north)
   // Even a player who outthinks the solver needs a partner.
   claim fits_another(@north, @mountain) and fits_another(@south, @mountain)
   claim has_open_cell(@north) and has_open_cell(@south)
@@ -45,6 +49,15 @@ spec fn has_open_cell(sheet: Sheet) -> Bool {
       and low < high
       and options.has(chart[cell], low)
       and options.has(chart[cell], high)
+  }
+}
+
+// Whether the solver gets a height from this sheet alone that it can't get from the partner's.
+spec fn can_open(sheet: Sheet, partner: Sheet) -> Bool {
+  any cell: Cell {
+    grid.is_on_map(cell, sheet.width)
+      and options.sole(solver.solve(sheet)[cell]) is not none
+      and options.sole(solver.solve(partner)[cell]) is none
   }
 }
 

@@ -40,6 +40,27 @@ test "sheets that finish after just two exchanges are refused" {
   expect accept(mountain, north, south) is none
 }
 
+test "sheets are refused if one team has nothing to report at the start" {
+  (idle, slopes, ridges) = each(
+    (
+      Team.north,
+      north_clues.filter(it => it != slope("A1", "B1")) + [slope("C1", "D1")],
+      south_clues + [ridge("B1 B2 B3", 8)],
+    ),
+    (
+      Team.south,
+      north_clues + [slope("C4", "C5")],
+      south_clues.filter(it => it != ridge("D4 C4", 4)) + [ridge("A3 B3", 5)],
+    ),
+  )
+  (north, south) = (Sheet { width: 5, clues: slopes }, Sheet { width: 5, clues: ridges })
+  climb = relay.play(north, south)
+  expect leaves_doubt(north, mountain) and leaves_doubt(south, mountain)
+  expect solver.is_complete(climb.chart, 5) and Team.all.all(team => climb.unlocks(team) >= 2)
+  expect Team.all.filter(team => climb.exchanges[0].news_from(team) == 0) == [idle]
+  expect accept(mountain, north, south) is none
+}
+
 test "a false clue is refused, and so is a clue on the wrong sheet" {
   expect not is_accepted(north_clues + [slope("B1", "A1")], south_clues)
   expect not is_accepted(south_clues, north_clues)

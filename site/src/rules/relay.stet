@@ -19,6 +19,9 @@ pub fn play(north: Sheet, south: Sheet) -> Relay {
     }
   }
 
+  claim if result.exchanges.first() is some(opening) { is_opening(opening, north, south) }
+  claim every exchange in result.exchanges { exchange.from_north + exchange.from_south > 0 }
+
   width = north.width
   north_moves = solver.moves_for(north)
   south_moves = solver.moves_for(south)
@@ -31,6 +34,12 @@ pub fn play(north: Sheet, south: Sheet) -> Relay {
       }
     }
 
+    invariant if exchanges.first() is some(opening) {
+      is_opening(opening, north, south)
+    } else {
+      north_chart == options.blank_chart(width) and south_chart == options.blank_chart(width)
+    }
+
     solver.settle(edit north_chart, north_moves, width)
     solver.settle(edit south_chart, south_moves, width)
     from_north = tell(north_chart, edit south_chart)
@@ -40,11 +49,30 @@ pub fn play(north: Sheet, south: Sheet) -> Relay {
   }
 }
 
+// Whether each team has news just if, working alone, it settles a cell that the other doesn't.
+spec fn is_opening(exchange: Exchange, north: Sheet, south: Sheet) -> Bool {
+  (exchange.from_north > 0) == has_news(solver.solve(north), solver.solve(south))
+    and (exchange.from_south > 0) == has_news(solver.solve(south), solver.solve(north))
+}
+
+// Whether the speaker has settled a cell that the listener hasn't.
+spec fn has_news(speaker: Chart, listener: Chart) -> Bool {
+  any cell: Cell { is_news(speaker, listener, cell) }
+}
+
+spec fn is_news(speaker: Chart, listener: Chart, cell: Cell) -> Bool {
+  options.sole(speaker[cell]) is not none and options.sole(listener[cell]) is none
+}
+
 // Passes on the speaker's settled heights, and returns how many were news to the listener.
 fn tell(speaker: Chart, edit listener: Chart) -> Size {
   claim every cell: Cell {
-    listener[cell] == speaker[cell] or listener[cell] == (old listener)[cell]
+    listener[cell]
+      == if is_news(speaker, old listener, cell) { speaker[cell] } else { (old listener)[cell] }
   }
+
+  claim result == range_list(0, grid.max_cells).count(cell => is_news(speaker, old listener, cell))
+  claim (result > 0) == has_news(speaker, old listener)
 
   var news = 0
   for cell, left in speaker {

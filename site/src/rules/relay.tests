@@ -1,4 +1,5 @@
-import ./helpers { at, cairn, slope }
+import ./grid { Mark }
+import ./helpers { at, cairn, puzzle_for, slope }
 
 // South's cairn starts north's slope, and north's answer starts south's.
 test "heights go back and forth until neither team has news" {
@@ -14,4 +15,31 @@ test "what both teams prove for themselves isn't exchanged" {
   sheet = Sheet { width: 4, clues: [cairn("A1", 2), slope("B1", "A1")] }
   expect play(sheet, sheet).exchanges.is_empty()
   expect play(sheet, sheet).unlocks(:north) == 0
+}
+
+// The heights that a team gets from its sheet and what it has heard, starting afresh each time.
+fn worked_out(sheet: Sheet, heard: [Mark]) -> List<Mark> {
+  solver.settled_marks(solver.solve(sheet.knowing(heard)), sheet.width)
+}
+
+test "the exchanges are those of two teams who pass each other lists of heights" {
+  set_time_limit(120s)
+  made = puzzle_for("{each("", "great")} peak {each(0..5)}")
+  var told_north = List<Mark>(), told_south = List<Mark>()
+  var expected = List<Exchange>()
+  loop {
+    (north, south) = (worked_out(made.north, told_north), worked_out(made.south, told_south))
+    from_north = north.filter(it => not south.has(it))
+    from_south = south.filter(it => not north.has(it))
+    if from_north.is_empty() and from_south.is_empty() {
+      expect north == made.marks() and south == made.marks()
+      break
+    }
+
+    expected.push(Exchange { from_north: from_north.size, from_south: from_south.size })
+    told_south.append(from_north)
+    told_north.append(from_south)
+  }
+
+  expect play(made.north, made.south).exchanges == expected
 }

@@ -65,9 +65,7 @@ pub spec fn is_stalled(chart: Chart, sheet: Sheet) -> Bool {
 // Lists every move that a sheet allows.
 pub fn moves_for(sheet: Sheet) -> List<Move> {
   claim every move in result { is_from(move, sheet) }
-  claim every move: Move {
-    if is_allowed(move, sheet) { result.has(move) }
-  }
+  claim every move: Move { result.has(move) == is_allowed(move, sheet) }
 
   claim every heights: Heights {
     if sheet.fits(heights) { are_fair(result, heights, sheet.width) }
@@ -108,6 +106,9 @@ pub fn settle(edit chart: Chart, moves: [Move], width: Width) {
 
   claim every move in moves { is_spent(move, chart, width) }
   claim options.is_within(chart, old chart)
+  claim every cell: Cell {
+    if every move in moves { move.cell != cell } { chart[cell] == (old chart)[cell] }
+  }
 
   var has_changed = true
   while has_changed {
@@ -143,6 +144,11 @@ pub fn solve(sheet: Sheet) -> Chart {
 
   // It stops only when no move helps.
   claim is_stalled(result, sheet)
+  claim every cell: Cell {
+    if sheet.is_on_map() and not grid.is_on_map(cell, sheet.width) {
+      result[cell] == options.up_to(sheet.width)
+    }
+  }
 
   var chart = options.blank_chart(sheet.width)
   settle(edit chart, moves_for(sheet), sheet.width)
