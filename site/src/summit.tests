@@ -71,6 +71,14 @@ test "whoever finishes first can go back and help the other up" {
   expect account(tab).contains("South's way to the top rests on")
 }
 
+test "the partner needs the right reports, however few" {
+  tab = at_summit()
+  tab.click("Back to the radio")
+  for call in ["E2 is 5", "B2 is 4"] { tab.click("Report {call}") }
+  tab.click("See the summit")
+  expect tab.count(css(".waiting")) == 0 and tab.texts(css("dd"))[..2] == ["4", "5"]
+}
+
 test "keys don't change the map from the summit, which is still there after a reload" {
   tab = at_summit()
   tab.press("backspace")

@@ -2,7 +2,7 @@
 import json { Json }
 import ./certainty
 import ./clues { Sheet, Team }
-import ./grid { Cell, Mark, Width }
+import ./grid { Cell, Heights, Mark, Width }
 import ./hints { Hint }
 import ./options
 import ./puzzle { Puzzle }
@@ -58,6 +58,8 @@ pub fn marks_from(log: [Report], team: Team) -> List<Mark> {
 
 // The heights that both teams have: base camp, and whatever has been on the air.
 pub fn Climb.shared(self) -> List<Mark> {
+  claim every mark in result { is_true(mark, @puzzle) }
+
   @puzzle.sheet(@team).marks() + @log.map(report => report.mark)
 }
 
@@ -136,9 +138,32 @@ pub proof fn hints_ignore_the_partner(a: Climb, b: Climb, written: [Mark]) {
   claim if a.hint(written) returns first and b.hint(written) returns second { first == second }
 }
 
-// Whether the partner has been sent enough for the solver to finish their map.
+// Whether enough has been on the air for the solver to finish the partner's map. Their own reports
+// count, since they may have proved some that the solver couldn't.
 pub fn Climb.can_partner_finish(self) -> Bool {
-  solver.is_complete(solver.solve(@known_to(@team.partner())), @width())
+  // Nobody is left stranded while another mountain fits all that they know.
+  claim every heights: Heights, cell: Cell {
+    if result
+        and @puzzle.sheet(@team.partner()).fits(heights)
+        and (every mark in @shared() { heights[mark.cell] == mark.height })
+        and grid.is_on_map(cell, @width()) {
+      heights[cell] == @puzzle.mountain[cell]
+    }
+  }
+
+  // Nobody is sent back to the radio with nothing left to report.
+  claim if not result {
+    any cell: Cell { grid.is_on_map(cell, @width()) and not @is_shared(cell) }
+  }
+
+  theirs = @puzzle.sheet(@team.partner()).knowing(@shared())
+  chart = solver.solve(theirs)
+  prove theirs.fits(@puzzle.mountain)
+  prove every mark in @shared() { options.sole(chart[mark.cell]) == mark.height } by {
+    solver.marks_are_settled(theirs, chart, @puzzle.mountain, mark)
+  }
+
+  solver.is_complete(chart, @width())
 }
 
 // What the guide says when it plays the other team. It knows only that team's sheet and what it has

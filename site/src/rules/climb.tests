@@ -76,3 +76,37 @@ test "two teams reach the top in whatever order they report" {
     expect solver.is_complete(solver.solve(team.sheet()), team.width())
   }
 }
+
+fn having_sent(team: Team, cells: Str) -> Climb {
+  fresh = start("silent horn 42", team)
+  sent = fresh.puzzle.marks().filter(it => cells.contains(grid.name(it.cell)))
+  Climb(fresh.seed, fresh.puzzle, team, sent.map(it => Report { from: team, mark: it }))
+}
+
+test "whether the partner can finish depends on which heights they have, and not on how many" {
+  (team, enough, too_little) = each(
+    (Team.north, "B2 E2", "A1 D1 E1 A2 E2 A3 B3 C3 E3 A4 C4 D4 E4 A5 B5 C5 D5 E5"),
+    (Team.south, "D1 A2 E4", "A1 C1 D1 E1 B2 E2 A3 B3 C3 D3 A4 B4 C4 D4 E4 B5 D5 E5"),
+  )
+  expect having_sent(team, enough).can_partner_finish()
+  expect not having_sent(team, too_little).can_partner_finish()
+  expect not having_sent(team, "").can_partner_finish()
+}
+
+test "nobody is sent back to the radio once every height has been on it" {
+  set_time_limit(120s)
+
+  // South reports all that follows, some of which is beyond the solver, and north the rest.
+  fresh = start(each("peak 19", "peak 25"), :north)
+  var log = List<Report>()
+  for turn in 0..20 {
+    side = Climb(fresh.seed, fresh.puzzle, if turn % 2 == 0 { :south } else { :north }, log)
+    for it in fresh.puzzle.marks() {
+      if not side.is_shared(it.cell) and certainty.is_proved(side.sheet(), it) {
+        log.push(Report { from: side.team, mark: it })
+      }
+    }
+  }
+
+  expect log.size == 24 and Climb(fresh.seed, fresh.puzzle, :north, log).can_partner_finish()
+}

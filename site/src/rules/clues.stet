@@ -74,9 +74,20 @@ pub spec fn Sheet.is_on_map(self) -> Bool {
 }
 
 pub fn Sheet.knowing(self, marks: [Mark]) -> Sheet {
+  claim result.width == @width
+  claim every mark in marks { result.clues.has(:mark(mark)) }
+  claim every heights: Heights {
+    result.fits(heights)
+      == (@fits(heights) and every mark in marks {
+        grid.is_on_map(mark.cell, @width) and heights[mark.cell] == mark.height
+      })
+  }
+
   Sheet { width: @width, clues: @clues + marks.map(mark => Clue.mark(mark)) }
 }
 
 pub fn Sheet.marks(self) -> List<Mark> {
+  claim every mark: Mark { result.has(mark) == @clues.has(:mark(mark)) }
+
   @clues.filter_map(clue => if clue is :mark(mark) { mark } else { none })
 }

@@ -155,6 +155,15 @@ pub fn solve(sheet: Sheet) -> Chart {
   chart
 }
 
+// A height that's on a true sheet is settled.
+pub proof fn marks_are_settled(sheet: Sheet, chart: Chart, heights: Heights, mark: Mark) {
+  require sheet.fits(heights), options.allows(chart, heights, sheet.width)
+  require is_stalled(chart, sheet), sheet.clues.has(:mark(mark))
+  claim options.sole(chart[mark.cell]) == mark.height
+
+  prove is_spent(Move { cell: mark.cell, reason: :clue(:mark(mark)) }, chart, sheet.width)
+}
+
 // Lists the cells that have just one height left.
 pub fn settled_marks(chart: Chart, width: Width) -> List<Mark> {
   claim every mark: Mark {
@@ -167,6 +176,10 @@ pub fn settled_marks(chart: Chart, width: Width) -> List<Mark> {
 }
 
 pub fn is_complete(chart: Chart, width: Width) -> Bool {
+  claim result == every cell: Cell {
+    if grid.is_on_map(cell, width) { options.sole(chart[cell]) is not none }
+  }
+
   grid.cells(width).all(cell => options.sole(chart[cell]) is not none)
 }
 
