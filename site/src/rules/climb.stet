@@ -21,13 +21,46 @@ pub type Climb {
 }
   // No false height ever gets into the log, whatever is typed or was saved.
   claim every report in @log { is_true(report.mark, @puzzle) }
+  claim has_no_repeats(@log)
+
+spec fn has_no_repeats(log: [Report]) -> Bool {
+  every later in 0..log.size {
+    every earlier in 0..later { log[earlier].mark.cell != log[later].mark.cell }
+  }
+}
+
+// Whether a mountain fits a team's own clues, and all that the other team has reported.
+pub spec fn Climb.seems_possible(self, team: Team, heights: Heights) -> Bool {
+  @puzzle.sheet(team).fits(heights) and every report in @log {
+    if report.from != team { heights[report.mark.cell] == report.mark.height }
+  }
+}
+
+// Whether a team has enough to prove a height, by any reasoning at all.
+pub spec fn Climb.can_prove(self, team: Team, mark: Mark) -> Bool {
+  grid.is_on_map(mark.cell, @width()) and every heights: Heights {
+    if @seems_possible(team, heights) { heights[mark.cell] == mark.height }
+  }
+}
 
 pub type Refusal = not_proved | already_known | own_team | wrong_word
 
 // Picks up from a saved log, and leaves out anything in it that's false or repeated.
 pub fn Climb.new(seed: Seed, puzzle: Puzzle, team: Team, saved: [Report]) -> Climb {
+  claim result.seed == seed and result.puzzle == puzzle and result.team == team
+  claim every report in result.log { saved.has(report) }
+
+  // A log that the game itself saved comes back whole.
+  claim if has_no_repeats(saved) and saved.all(report => is_true(report.mark, puzzle)) {
+    result.log == saved
+  }
+
   var log = List<Report>()
-  for report in saved {
+  for done, report in saved {
+    invariant if has_no_repeats(saved) and saved.all(it => is_true(it.mark, puzzle)) {
+      log == saved[..done]
+    }
+
     if is_true(report.mark, puzzle)
         and not log.any(earlier => earlier.mark.cell == report.mark.cell) {
       log.push(report)
@@ -46,6 +79,7 @@ pub fn Climb.width(self) -> Width { @puzzle.width() }
 // A team's own clues, and the heights that it has heard from the other team.
 pub fn Climb.known_to(self, team: Team) -> Sheet {
   claim result.fits(@puzzle.mountain) and result.width == @width()
+  claim every heights: Heights { result.fits(heights) == @seems_possible(team, heights) }
 
   @puzzle.sheet(team).knowing(marks_from(@log, team.partner()))
 }
@@ -53,12 +87,18 @@ pub fn Climb.known_to(self, team: Team) -> Sheet {
 pub fn Climb.sheet(self) -> Sheet { @known_to(@team) }
 
 pub fn marks_from(log: [Report], team: Team) -> List<Mark> {
+  claim every mark: Mark { result.has(mark) == log.has(Report { from: team, mark }) }
+
   log.filter(report => report.from == team).map(report => report.mark)
 }
 
 // The heights that both teams have: base camp, and whatever has been on the air.
 pub fn Climb.shared(self) -> List<Mark> {
   claim every mark in result { is_true(mark, @puzzle) }
+  claim every report in @log { result.has(report.mark) }
+  claim every mark in result {
+    @puzzle.sheet(@team).clues.has(:mark(mark)) or any report in @log { report.mark == mark }
+  }
 
   @puzzle.sheet(@team).marks() + @log.map(report => report.mark)
 }
@@ -83,6 +123,7 @@ pub fn Climb.call_for(self, report: Report) -> Call {
 // A guess is refused whether it's right or wrong, so the answer says nothing about the other sheet.
 pub fn Climb.send(edit self, mark: Mark) {
   claim succeeds == (not old @is_shared(mark.cell) and certainty.is_proved(old @sheet(), mark))
+  claim succeeds == (not old @is_shared(mark.cell) and (old self).can_prove(old @team, mark))
   claim if succeeds {
     @log == old @log + [Report { from: @team, mark }]
   } else {
@@ -169,6 +210,13 @@ pub fn Climb.can_partner_finish(self) -> Bool {
 // What the guide says when it plays the other team. It knows only that team's sheet and what it has
 // been sent, and it leaves out whatever the player can already work out.
 pub fn Climb.guide_calls(self) -> List<Call> {
+  // It never says what its own team couldn't prove, or anything that the radio would refuse.
+  claim every call in result {
+    @can_prove(@team.partner(), call.mark)
+      and not @is_shared(call.mark.cell)
+      and call == @call_for(Report { from: @team.partner(), mark: call.mark })
+  }
+
   own = solver.solve(@sheet())
   proved = solver.settled_marks(solver.solve(@known_to(@team.partner())), @width())
   news = proved.filter(mark => options.sole(own[mark.cell]) is none and not @is_shared(mark.cell))

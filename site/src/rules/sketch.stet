@@ -55,8 +55,20 @@ pub fn is_at_summit(climb: Climb, shown: [Mark]) -> Bool {
     }
   }
 
-  grid.cells(climb.width()).all(cell => height_at(shown, cell) is not none)
-    and certainty.are_proved(climb.sheet(), shown)
+  // A lucky guess doesn't reach it, and nobody who has proved their whole map is kept from it.
+  claim result
+    == ((every cell in grid.cells(climb.width()) { height_at(shown, cell) is not none })
+      and every mark in shown { climb.can_prove(climb.team, mark) })
+
+  if grid.cells(climb.width()).any(cell => height_at(shown, cell) is none) { return false }
+  sheet = climb.sheet()
+  prove sheet.fits(climb.puzzle.mountain)
+  prove sheet.is_on_map()
+  prove every mark in shown {
+    if certainty.is_in_doubt(sheet, mark) { not climb.can_prove(climb.team, mark) }
+  }
+
+  certainty.are_proved(sheet, shown)
 }
 
 pub fn is_repeated(shown: [Mark], mark: Mark) -> Bool {
