@@ -3,7 +3,7 @@
 import ./certainty
 import ./clues { Sheet }
 import ./deductions
-import ./grid { Cell, Mark, Width }
+import ./grid { Cell, Heights, Mark, Width }
 import ./options { Chart }
 import ./solver { Move }
 import ./wording
@@ -35,6 +35,18 @@ pub fn find(sheet: Sheet, written: [Mark]) -> Hint {
     every step in steps { solver.is_from(step.move, sheet) }
   }
 
+  // A hint is true of every mountain that fits the sheet, and so is each of its steps.
+  claim every heights: Heights {
+    if sheet.fits(heights) { is_true(result, heights, sheet.width) }
+  }
+
+  // A player is never told to erase a height that they have proved.
+  claim if result is :unproved(mark)
+      and sheet.is_on_map()
+      and grid.is_on_map(mark.cell, sheet.width) {
+    written.has(mark) and certainty.is_in_doubt(sheet, mark)
+  }
+
   if written.first_where(mark => not certainty.is_proved(sheet, mark)) is some(guess) {
     return :unproved(guess)
   }
@@ -51,8 +63,27 @@ pub fn find(sheet: Sheet, written: [Mark]) -> Hint {
   :reasoning(mark, replay(start, moves, sheet.width))
 }
 
+spec fn is_true(hint: Hint, heights: Heights, width: Width) -> Bool {
+  match hint {
+    :last_height(mark) => heights[mark.cell] == mark.height
+    :reasoning(mark, steps) => heights[mark.cell] == mark.height
+      and every step in steps { options.allows(step.chart, heights, width) }
+    :unproved(_) | :stalled => true
+  }
+}
+
+spec fn are_true(marks: [Mark], heights: Heights) -> Bool {
+  every mark in marks { heights[mark.cell] == mark.height }
+}
+
 // What anyone can see without thinking: a known height isn't anywhere else in its row or column.
 fn chart_at_a_glance(known: [Mark], width: Width) -> Chart {
+  claim every heights: Heights {
+    if grid.is_mountain(heights, width) and are_true(known, heights) {
+      options.allows(result, heights, width)
+    }
+  }
+
   var bare = options.blank_chart(width)
   for mark in known { bare[mark.cell] = options.only(mark.height) }
 
@@ -87,9 +118,24 @@ fn shortest_route(start: Chart, trail: [Move], width: Width) -> (Mark, List<Move
     every move in moves { trail.has(move) }
   }
 
+  claim every heights: Heights {
+    if result is some((mark, _))
+        and solver.are_fair(trail, heights, width)
+        and options.allows(start, heights, width) {
+      heights[mark.cell] == mark.height
+    }
+  }
+
   var routes = List<(Mark, List<Move>)>()
   var chart = copy start
   for i, move in trail {
+    invariant every heights: Heights {
+      if solver.are_fair(trail, heights, width) and options.allows(start, heights, width) {
+        options.allows(chart, heights, width)
+          and every route in routes { heights[route.0.cell] == route.0.height }
+      }
+    }
+
     solver.make(edit chart, move, width)
     height = options.sole(chart[move.cell]) else continue
     routes.push(
@@ -121,9 +167,21 @@ fn settles(take chart: Chart, moves: [Move], target: Cell, width: Width) -> Bool
 
 fn replay(take chart: Chart, moves: [Move], width: Width) -> List<Step> {
   claim every step in result { moves.has(step.move) }
+  claim every heights: Heights {
+    if solver.are_fair(moves, heights, width) and options.allows(old chart, heights, width) {
+      every step in result { options.allows(step.chart, heights, width) }
+    }
+  }
 
   var steps = List<Step>()
   for move in moves {
+    invariant every heights: Heights {
+      if solver.are_fair(moves, heights, width) and options.allows(old chart, heights, width) {
+        options.allows(chart, heights, width)
+          and every step in steps { options.allows(step.chart, heights, width) }
+      }
+    }
+
     solver.make(edit chart, move, width)
     steps.push(Step { move, chart })
   }
