@@ -1,4 +1,5 @@
-import ./helpers { cairn, mark, puzzle_for, ridge, slope }
+import ./helpers { at, cairn, mark, puzzle_for, ridge, slope }
+import ./reader
 
 fn sentences(hint: Hint) -> List<Text> {
   if hint is :reasoning(_, steps) { steps.map(step => step.words()) } else { [] }
@@ -34,6 +35,19 @@ test "a height with only one place left is pointed out" {
   expect sentences(find(sheet, [])) == ["In row 1, only A1 has room for a 4."]
 }
 
+test "a step names the row or the column that it used" {
+  (reason, sentence) = each(
+    (solver.Reason.taken(:row), "The rest of row 2 leaves C2 only 4."),
+    (solver.Reason.taken(:column), "The rest of column C leaves C2 only 4."),
+    (solver.Reason.only_place(:row), "In row 2, only C2 has room for a 4."),
+    (solver.Reason.only_place(:column), "In column C, only C2 has room for a 4."),
+    (solver.Reason.clue(cairn("C2", 4)), "C2 is known to be 4."),
+  )
+  var chart = options.blank_chart(5)
+  chart[at("C2")] = options.only(4)
+  expect Step { move: Move { cell: at("C2"), reason }, chart }.words() == sentence
+}
+
 test "a cell with only one height left comes first" {
   sheet = Sheet {
     width: 4,
@@ -53,9 +67,14 @@ fn follow_hints(sheet: Sheet) -> List<Mark> {
   var written = List<Mark>()
   loop {
     match find(sheet, written) {
-      :last_height(next) => written.push(next)
+      :last_height(next) => {
+        expect reader.follow(sheet, written, [], next.cell) == [next.height]
+        written.push(next)
+      }
       :reasoning(next, steps) => {
         expect steps.last()?.move.cell == next.cell and steps.all(step => step.words() != "")
+        expect reader.follow(sheet, written, steps.map(step => step.words()), next.cell)
+          == [next.height]
         written.push(next)
       }
       :unproved(_) => panic("a hint led to a guess")
@@ -64,7 +83,7 @@ fn follow_hints(sheet: Sheet) -> List<Mark> {
   }
 }
 
-test "hints are true, and go just as far as the solver does" {
+test "hints are true, can be followed from their words alone, and go just as far as the solver does" {
   set_time_limit(120s)
   made = puzzle_for("{each("", "great")} peak {each(0..4)}")
   width = made.width()
