@@ -1,11 +1,11 @@
 // The state of one player's game, which is saved on their device as it changes.
 import storage
 import extra/undo
+import ./rules/arrival
 import ./rules/climb { Climb, Report }
 import ./rules/clues { Team }
 import ./rules/grid { Cell, Height, Mark }
 import ./rules/hints { Hint }
-import ./rules/puzzle { Puzzle }
 import ./rules/radio { Call }
 import ./rules/seed { Seed }
 import ./rules/sketch { Sketch, Stroke }
@@ -29,7 +29,7 @@ pub fn Route.address(self) -> Href {
 // A hint holds only while the map and the log are as they were when it was asked for.
 data GivenHint { hint: Hint, shown: List<Mark>, reports: Size, is_explained: Bool = false }
 
-pub helper expedition(route: Route, puzzle: Puzzle) {
+pub helper expedition(route: Route, start: Climb) {
   // Undo would erase another tab's work, so it forgets its steps when there's been any.
   live saved_sketch =
     storage.slot("sketch/{route.key()}", Sketch {}, on.outside_change: @history.clear())
@@ -40,13 +40,14 @@ pub helper expedition(route: Route, puzzle: Puzzle) {
   pub var selected: Cell = grid.cell_at(2, 2)
   pub var is_penciling = false
 
-  pub live climb = Climb(route.seed, puzzle, route.team, @saved_log.value)
+  pub live climb = start.resumed(@saved_log.value)
   pub live has_guide = route.has_guide
   pub live sheet = @climb.sheet()
   pub live sketch = @saved_sketch.value
   pub live shown = @sketch.shown(@climb)
-  pub live is_at_summit = sketch.is_at_summit(@climb, @shown)
-  pub live is_full = @shown.size == puzzle.width() * puzzle.width()
+  pub live arrival = arrival.arrive(@climb, @shown)
+  pub live is_at_summit = @arrival is not none
+  pub live is_full = @shown.size == start.width() * start.width()
   pub live can_write = not @climb.is_shared(@selected)
   pub live unsent = @shown.filter(mark => not @climb.is_shared(mark.cell))
 

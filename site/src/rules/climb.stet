@@ -2,6 +2,7 @@
 import json { Json }
 import ./certainty
 import ./clues { Sheet, Team }
+import ./generator
 import ./grid { Cell, Heights, Mark, Width }
 import ./hints { Hint }
 import ./options
@@ -15,7 +16,7 @@ Report is Json
 
 pub type Climb {
   pub readonly seed: Seed,
-  pub readonly puzzle: Puzzle,
+  internal readonly puzzle: Puzzle,
   pub readonly team: Team,
   pub readonly log: List<Report>,
 }
@@ -45,8 +46,22 @@ pub spec fn Climb.can_prove(self, team: Team, mark: Mark) -> Bool {
 
 pub type Refusal = not_proved | already_known | own_team | wrong_word
 
+// Returns none if the seed has no puzzle.
+pub fn set_out(seed: Seed, team: Team) -> Climb? {
+  claim if result is some(made) {
+    made.seed == seed
+      and made.team == team
+      and made.log.is_empty()
+      and generator.generate(seed) == made.puzzle
+  }
+
+  Climb(seed, try generator.generate(seed), team, [])
+}
+
+pub fn Climb.resumed(self, saved: [Report]) -> Climb { Climb(@seed, @puzzle, @team, saved) }
+
 // Picks up from a saved log, and leaves out anything in it that's false or repeated.
-pub fn Climb.new(seed: Seed, puzzle: Puzzle, team: Team, saved: [Report]) -> Climb {
+internal fn Climb.new(seed: Seed, puzzle: Puzzle, team: Team, saved: [Report]) -> Climb {
   claim result.seed == seed and result.puzzle == puzzle and result.team == team
   claim every report in result.log { saved.has(report) }
 
@@ -77,7 +92,7 @@ fn is_true(mark: Mark, puzzle: Puzzle) -> Bool {
 pub fn Climb.width(self) -> Width { @puzzle.width() }
 
 // A team's own clues, and the heights that it has heard from the other team.
-pub fn Climb.known_to(self, team: Team) -> Sheet {
+internal fn Climb.known_to(self, team: Team) -> Sheet {
   claim result.fits(@puzzle.mountain) and result.width == @width()
   claim every heights: Heights { result.fits(heights) == @seems_possible(team, heights) }
 
@@ -181,7 +196,7 @@ pub proof fn hints_ignore_the_partner(a: Climb, b: Climb, written: [Mark]) {
 
 // Whether enough has been on the air for the solver to finish the partner's map. Their own reports
 // count, since they may have proved some that the solver couldn't.
-pub fn Climb.can_partner_finish(self) -> Bool {
+internal fn Climb.can_partner_finish(self) -> Bool {
   // Nobody is left stranded while another mountain fits all that they know.
   claim every heights: Heights, cell: Cell {
     if result

@@ -17,7 +17,7 @@ const max_drafts = 100
 // More heights than this in one exchange would be a chore to read out.
 const comfortable_news = 3
 
-pub fn generate(seed: Seed) -> Puzzle? { first_accepted(seed.number(), seed.width()) }
+internal fn generate(seed: Seed) -> Puzzle? { first_accepted(seed.number(), seed.width()) }
 
 // Nothing but the seed goes into a puzzle, so both teams get the same one.
 pub proof fn same_seed_same_puzzle(a: Seed, b: Seed) {

@@ -58,7 +58,7 @@ pub fn Seed.key(self) -> Text {
 
 pub fn Seed.slug(self) -> Text { @words.join("-") }
 pub fn Seed.phrase(self) -> Text { @words.join(" ") }
-pub fn Seed.number(self) -> u64 { fnv.hash_64(@key()) }
+internal fn Seed.number(self) -> u64 { fnv.hash_64(@key()) }
 
 // The size is part of the seed, so that two friends have only one thing to agree on.
 pub fn Seed.width(self) -> Width {

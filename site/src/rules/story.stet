@@ -13,7 +13,7 @@ pub data Discovery { report: Report, needs: List<Mark>, pitch: Size, is_traced: 
 // `summit_needs` are the reports that lead to a whole map, for each team that has heard enough.
 pub data Story { discoveries: List<Discovery>, summit_needs: List<Mark> }
 
-pub fn tell(climb: Climb) -> Story {
+internal fn tell(climb: Climb) -> Story {
   var discoveries = List<Discovery>()
   for i, report in climb.log {
     traced = reports_needed(climb, report.from, climb.log[..i], [report.mark])
@@ -35,7 +35,7 @@ fn reports_needed(climb: Climb, team: Team, log: [Report], goals: [Mark]) -> Lis
 }
 
 // The clues of a team's own that went into a discovery.
-pub fn clues_behind(climb: Climb, discovery: Discovery) -> List<Clue> {
+internal fn clues_behind(climb: Climb, discovery: Discovery) -> List<Clue> {
   heard = Sheet { width: climb.width(), clues: [] }.knowing(discovery.needs)
   needed(heard, climb.puzzle.sheet(discovery.report.from).clues, [discovery.report.mark])?.clues
     else []

@@ -1,16 +1,19 @@
 // The finished map. It shows both teams' clues together, or just those behind one discovery.
+import ../rules/arrival { Arrival }
 import ../rules/climb { Climb }
 import ../rules/clues { Clue }
 import ../rules/grid { Cell }
 import ../rules/story { Discovery }
 import ./clue_marks { ClueMarks }
 
-pub view BothSheets(climb: Climb, discovery: Discovery?) {
+pub view BothSheets(arrival: Arrival, discovery: Discovery?) {
   live drawn: List<Clue> = if discovery is some(it) {
-    story.clues_behind(climb, it)
+    arrival.clues_behind(it)
   } else {
-    climb.puzzle.south.clues + climb.puzzle.north.clues
+    arrival.puzzle().south.clues + arrival.puzzle().north.clues
   }
+
+  climb = arrival.climb
 
   <div class="sheet" style.--width={climb.width()}>
     for cell in grid.cells(climb.width()) {
@@ -20,7 +23,7 @@ pub view BothSheets(climb: Climb, discovery: Discovery?) {
         class.faded={discovery is some(it) and not is_involved(cell, it, @drawn)}
       >
         <small>{grid.name(cell)}</small>
-        <b>"{climb.puzzle.mountain[cell]}"</b>
+        <b>"{arrival.puzzle().mountain[cell]}"</b>
       </div>
     }
     <ClueMarks clues={@drawn} width={climb.width()} shown={[]}/>

@@ -3,8 +3,7 @@ import widgets/dialog
 import widgets/shortcuts
 import widgets/toasts
 import ../expedition { Route, expedition }
-import ../rules/generator
-import ../rules/puzzle { Puzzle }
+import ../rules/climb { Climb }
 import ./briefing { Briefing }
 import ./hint_note { HintNote }
 import ./keypad { Keypad }
@@ -14,10 +13,10 @@ import ./summit { Summit }
 import ./top_bar { TopBar }
 
 pub view Game(route: Route) {
-  live puzzle = generator.generate(route.seed)
+  live start = climb.set_out(route.seed, route.team)
 
-  if @puzzle is some(puzzle) {
-    <Ascent route={route} puzzle={puzzle}/>
+  if @start is some(start) {
+    <Ascent route={route} start={start}/>
   } else {
     <main class="flow narrow">
       <h1>"There's no way up this mountain"</h1>
@@ -26,11 +25,11 @@ pub view Game(route: Route) {
   }
 }
 
-view Ascent(route: Route, puzzle: Puzzle) {
-  live game = expedition(route, puzzle)
+view Ascent(route: Route, start: Climb) {
+  live game = expedition(route, start)
   var has_left_summit = false
   live shows_summit = @game.is_at_summit and not @has_left_summit
-  live commands = if @shows_summit { [] } else { keypad.commands(puzzle.width()) }
+  live commands = if @shows_summit { [] } else { keypad.commands(start.width()) }
   var listener = shortcuts.Listener()
 
   fn start_over() {
@@ -46,8 +45,8 @@ view Ascent(route: Route, puzzle: Puzzle) {
   >
     <title>"{route.team.title} face of {route.seed.phrase()}"</title>
     <TopBar route={route} on.restart={start_over()}/>
-    if @shows_summit {
-      <Summit climb={@game.climb} has_guide={route.has_guide} on.leave={@has_left_summit = true}/>
+    if @shows_summit and @game.arrival is some(arrival) {
+      <Summit arrival={arrival} has_guide={route.has_guide} on.leave={@has_left_summit = true}/>
     } else {
       <Desk game={@game} on.summit={@has_left_summit = false}/>
     }

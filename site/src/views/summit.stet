@@ -1,6 +1,6 @@
 // The last screen, which shows how the two teams' discoveries depended on one another.
 import icons { Icon }
-import ../rules/climb { Climb }
+import ../rules/arrival { Arrival }
 import ../rules/clues { Team }
 import ../rules/grid { Mark }
 import ../rules/landscape { Scene }
@@ -10,8 +10,8 @@ import ./both_sheets { BothSheets }
 import ./relief { Relief }
 import ./rope_diagram { RopeDiagram }
 
-pub view Summit(climb: Climb, has_guide: Bool, on.leave) {
-  live told = story.tell(climb)
+pub view Summit(arrival: Arrival, has_guide: Bool, on.leave) {
+  live told = arrival.story()
   var picked: Mark? = none
   live discovery = @told.discoveries.first_where(it => it.report.mark == @picked)
 
@@ -23,14 +23,14 @@ pub view Summit(climb: Climb, has_guide: Bool, on.leave) {
           for team in Team.all {
             <div class={team.name}>
               <dt>"Reports from {team.name}"</dt>
-              <dd>"{climb.log.count(report => report.from == team)}"</dd>
+              <dd>"{arrival.climb.log.count(report => report.from == team)}"</dd>
             </div>
           }
           <div><dt>"Longest chain"</dt><dd>"{@told.pitches()}"</dd></div>
         </dl>
-        if not has_guide and not climb.can_partner_finish() {
+        if not has_guide and not arrival.can_partner_finish() {
           <p class="waiting" role="status">
-            "{climb.team.partner().title} may still need you. Go back to the radio, and report a few more heights."
+            "{arrival.climb.team.partner().title} may still need you. Go back to the radio, and report a few more heights."
           </p>
         }
         <div class="row">
@@ -38,7 +38,7 @@ pub view Summit(climb: Climb, has_guide: Bool, on.leave) {
           <button on.click={on.leave()}><Icon name={icons.radio_tower}/>"Back to the radio"</button>
         </div>
       </div>
-      <Panorama climb={climb}/>
+      <Panorama arrival={arrival}/>
     </div>
     <section class="panel">
       <h3>"How you pulled each other up"</h3>
@@ -58,7 +58,7 @@ pub view Summit(climb: Climb, has_guide: Bool, on.leave) {
           {summit_account(@told)}
         }
       </p>
-      <BothSheets climb={climb} discovery={@discovery}/>
+      <BothSheets arrival={arrival} discovery={@discovery}/>
     </section>
   </main>
 }
@@ -101,15 +101,15 @@ fn names(marks: [Mark]) -> Text {
   wording.listed(marks.map(mark => grid.name(mark.cell)), "and")
 }
 
-view Panorama(climb: Climb) {
-  var turn = relief.turn_for(climb.team)
+view Panorama(arrival: Arrival) {
+  var turn = relief.turn_for(arrival.climb.team)
   live scene = Scene {
-    levels: landscape.levels_of(climb.puzzle.marks()),
-    width: climb.width(),
+    levels: landscape.levels_of(arrival.puzzle().marks()),
+    width: arrival.climb.width(),
     turn: @turn,
   }
 
-  live peak = @scene.top_of(climb.puzzle.summit())
+  live peak = @scene.top_of(arrival.puzzle().summit())
 
   <div class="panorama">
     <Relief scene={@scene} label="The finished mountain, with a flag for each team on its summit">
