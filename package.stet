@@ -7,7 +7,7 @@ limits site
   only site/src/views/game may use site/src/rules/climb.set_out
   only site/src/views/game may use site/src/expedition.expedition
   // These answer from the mountain or the partner's sheet, so only the radio and the save may ask.
-  only site/src/expedition may use site/src/rules/climb.Climb.receive
+  only site/src/expedition, site/src/rules/arrival may use site/src/rules/climb.Climb.receive
   only site/src/expedition may use site/src/rules/climb.Climb.resumed
   only site/src/expedition may use site/src/rules/climb.Climb.guide_calls
 

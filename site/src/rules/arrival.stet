@@ -1,11 +1,14 @@
 // The summit is where the partner's sheet and the mountain come out. Code outside this folder can
 // get at a puzzle only through an Arrival, so no screen can show them any sooner.
-import ./climb { Climb }
+import ./climb { Climb, Refusal, Report }
 import ./clues { Clue }
-import ./grid { Mark }
+import ./grid { Cell, Mark }
 import ./puzzle { Puzzle }
-import ./sketch
+import ./radio { Call }
+import ./sketch { Sketch }
 import ./story { Discovery, Story }
+
+part proofs/arrival
 
 pub type Arrival { pub readonly climb: Climb }
   claim every mark in @climb.puzzle.marks() { @climb.can_prove(@climb.team, mark) }

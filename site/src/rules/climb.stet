@@ -63,7 +63,7 @@ pub fn Climb.resumed(self, saved: [Report]) -> Climb { Climb(@seed, @puzzle, @te
 // Picks up from a saved log, and leaves out anything in it that's false or repeated.
 internal fn Climb.new(seed: Seed, puzzle: Puzzle, team: Team, saved: [Report]) -> Climb {
   claim result.seed == seed and result.puzzle == puzzle and result.team == team
-  claim every report in result.log { saved.has(report) }
+  claim result.log == salvaged(saved, puzzle.mountain, puzzle.width())
 
   // A log that the game itself saved comes back whole.
   claim if has_no_repeats(saved) and saved.all(report => is_true(report.mark, puzzle)) {
@@ -72,6 +72,7 @@ internal fn Climb.new(seed: Seed, puzzle: Puzzle, team: Team, saved: [Report]) -
 
   var log = List<Report>()
   for done, report in saved {
+    invariant log == salvaged(saved[..done], puzzle.mountain, puzzle.width())
     invariant if has_no_repeats(saved) and saved.all(it => is_true(it.mark, puzzle)) {
       log == saved[..done]
     }
@@ -83,6 +84,15 @@ internal fn Climb.new(seed: Seed, puzzle: Puzzle, team: Team, saved: [Report]) -
   }
 
   Climb { seed, puzzle, team, log }
+}
+
+// The first true report of each cell.
+spec fn salvaged(saved: [Report], mountain: Heights, width: Width) -> [Report] {
+  last = saved.last() else return []
+  earlier = salvaged(saved[..saved.size - 1], mountain, width)
+  cell = last.mark.cell
+  if not grid.is_on_map(cell, width) or mountain[cell] != last.mark.height { return earlier }
+  if earlier.any(report => report.mark.cell == cell) { earlier } else { earlier + [last] }
 }
 
 fn is_true(mark: Mark, puzzle: Puzzle) -> Bool {
