@@ -2,7 +2,7 @@
 import ./certainty
 import ./climb { Climb, Report, marks_from }
 import ./clues { Clue, Sheet, Team }
-import ./grid { Mark }
+import ./grid { Heights, Mark }
 import ./solver
 
 // `needs` are reports from the other team that, with this team's sheet, lead to the height. A
@@ -14,8 +14,14 @@ pub data Discovery { report: Report, needs: List<Mark>, pitch: Size, is_traced: 
 pub data Story { discoveries: List<Discovery>, summit_needs: List<Mark> }
 
 internal fn tell(climb: Climb) -> Story {
+  claim result.discoveries.size == climb.log.size
+  claim every i, discovery in result.discoveries { is_explained(discovery, climb, i) }
+
   var discoveries = List<Discovery>()
   for i, report in climb.log {
+    invariant discoveries.size == i
+    invariant every j, discovery in discoveries { is_explained(discovery, climb, j) }
+
     traced = reports_needed(climb, report.from, climb.log[..i], [report.mark])
     needs = traced else []
     below = discoveries.filter(earlier => needs.has(earlier.report.mark))
@@ -29,9 +35,47 @@ internal fn tell(climb: Climb) -> Story {
   Story { discoveries, summit_needs }
 }
 
+// Whether this is the log's report at `place`, and what it needs came earlier from the other team
+// and is enough.
+spec fn is_explained(discovery: Discovery, climb: Climb, place: Size) -> Bool {
+  team = discovery.report.from
+  climb.log.get(place) == discovery.report
+    and (every need in discovery.needs {
+      climb.log[..place].has(Report { from: team.partner(), mark: need })
+    })
+    and (not discovery.is_traced
+      or leads_to(climb.puzzle.sheet(team), discovery.needs, [discovery.report.mark]))
+}
+
+spec fn leads_to(sheet: Sheet, heard: [Mark], goals: [Mark]) -> Bool {
+  every heights: Heights {
+    if sheet.fits(heights) and (every mark in heard { heights[mark.cell] == mark.height }) {
+      every goal in goals { heights[goal.cell] == goal.height }
+    }
+  }
+}
+
 fn reports_needed(climb: Climb, team: Team, log: [Report], goals: [Mark]) -> List<Mark>? {
+  proved require every report in log { climb.log.has(report) }
+  claim if result is some(needs) {
+    leads_to(climb.puzzle.sheet(team), needs, goals)
+      and every need in needs { log.has(Report { from: team.partner(), mark: need }) }
+  }
+
   heard = marks_from(log, team.partner()).map(mark => Clue.mark(mark))
-  (try needed(climb.puzzle.sheet(team), heard, goals)).marks()
+  left = try needed(climb.puzzle.sheet(team), heard, goals)
+  needs = left.marks()
+  prove every clue in left.clues {
+    clue is :mark(mark) and needs.has(mark) and grid.is_on_map(mark.cell, climb.width())
+  }
+
+  prove every heights: Heights {
+    if every mark in needs { heights[mark.cell] == mark.height } {
+      every clue in left.clues { clue.is_true(heights, climb.width()) }
+    }
+  }
+
+  needs
 }
 
 // The clues of a team's own that went into a discovery.
@@ -44,6 +88,10 @@ internal fn clues_behind(climb: Climb, discovery: Discovery) -> List<Clue> {
 // Drops each extra clue that the goals follow without, latest first, and returns those that are
 // left. Returns none if the goals don't follow even with them all.
 fn needed(given: Sheet, extras: [Clue], goals: [Mark]) -> Sheet? {
+  claim if result is some(left) {
+    are_enough(given, left.clues, goals) and every clue in left.clues { extras.has(clue) }
+  }
+
   // A player most likely took the solver's plain route, if there was one, even where a cleverer
   // route needs less.
   is_plain = follows(given, extras, goals, is_plain: true)
@@ -51,6 +99,8 @@ fn needed(given: Sheet, extras: [Clue], goals: [Mark]) -> Sheet? {
 
   var kept: List<Clue> = copy extras
   for i in reverse 0..extras.size {
+    invariant are_enough(given, kept, goals) and every clue in kept { extras.has(clue) }
+
     dropped = kept.remove(i)
     if not follows(given, kept, goals, is_plain: is_plain) { kept.insert(i, dropped) }
   }
@@ -58,7 +108,17 @@ fn needed(given: Sheet, extras: [Clue], goals: [Mark]) -> Sheet? {
   Sheet { width: given.width, clues: kept }
 }
 
+spec fn are_enough(given: Sheet, extras: [Clue], goals: [Mark]) -> Bool {
+  every heights: Heights {
+    if given.fits(heights) and (every clue in extras { clue.is_true(heights, given.width) }) {
+      every goal in goals { heights[goal.cell] == goal.height }
+    }
+  }
+}
+
 fn follows(given: Sheet, extras: [Clue], goals: [Mark], is_plain: Bool = false) -> Bool {
+  claim if result { are_enough(given, extras, goals) }
+
   sheet = Sheet { ..given, clues: given.clues + extras }
   if not is_plain { return certainty.are_proved(sheet, goals) }
   found = solver.settled_marks(solver.solve(sheet), sheet.width)

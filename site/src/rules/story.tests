@@ -64,3 +64,30 @@ test "in a whole game, what a discovery needed came earlier from the partner, an
     expect certainty.are_proved(sheet, climb.puzzle.marks())
   }
 }
+
+fn solver_finds(sheet: Sheet, goals: [Mark]) -> Bool {
+  found = solver.settled_marks(solver.solve(sheet), sheet.width)
+  goals.all(goal => found.has(goal))
+}
+
+fn is_just_enough(sheet: Sheet, needs: [Mark], goals: [Mark]) -> Bool {
+  solver_finds(sheet.knowing(needs), goals)
+    and needs.all(spare => not solver_finds(sheet.knowing(needs.filter(it => it != spare)), goals))
+}
+
+test "the solver's plain steps get there from what's shown as needed, and not from any less" {
+  set_time_limit(120s)
+  climb = played("{each("", "great")} peak {each(0..4)}", :north)
+  story = tell(climb)
+  for it in story.discoveries {
+    expect is_just_enough(climb.puzzle.sheet(it.report.from), it.needs, [it.report.mark])
+  }
+
+  for team in Team.all {
+    expect is_just_enough(
+      climb.puzzle.sheet(team),
+      story.summit_needs_of(team),
+      climb.puzzle.marks(),
+    )
+  }
+}
