@@ -1,6 +1,8 @@
 // The squares of the map, their names, and the rule that every mountain keeps.
 import json { Json }
 
+part proofs/grid
+
 pub const max_width = 6
 pub const max_cells = max_width * max_width
 

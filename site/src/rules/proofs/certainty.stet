@@ -63,7 +63,7 @@ proof fn finished_chart_fits(chart: Chart, sheet: Sheet, heights: Heights) {
   prove every cell: Cell, direction: grid.Direction {
     if grid.is_on_map(cell, width) { grid.has_each_height(heights, width, cell, direction) }
   } by {
-    no_height_is_missing(heights, width, cell, direction)
+    grid.no_height_is_missing(heights, width, cell, direction)
   }
 
   prove every clue in sheet.clues { clue.is_true(heights, width) } by {
@@ -83,35 +83,6 @@ proof fn no_height_repeats(chart: Chart, sheet: Sheet, heights: Heights, a: Cell
     prove solver.is_spent(Move { cell: a, reason: :taken(:column) }, chart, sheet.width)
     prove grid.along(a, :column, grid.row_of(b)) == b
   }
-}
-
-// A line has as many cells as there are heights, so if none repeats then each is there.
-proof fn no_height_is_missing(
-  heights: Heights,
-  width: Width,
-  cell: Cell,
-  direction: grid.Direction,
-) {
-  require grid.is_on_map(cell, width)
-  require every a: Cell {
-    if grid.is_on_map(a, width) { heights[a] <= width }
-  }
-
-  require every a: Cell, b: Cell {
-    if grid.is_on_map(a, width) and grid.is_on_map(b, width) and grid.are_in_line(a, b) {
-      heights[a] != heights[b]
-    }
-  }
-
-  claim grid.has_each_height(heights, width, cell, direction)
-
-  line = range_list(0, width).map(position => heights[grid.along(cell, direction, position)])
-  prove every i in 0..width { grid.is_on_map(grid.along(cell, direction, i), width) }
-  prove every i in 0..width, j in 0..i {
-    grid.are_in_line(grid.along(cell, direction, i), grid.along(cell, direction, j))
-  }
-
-  pigeonhole_in_range(line, height => height, 1, width + 1)
 }
 
 proof fn clue_is_met(chart: Chart, sheet: Sheet, heights: Heights, clue: clues.Clue) {
