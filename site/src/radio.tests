@@ -1,4 +1,4 @@
-import test_tabs { css, open_tab, role }
+import test_tabs { css, open_tab, role, wait }
 import ./players { hear, join, square, write }
 
 with test_tabs
@@ -29,6 +29,19 @@ test "the newest turn is on top, and the map shows who reported each height" {
   hear(tab, "C4 is 1, cricket")
   expect tab.texts(css(".turn .eyebrow")) == ["South says", "You say"]
   expect tab.count(css("#cell-B3 .north, #cell-C4 .south, #cell-D2 .camp")) == 3
+}
+
+test "two tabs of one game keep each other's reports" {
+  (first, second) = (join("north"), join("north"))
+  players.report(first, "B3")
+  wait(1s)
+  hear(second, "D4 is 3, mitten")
+  wait(1s)
+  players.report(first, "D3")
+  wait(1s)
+  for tab in [first, second] {
+    expect tab.texts(css(".turn li")) == ["D3 is 2, carrot", "D4 is 3, mitten", "B3 is 1, glacier"]
+  }
 }
 
 test "undo doesn't take back a report" {

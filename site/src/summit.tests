@@ -79,6 +79,32 @@ test "the partner needs the right reports, however few" {
   expect tab.count(css(".waiting")) == 0 and tab.texts(css("dd"))[..2] == ["4", "5"]
 }
 
+// Opens south's map with the two reports from north that it needs, and fills in the rest.
+fn south_at_summit(has_guide: Bool) -> BrowserTab {
+  tab = open_tab("/?seed=silent-horn-42&team=south{if has_guide { "&with=guide" } else { "" }}")
+  heard = [helpers.mark("B2", 4), helpers.mark("E2", 5)].map(mark => Report { from: :north, mark })
+  tab.store(
+    :local,
+    "log/silenthorn42/south{if has_guide { "/guided" } else { "" }}",
+    json.encode<List<Report>>(heard),
+  )
+  wait(1s)
+  fill_in(tab)
+  tab
+}
+
+test "south is told that north may still need them, unless north is the guide" {
+  has_guide = each(false, true)
+  tab = south_at_summit(has_guide)
+  expect tab.is_visible("You're on the summit.")
+  expect tab.texts(css(".waiting"))
+    == if has_guide {
+      []
+    } else {
+      ["North may still need you. Go back to the radio, and report a few more heights."]
+    }
+}
+
 test "keys don't change the map from the summit, which is still there after a reload" {
   tab = at_summit()
   tab.press("backspace")

@@ -242,6 +242,9 @@ pub fn Climb.guide_calls(self) -> List<Call> {
       and call == @call_for(Report { from: @team.partner(), mark: call.mark })
   }
 
+  // It gives away nothing that the solver would have found for the player.
+  claim every call in result { options.sole(solver.solve(@sheet())[call.mark.cell]) is none }
+
   own = solver.solve(@sheet())
   proved = solver.settled_marks(solver.solve(@known_to(@team.partner())), @width())
   news = proved.filter(mark => options.sole(own[mark.cell]) is none and not @is_shared(mark.cell))

@@ -27,6 +27,12 @@ test "a sheet that can be finished alone is refused" {
   expect not is_accepted(north_clues, south_clues + cairns(20))
 }
 
+test "a sheet that stalls the solver leaves no doubt if only one mountain fits it" {
+  sheet = Sheet { width: 5, clues: south_clues + [cairn("B2", 4), cairn("C3", 5)] }
+  expect stalls(sheet) and not leaves_doubt(sheet, mountain)
+  expect leaves_doubt(Sheet { width: 5, clues: south_clues }, mountain)
+}
+
 test "sheets that can't be finished together are refused" {
   expect not is_accepted(north_clues, south_clues[..4])
 }
