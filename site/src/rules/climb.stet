@@ -71,12 +71,7 @@ internal fn Climb.new(seed: Seed, puzzle: Puzzle, team: Team, saved: [Report]) -
   }
 
   var log = List<Report>()
-  for done, report in saved {
-    invariant log == salvaged(saved[..done], puzzle.mountain, puzzle.width())
-    invariant if has_no_repeats(saved) and saved.all(it => is_true(it.mark, puzzle)) {
-      log == saved[..done]
-    }
-
+  for report in saved {
     if is_true(report.mark, puzzle)
         and not log.any(earlier => earlier.mark.cell == report.mark.cell) {
       log.push(report)

@@ -62,7 +62,6 @@ pub fn is_at_summit(climb: Climb, shown: [Mark]) -> Bool {
 
   if grid.cells(climb.width()).any(cell => height_at(shown, cell) is none) { return false }
   sheet = climb.sheet()
-  prove sheet.fits(climb.puzzle.mountain)
   prove sheet.is_on_map()
   prove every mark in shown {
     if certainty.is_in_doubt(sheet, mark) { not climb.can_prove(climb.team, mark) }

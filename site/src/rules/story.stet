@@ -20,7 +20,6 @@ internal fn tell(climb: Climb) -> Story {
   var discoveries = List<Discovery>()
   for i, report in climb.log {
     invariant discoveries.size == i
-    invariant every j, discovery in discoveries { is_explained(discovery, climb, j) }
 
     traced = reports_needed(climb, report.from, climb.log[..i], [report.mark])
     needs = traced else []
@@ -99,8 +98,6 @@ fn needed(given: Sheet, extras: [Clue], goals: [Mark]) -> Sheet? {
 
   var kept: List<Clue> = copy extras
   for i in reverse 0..extras.size {
-    invariant are_enough(given, kept, goals) and every clue in kept { extras.has(clue) }
-
     dropped = kept.remove(i)
     if not follows(given, kept, goals, is_plain: is_plain) { kept.insert(i, dropped) }
   }

@@ -19,7 +19,6 @@ proof fn finished_search_leaves_doubt(chart: Chart, sheet: Sheet, mark: Mark) {
     }
   } by {
     prove solver.is_allowed(Move { cell, reason: :taken(:row) }, sheet)
-    prove options.has(chart[cell], heights[cell])
   }
 
   if sheet.is_on_map() { finished_chart_fits(chart, sheet, heights) }
@@ -78,10 +77,8 @@ proof fn no_height_repeats(chart: Chart, sheet: Sheet, heights: Heights, a: Cell
 
   if grid.row_of(a) == grid.row_of(b) {
     prove solver.is_spent(Move { cell: a, reason: :taken(:row) }, chart, sheet.width)
-    prove grid.along(a, :row, grid.column_of(b)) == b
   } else {
     prove solver.is_spent(Move { cell: a, reason: :taken(:column) }, chart, sheet.width)
-    prove grid.along(a, :column, grid.row_of(b)) == b
   }
 }
 

@@ -53,10 +53,6 @@ internal proof fn no_height_is_missing(
   claim has_each_height(heights, width, cell, direction)
 
   line = range_list(0, width).map(position => heights[along(cell, direction, position)])
-  prove every i in 0..width { is_on_map(along(cell, direction, i), width) }
-  prove every i in 0..width, j in 0..i {
-    are_in_line(along(cell, direction, i), along(cell, direction, j))
-  }
 
   pigeonhole_in_range(line, height => height, 1, width + 1)
 }
