@@ -47,8 +47,8 @@ pub fn fill_in(tab: BrowserTab) {
 // Takes north to the summit, on the fewest reports that will do.
 pub fn climb_north(tab: BrowserTab) {
   report(tab, "B3")
-  hear(tab, "C4 1 cricket, D4 3 mitten, A4 5 river, A5 3 alpine")
+  hear(tab, "C4 1 otter, D4 3 feather, A4 5 jacket, A5 3 magnet")
   report(tab, "D3")
-  hear(tab, "E1 2 orange")
+  hear(tab, "E1 2 anchor")
   fill_in(tab)
 }

@@ -22,8 +22,11 @@ pub data Call { mark: Mark, word: Text }
 pub fn Call.words(self) -> Text { "{@mark.words()}, {@word}" }
 
 pub fn call_for(seed: Seed, from: Team, mark: Mark) -> Call {
+  // The seed's last letter hardly reaches the hash's upper half, so the lower half is folded in.
+  hash = fnv.hash_32("{mark.cell} {seed.key()}")
+  first = Int((hash >> 16) ^ hash)
+
   // Each team and height is a different distance from a cell's first word, so none share a word.
-  first = Int(fnv.hash_32("{mark.cell} {seed.key()}") >> 16)
   distance = 5 * (mark.height + grid.max_width * Int(from))
   Call { mark, word: call_words[(first + distance) % call_words.size] }
 }

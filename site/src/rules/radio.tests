@@ -45,3 +45,32 @@ test "a cell has a different word for each team and height" (cell: grid.Cell, nu
 
   expect words.size == 12
 }
+
+fn word_at(text: Str, cell: grid.Cell) -> Text {
+  call_for(seed_for(text), :north, Mark { cell, height: 1 }).word
+}
+
+fn all_words(text: Str) -> List<Text> { grid.cells(5).map(cell => word_at(text, cell)) }
+
+test "call words are the same however a seed is typed" {
+  size = each("", "great")
+  expect all_words("{size}SILENTHORN-42!") == all_words("{size} silent horn 42")
+}
+
+test "a slip in any one letter or digit of a seed changes its call words" {
+  key = each("silenthorn42", "greatironcrown17")
+  words = all_words(key)
+  var in_common = 0, compared = 0
+  for place in 0..key.size {
+    for letter in "abcdefghijklmnopqrstuvwxyz0123456789".chars {
+      slipped = "{key[..place]}{letter}{key[place + 1..]}"
+      if slipped == key { continue }
+      expect all_words(slipped) != words
+      in_common += grid.cells(5).count(cell => word_at(key, cell) == word_at(slipped, cell))
+      compared += words.size
+    }
+  }
+
+  // There are only 64 words, so one in 64 is the same by chance.
+  expect in_common * 50 < compared
+}
