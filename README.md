@@ -34,14 +34,14 @@ their answers, is only tested.
 | Rule | Proved | Only tested |
 |-|-|-|
 | The same seed gives both teams the same mountain. | Two typed seeds with the same letters and digits give the same puzzle, whichever team asks. Both sheets are true of its one mountain, which has each height once in every row and column. | Which characters are letters, digits and accents. That capitals are ignored, and that a seed's title and link give the same seed again. That two known seeds still give the same puzzles, and that both sheets have the same tent. |
-| A puzzle is accepted only if the solver stalls on either sheet alone, and finishes after several exchanges. | The solver stops only when none of its rules can cross off another height. On either sheet alone it leaves a square open. With both it finishes, after at least three exchanges, and each team has news in at least two after the first. | That the list of exchanges is right after the first, against a plain model. That a seed finds a puzzle at all: after 100 refused drafts the page would ask for another seed, and more than half of all drafts are accepted. |
+| A puzzle is accepted only if the solver stalls on either sheet alone, and finishes after several exchanges. | The solver stops only when none of its rules can cross off another height. On either sheet alone it leaves a square open. With both it finishes, after at least three exchanges, and each team has news in at least two after the first. | That the exchanges are counted rightly, against a plain model. That a seed finds a puzzle at all: after 100 refused drafts the page would ask for another seed, and more than half of all drafts are accepted. |
 | Nobody can finish alone, or begins by waiting. | Each sheet alone fits another mountain, so even a player who outthinks the solver needs a partner. From each sheet alone, the solver gets a height that it can't get from the other. | |
 | Nobody has to guess. | The solver never crosses off a height that a fitting mountain has, and no other mountain fits both sheets. | That the order of reports doesn't matter. |
 | Hints never expose the partner's clues, and nor does any screen before the summit. | A hint, the heights and clues on the map, the transcript, a refused report and whether the summit is reached would all be the same if the partner's sheet and the mountain were different. Whether a call is taken, or a save is kept, depends on the mountain but not on the partner's sheet. North has no ridges and south no slopes, and neither's hints quote one. | That every screen of one whole game has just the words that follow from the team's own sheet. The compiler also keeps the puzzle from the views (see The code). |
 | Hints are true. | The height that a hint gives, and what each of its steps leaves, hold for every mountain that fits what the player knows. A height that's called a guess really is in doubt. | The hints' words, by a reader who checks each sentence in pencil. That hints go as far as the solver does. |
 | Only what's proved goes on the air. | A height is sent just when its square isn't yet shared, and every mountain that fits the sender's sheet and what they've heard agrees on it. A call is taken just when it's true, has the right call word and is of a square that isn't yet shared. No false height gets into the log, and no square twice, whatever is typed or was saved. The guide says only what its team could prove. | Reading a typed call. That a call word changes with the team, the height and the seed. That the guide says enough to finish. |
 | The summit is earned. | A map reaches it just when it's full, and every height follows from the player's sheet and what they've heard. So it's the true mountain, and a lucky guess won't do. | |
-| The summit shows how discoveries depended on one another. | The reports that a discovery is said to need came earlier from the other team, and are enough. | That none of them is spare. The reports that the summit itself needs, the pitches and the diagram. |
+| The summit shows how discoveries depended on one another. | The reports that a discovery is said to need came earlier from the other team, and are enough. | That none of them is spare, and that every discovery of a whole game is traced. The reports that the summit itself needs, the pitches and the diagram. |
 | Whoever finishes first is told if the partner may still need them. | The answer is no only if one mountain alone fits the partner's sheet and the shared heights. It's yes only if a square is left to report. | That it's no as soon as the solver could finish for the partner. That a game with the guide never says it. |
 
 What's said of a puzzle holds because `puzzle.accept` checks every draft as the page runs, and nothing

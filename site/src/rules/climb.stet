@@ -115,6 +115,7 @@ pub fn marks_from(log: [Report], team: Team) -> List<Mark> {
 // The heights that both teams have: base camp, and whatever has been on the air.
 pub fn Climb.shared(self) -> List<Mark> {
   claim every mark in result { is_true(mark, @puzzle) }
+  claim every mark in @puzzle.sheet(@team).marks() { result.has(mark) }
   claim every report in @log { result.has(report.mark) }
   claim every mark in result {
     @puzzle.sheet(@team).clues.has(:mark(mark)) or any report in @log { report.mark == mark }
@@ -188,7 +189,18 @@ pub fn Climb.hint(self, written: [Mark]) -> Hint {
     }
   }
 
-  hints.find(@sheet(), written)
+  // It gives only a height that the player can prove, and calls a guess only one that they can't.
+  claim if result is :last_height(mark) | :reasoning(mark, _) {
+    every heights: Heights {
+      if @seems_possible(@team, heights) { heights[mark.cell] == mark.height }
+    }
+  }
+
+  claim if result is :unproved(mark) { not @can_prove(@team, mark) }
+
+  sheet = @sheet()
+  prove sheet.is_on_map()
+  hints.find(sheet, written)
 }
 
 // A hint can't expose the partner's clues, since it would be the same if they were different, and
