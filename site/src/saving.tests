@@ -1,9 +1,10 @@
 // Nothing that a player has written or heard may be lost.
 import json
-import test_tabs { css }
-import ./players { hear, join }
+import test_tabs { BrowserTab, css, open_tab, role, wait }
+import ./players { hear, join, square, write }
 import ./rules/climb { Report }
-import ./rules/helpers { mark }
+import ./rules/helpers { at, mark }
+import ./rules/sketch { Sketch }
 
 with test_tabs
 
@@ -14,4 +15,61 @@ test "a tab that missed another's report doesn't save over it" {
   hear(tab, "D4 is 3, feather")
   tab.reload()
   expect tab.texts(css(".turn li")) == ["C4 is 1, otter", "D4 is 3, feather"]
+}
+
+// Everything that a player can do which is saved.
+type Move = ink | pencil | erase | undo | redo | report | hear | ask_guide | start_over
+
+// Opens north's map with B3 written, and with something to undo and something to redo.
+fn ready_for(move: Move, browser: Str) -> BrowserTab {
+  guide = if move == :ask_guide { "&with=guide" } else { "" }
+  tab = open_tab("/?seed=silent-horn-42&team=north{guide}", browser: browser)
+  for (cell, height) in [("B3", 1), ("A1", 2), ("A1", 3)] { write(tab, cell, height) }
+  tab.click("Undo")
+  tab
+}
+
+fn make(tab: BrowserTab, move: Move) {
+  match move {
+    :ink => tab.press("4")
+    :pencil => for key in ["p", "4"] { tab.press(key) }
+    :erase => tab.press("backspace")
+    :undo => tab.press("ctrl+z")
+    :redo => tab.press("ctrl+shift+z")
+    :report => tab.click("Report B3 is 1")
+    :hear => hear(tab, "D4 is 3, feather")
+    :ask_guide => tab.click("Ask the guide")
+    :start_over => for button in ["Start over", "Wipe them"] { tab.click(button) }
+  }
+}
+
+// Saves a height and a report, as another tab of the same game would.
+fn save_elsewhere(tab: BrowserTab, is_heard: Bool) {
+  game = "silenthorn42/north{if tab.address().ends_with("guide") { "/guided" } else { "" }}"
+  var drawn = Sketch {}
+  for (cell, height) in [("B3", 1), ("A1", 2), ("E2", 5)] { drawn.draw(at(cell), :ink(height)) }
+  log: List<Report> = [Report { from: :south, mark: mark("C4", 1) }]
+  tab.store(:local, "sketch/{game}", json.encode(drawn), is_heard: is_heard)
+  tab.store(:local, "log/{game}", json.encode(log), is_heard: is_heard)
+  wait(1s)
+}
+
+test "every move saves the same, whether or not its tab has heard of another's work" {
+  set_time_limit(120s)
+  move = each(Move.all)
+  screens = [true, false].map(is_heard => {
+    tab = ready_for(move, "{is_heard}")
+    save_elsewhere(tab, is_heard)
+    make(tab, move)
+    expect tab.count(role(:alert)) == 0
+
+    // Undo mustn't bring back a map from before the other tab's work.
+    for _ in 0..3 { make(tab, :undo) }
+    tab.reload()
+    expect (square(tab, "E2") == "E2 is 5") == (move != :start_over)
+    expect (square(tab, "C4") == "C4 is 1") == (move != :start_over)
+    tab.screen()
+  })
+
+  expect screens[0] == screens[1]
 }
