@@ -29,6 +29,7 @@ pub fn Route.address(self) -> Href {
 // A hint holds only while the map and the log are as they were when it was asked for.
 data GivenHint { hint: Hint, shown: List<Mark>, reports: Size, is_explained: Bool = false }
 
+// A tab may miss another's save, so each move is made on the newest one, by `change`.
 pub helper expedition(route: Route, start: Climb) {
   // Undo would erase another tab's work, so it forgets its steps when there's been any.
   live saved_sketch =
@@ -77,41 +78,54 @@ pub helper expedition(route: Route, start: Climb) {
   fn draw(stroke: Stroke) {
     if not @can_write { return }
     cell = @selected
-    var next = copy @sketch
-    @history.change(edit next, it => it.draw(cell, stroke))
-    save(next)
+    before = @saved_sketch.change(it => {
+      found = copy it
+      it.draw(cell, stroke)
+      found
+    })
+
+    if before != @sketch { @history.record(before) }
   }
 
   pub fn undo() {
     var next = copy @sketch
-    if @history.undo(edit next) { save(next) }
+    if @history.undo(edit next) { restore(next) }
   }
 
   pub fn redo() {
     var next = copy @sketch
-    if @history.redo(edit next) { save(next) }
+    if @history.redo(edit next) { restore(next) }
   }
 
-  pub fn send(mark: Mark) {
-    var next = copy @climb
-    next.send(mark)
-    @saved_log.set(next.log)
+  // It does nothing if another tab has changed the map since this one last saw it.
+  fn restore(version: Sketch) {
+    seen = copy @sketch
+    @saved_sketch.change(it => if it == seen { it = copy version })
   }
 
-  pub fn receive(call: Call) {
-    var next = copy @climb
-    next.receive(call)
-    @saved_log.set(next.log)
-  }
+  pub fn send(mark: Mark) { change_climb(it => it.send(mark)) }
+  pub fn receive(call: Call) { change_climb(it => it.receive(call)) }
 
   // Returns whether the guide had anything to say.
   pub fn ask_guide() -> Bool {
-    calls = @climb.guide_calls()
-    for call in calls {
-      receive(call) catch _ { panic("the guide only reports true news") }
-    }
+    change_climb(it => {
+      calls = it.guide_calls()
+      for call in calls {
+        it.receive(call) catch _ { panic("the guide only reports true news") }
+      }
 
-    not calls.is_empty()
+      not calls.is_empty()
+    })
+  }
+
+  fn change_climb<R: Owned, E>(make_change: pure fn(edit Climb) -> R fails E) -> R fails E {
+    fresh = copy start
+    @saved_log.change(log => {
+      var next = fresh.resumed(log)
+      answer = make_change(edit next)
+      log = next.log
+      answer
+    })
   }
 
   // Asking again gives the reasoning.
@@ -130,10 +144,8 @@ pub helper expedition(route: Route, start: Climb) {
 
   pub fn start_over() {
     @saved_log.set([])
-    save(Sketch {})
+    @saved_sketch.set(Sketch {})
     @history.clear()
     @given = none
   }
-
-  fn save(next: Sketch) { @saved_sketch.set(next) }
 }

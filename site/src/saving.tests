@@ -24,6 +24,7 @@ type Move = ink | pencil | erase | undo | redo | report | hear | ask_guide | sta
 fn ready_for(move: Move, browser: Str) -> BrowserTab {
   guide = if move == :ask_guide { "&with=guide" } else { "" }
   tab = open_tab("/?seed=silent-horn-42&team=north{guide}", browser: browser)
+  tab.set_frame_rate(2)
   for (cell, height) in [("B3", 1), ("A1", 2), ("A1", 3)] { write(tab, cell, height) }
   tab.click("Undo")
   tab
@@ -72,4 +73,30 @@ test "every move saves the same, whether or not its tab has heard of another's w
   })
 
   expect screens[0] == screens[1]
+}
+
+test "reporting a height that another tab has reported doesn't call it a guess" {
+  tab = join("north")
+  write(tab, "B3", 1)
+  missed: List<Report> = [Report { from: :north, mark: mark("B3", 1) }]
+  tab.store(:local, "log/silenthorn42/north", json.encode(missed), is_heard: false)
+  tab.click("Report B3 is 1")
+  expect tab.count(role(:alert)) == 0 and tab.texts(css(".turn li")) == ["B3 is 1, compass"]
+}
+
+test "a game goes on in a browser that can't save it, and says so" {
+  tab = join("north")
+  tab.set_storage_full(true)
+  players.report(tab, "B3")
+  hear(tab, "C4 is 1, otter; D4 is 3, feather")
+  for cell in ["A1", "B1"] { write(tab, cell, players.height_of(cell)) }
+  tab.click("Undo")
+  expect tab.is_visible("5 of 25 heights") and square(tab, "A1") == "A1 is 1"
+  expect tab.screen().contains("Your changes couldn't be saved on this device.")
+
+  // Once there's room, the next saves have all that came before.
+  tab.set_storage_full(false)
+  players.report(tab, "D3")
+  tab.reload()
+  expect tab.is_visible("6 of 25 heights") and tab.count(css(".turn li")) == 4
 }
