@@ -1,6 +1,6 @@
 // Nothing that a player has written or heard may be lost.
 import json
-import test_tabs { BrowserTab, css, open_tab, role, wait }
+import test_tabs { BrowserTab, TabStorageArea, css, open_tab, role, wait }
 import ./players { hear, join, square, write }
 import ./rules/climb { Report }
 import ./rules/helpers { at, mark }
@@ -99,4 +99,21 @@ test "a game goes on in a browser that can't save it, and says so" {
   players.report(tab, "D3")
   tab.reload()
   expect tab.is_visible("6 of 25 heights") and tab.count(css(".turn li")) == 4
+}
+
+// A browser that's killed can lose a minute of whatever it keeps, except in the area `:unsent`.
+fn crash(tab: BrowserTab) {
+  for area in TabStorageArea.all.filter(it => it != :unsent) {
+    for key in tab.stored_keys(area) { tab.store(area, key, none, is_heard: false) }
+  }
+
+  tab.reload()
+}
+
+test "a game is still there after the browser has been killed" {
+  tab = join("north")
+  write(tab, "A1", 1)
+  hear(tab, "C4 is 1, otter")
+  crash(tab)
+  expect square(tab, "A1") == "A1 is 1" and square(tab, "C4") == "C4 is 1"
 }
