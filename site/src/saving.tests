@@ -5,6 +5,7 @@ import ./players { hear, join, square, write }
 import ./rules/climb { Report }
 import ./rules/helpers { at, mark }
 import ./rules/sketch { Sketch }
+import ./rules/grid
 
 with test_tabs
 
@@ -116,4 +117,20 @@ test "a game is still there after the browser has been killed" {
   hear(tab, "C4 is 1, otter")
   crash(tab)
   expect square(tab, "A1") == "A1 is 1" and square(tab, "C4") == "C4 is 1"
+}
+
+// The map and the radio, which show all that's saved.
+fn progress(tab: BrowserTab) -> List<Text> {
+  grid.cells(5).map(cell => square(tab, grid.name(cell))) + tab.texts(css(".turn"))
+}
+
+test "every move is still there after the browser has been killed" {
+  set_time_limit(120s)
+  move = each(Move.all)
+  tab = ready_for(move, "laptop")
+  before = progress(tab)
+  make(tab, move)
+  after = progress(tab)
+  crash(tab)
+  expect after != before and progress(tab) == after
 }
