@@ -50,8 +50,8 @@ test "a damaged save is ignored, and a false report in one is dropped" {
   tab = players.join("north")
   false_report = Report { from: :south, mark: helpers.mark("A1", 5) }
   true_report = Report { from: :south, mark: helpers.mark("C4", 1) }
-  tab.store(:local, "sketch/silenthorn42/north", "[1, 2")
-  tab.store(:local, "log/silenthorn42/north", json.encode<List<Report>>([
+  tab.store(:unsent, "sketch/silenthorn42/north", "[1, 2")
+  tab.store(:unsent, "log/silenthorn42/north", json.encode<List<Report>>([
     false_report,
     true_report,
   ]))

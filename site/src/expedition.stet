@@ -31,11 +31,20 @@ data GivenHint { hint: Hint, shown: List<Mark>, reports: Size, is_explained: Boo
 
 // A tab may miss another's save, so each move is made on the newest one, by `change`.
 pub helper expedition(route: Route, start: Climb) {
-  // Undo would erase another tab's work, so it forgets its steps when there's been any.
-  live saved_sketch =
-    storage.slot("sketch/{route.key()}", Sketch {}, on.outside_change: @history.clear())
+  // Games used to be saved in `:local`, which loses its last minute if the browser is killed. One
+  // that's there is picked up, and left as it is.
+  live older_sketch = storage.slot("sketch/{route.key()}", Sketch {})
+  live older_log = storage.slot("log/{route.key()}", List<Report>())
 
-  live saved_log = storage.slot("log/{route.key()}", List<Report>())
+  // Undo would erase another tab's work, so it forgets its steps when there's been any.
+  live saved_sketch = storage.slot(
+    "sketch/{route.key()}",
+    @older_sketch.value,
+    area: :unsent,
+    on.outside_change: @history.clear(),
+  )
+
+  live saved_log = storage.slot("log/{route.key()}", @older_log.value, area: :unsent)
   var history = undo.History<Sketch>.new()
   var given: GivenHint? = none
   pub var selected: Cell = grid.cell_at(2, 2)

@@ -12,7 +12,7 @@ with test_tabs
 test "a tab that missed another's report doesn't save over it" {
   tab = join("north")
   missed: List<Report> = [Report { from: :south, mark: mark("C4", 1) }]
-  tab.store(:local, "log/silenthorn42/north", json.encode(missed), is_heard: false)
+  tab.store(:unsent, "log/silenthorn42/north", json.encode(missed), is_heard: false)
   hear(tab, "D4 is 3, feather")
   tab.reload()
   expect tab.texts(css(".turn li")) == ["C4 is 1, otter", "D4 is 3, feather"]
@@ -51,8 +51,8 @@ fn save_elsewhere(tab: BrowserTab, is_heard: Bool) {
   var drawn = Sketch {}
   for (cell, height) in [("B3", 1), ("A1", 2), ("E2", 5)] { drawn.draw(at(cell), :ink(height)) }
   log: List<Report> = [Report { from: :south, mark: mark("C4", 1) }]
-  tab.store(:local, "sketch/{game}", json.encode(drawn), is_heard: is_heard)
-  tab.store(:local, "log/{game}", json.encode(log), is_heard: is_heard)
+  tab.store(:unsent, "sketch/{game}", json.encode(drawn), is_heard: is_heard)
+  tab.store(:unsent, "log/{game}", json.encode(log), is_heard: is_heard)
   wait(1s)
 }
 
@@ -80,7 +80,7 @@ test "reporting a height that another tab has reported doesn't call it a guess" 
   tab = join("north")
   write(tab, "B3", 1)
   missed: List<Report> = [Report { from: :north, mark: mark("B3", 1) }]
-  tab.store(:local, "log/silenthorn42/north", json.encode(missed), is_heard: false)
+  tab.store(:unsent, "log/silenthorn42/north", json.encode(missed), is_heard: false)
   tab.click("Report B3 is 1")
   expect tab.count(role(:alert)) == 0 and tab.texts(css(".turn li")) == ["B3 is 1, compass"]
 }
@@ -133,4 +133,21 @@ test "every move is still there after the browser has been killed" {
   after = progress(tab)
   crash(tab)
   expect after != before and progress(tab) == after
+}
+
+test "a game that an older page saved is picked up, and stays wiped after starting over" {
+  tab = join("north")
+  var drawn = Sketch {}
+  drawn.draw(at("A1"), :ink(1))
+  log: List<Report> = [Report { from: :south, mark: mark("C4", 1) }]
+  tab.store(:local, "sketch/silenthorn42/north", json.encode(drawn), is_heard: false)
+  tab.store(:local, "log/silenthorn42/north", json.encode(log), is_heard: false)
+  tab.reload()
+  players.report(tab, "B3")
+  tab.reload()
+  expect square(tab, "A1") == "A1 is 1"
+  expect tab.texts(css(".turn li")) == ["B3 is 1, compass", "C4 is 1, otter"]
+  make(tab, :start_over)
+  tab.reload()
+  expect tab.is_visible("1 of 25 heights")
 }

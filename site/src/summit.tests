@@ -84,7 +84,7 @@ fn south_at_summit(has_guide: Bool) -> BrowserTab {
   tab = open_tab("/?seed=silent-horn-42&team=south{if has_guide { "&with=guide" } else { "" }}")
   heard = [helpers.mark("B2", 4), helpers.mark("E2", 5)].map(mark => Report { from: :north, mark })
   tab.store(
-    :local,
+    :unsent,
     "log/silenthorn42/south{if has_guide { "/guided" } else { "" }}",
     json.encode<List<Report>>(heard),
   )
@@ -123,7 +123,7 @@ test "the right answer isn't the summit until it's proved" {
 test "a slope doesn't hide the total of a ridge on the same edge" {
   tab = open_tab("/?seed=great-iron-crown-17&team=north")
   made = helpers.puzzle_for("great iron crown 17")
-  tab.store(:local, "log/greatironcrown17/north", json.encode(made.marks()
+  tab.store(:unsent, "log/greatironcrown17/north", json.encode(made.marks()
     .map(mark => Report { from: :south, mark })))
   wait(1s)
 
