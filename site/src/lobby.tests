@@ -10,3 +10,30 @@ test "the seed is still there after going back to take the other face" {
   tab.back()
   expect tab.value("Seed") == "our peak"
 }
+
+const guide_switch = "No friend at hand? Let a guide take the other face."
+
+type Choice = offered | typed | rolled | invited_then_typed
+type Return = reload | back | arrow
+
+test "however a game was chosen, and however the lobby is come back to, it offers that game" {
+  (choice, way, has_guide) = (each(Choice.all), each(Return.all), each(false, true))
+  tab = open_tab(if choice == :invited_then_typed { "/?seed=other-peak" } else { "/" })
+  match choice {
+    :offered => {}
+    :typed | :invited_then_typed => tab.type("Seed", "Écrins, 42")
+    :rolled => tab.click("New 6 × 6")
+  }
+
+  if has_guide { tab.click(guide_switch) }
+  chosen = tab.attribute("Climb the south face", "href")
+  if way != :reload { tab.click("Climb the north face") }
+  match way {
+    :reload => tab.reload()
+    :back => tab.back()
+    :arrow => tab.click("Choose another mountain or face")
+  }
+
+  expect chosen is not none and tab.attribute("Climb the south face", "href") == chosen
+  expect tab.is_checked(guide_switch) == has_guide
+}
