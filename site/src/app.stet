@@ -12,11 +12,12 @@ const config = site.Config { base: "./" }
 
 view Page() {
   live named = seed.parse(router.query("seed") else "")
+  live has_guide = router.query("with") == "guide"
 
   if @named is some(named) and Team.from_name(router.query("team") else "") is some(team) {
-    route = Route { seed: named, team, has_guide: router.query("with") == "guide" }
+    route = Route { seed: named, team, has_guide: @has_guide }
     <Game key={route.key()} route={route}/>
   } else {
-    <Lobby invited_to={@named}/>
+    <Lobby invited_to={@named} starts_with_guide={@has_guide}/>
   }
 }

@@ -26,6 +26,10 @@ pub fn Route.address(self) -> Href {
   }
 }
 
+pub fn lobby_address(seed: Seed, has_guide: Bool) -> Href {
+  if has_guide { "?seed={seed.slug()}&with=guide" } else { "?seed={seed.slug()}" }
+}
+
 // A hint holds only while the map and the log are as they were when it was asked for.
 data GivenHint { hint: Hint, shown: List<Mark>, reports: Size, is_explained: Bool = false }
 

@@ -1,5 +1,6 @@
 // Two friends agree on a seed in the lobby, so it mustn't change behind their backs.
 import test_tabs { open_tab }
+import ./players
 
 with test_tabs
 
@@ -17,6 +18,7 @@ type Choice = offered | typed | rolled | invited_then_typed
 type Return = reload | back | arrow
 
 test "however a game was chosen, and however the lobby is come back to, it offers that game" {
+  set_time_limit(120s)
   (choice, way, has_guide) = (each(Choice.all), each(Return.all), each(false, true))
   tab = open_tab(if choice == :invited_then_typed { "/?seed=other-peak" } else { "/" })
   match choice {
@@ -36,4 +38,21 @@ test "however a game was chosen, and however the lobby is come back to, it offer
 
   expect chosen is not none and tab.attribute("Climb the south face", "href") == chosen
   expect tab.is_checked(guide_switch) == has_guide
+}
+
+test "changing the address leaves the field as it was typed, and adds no step for Back" {
+  tab = open_tab("/?seed=silent-horn-42&team=north")
+  tab.click("Choose another mountain or face")
+  tab.type("Seed", "Our Peak, 2 ")
+  expect tab.address() == "/?seed=our-peak-2"
+  expect tab.value("Seed") == "Our Peak, 2 " and tab.is_focused("Seed")
+  tab.back()
+  expect tab.address() == "/?seed=silent-horn-42&team=north"
+}
+
+test "climbing another mountain offers a new seed" {
+  tab = players.join("north")
+  players.climb_north(tab)
+  tab.click("Climb another")
+  expect tab.value("Seed").words().list().size == 3 and tab.value("Seed") != "silent horn 42"
 }

@@ -1,7 +1,8 @@
 // The first screen, where two friends agree on a seed and each picks a team.
 import icons { Icon }
 import random
-import ../expedition { Route }
+import router
+import ../expedition { Route, lobby_address }
 import ../rules/clues { Team }
 import ../rules/grid { Mark }
 import ../rules/landscape { Scene }
@@ -12,10 +13,17 @@ import ./relief { Relief }
 // The picture mustn't be of the seed's mountain, which would give the answer away.
 const poster_rows = ["12321", "24532", "34643", "23452", "11231"]
 
-pub view Lobby(invited_to: Seed?) {
+pub view Lobby(invited_to: Seed?, starts_with_guide: Bool) {
   var text = (invited_to else fresh_seed(is_great: false)).phrase()
-  var has_guide = false
+  var has_guide = starts_with_guide
   live chosen = seed.parse(@text)
+
+  // Otherwise a reload or Back would make up another seed, after two friends had agreed on this one.
+  task keep_in_address {
+    restart on @chosen, @has_guide
+
+    if @chosen is some(chosen) { router.replace(lobby_address(chosen, @has_guide)) }
+  }
 
   <main class="lobby">
     <title>"Two Faces of the Mountain"</title>

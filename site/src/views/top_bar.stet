@@ -3,7 +3,7 @@ import browser
 import icons { Icon }
 import widgets/dialog
 import widgets/shortcuts
-import ../expedition { Route }
+import ../expedition { Route, lobby_address }
 import ./clipboard
 import ./how_to_play { HowToPlay }
 import ./keypad
@@ -37,7 +37,7 @@ pub view TopBar(route: Route, on.restart) {
   <header>
     <a
       class="button ghost icon"
-      href="?seed={route.seed.slug()}"
+      href={lobby_address(route.seed, route.has_guide)}
       aria-label="Choose another mountain or face"
     >
       <Icon name={icons.arrow_left}/>
