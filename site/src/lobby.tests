@@ -1,5 +1,5 @@
 // Two friends agree on a seed in the lobby, so it mustn't change behind their backs.
-import test_tabs { open_tab }
+import test_tabs { BrowserTab, open_tab }
 import ./players
 
 with test_tabs
@@ -55,4 +55,18 @@ test "climbing another mountain offers a new seed" {
   players.climb_north(tab)
   tab.click("Climb another")
   expect tab.value("Seed").words().list().size == 3 and tab.value("Seed") != "silent horn 42"
+}
+
+fn pasted(text: Str) -> BrowserTab {
+  tab = open_tab("/")
+  tab.type("Seed", "")
+  tab.paste("Seed", text)
+  tab
+}
+
+test "a long seed names the same mountain with or without its commas" {
+  text = "it was the best of times, it was the worst of times, it was the age of wisdom"
+  links =
+    [text, text.replace(",", "")].map(it => pasted(it).attribute("Climb the north face", "href"))
+  expect links[0] is not none and links[0] == links[1]
 }
