@@ -1,6 +1,7 @@
 // Two friends agree on a seed in the lobby, so it mustn't change behind their backs.
-import test_tabs { BrowserTab, open_tab }
+import test_tabs { BrowserTab, css, open_tab }
 import ./players
+import ./rules/seed
 
 with test_tabs
 
@@ -69,4 +70,12 @@ test "a long seed names the same mountain with or without its commas" {
   links =
     [text, text.replace(",", "")].map(it => pasted(it).attribute("Climb the north face", "href"))
   expect links[0] is not none and links[0] == links[1]
+}
+
+test "the lobby opens the mountain that the whole of a seed names, in any script and at any length" {
+  set_time_limit(120s)
+  text = each("Peak, ", "e\u{301}🏔\u{fe0f} ", "富士山").repeat(each(1, 30, 300)) + "7"
+  tab = pasted(text)
+  tab.click("Climb the north face")
+  expect seed.parse(tab.texts(css("h1"))[0])?.key() == (seed.parse(text) else panic("a seed")).key()
 }
