@@ -46,7 +46,6 @@ pub view Lobby(invited_to: Seed?, starts_with_guide: Bool) {
         "Seed"
         <input
           value={edit @text}
-          maxlength="60"
           autocapitalize="none"
           autocomplete="off"
           spellcheck="false"
