@@ -52,6 +52,13 @@ fn word_at(text: Str, cell: grid.Cell) -> Text {
 
 fn all_words(text: Str) -> List<Text> { grid.cells(5).map(cell => word_at(text, cell)) }
 
+fn words_in_common(a: Str, b: Str) -> Int {
+  grid.cells(5).count(cell => word_at(a, cell) == word_at(b, cell))
+}
+
+// On a phone, 1 is a long press on q.
+expect words_in_common("silent horn 41", "silent horn 4q") <= 5
+
 test "call words are the same however a seed is typed" {
   size = each("", "great")
   expect all_words("{size}SILENTHORN-42!") == all_words("{size} silent horn 42")
