@@ -64,7 +64,7 @@ test "call words are the same however a seed is typed" {
   expect all_words("{size}SILENTHORN-42!") == all_words("{size} silent horn 42")
 }
 
-test "a slip in any one letter or digit of a seed changes its call words" {
+test "a slip in any one letter or digit of a seed changes nearly all of its call words" {
   key = each("silenthorn42", "greatironcrown17")
   words = all_words(key)
   var in_common = 0, compared = 0
@@ -72,8 +72,10 @@ test "a slip in any one letter or digit of a seed changes its call words" {
     for letter in "abcdefghijklmnopqrstuvwxyz0123456789".chars {
       slipped = "{key[..place]}{letter}{key[place + 1..]}"
       if slipped == key { continue }
-      expect all_words(slipped) != words
-      in_common += grid.cells(5).count(cell => word_at(key, cell) == word_at(slipped, cell))
+
+      // By chance, about one slip in 500,000 would share more.
+      expect words_in_common(key, slipped) <= 5
+      in_common += words_in_common(key, slipped)
       compared += words.size
     }
   }
