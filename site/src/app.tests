@@ -56,7 +56,7 @@ test "a damaged save is ignored, and a false report in one is dropped" {
     true_report,
   ]))
   tab.reload()
-  expect tab.texts(css(".turn li")) == ["C4 is 1, otter"] and tab.is_visible("2 of 25 heights")
+  expect tab.texts(css(".turn li")) == ["C4 is 1, walnut"] and tab.is_visible("2 of 25 heights")
 }
 
 test "every screen fits a small phone" {

@@ -38,7 +38,7 @@ test "a player who is stuck is sent to the radio, and a report gets them going a
   tab.click("Report B3 is 1")
   tab.click("Hint")
   expect advice(tab) == "You've reported all that you have. Now you need to hear from south."
-  hear(tab, "C4 1 otter D4 3 feather E5 1 apple")
+  hear(tab, "C4 1 walnut D4 3 carrot E5 1 otter")
   tab.click("Hint")
   expect advice(tab).starts_with("You can work out")
 }

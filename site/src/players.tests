@@ -47,8 +47,8 @@ pub fn fill_in(tab: BrowserTab) {
 // Takes north to the summit, on the fewest reports that will do.
 pub fn climb_north(tab: BrowserTab) {
   report(tab, "B3")
-  hear(tab, "C4 1 otter, D4 3 feather, A4 5 jacket, A5 3 magnet")
+  hear(tab, "C4 1 walnut, D4 3 carrot, A4 5 velvet, A5 3 window")
   report(tab, "D3")
-  hear(tab, "E1 2 anchor")
+  hear(tab, "E1 2 forest")
   fill_in(tab)
 }

@@ -10,23 +10,23 @@ test "a height that north proves reaches south's map" {
   write(north, "B3", 1)
   expect north.texts(css(".unsent button")) == ["A1 is 2", "B3 is 1"]
   north.click("Report B3 is 1")
-  expect north.texts(css(".turn.own li")) == ["B3 is 1, compass"] and north.is_disabled("Write 2")
+  expect north.texts(css(".turn.own li")) == ["B3 is 1, otter"] and north.is_disabled("Write 2")
   expect north.texts(css(".unsent button")) == ["A1 is 2"]
-  north.click("Copy B3 is 1, compass")
-  expect north.copied() == "B3 is 1, compass"
+  north.click("Copy B3 is 1, otter")
+  expect north.copied() == "B3 is 1, otter"
 
   write(south, "B3", 4)
-  hear(south, "b3 1 Compass")
+  hear(south, "b3 1 Otter")
   expect south.value("Heard from north") == ""
   south.reload()
   expect square(south, "B3") == "B3 is 1"
-    and south.texts(css(".turn.north li")) == ["B3 is 1, compass"]
+    and south.texts(css(".turn.north li")) == ["B3 is 1, otter"]
 }
 
 test "the newest turn is on top, and the map shows who reported each height" {
   tab = join("north")
   players.report(tab, "B3")
-  hear(tab, "C4 is 1, otter")
+  hear(tab, "C4 is 1, walnut")
   expect tab.texts(css(".turn .eyebrow")) == ["South says", "You say"]
   expect tab.count(css("#cell-B3 .north, #cell-C4 .south, #cell-D2 .camp")) == 3
 }
@@ -35,12 +35,12 @@ test "two tabs of one game keep each other's reports" {
   (first, second) = (join("north"), join("north"))
   players.report(first, "B3")
   wait(1s)
-  hear(second, "D4 is 3, feather")
+  hear(second, "D4 is 3, carrot")
   wait(1s)
   players.report(first, "D3")
   wait(1s)
   for tab in [first, second] {
-    expect tab.texts(css(".turn li")) == ["D3 is 2, velvet", "D4 is 3, feather", "B3 is 1, compass"]
+    expect tab.texts(css(".turn li")) == ["D3 is 2, falcon", "D4 is 3, carrot", "B3 is 1, otter"]
   }
 }
 
@@ -69,18 +69,18 @@ test "a refusal goes once a report has made the height provable" {
   write(tab, "D3", 2)
   tab.click("Report D3 is 2")
   expect tab.count(role(:alert)) == 1
-  hear(tab, "D4 is 3, feather")
+  hear(tab, "D4 is 3, carrot")
   expect tab.count(role(:alert)) == 0
   tab.click("Report D3 is 2")
-  expect tab.texts(css(".turn.own li")) == ["D3 is 2, velvet"]
+  expect tab.texts(css(".turn.own li")) == ["D3 is 2, falcon"]
 }
 
 test "each mistake in a report is explained, and changes nothing" {
   (typed, message) = each(
     ("C4 is 1", "A report ends with a call word."),
     ("the middle one", "Type the square, its height and the call word"),
-    ("C4 is 2, otter", "“C4 is 2, otter” doesn't check out."),
-    ("B3 is 1, compass", "Did you both pick the same one?"),
+    ("C4 is 2, walnut", "“C4 is 2, walnut” doesn't check out."),
+    ("B3 is 1, otter", "Did you both pick the same one?"),
   )
   tab = join("north")
   hear(tab, typed)
@@ -90,15 +90,15 @@ test "each mistake in a report is explained, and changes nothing" {
 
 test "of several reports, the good ones are taken and the bad one is left to correct" {
   tab = join("north")
-  hear(tab, "C4 is 1, otter; D4 is 3, weather; E5 is 1, apple")
-  expect tab.texts(css(".turn li")) == ["C4 is 1, otter", "E5 is 1, apple"]
-  expect tab.value("Heard from south") == "D4 is 3, weather"
+  hear(tab, "C4 is 1, walnut; D4 is 3, parrot; E5 is 1, otter")
+  expect tab.texts(css(".turn li")) == ["C4 is 1, walnut", "E5 is 1, otter"]
+  expect tab.value("Heard from south") == "D4 is 3, parrot"
 }
 
 test "a report that's entered twice is logged once" {
   tab = join("north")
-  hear(tab, "C4 is 1, otter")
-  hear(tab, "C4 is 1, otter")
+  hear(tab, "C4 is 1, walnut")
+  hear(tab, "C4 is 1, walnut")
   expect tab.texts(role(:alert)) == ["You both have C4 already."]
     and tab.count(css(".turn li")) == 1
 }

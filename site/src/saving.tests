@@ -13,9 +13,9 @@ test "a tab that missed another's report doesn't save over it" {
   tab = join("north")
   missed: List<Report> = [Report { from: :south, mark: mark("C4", 1) }]
   tab.store(:unsent, "log/silenthorn42/north", json.encode(missed), is_heard: false)
-  hear(tab, "D4 is 3, feather")
+  hear(tab, "D4 is 3, carrot")
   tab.reload()
-  expect tab.texts(css(".turn li")) == ["C4 is 1, otter", "D4 is 3, feather"]
+  expect tab.texts(css(".turn li")) == ["C4 is 1, walnut", "D4 is 3, carrot"]
 }
 
 // Everything that a player can do which is saved.
@@ -39,7 +39,7 @@ fn make(tab: BrowserTab, move: Move) {
     :undo => tab.press("ctrl+z")
     :redo => tab.press("ctrl+shift+z")
     :report => tab.click("Report B3 is 1")
-    :hear => hear(tab, "D4 is 3, feather")
+    :hear => hear(tab, "D4 is 3, carrot")
     :ask_guide => tab.click("Ask the guide")
     :start_over => for button in ["Start over", "Wipe them"] { tab.click(button) }
   }
@@ -82,14 +82,14 @@ test "reporting a height that another tab has reported doesn't call it a guess" 
   missed: List<Report> = [Report { from: :north, mark: mark("B3", 1) }]
   tab.store(:unsent, "log/silenthorn42/north", json.encode(missed), is_heard: false)
   tab.click("Report B3 is 1")
-  expect tab.count(role(:alert)) == 0 and tab.texts(css(".turn li")) == ["B3 is 1, compass"]
+  expect tab.count(role(:alert)) == 0 and tab.texts(css(".turn li")) == ["B3 is 1, otter"]
 }
 
 test "a game goes on in a browser that can't save it, and says so" {
   tab = join("north")
   tab.set_storage_full(true)
   players.report(tab, "B3")
-  hear(tab, "C4 is 1, otter; D4 is 3, feather")
+  hear(tab, "C4 is 1, walnut; D4 is 3, carrot")
   for cell in ["A1", "B1"] { write(tab, cell, players.height_of(cell)) }
   tab.click("Undo")
   expect tab.is_visible("5 of 25 heights") and square(tab, "A1") == "A1 is 1"
@@ -114,7 +114,7 @@ fn crash(tab: BrowserTab) {
 test "a game is still there after the browser has been killed" {
   tab = join("north")
   write(tab, "A1", 1)
-  hear(tab, "C4 is 1, otter")
+  hear(tab, "C4 is 1, walnut")
   crash(tab)
   expect square(tab, "A1") == "A1 is 1" and square(tab, "C4") == "C4 is 1"
 }
@@ -146,7 +146,7 @@ test "a game that an older page saved is picked up, and stays wiped after starti
   players.report(tab, "B3")
   tab.reload()
   expect square(tab, "A1") == "A1 is 1"
-  expect tab.texts(css(".turn li")) == ["B3 is 1, compass", "C4 is 1, otter"]
+  expect tab.texts(css(".turn li")) == ["B3 is 1, otter", "C4 is 1, walnut"]
   make(tab, :start_over)
   tab.reload()
   expect tab.is_visible("1 of 25 heights")

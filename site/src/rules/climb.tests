@@ -10,7 +10,7 @@ fn last_call(climb: Climb) -> Call { climb.call_for(climb.log[climb.log.size - 1
 test "a proved height crosses the radio, once" {
   var north = north_start(), south = south_start()
   north.send(mark("B3", 1))
-  expect last_call(north).words() == "B3 is 1, compass"
+  expect last_call(north).words() == "B3 is 1, otter"
   south.receive(last_call(north))
   expect south.log == north.log and south.sheet().marks().has(mark("B3", 1))
   expect north.send(mark("B3", 1)) fails Refusal.already_known
@@ -25,14 +25,14 @@ test "a guess can't be sent, whether it's right or wrong" {
 test "a call that was misheard or made up is refused" {
   var south = south_start()
   said = each(mark("B3", 2), mark("B4", 2), mark("F6", 1))
-  expect south.receive(Call { mark: said, word: "compass" }) fails Refusal.wrong_word
+  expect south.receive(Call { mark: said, word: "otter" }) fails Refusal.wrong_word
   expect south.receive(Call { mark: mark("B3", 1), word: "goat" }) fails Refusal.wrong_word
   expect south.receive(radio.call_for(south.seed, :north, mark("B3", 2))) fails Refusal.wrong_word
 }
 
 test "two friends who chose the same team are told so" {
   var north = north_start()
-  expect north.receive(Call { mark: mark("B3", 1), word: "compass" }) fails Refusal.own_team
+  expect north.receive(Call { mark: mark("B3", 1), word: "otter" }) fails Refusal.own_team
 }
 
 test "a saved log loses whatever is false or repeated" {
@@ -48,7 +48,7 @@ test "a saved log loses whatever is false or repeated" {
 
 test "the guide has nothing more to say until it's sent something" {
   var south = south_start()
-  expect south.guide_calls().map(call => call.words()) == ["B3 is 1, compass"]
+  expect south.guide_calls().map(call => call.words()) == ["B3 is 1, otter"]
   south.receive(south.guide_calls()[0])
   expect south.guide_calls().is_empty()
   for said in [mark("C4", 1), mark("D4", 3), mark("E5", 1)] { south.send(said) }

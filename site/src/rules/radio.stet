@@ -1,6 +1,7 @@
 // The wording of radio reports. Each ends in a call word that both devices can work out from the
 // seed, so a slip of the tongue is caught, and nobody can find a height by trying each in turn.
 import fnv
+import random
 import ./clues { Team }
 import ./grid { Height, Index, Mark }
 import ./seed { Seed }
@@ -22,9 +23,10 @@ pub data Call { mark: Mark, word: Text }
 pub fn Call.words(self) -> Text { "{@mark.words()}, {@word}" }
 
 pub fn call_for(seed: Seed, from: Team, mark: Mark) -> Call {
-  // The seed's last letter hardly reaches the hash's upper half, so the lower half is folded in.
-  hash = fnv.hash_32("{mark.cell} {seed.key()}")
-  first = Int((hash >> 16) ^ hash)
+  // A few bits of the hash would be alike for seeds that end alike, so the generator mixes them
+  // all.
+  var rng = random.new(fnv.hash_64("{mark.cell} {seed.key()}"))
+  first = rng.below(call_words.size)
 
   // Each team and height is a different distance from a cell's first word, so none share a word.
   distance = 5 * (mark.height + grid.max_width * Int(from))

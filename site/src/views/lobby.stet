@@ -18,7 +18,8 @@ pub view Lobby(invited_to: Seed?, starts_with_guide: Bool) {
   var has_guide = starts_with_guide
   live chosen = seed.parse(@text)
 
-  // Otherwise a reload or Back would make up another seed, after two friends had agreed on this one.
+  // Otherwise a reload or Back would make up another seed, after two friends had agreed on this
+  // one.
   task keep_in_address {
     restart on @chosen, @has_guide
 
@@ -44,12 +45,7 @@ pub view Lobby(invited_to: Seed?, starts_with_guide: Bool) {
       <h2><span class="step">"1"</span>"Agree on a mountain"</h2>
       <label>
         "Seed"
-        <input
-          value={edit @text}
-          autocapitalize="none"
-          autocomplete="off"
-          spellcheck="false"
-        />
+        <input value={edit @text} autocapitalize="none" autocomplete="off" spellcheck="false"/>
       </label>
       <div class="row">
         <button on.click={@text = fresh_seed(is_great: false).phrase()}>
