@@ -125,3 +125,18 @@ test "the guide plays the other face, and waits to be told something" {
   tab.visit("/?seed=silent-horn-42&team=north")
   expect tab.is_visible("1 of 25 heights")
 }
+
+test "a slip is pointed out, even after a report that was already known" {
+  tab = join("north")
+  hear(tab, "C4 is 1, walnut")
+  hear(tab, "C4 is 1, walnut; D4 is 3, parrot")
+  expect tab.has_text(role(:alert), "“D4 is 3, parrot” doesn't check out.")
+}
+
+test "after starting over, the radio doesn't say that a height is known" {
+  tab = join("north")
+  for _ in 0..2 { hear(tab, "C4 is 1, walnut") }
+  expect tab.count(role(:alert)) == 1
+  for button in ["Start over", "Wipe them"] { tab.click(button) }
+  expect tab.count(role(:alert)) == 0
+}
