@@ -140,3 +140,25 @@ test "after starting over, the radio doesn't say that a height is known" {
   for button in ["Start over", "Wipe them"] { tab.click(button) }
   expect tab.count(role(:alert)) == 0
 }
+
+// What each kind of call is, and what's said if it's the one that the radio complains of.
+table Heard | call: Str         | complaint: Str {
+  news      | "D4 is 3, carrot" | "You both have D4 already."
+  known     | "C4 is 1, walnut" | "You both have C4 already."
+  slip      | "A4 is 4, velvet" | "“A4 is 4, velvet” doesn't check out."
+  own       | "B3 is 1, otter"  | "Did you both pick the same one?"
+}
+
+test "whatever is entered, the radio explains the first call that's left, and says nothing false" {
+  set_time_limit(120s)
+  (first, second) = (each(Heard.all), each(Heard.all))
+  tab = join("north")
+  hear(tab, Heard.known.call)
+  hear(tab, "{first.call}; {second.call}")
+  left = [first, second].filter(it => it is :slip | :own)
+  expect tab.value("Heard from south") == left.map(it => it.call).join("; ")
+  if left.first() is some(refused) { expect tab.has_text(role(:alert), refused.complaint) }
+
+  for button in ["Start over", "Wipe them"] { tab.click(button) }
+  expect not tab.texts(role(:alert)).any(it => it.contains("already"))
+}
