@@ -51,25 +51,27 @@ view Transmitter(game: expedition) {
 
 view Receiver(game: expedition) {
   var typed = ""
-  var problem: Text? = none
 
-  // The calls that are refused stay in the field, to be corrected.
+  // A complaint holds only while the reports that it was made with are still in the log.
+  var problem: (Text, List<Report>)? = none
+
+  // The calls that need correcting stay in the field, and the complaint is about the first of them.
   fn enter() {
     @problem = none
     calls = radio.parse(@typed) catch garble {
-      @problem = explain_garble(garble)
+      @problem = (explain_garble(garble), game.climb.log)
       return
     }
 
-    var refused = List<Text>()
+    var refused = List<(Call, Refusal)>()
     for call in calls {
-      game.receive(call) catch refusal {
-        if @problem is none { @problem = explain_refusal(refusal, call, game.climb.team) }
-        if refusal != :already_known { refused.push(call.words()) }
-      }
+      game.receive(call) catch refusal { refused.push((call, refusal)) }
     }
 
-    @typed = refused.join("; ")
+    to_correct = refused.filter(((_, refusal)) => refusal != :already_known)
+    @typed = to_correct.map(((call, _)) => call.words()).join("; ")
+    (call, refusal) = (to_correct + refused).first() else return
+    @problem = (explain_refusal(refusal, call, game.climb.team), game.climb.log)
   }
 
   <form on.submit={enter()}>
@@ -87,7 +89,9 @@ view Receiver(game: expedition) {
       <button class="team" disabled={@typed.is_blank()}>"Enter"</button>
     </div>
   </form>
-  if @problem is some(message) { <p class="problem" role="alert">{message}</p> }
+  if @problem is some((message, log)) and log.all(report => game.climb.log.has(report)) {
+    <p class="problem" role="alert">{message}</p>
+  }
 }
 
 table explain_garble(garble: Garble) -> Str {
