@@ -57,6 +57,19 @@ test "a rope runs from the knot of a report to the knot of what it unlocked" {
   expect tab.attribute(css(".rope.south:not(.faded)"), "d") == "M 82 268 C 50 268 50 208 23 208"
 }
 
+// North has started over, and entered south's calls again. South's A4 needed B3, which north has
+// reported afresh since, and E1 needed D3.
+test "a discovery whose grounds were wiped isn't drawn as unaided" {
+  tab = join("north")
+  hear(tab, "D4 3 carrot, A4 5 velvet, A5 3 window, E1 2 forest")
+  report(tab, "B3")
+  fill_in(tab)
+  expect tab.texts(css(".pitch")) == ["Unaided", "Pitch 1"]
+  tab.click("A4 is 5")
+  expect account(tab)
+    .starts_with("South worked this out from reports that your log didn't have yet.")
+}
+
 test "whoever finishes first can go back and help the other up" {
   tab = at_summit()
   expect tab.has_text(role(:status), "South may still need you.")
