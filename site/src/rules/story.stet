@@ -17,6 +17,13 @@ internal fn tell(climb: Climb) -> Story {
   claim result.discoveries.size == climb.log.size
   claim every i, discovery in result.discoveries { is_explained(discovery, climb, i) }
 
+  // The summit calls pitch 0 "Unaided", so a height there follows from its team's sheet alone.
+  claim every discovery in result.discoveries {
+    if discovery.pitch == 0 {
+      leads_to(climb.puzzle.sheet(discovery.report.from), [], [discovery.report.mark])
+    }
+  }
+
   var discoveries = List<Discovery>()
   for i, report in climb.log {
     invariant discoveries.size == i
