@@ -7,7 +7,8 @@ import ./solver
 
 // `needs` are reports from the other team that, with this team's sheet, lead to the height. A
 // discovery that needed none is on pitch 0, and any other is one above the highest that it needed.
-// One isn't traced if it rests on reports that the log lacks, as it may after starting over.
+// One isn't traced if it rests on reports that the log lacked, as it may after starting over. It
+// needed at least one, so it goes on pitch 1.
 pub data Discovery { report: Report, needs: List<Mark>, pitch: Size, is_traced: Bool }
 
 // `summit_needs` are the reports that lead to a whole map, for each team that has heard enough.
@@ -31,7 +32,8 @@ internal fn tell(climb: Climb) -> Story {
     traced = reports_needed(climb, report.from, climb.log[..i], [report.mark])
     needs = traced else []
     below = discoveries.filter(earlier => needs.has(earlier.report.mark))
-    pitch = below.map(earlier => earlier.pitch + 1).max() else 0
+    lowest = if traced is some([]) { 0 } else { 1 }
+    pitch = below.map(earlier => earlier.pitch + 1).max() else lowest
     discoveries.push(Discovery { report, needs, pitch, is_traced: traced is not none })
   }
 

@@ -78,7 +78,7 @@ fn summit_account(told: Story) -> Text {
 fn origin(discovery: Discovery) -> Text {
   team = discovery.report.from
   if not discovery.is_traced {
-    return "{team.title} worked this out from reports that aren't in your log."
+    return "{team.title} worked this out from reports that your log didn't have yet."
   }
 
   if discovery.needs.is_empty() { return "{team.title} proved this unaided." }
