@@ -30,6 +30,11 @@ spec fn has_no_repeats(log: [Report]) -> Bool {
   }
 }
 
+// Whether two climbs differ in nothing but their logs.
+spec fn is_same_side(a: Climb, b: Climb) -> Bool {
+  a.seed == b.seed and a.puzzle == b.puzzle and a.team == b.team
+}
+
 // Whether a mountain fits a team's own clues, and all that the other team has reported.
 pub spec fn Climb.seems_possible(self, team: Team, heights: Heights) -> Bool {
   @puzzle.sheet(team).fits(heights) and every report in @log {
@@ -58,7 +63,16 @@ pub fn set_out(seed: Seed, team: Team) -> Climb? {
   Climb(seed, try generator.generate(seed), team, [])
 }
 
-pub fn Climb.resumed(self, saved: [Report]) -> Climb { Climb(@seed, @puzzle, @team, saved) }
+pub fn Climb.resumed(self, saved: [Report]) -> Climb {
+  claim is_same_side(result, self)
+
+  // A reload loses no report.
+  claim if has_no_repeats(saved) and saved.all(report => is_true(report.mark, @puzzle)) {
+    result.log == saved
+  }
+
+  Climb(@seed, @puzzle, @team, saved)
+}
 
 // Picks up from a saved log, and leaves out anything in it that's false or repeated.
 internal fn Climb.new(seed: Seed, puzzle: Puzzle, team: Team, saved: [Report]) -> Climb {
@@ -151,6 +165,8 @@ pub fn Climb.send(edit self, mark: Mark) {
     identical(self, old self)
   }
 
+  claim is_same_side(self, old self)
+
   if @is_shared(mark.cell) { fail Refusal.already_known }
   if not certainty.is_proved(@sheet(), mark) { fail Refusal.not_proved }
   @log.push(Report { from: @team, mark })
@@ -163,6 +179,7 @@ pub fn Climb.receive(edit self, call: Call) {
       and is_true(call.mark, @puzzle)
       and not old @is_shared(call.mark.cell))
   claim if succeeds { @log == old @log + [heard] } else { identical(self, old self) }
+  claim is_same_side(self, old self)
 
   report = Report { from: @team.partner(), mark: call.mark }
   if call != @call_for(report) or not is_true(call.mark, @puzzle) {
@@ -251,6 +268,13 @@ pub fn Climb.guide_calls(self) -> List<Call> {
 
   // It gives away nothing that the solver would have found for the player.
   claim every call in result { options.sole(solver.solve(@sheet())[call.mark.cell]) is none }
+
+  // It keeps back nothing else that the solver finds for its team.
+  claim every mark in solver.settled_marks(solver.solve(@known_to(@team.partner())), @width()) {
+    options.sole(solver.solve(@sheet())[mark.cell]) is not none
+      or @is_shared(mark.cell)
+      or any call in result { call.mark == mark }
+  }
 
   own = solver.solve(@sheet())
   proved = solver.settled_marks(solver.solve(@known_to(@team.partner())), @width())

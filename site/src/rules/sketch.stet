@@ -16,6 +16,10 @@ Sketch is Json
 pub type Stroke = ink(Height) | pencil(Height) | erase
 
 pub fn Sketch.draw(edit self, cell: Cell, stroke: Stroke) {
+  // A stroke never touches the player's work in another square.
+  claim every other: Cell { other == cell or @squares[other] == (old @squares)[other] }
+  claim @squares[cell].height == if stroke is :ink(height) { height } else { none }
+
   edit square = @squares[cell]
   match stroke {
     :ink(height) => square.height = height
@@ -35,6 +39,16 @@ pub fn Sketch.draw(edit self, cell: Cell, stroke: Stroke) {
 
 // Lists the heights that show on the map. One that both teams share covers whatever was written.
 pub fn Sketch.shown(self, climb: Climb) -> List<Mark> {
+  claim every mark: Mark {
+    result.has(mark)
+      == (grid.is_on_map(mark.cell, climb.width())
+        and if climb.is_shared(mark.cell) {
+          climb.puzzle.mountain[mark.cell] == mark.height
+        } else {
+          @squares[mark.cell].height == mark.height
+        })
+  }
+
   shared = climb.shared()
   grid.cells(climb.width()).filter_map(cell => {
     Mark { cell, height: try (height_at(shared, cell) else @squares[cell].height) }

@@ -25,6 +25,13 @@ internal fn tell(climb: Climb) -> Story {
     }
   }
 
+  // A discovery is traced whenever the partner's earlier reports are enough for it.
+  claim every i, discovery in result.discoveries {
+    team = discovery.report.from
+    heard = marks_from(climb.log[..i], team.partner())
+    discovery.is_traced or not leads_to(climb.puzzle.sheet(team), heard, [discovery.report.mark])
+  }
+
   var discoveries = List<Discovery>()
   for i, report in climb.log {
     invariant discoveries.size == i
@@ -70,7 +77,19 @@ fn reports_needed(climb: Climb, team: Team, log: [Report], goals: [Mark]) -> Lis
       and every need in needs { log.has(Report { from: team.partner(), mark: need }) }
   }
 
+  claim if result is none and (every goal in goals { grid.is_on_map(goal.cell, climb.width()) }) {
+    not leads_to(climb.puzzle.sheet(team), marks_from(log, team.partner()), goals)
+  }
+
   heard = marks_from(log, team.partner()).map(mark => Clue.mark(mark))
+  prove climb.puzzle.sheet(team).is_on_map()
+  prove every clue in heard {
+    clue is :mark(mark)
+      and marks_from(log, team.partner()).has(mark)
+      and grid.is_on_map(mark.cell, climb.width())
+  }
+
+  prove every mark in marks_from(log, team.partner()) { heard.has(:mark(mark)) }
   left = try needed(climb.puzzle.sheet(team), heard, goals)
   needs = left.marks()
   prove every clue in left.clues {
@@ -100,6 +119,10 @@ fn needed(given: Sheet, extras: [Clue], goals: [Mark]) -> Sheet? {
     are_enough(given, left.clues, goals) and every clue in left.clues { extras.has(clue) }
   }
 
+  claim if result is none and is_on_map(given, extras, goals) {
+    not are_enough(given, extras, goals)
+  }
+
   // A player most likely took the solver's plain route, if there was one, even where a cleverer
   // route needs less.
   is_plain = follows(given, extras, goals, is_plain: true)
@@ -122,8 +145,19 @@ spec fn are_enough(given: Sheet, extras: [Clue], goals: [Mark]) -> Bool {
   }
 }
 
+spec fn is_on_map(given: Sheet, extras: [Clue], goals: [Mark]) -> Bool {
+  given.is_on_map()
+    and (every clue in extras {
+      every cell in clue.cells() { grid.is_on_map(cell, given.width) }
+    })
+    and every goal in goals { grid.is_on_map(goal.cell, given.width) }
+}
+
 fn follows(given: Sheet, extras: [Clue], goals: [Mark], is_plain: Bool = false) -> Bool {
   claim if result { are_enough(given, extras, goals) }
+  claim if not result and not is_plain and is_on_map(given, extras, goals) {
+    not are_enough(given, extras, goals)
+  }
 
   sheet = Sheet { ..given, clues: given.clues + extras }
   if not is_plain { return certainty.are_proved(sheet, goals) }
