@@ -8,6 +8,23 @@ enough, so you take turns unlocking each other over the radio.
 It's a web page of HTML and SVG with no server, written in Stet. Stet's pages are experimental, and
 this one has been tried only in Chromium.
 
+## Questions for the owner
+
+1. **Should "several exchanges" bind a player who outthinks the solver?** It's built to bind only the
+   solver, as the brief says. With perfect reasoning, one team can finish after a single exchange on
+   about 9% of 5 × 5 seeds, such as "peak 10", and 6% of 6 × 6 ones. Refusing those would give them
+   other mountains, and spoil their saved games.
+2. **Should more spellings count as one seed?** "GROSSGLOCKNER" and "Großglockner" are different
+   mountains, as are "AĞRI" and "Ağrı", "İzmir" and "izmir", "ΟΛΥΜΠΟΣ" and "Όλυμπος", and "peak ４２" and
+   "peak 42". The radio then tells the two friends to check their seed. Joining them would spoil those
+   seeds' saved games.
+3. **Should the radio stand up to cheating?** It takes any number of tries, so pasting all 64 words with
+   each height finds a square, and logs it as the partner's report. It could limit tries, though anyone
+   can open the other face anyway.
+4. **Should the summit credit the plain route, or the cleverest?** It credits the plain one. In "silent
+   horn 42" south can prove A5 unaided, but if B3 came earlier in the log, the summit says that A5 needed
+   it. The cleverest route would give fewer ropes, and credit players with reasoning that they never did.
+
 ## Playing
 
 1. Agree on a seed, which can be any words, and take one face each. "Invite partner" copies a link to
@@ -18,7 +35,8 @@ this one has been tried only in Chromium.
 4. Prove the whole map, and the summit shows which reports each discovery depended on.
 
 To try it alone, let the guide take the other face, or open the two faces in two tabs. A game is saved
-in the browser as you play.
+in the browser as you play, under its seed. The lobby keeps its seed in the address, so that a reload or
+Back doesn't change it.
 
     stet run --watch    # serves it at http://127.0.0.1:8080
     stet test           # runs the tests, a few of them in Chromium
@@ -33,16 +51,17 @@ their answers, is only tested.
 
 | Rule | Proved | Only tested |
 |-|-|-|
-| The same seed gives both teams the same mountain. | Two typed seeds with the same letters and digits give the same puzzle, whichever team asks. Both sheets are true of its one mountain, which has each height once in every row and column. | Which characters are letters, digits and accents. That capitals are ignored, and that a seed's title and link give the same seed again. That two known seeds still give the same puzzles, and that both sheets have the same tent. |
+| The same seed gives both teams the same mountain. | Two typed seeds with the same letters and digits give the same puzzle, whichever team asks. Both sheets are true of its one mountain, which has each height once in every row and column. | Which characters are letters, digits and accents. That a letter and its capital count as one (but see question 2), and that a seed's title and link give the same seed again. That the lobby opens the whole of the seed that was chosen. That two known seeds still give the same puzzles, and that both sheets have the same tent. |
 | A puzzle is accepted only if the solver stalls on either sheet alone, and finishes after several exchanges. | The solver stops only when none of its rules can cross off another height. On either sheet alone it leaves a square open. With both it finishes, after at least three exchanges, and each team has news in at least two after the first. | That the exchanges are counted rightly, against a plain model. That a seed finds a puzzle at all: after 100 refused drafts the page would ask for another seed, and more than half of all drafts are accepted. |
 | Nobody can finish alone, or begins by waiting. | Each sheet alone fits another mountain, so even a player who outthinks the solver needs a partner. From each sheet alone, the solver gets a height that it can't get from the other. | |
 | Nobody has to guess. | The solver never crosses off a height that a fitting mountain has, and no other mountain fits both sheets. | That the order of reports doesn't matter. |
 | Hints never expose the partner's clues, and nor does any screen before the summit. | A hint, the heights and clues on the map, the transcript, a refused report and whether the summit is reached would all be the same if the partner's sheet and the mountain were different. Whether a call is taken, or a save is kept, depends on the mountain but not on the partner's sheet. North has no ridges and south no slopes, and neither's hints quote one. | That every screen of one whole game has just the words that follow from the team's own sheet. The compiler also keeps the puzzle from the views (see The code). |
 | Hints are true. | The height that a hint gives, and what each of its steps leaves, hold for every mountain that fits what the player knows. A height that's called a guess really is in doubt. | The hints' words, by a reader who checks each sentence in pencil. That hints go as far as the solver does. |
-| Only what's proved goes on the air. | A height is sent just when its square isn't yet shared, and every mountain that fits the sender's sheet and what they've heard agrees on it. A call is taken just when it's true, has the right call word and is of a square that isn't yet shared. No false height gets into the log, and no square twice, whatever is typed or was saved. The guide says only what its team could prove. | Reading a typed call. That a call word changes with the team, the height and the seed. That the guide says enough to finish. |
+| Only what's proved goes on the air. | A height is sent just when its square isn't yet shared, and every mountain that fits the sender's sheet and what they've heard agrees on it. A call is taken just when it's true, has the right call word and is of a square that isn't yet shared. No false height gets into the log, and no square twice, whatever is typed or was saved. A report changes nothing but the log. The guide says only what its team could prove, and every unshared height that the solver finds for it and not for the player. | Reading a typed call. That a call word changes with the team, the height and the seed. That the guide says enough to finish. |
 | The summit is earned. | A map reaches it just when it's full, and every height follows from the player's sheet and what they've heard. So it's the true mountain, and a lucky guess won't do. | |
-| The summit shows how discoveries depended on one another. | The reports that a discovery is said to need came earlier from the other team, and are enough. | That none of them is spare, and that every discovery of a whole game is traced. The reports that the summit itself needs, the pitches and the diagram. |
+| The summit shows how discoveries depended on one another. | The reports that a discovery is said to need came earlier from the other team, and are enough. It's traced whenever that team's earlier reports are enough. One on the ledge "Unaided" follows from its own sheet alone. | That none of those reports is spare, and that every discovery of a whole game is traced. The reports that the summit itself needs, the higher pitches and the diagram. |
 | Whoever finishes first is told if the partner may still need them. | The answer is no only if one mountain alone fits the partner's sheet and the shared heights. It's yes only if a square is left to report. | That it's no as soon as the solver could finish for the partner. That a game with the guide never says it. |
+| A player's work isn't lost. | A stroke changes no other square. The map shows the true height in each shared square, and what the player wrote in the rest. A saved log of true heights, with no square twice, is resumed whole. | That each move is saved, outlasts a killed browser, and keeps what another tab has saved. That a game from an older page is picked up. Undo and pencil marks. |
 
 What's said of a puzzle holds because `puzzle.accept` checks every draft as the page runs, and nothing
 else can make one. What's proved is that a draft which passes that check keeps these rules.
@@ -54,12 +73,15 @@ else can make one. What's proved is that a draft which passes that check keeps t
   mountain gets through now and then, though only if its height is true here too. A word isn't a
   secret from someone who reads the code or opens the other face.
 - Only a seed's letters and digits count, in any script and with their accents. Emoji and invisible
-  characters don't. ß and ss are different letters, and so are the Turkish ı and i.
+  characters don't.
 - "Proved" means that no other height is possible, and not just that the solver found it. A guess is
   refused in the same words whether it's right or wrong.
 - The summit can't know how a person really reasoned. It shows reports that were enough for each
   discovery, none of which could be left out, by the solver's plain steps wherever those will do.
-- Each device draws the summit from its own log, so the two may differ if reports crossed.
+- Each device draws the summit from its own log, so the two may differ if reports crossed. If one player
+  starts over alone, the partner's discoveries that can't be traced go on pitch 1, with no rope up to them.
+- A reload loses the steps for Undo, and a call that's typed but not entered. If two tabs of one game
+  save within a few milliseconds, one of the two moves may be lost.
 - Changing the generator or the solver changes every seed's puzzle, and so spoils saved games. A test
   fails if that happens.
 
@@ -68,8 +90,9 @@ else can make one. What's proved is that a draft which passes that check keeps t
 - site/src/rules has the rules, with no vars or views. Start with puzzle.stet and climb.stet.
   generator.stet proposes clues, and `puzzle.accept` decides.
 - Outside that folder a climb's puzzle can't be read, except through an `Arrival`, which takes a proved
-  map to make. package.stet says which modules may start a climb or question the radio. If you add a
-  `pub` function that takes a climb, add it to the proofs in rules/proofs/arrival.stet.
+  map to make. package.stet says which modules may start a climb or question the radio, and which of
+  climb.stet's functions the screens may use. If you add a `pub` function that takes a climb, add it to
+  the proofs in rules/proofs/arrival.stet. Nothing reminds you to, if it's in another file.
 - site/src/expedition.stet has a game's state, and site/src/views has the screens.
 - The page tests are in site/src, and the rules' tests are beside them.
 

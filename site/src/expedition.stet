@@ -35,8 +35,8 @@ data GivenHint { hint: Hint, shown: List<Mark>, reports: Size, is_explained: Boo
 
 // A tab may miss another's save, so each move is made on the newest one, by `change`.
 pub helper expedition(route: Route, start: Climb) {
-  // Games used to be saved in `:local`, which loses its last minute if the browser is killed. One
-  // that's there is picked up, and left as it is.
+  // A game is saved in `:unsent`, the one area that outlasts a killed browser. Until it has been,
+  // it's read from `:local`, where older pages saved it.
   live older_sketch = storage.slot("sketch/{route.key()}", Sketch {})
   live older_log = storage.slot("log/{route.key()}", List<Report>())
 

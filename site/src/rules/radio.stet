@@ -1,5 +1,5 @@
 // The wording of radio reports. Each ends in a call word that both devices can work out from the
-// seed, so a slip of the tongue is caught, and nobody can find a height by trying each in turn.
+// seed, so a slip of the tongue is caught, and finding a height takes trying every word as well.
 import fnv
 import random
 import ./clues { Team }
@@ -23,8 +23,7 @@ pub data Call { mark: Mark, word: Text }
 pub fn Call.words(self) -> Text { "{@mark.words()}, {@word}" }
 
 pub fn call_for(seed: Seed, from: Team, mark: Mark) -> Call {
-  // A few bits of the hash would be alike for seeds that end alike, so the generator mixes them
-  // all.
+  // The hash's own bits are too alike for seeds that differ only at the end, so they're mixed.
   var rng = random.new(fnv.hash_64("{mark.cell} {seed.key()}"))
   first = rng.below(call_words.size)
 

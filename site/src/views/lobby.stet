@@ -18,8 +18,7 @@ pub view Lobby(invited_to: Seed?, starts_with_guide: Bool) {
   var has_guide = starts_with_guide
   live chosen = seed.parse(@text)
 
-  // Otherwise a reload or Back would make up another seed, after two friends had agreed on this
-  // one.
+  // Otherwise a reload or Back would replace the seed that two friends have agreed on.
   task keep_in_address {
     restart on @chosen, @has_guide
 
