@@ -47,6 +47,10 @@ pub proof fn hearing_ignores_the_partner(a: Climb, b: Climb, call: Call) {
   require a.puzzle.mountain[call.mark.cell] == b.puzzle.mountain[call.mark.cell]
     or call != a.call_for(Report { from: a.team.partner(), mark: call.mark })
   claim if heard(a, call) returns first and heard(b, call) returns second { first == second }
+
+  // These two steps only make the proof quicker.
+  map_ignores_the_partner(a, b, Sketch {}, call.mark.cell)
+  transcript_ignores_the_partner(a, b, Report { from: a.team.partner(), mark: call.mark })
 }
 
 pub proof fn resuming_ignores_the_partner(a: Climb, b: Climb, saved: [Report]) {
