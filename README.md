@@ -8,27 +8,18 @@ enough, so you take turns unlocking each other over the radio.
 It's a web page of HTML and SVG with no server, written in Stet. Stet's pages are experimental, and
 this one has been tried only in Chromium.
 
-## Questions for the owner
-
-1. **Should "several exchanges" bind a player who outthinks the solver?** It's built to bind only the
-   solver, as the brief says. With perfect reasoning, one team can finish after a single exchange on
-   about 9% of 5 × 5 seeds, such as "peak 10", and 6% of 6 × 6 ones. Refusing those would give them
-   other mountains, and spoil their saved games.
-2. **Should more spellings count as one seed?** "GROSSGLOCKNER" and "Großglockner" are different
-   mountains, as are "AĞRI" and "Ağrı", "İzmir" and "izmir", "ΟΛΥΜΠΟΣ" and "Όλυμπος", and "peak ４２" and
-   "peak 42". The radio then tells the two friends to check their seed. Joining them would spoil those
-   seeds' saved games.
-3. **Should the radio stand up to cheating?** It takes any number of tries, so pasting all 64 words with
-   each height finds a square, and logs it as the partner's report. It could limit tries, though anyone
-   can open the other face anyway.
-4. **Should the summit credit the plain route, or the cleverest?** It credits the plain one. In "silent
-   horn 42" south can prove A5 unaided, but if B3 came earlier in the log, the summit says that A5 needed
-   it. The cleverest route would give fewer ropes, and credit players with reasoning that they never did.
-
 ## Playing
 
 1. Agree on a seed, which can be any words, and take one face each. "Invite partner" copies a link to
-   the other face. A seed that starts with "great" gives a 6 × 6 map, and any other 5 × 5.
+   the other face. The seed also sets the size and the grade:
+
+   | A seed that starts with | is a |
+   |-|-|
+   | "gentle great" or "great gentle" | gentle 6 × 6 |
+   | "gentle", otherwise | gentle 5 × 5 |
+   | "great", otherwise | steep 6 × 6 |
+   | anything else | steep 5 × 5 |
+
 2. Write the heights that you can prove. There are pencil marks, undo, keys and hints.
 3. Report a height, and read out its call, such as "C3 is 4, otter", or paste it into a chat. Your
    partner types it into their radio. The devices never talk to each other.
@@ -51,7 +42,7 @@ their answers, is only tested.
 
 | Rule | Proved | Only tested |
 |-|-|-|
-| The same seed gives both teams the same mountain. | Two typed seeds with the same letters and digits give the same puzzle, whichever team asks. Both sheets are true of its one mountain, which has each height once in every row and column. | Which characters are letters, digits and accents. That a letter and its capital count as one (but see question 2), and that a seed's title and link give the same seed again. That the lobby opens the whole of the seed that was chosen. That two known seeds still give the same puzzles, and that both sheets have the same tent. |
+| The same seed gives both teams the same mountain. | Two typed seeds with the same letters and digits give the same puzzle, whichever team asks. Both sheets are true of its one mountain, which has each height once in every row and column. | Which characters are letters, digits and accents. That a letter and its capital count as one (but see the choices below), and that a seed's title and link give the same seed again. That the lobby opens the whole of the seed that was chosen. That two known seeds still give the same puzzles, and that both sheets have the same tent. |
 | A puzzle is accepted only if the solver stalls on either sheet alone, and finishes after several exchanges. | The solver stops only when none of its rules can cross off another height. On either sheet alone it leaves a square open. With both it finishes, after at least three exchanges, and each team has news in at least two after the first. | That the exchanges are counted rightly, against a plain model. That a seed finds a puzzle at all: after 100 refused drafts the page would ask for another seed, and more than half of all drafts are accepted. |
 | Nobody can finish alone, or begins by waiting. | Each sheet alone fits another mountain, so even a player who outthinks the solver needs a partner. From each sheet alone, the solver gets a height that it can't get from the other. | |
 | Nobody has to guess. | The solver never crosses off a height that a fitting mountain has, and no other mountain fits both sheets. | That the order of reports doesn't matter. |
@@ -68,16 +59,46 @@ else can make one. What's proved is that a draft which passes that check keeps t
 
 ## Choices that the brief left open
 
+### Gentle mountains
+
+A **short find** is a height that follows in at most two steps, once the known heights are ruled out of
+their rows and columns. A step is one numbered sentence of a hint. Each height that's found counts as
+known for the next.
+
+- A gentle puzzle passes every check that a steep one does, with the full solver. By short finds alone,
+  too, each team has news at the first exchange, and the two finish. It has one to three tents, of any
+  height, the same on both sheets, and opens within two seconds on a laptop.
+- A hint gives a short find whenever the player has one. Otherwise it sends them to the radio, even if a
+  longer chain would do. So two players who only follow the hints, and report what they find, both reach
+  the summit, in whatever order they report.
+- Any proved height still sends, and counts toward the summit, however long its chain.
+- The guide reports just the unshared heights that its team reaches by short finds and the player's team
+  doesn't. The player's own reports count as known to them, but a height that's only written doesn't.
+- "May still need you" stays until the partner could finish by short finds.
+- The summit credits a route of short finds, with no report spare, wherever the partner's earlier reports
+  allow one. Otherwise it traces as on a steep mountain.
+- A game that was saved before there were grades, under a seed that's now gentle, starts afresh.
+- With no seed in its address, the lobby makes up a gentle 5 × 5. "Climb another" keeps the size and the
+  grade.
+
+### Both grades
+
+- "Several exchanges" binds only the solver. With perfect reasoning, one team can finish after a single
+  exchange on about 9% of steep 5 × 5 seeds, such as "peak 10", and 6% of steep 6 × 6 ones.
 - A report is one exact height. Its call word comes from the seed, so the other device can catch a
   slip, a different seed or two players on one face. There are 64 words, so a call from another
   mountain gets through now and then, though only if its height is true here too. A word isn't a
   secret from someone who reads the code or opens the other face.
+- The radio doesn't limit tries, so pasting all 64 words with each height finds a square.
 - Only a seed's letters and digits count, in any script and with their accents. Emoji and invisible
-  characters don't.
+  characters don't. "GROSSGLOCKNER" and "Großglockner" are different seeds, as are "AĞRI" and "Ağrı",
+  "İzmir" and "izmir", "ΟΛΥΜΠΟΣ" and "Όλυμπος", and "peak ４２" and "peak 42".
 - "Proved" means that no other height is possible, and not just that the solver found it. A guess is
   refused in the same words whether it's right or wrong.
 - The summit can't know how a person really reasoned. It shows reports that were enough for each
-  discovery, none of which could be left out, by the solver's plain steps wherever those will do.
+  discovery, none of which could be left out. A steep summit credits the solver's plain route wherever
+  that will do, and not the cleverest. In "silent horn 42" south can prove A5 unaided, but if B3 came
+  earlier in the log, the summit says that A5 needed it.
 - Each device draws the summit from its own log, so the two may differ if reports crossed. If one player
   starts over alone, the partner's discoveries that can't be traced go on pitch 1, with no rope up to them.
 - A reload loses the steps for Undo, and a call that's typed but not entered. If two tabs of one game
