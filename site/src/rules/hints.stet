@@ -2,9 +2,9 @@
 // mountain or the partner's sheet, so a hint has no way to give them away.
 import ./certainty
 import ./clues { Sheet }
-import ./deductions
 import ./grid { Cell, Heights, Mark, Width }
 import ./options { Chart }
+import ./short
 import ./solver { Move }
 import ./wording
 
@@ -52,7 +52,7 @@ pub fn find(sheet: Sheet, written: [Mark]) -> Hint {
   }
 
   known = sheet.marks() + written
-  start = chart_at_a_glance(known, sheet.width)
+  start = short.at_a_glance(short.chart_of(known, sheet.width), sheet.width)
   if solver.settled_marks(start, sheet.width).first_where(mark => not known.has(mark))
       is some(mark) {
     return :last_height(mark)
@@ -70,32 +70,6 @@ spec fn is_true(hint: Hint, heights: Heights, width: Width) -> Bool {
       and every step in steps { options.allows(step.chart, heights, width) }
     :unproved(_) | :stalled => true
   }
-}
-
-spec fn are_true(marks: [Mark], heights: Heights) -> Bool {
-  every mark in marks { heights[mark.cell] == mark.height }
-}
-
-// What anyone can see without thinking: a known height isn't anywhere else in its row or column.
-fn chart_at_a_glance(known: [Mark], width: Width) -> Chart {
-  claim every heights: Heights {
-    if grid.is_mountain(heights, width) and are_true(known, heights) {
-      options.allows(result, heights, width)
-    }
-  }
-
-  var bare = options.blank_chart(width)
-  for mark in known { bare[mark.cell] = options.only(mark.height) }
-
-  var chart = copy bare
-  for cell in grid.cells(width) {
-    chart[cell] = options.both(
-      deductions.untaken(bare, cell, :row, width),
-      deductions.untaken(bare, cell, :column, width),
-    )
-  }
-
-  chart
 }
 
 // Runs the solver, and lists the moves that crossed something off.

@@ -131,8 +131,13 @@ pub fn make(edit chart: Chart, move: Move, width: Width) -> ignorable Bool {
   claim options.is_within(chart, old chart)
 
   before = chart[move.cell]
-  chart[move.cell] = options.both(before, permitted(chart, move, width))
+  chart[move.cell] = left_by(chart, move, width)
   chart[move.cell] != before
+}
+
+// The options that a move would leave its cell.
+pub fn left_by(chart: Chart, move: Move, width: Width) -> Options {
+  options.both(chart[move.cell], permitted(chart, move, width))
 }
 
 // Returns the chart at which the solver stalls.
