@@ -1,10 +1,12 @@
 // Ways to write cells, clues and mountains in tests.
+import random
 import ./climb { Climb }
 import ./clues { Clue, Ridge, Slope, Team }
 import ./generator
 import ./grid { Cell, Height, Heights, Mark }
 import ./puzzle
 import ./seed
+import ./terrain
 
 pub fn at(name: Str) -> Cell {
   grid.cells(6).first_where(cell => grid.name(cell) == name) else panic("no such cell")
@@ -43,6 +45,16 @@ pub fn written(sheet: clues.Sheet) -> Text {
       :ridge(it) => "{it.cells().map(grid.name).join("+")}={it.total}"
     })
     .join(", ")
+}
+
+// A few heights, slopes and ridges that are all true of one mountain.
+pub fn random_sheet(number: u32, width: grid.Width) -> clues.Sheet {
+  var rng = random.new(number)
+  truth = terrain.draw_mountain(edit rng, width)
+  var given: List<Clue> = rng.sample(terrain.all_slopes(truth, width), rng.below(2 * width))
+  for _ in 0..rng.below(width) { given.push(terrain.draw_ridge(edit rng, truth, width)) }
+  known = rng.sample(grid.cells(width), rng.below(2 * width))
+  clues.Sheet { width, clues: given }.knowing(known.map(cell => Mark { cell, height: truth[cell] }))
 }
 
 pub fn puzzle_for(text: Str) -> puzzle.Puzzle {

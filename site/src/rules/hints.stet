@@ -2,6 +2,7 @@
 // mountain or the partner's sheet, so a hint has no way to give them away.
 import ./certainty
 import ./clues { Sheet }
+import ./grade { Grade }
 import ./grid { Cell, Heights, Mark, Width }
 import ./options { Chart }
 import ./short
@@ -30,7 +31,8 @@ pub fn Hint.cell(self) -> Cell? {
 // Of the cells that the solver settles, only this many of the first are compared.
 const cells_compared = 8
 
-pub fn find(sheet: Sheet, written: [Mark]) -> Hint {
+pub fn find(sheet: Sheet, written: [Mark], grade: Grade = :steep) -> Hint {
+  claim if grade == :gentle and result is :reasoning(_, steps) { steps.size <= 2 }
   claim if result is :reasoning(_, steps) {
     every step in steps { solver.is_from(step.move, sheet) }
   }
@@ -52,6 +54,7 @@ pub fn find(sheet: Sheet, written: [Mark]) -> Hint {
   }
 
   known = sheet.marks() + written
+  if grade == :gentle { return short_hint(sheet, short.chart_of(known, sheet.width)) }
   start = short.at_a_glance(short.chart_of(known, sheet.width), sheet.width)
   if solver.settled_marks(start, sheet.width).first_where(mark => not known.has(mark))
       is some(mark) {
@@ -70,6 +73,12 @@ spec fn is_true(hint: Hint, heights: Heights, width: Width) -> Bool {
       and every step in steps { options.allows(step.chart, heights, width) }
     :unproved(_) | :stalled => true
   }
+}
+
+fn short_hint(sheet: Sheet, known: Chart) -> Hint {
+  found = short.next(known, solver.moves_for(sheet), sheet.width) else return :stalled
+  if found.moves.is_empty() { return :last_height(found.mark) }
+  :reasoning(found.mark, replay(short.at_a_glance(known, sheet.width), found.moves, sheet.width))
 }
 
 // Runs the solver, and lists the moves that crossed something off.
@@ -140,7 +149,7 @@ fn settles(take chart: Chart, moves: [Move], target: Cell, width: Width) -> Bool
 }
 
 fn replay(take chart: Chart, moves: [Move], width: Width) -> List<Step> {
-  claim every step in result { moves.has(step.move) }
+  claim result.size == moves.size and every step in result { moves.has(step.move) }
   claim every heights: Heights {
     if solver.are_fair(moves, heights, width) and options.allows(old chart, heights, width) {
       every step in result { options.allows(step.chart, heights, width) }

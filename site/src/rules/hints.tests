@@ -1,4 +1,5 @@
-import ./helpers { at, cairn, mark, puzzle_for, ridge, slope }
+import ./helpers { at, cairn, mark, puzzle_for, random_sheet, ridge, slope }
+import ./novice
 import ./reader
 
 fn sentences(hint: Hint) -> List<Text> {
@@ -54,24 +55,44 @@ test "a cell with only one height left comes first" {
     clues: [cairn("A2", 1), cairn("B2", 2), cairn("D4", 3), slope("A1", "A3")],
   }
 
-  expect find(sheet, []) == :last_height(mark("D2", 4))
+  expect find(sheet, [], grade: each(Grade.all)) == :last_height(mark("D2", 4))
 }
 
 test "a guess is pointed out, whichever height it is" {
   guess = mark("A1", each(1, 2, 3, 4))
-  expect find(Sheet { width: 4, clues: [slope("A1", "B1")] }, [guess]) == :unproved(guess)
+  sheet = Sheet { width: 4, clues: [slope("A1", "B1")] }
+  expect find(sheet, [guess], grade: each(Grade.all)) == :unproved(guess)
+}
+
+test "a gentle hint gives a height in two steps, and the next one builds on it" {
+  sheet = Sheet { width: 5, clues: [cairn("A1", 3), slope("A1", "B1"), slope("B1", "C1")] }
+  expect sentences(find(sheet, [], grade: :gentle)) == [
+    "B1 is higher than A1, which is 3, so B1 is 4 or 5.",
+    "B1 is lower than C1, which is at most 5, so B1 is 4.",
+  ]
+  expect sentences(find(sheet, [mark("B1", 4)], grade: :gentle))
+    == ["C1 is higher than B1, which is 4, so C1 is 5."]
+}
+
+test "a gentle hint stalls where it would take three steps, but doesn't call that height a guess" {
+  run = [slope("A1", "B1"), slope("B1", "C1"), slope("C1", "D1")]
+  sheet = Sheet { width: 5, clues: [cairn("A1", 2)] + run }
+  expect sentences(find(sheet, [])).size == 3
+  expect find(sheet, [], grade: :gentle) == :stalled
+  expect find(sheet, [mark("D1", 5)], grade: :gentle) is :reasoning(_, _)
 }
 
 // Returns every height that hints lead to, until they stall.
-fn follow_hints(sheet: Sheet) -> List<Mark> {
+fn follow_hints(sheet: Sheet, grade: Grade = :steep) -> List<Mark> {
   var written = List<Mark>()
   loop {
-    match find(sheet, written) {
+    match find(sheet, written, grade: grade) {
       :last_height(next) => {
         expect reader.follow(sheet, written, [], next.cell) == [next.height]
         written.push(next)
       }
       :reasoning(next, steps) => {
+        expect grade == :steep or steps.size <= 2
         expect steps.last()?.move.cell == next.cell and steps.all(step => step.words() != "")
         expect reader.follow(sheet, written, steps.map(step => step.words()), next.cell)
           == [next.height]
@@ -97,4 +118,13 @@ test "hints are true, can be followed from their words alone, and go just as far
   }
 
   expect Set.of(sheets[0].marks()).size == width * width
+}
+
+test "gentle hints can be followed from their words alone, and go just as far as short finds do" (
+  number: u32,
+  width: Width,
+) {
+  set_time_limit(120s)
+  sheet = random_sheet(number, width)
+  expect Set.of(follow_hints(sheet, grade: :gentle) + sheet.marks()) == Set.of(novice.reach(sheet))
 }

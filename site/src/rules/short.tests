@@ -1,8 +1,5 @@
-import random
-import ./clues { Clue }
-import ./helpers { cairn, mark, slope }
+import ./helpers { cairn, mark, random_sheet, slope }
 import ./novice
-import ./terrain
 
 fn reached(sheet: Sheet) -> List<Mark> { solver.settled_marks(solve(sheet), sheet.width) }
 
@@ -20,16 +17,6 @@ test "a height that takes three steps isn't reached" {
 }
 
 expect reached(Sheet { width: 6, clues: [] }).is_empty()
-
-// A few heights, slopes and ridges that are all true of one mountain.
-fn random_sheet(number: u32, width: Width) -> Sheet {
-  var rng = random.new(number)
-  truth = terrain.draw_mountain(edit rng, width)
-  var given: List<Clue> = rng.sample(terrain.all_slopes(truth, width), rng.below(2 * width))
-  for _ in 0..rng.below(width) { given.push(terrain.draw_ridge(edit rng, truth, width)) }
-  known = rng.sample(grid.cells(width), rng.below(2 * width))
-  Sheet { width, clues: given }.knowing(known.map(cell => Mark { cell, height: truth[cell] }))
-}
 
 test "a find is made just when the model has one, and in as few steps" (number: u32, width: Width) {
   set_time_limit(120s)

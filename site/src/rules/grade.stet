@@ -1,0 +1,20 @@
+// How long a chain of reasoning a mountain asks for.
+import ./clues { Sheet }
+import ./grid { Heights }
+import ./options { Chart }
+import ./short
+import ./solver
+
+pub type Grade = gentle | steep
+
+// Returns the chart at which a player stalls, if they do only the reasoning that a grade asks for.
+pub fn Grade.solve(self, sheet: Sheet) -> Chart {
+  claim every heights: Heights {
+    if sheet.fits(heights) { options.allows(result, heights, sheet.width) }
+  }
+
+  match self {
+    :gentle => short.solve(sheet)
+    :steep => solver.solve(sheet)
+  }
+}
