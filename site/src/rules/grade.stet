@@ -1,9 +1,9 @@
 // How long a chain of reasoning a mountain asks for.
 import ./clues { Sheet }
-import ./grid { Heights }
+import ./grid { Heights, Width }
 import ./options { Chart }
 import ./short
-import ./solver
+import ./solver { Move }
 
 pub type Grade = gentle | steep
 
@@ -16,5 +16,13 @@ pub fn Grade.solve(self, sheet: Sheet) -> Chart {
   match self {
     :gentle => short.solve(sheet)
     :steep => solver.solve(sheet)
+  }
+}
+
+// The same, going on from where the player last stalled.
+pub fn Grade.settle(self, edit chart: Chart, moves: [Move], width: Width) {
+  match self {
+    :gentle => short.settle(edit chart, moves, width)
+    :steep => solver.settle(edit chart, moves, width)
   }
 }

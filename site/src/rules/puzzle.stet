@@ -1,6 +1,7 @@
 // A mountain and its two sheets. `accept` is the only way to make one.
 import ./certainty
 import ./clues { Sheet, Team }
+import ./grade { Grade }
 import ./grid { Cell, Height, Heights, Mark, Width }
 import ./options
 import ./relay
@@ -24,7 +25,7 @@ pub type Puzzle {
   claim relay.play(@north, @south).exchanges[1..].count(it => it.from_north > 0) >= 2
   claim relay.play(@north, @south).exchanges[1..].count(it => it.from_south > 0) >= 2
   // Neither player begins by waiting for the other.
-  claim can_open(@north, @south) and can_open(@south, @north)
+  claim can_open(@north, @south, :steep) and can_open(@south, @north, :steep)
   // Even a player who outthinks the solver needs a partner.
   claim fits_another(@north, @mountain) and fits_another(@south, @mountain)
   claim has_open_cell(@north) and has_open_cell(@south)
@@ -52,16 +53,17 @@ spec fn has_open_cell(sheet: Sheet) -> Bool {
   }
 }
 
-// Whether the solver gets a height from this sheet alone that it can't get from the partner's.
-spec fn can_open(sheet: Sheet, partner: Sheet) -> Bool {
+// Whether a grade's reasoning gets a height from this sheet alone that it can't from the partner's.
+spec fn can_open(sheet: Sheet, partner: Sheet, grade: Grade) -> Bool {
   any cell: Cell {
     grid.is_on_map(cell, sheet.width)
-      and options.sole(solver.solve(sheet)[cell]) is not none
-      and options.sole(solver.solve(partner)[cell]) is none
+      and options.sole(grade.solve(sheet)[cell]) is not none
+      and options.sole(grade.solve(partner)[cell]) is none
   }
 }
 
 const min_unlocks = 2
+pub const max_tents = 3
 
 // Returns none unless these sheets make a puzzle that needs both teams, again and again.
 pub fn accept(mountain: Heights, north: Sheet, south: Sheet) -> Puzzle? {
@@ -95,6 +97,28 @@ pub fn accept(mountain: Heights, north: Sheet, south: Sheet) -> Puzzle? {
   }
 
   Puzzle { mountain, north, south }
+}
+
+// What a gentle puzzle has, besides all that any puzzle has.
+pub spec fn Puzzle.is_gentle(self) -> Bool {
+  can_open(@north, @south, :gentle)
+    and can_open(@south, @north, :gentle)
+    and solver.is_complete(relay.play(@north, @south, grade: :gentle).chart, @width())
+    and @north.marks() == @south.marks()
+    and @north.marks().size <= max_tents
+}
+
+// Returns none unless `accept` takes these sheets, and short finds are enough for them too.
+pub fn accept_gentle(mountain: Heights, north: Sheet, south: Sheet) -> Puzzle? {
+  claim if result is some(made) { made.is_gentle() and accept(mountain, north, south) == made }
+
+  made = try accept(mountain, north, south)
+  if north.marks() != south.marks() or north.marks().size > max_tents { return none }
+
+  climb = relay.play(north, south, grade: :gentle)
+  opening = try climb.exchanges.first()
+  if opening.from_north == 0 or opening.from_south == 0 { return none }
+  if solver.is_complete(climb.chart, north.width) { made } else { none }
 }
 
 fn stalls(sheet: Sheet) -> Bool { not solver.is_complete(solver.solve(sheet), sheet.width) }

@@ -77,3 +77,63 @@ test "the flag goes on the highest cell that's nearest the middle" {
     accept(mountain, Sheet { width: 5, clues: north_clues }, Sheet { width: 5, clues: south_clues })
   expect made?.summit() == helpers.at("C3")
 }
+
+const gentle_mountain = heights_of("32541 45132 51324 23415 14253")
+
+const gentle_clues: List<Clue> = [
+  cairn("E3", 4), cairn("E2", 2), cairn("A2", 4), slope("C5", "B5"), slope("A2", "B2"),
+  slope("E5", "D5"), slope("C2", "D2"), slope("D4", "E4"), ridge("A3 A2", 9), ridge("B2 B1", 7),
+  ridge("E3 D3", 6), ridge("B5 A5", 5),
+]
+
+fn dealt(clues: [Clue]) -> (Sheet, Sheet) {
+  (
+    Sheet { width: 5, clues: clues.filter(it => it is not :ridge(_)) },
+    Sheet { width: 5, clues: clues.filter(it => it is not :slope(_)) },
+  )
+}
+
+fn is_accepted_as(grade: Grade, sheets: (Sheet, Sheet)) -> Bool {
+  match grade {
+    :gentle => accept_gentle(gentle_mountain, sheets.0, sheets.1) is not none
+    :steep => accept(gentle_mountain, sheets.0, sheets.1) is not none
+  }
+}
+
+fn swapped(dropped: Clue, added: Clue) -> (Sheet, Sheet) {
+  dealt(gentle_clues.filter(it => it != dropped) + [added])
+}
+
+expect is_accepted_as(:gentle, dealt(gentle_clues))
+expect is_accepted_as(:gentle, swapped(cairn("E2", 2), ridge("C2 C3", 4)))
+
+// Whether short finds finish, and whether north and south each have news at the first exchange.
+fn by_short_finds(sheets: (Sheet, Sheet)) -> (Bool, Bool, Bool) {
+  climb = relay.play(sheets.0, sheets.1, grade: :gentle)
+  opening = climb.exchanges[0]
+  (solver.is_complete(climb.chart, 5), opening.from_north > 0, opening.from_south > 0)
+}
+
+test "sheets aren't gentle if short finds don't finish them, or leave a team waiting at the start" {
+  (sheets, outcome) = each(
+    (swapped(slope("C2", "D2"), slope("B3", "B4")), (false, true, true)),
+    (swapped(cairn("A2", 4), cairn("D5", 5)), (true, false, true)),
+  )
+  expect by_short_finds(sheets) == outcome
+  expect is_accepted_as(:steep, sheets) and not is_accepted_as(:gentle, sheets)
+}
+
+test "sheets aren't gentle with a fourth tent, or with a tent that only one of them has" {
+  two_tents = swapped(cairn("E2", 2), ridge("C2 C3", 4))
+  sheets = each(
+    dealt(gentle_clues + [cairn("D3", 2)]),
+    (two_tents.0, two_tents.1.knowing([helpers.mark("D3", 2)])),
+  )
+  expect by_short_finds(sheets) == (true, true, true)
+  expect is_accepted_as(:steep, sheets) and not is_accepted_as(:gentle, sheets)
+}
+
+test "sheets that suit short finds still have to pass the full solver's checks" {
+  sheets = swapped(slope("E5", "D5"), ridge("B2 B3 C3", 9))
+  expect by_short_finds(sheets) == (true, true, true) and not is_accepted_as(:gentle, sheets)
+}

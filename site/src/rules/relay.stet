@@ -1,6 +1,7 @@
-// Plays out a whole climb with the solver on both sides. Each team works until it stalls, and then
-// they exchange every height that they have proved.
+// Plays out a whole climb with the solver on both sides, or at the gentle grade with short finds.
+// Each team works until it stalls, and then they exchange every height that they have proved.
 import ./clues { Sheet, Team }
+import ./grade { Grade }
 import ./grid { Cell, Heights }
 import ./options { Chart }
 import ./solver
@@ -11,7 +12,7 @@ pub data Exchange { from_north: Size, from_south: Size }
 // `chart` is where both teams stand once neither has anything left to tell.
 pub data Relay { exchanges: List<Exchange>, chart: Chart }
 
-pub fn play(north: Sheet, south: Sheet) -> Relay {
+pub fn play(north: Sheet, south: Sheet, grade: Grade = :steep) -> Relay {
   require north.width == south.width
   claim every heights: Heights {
     if north.fits(heights) and south.fits(heights) {
@@ -19,7 +20,7 @@ pub fn play(north: Sheet, south: Sheet) -> Relay {
     }
   }
 
-  claim if result.exchanges.first() is some(opening) { is_opening(opening, north, south) }
+  claim if result.exchanges.first() is some(opening) { is_opening(opening, north, south, grade) }
   claim every exchange in result.exchanges { exchange.from_north + exchange.from_south > 0 }
 
   width = north.width
@@ -35,13 +36,13 @@ pub fn play(north: Sheet, south: Sheet) -> Relay {
     }
 
     invariant if exchanges.first() is some(opening) {
-      is_opening(opening, north, south)
+      is_opening(opening, north, south, grade)
     } else {
       north_chart == options.blank_chart(width) and south_chart == options.blank_chart(width)
     }
 
-    solver.settle(edit north_chart, north_moves, width)
-    solver.settle(edit south_chart, south_moves, width)
+    grade.settle(edit north_chart, north_moves, width)
+    grade.settle(edit south_chart, south_moves, width)
     from_north = tell(north_chart, edit south_chart)
     from_south = tell(south_chart, edit north_chart)
     if from_north == 0 and from_south == 0 { return Relay { exchanges, chart: north_chart } }
@@ -50,9 +51,9 @@ pub fn play(north: Sheet, south: Sheet) -> Relay {
 }
 
 // Whether each team has news just if, working alone, it settles a cell that the other doesn't.
-spec fn is_opening(exchange: Exchange, north: Sheet, south: Sheet) -> Bool {
-  (exchange.from_north > 0) == has_news(solver.solve(north), solver.solve(south))
-    and (exchange.from_south > 0) == has_news(solver.solve(south), solver.solve(north))
+spec fn is_opening(exchange: Exchange, north: Sheet, south: Sheet, grade: Grade) -> Bool {
+  (exchange.from_north > 0) == has_news(grade.solve(north), grade.solve(south))
+    and (exchange.from_south > 0) == has_news(grade.solve(south), grade.solve(north))
 }
 
 // Whether the speaker has settled a cell that the listener hasn't.

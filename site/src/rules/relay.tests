@@ -43,3 +43,13 @@ test "the exchanges are those of two teams who pass each other lists of heights"
 
   expect play(made.north, made.south).exchanges == expected
 }
+
+// North's D1 takes three steps, until south has said what B1 is.
+test "at the gentle grade, only short finds are news" {
+  run = [slope("A1", "B1"), slope("B1", "C1"), slope("C1", "D1")]
+  north = Sheet { width: 5, clues: [cairn("A1", 2)] + run }
+  south = Sheet { width: 5, clues: [cairn("A1", 2), helpers.ridge("A1 B1", 5)] }
+  expect play(north, south).exchanges.map(it => (it.from_north, it.from_south)) == [(3, 0)]
+  expect play(north, south, grade: :gentle).exchanges.map(it => (it.from_north, it.from_south))
+    == [(0, 1), (3, 0)]
+}

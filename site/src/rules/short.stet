@@ -17,7 +17,8 @@ pub fn solve(sheet: Sheet) -> Chart {
     if sheet.fits(heights) { options.allows(result, heights, sheet.width) }
   }
 
-  var known = chart_of(sheet.marks(), sheet.width)
+  // A height that's on the sheet is a find of one move.
+  var known = options.blank_chart(sheet.width)
   settle(edit known, solver.moves_for(sheet), sheet.width)
   known
 }
