@@ -13,9 +13,11 @@ import ./rules/sketch { Sketch, Stroke }
 // What the page's address says about a game.
 pub data Route { seed: Seed, team: Team, has_guide: Bool }
 
-// Each team's game is saved apart, so that two tabs of one browser can play each other.
+// Each team's game is saved apart, so that two tabs of one browser can play each other. A gentle
+// seed once named a steep mountain, and a game that was saved on that one mustn't be picked up.
 pub fn Route.key(self) -> Text {
-  "{@seed.key()}/{@team.name}{if @has_guide { "/guided" } else { "" }}"
+  grade = if @seed.grade() == :gentle { "/gentle" } else { "" }
+  "{@seed.key()}{grade}/{@team.name}{if @has_guide { "/guided" } else { "" }}"
 }
 
 pub fn Route.address(self) -> Href {

@@ -151,3 +151,26 @@ test "a game that an older page saved is picked up, and stays wiped after starti
   tab.reload()
   expect tab.is_visible("1 of 25 heights")
 }
+
+// A1 is 1 on the new mountain too, so this report wouldn't be dropped as false.
+test "a game that was saved before its seed was gentle starts afresh, and is then saved as usual" {
+  set_time_limit(120s)
+  (area, has_guide) = (each(TabStorageArea.unsent, TabStorageArea.local), each(false, true))
+  tab = open_tab("/?seed=my-gentle-horn")
+  var drawn = Sketch {}
+  for (cell, height) in [("A1", 1), ("E2", 5)] { drawn.draw(at(cell), :ink(height)) }
+  log: List<Report> = [Report { from: :south, mark: mark("A1", 1) }]
+  game = "gentlehorn7/north{if has_guide { "/guided" } else { "" }}"
+  tab.store(area, "sketch/{game}", json.encode(drawn), is_heard: false)
+  tab.store(area, "log/{game}", json.encode(log), is_heard: false)
+  tab.visit("/?seed=gentle-horn-7&team=north{if has_guide { "&with=guide" } else { "" }}")
+  expect tab.texts(css(".square .height")) == ["4", "3", "3"] and tab.count(css(".camp")) == 3
+  expect tab.count(css(".turn")) == 0
+
+  write(tab, "B3", 2)
+  tab.click("Report B3 is 2")
+  write(tab, "B2", 1)
+  crash(tab)
+  expect square(tab, "B2") == "B2 is 1" and tab.is_visible("5 of 25 heights")
+  expect tab.count(css(".turn li")) == 1 and tab.has_text(css(".turn li"), "B3 is 2")
+}

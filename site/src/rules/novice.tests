@@ -52,7 +52,8 @@ fn steps_at(cell: Cell, sheet: Sheet, pencil: Pencil) -> List<List<Int>> {
   own = pencil[cell]
   var results = List<List<Int>>()
   for direction in grid.Direction.all {
-    rest = List.filled_by(sheet.width, position => grid.along(cell, direction, position))
+    rest = List
+      .filled_by(sheet.width, position => grid.along(cell, direction, position))
       .filter(other => other != cell)
     results.push(own.filter(height => not rest.any(other => pencil[other] == [height])))
     for height in own {

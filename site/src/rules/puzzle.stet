@@ -62,7 +62,7 @@ spec fn can_open(sheet: Sheet, partner: Sheet, grade: Grade) -> Bool {
   }
 }
 
-const min_unlocks = 2
+pub const min_unlocks = 2
 pub const max_tents = 3
 
 // Returns none unless these sheets make a puzzle that needs both teams, again and again.

@@ -2,6 +2,7 @@
 import fnv
 import random { Rng }
 import unicode
+import ./grade { Grade }
 import ./grid { Width }
 
 // A seed is often read aloud, so capitals, spaces and punctuation make no difference to it, and nor
@@ -60,9 +61,13 @@ pub fn Seed.slug(self) -> Text { @words.join("-") }
 pub fn Seed.phrase(self) -> Text { @words.join(" ") }
 internal fn Seed.number(self) -> u64 { fnv.hash_64(@key()) }
 
-// The size is part of the seed, so that two friends have only one thing to agree on.
+// The size and the grade are part of the seed, so that two friends have only one thing to agree on.
 pub fn Seed.width(self) -> Width {
-  if @key().starts_with("great") { 6 } else { 5 }
+  if @key().starts_with("great") or @key().starts_with("gentlegreat") { 6 } else { 5 }
+}
+
+pub fn Seed.grade(self) -> Grade {
+  if @key().starts_with("gentle") or @key().starts_with("greatgentle") { :gentle } else { :steep }
 }
 
 const moods: List<Text> = [

@@ -67,6 +67,24 @@ expect parse("") is none and parse(" ?! ") is none
 expect seed("Silent  Horn 42").slug() == "silent-horn-42"
 expect seed("silent horn").width() == 5 and seed("Great silent horn").width() == 6
 
+test "a seed's first words give its grade and its size" {
+  (text, grade, width) = each(
+    ("gentle horn 7", Grade.gentle, 5),
+    ("GENTLE-HORN 7!", Grade.gentle, 5),
+    ("Gentleman", Grade.gentle, 5),
+    ("🏔\u{fe0f} gen tle", Grade.gentle, 5),
+    ("gentle horn great", Grade.gentle, 5),
+    ("gentle great horn 7", Grade.gentle, 6),
+    ("great gentle horn 7", Grade.gentle, 6),
+    ("Great, GENTLE!", Grade.gentle, 6),
+    ("my gentle horn", Grade.steep, 5),
+    ("gently", Grade.steep, 5),
+    ("great horn gentle", Grade.steep, 6),
+    ("great great gentle", Grade.steep, 6),
+  )
+  expect seed(text).grade() == grade and seed(text).width() == width
+}
+
 test "a seed survives being put in a link" (text: Text) {
   if parse(text) is some(typed) { expect seed(typed.slug()).key() == typed.key() }
 }

@@ -62,6 +62,12 @@ pub fn draw_base_camp(edit rng: Rng, heights: Heights, width: Width) -> Clue {
   :mark(Mark { cell: pick(edit rng, valleys) else panic("every row has a 1"), height: 1 })
 }
 
+// A gentle mountain's tents may be at any height.
+pub fn draw_tent(edit rng: Rng, heights: Heights, width: Width) -> Clue {
+  cell = grid.cell_at(rng.below(width), rng.below(width))
+  :mark(Mark { cell, height: heights[cell] })
+}
+
 // Lists the slope between each pair of cells that touch.
 pub fn all_slopes(heights: Heights, width: Width) -> List<Clue> {
   var slopes = List<Clue>()
