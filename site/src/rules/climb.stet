@@ -5,10 +5,11 @@ import ./clues { Sheet, Team }
 import ./generator
 import ./grid { Cell, Heights, Mark, Width }
 import ./hints { Hint }
-import ./options
+import ./options { Chart }
 import ./puzzle { Puzzle }
 import ./radio { Call }
 import ./seed { Seed }
+import ./short
 import ./solver
 
 pub data Report { from: Team, mark: Mark }
@@ -215,21 +216,23 @@ pub fn Climb.hint(self, written: [Mark]) -> Hint {
 
   claim if result is :unproved(mark) { not @can_prove(@team, mark) }
 
+  claim if @seed.grade() == :gentle and result is :reasoning(_, steps) { steps.size <= 2 }
+
   sheet = @sheet()
   prove sheet.is_on_map()
-  hints.find(sheet, written)
+  hints.find(sheet, written, grade: @seed.grade())
 }
 
 // A hint can't expose the partner's clues, since it would be the same if they were different, and
 // even if the mountain were.
 pub proof fn hints_ignore_the_partner(a: Climb, b: Climb, written: [Mark]) {
-  require a.team == b.team and identical(a.log, b.log)
+  require a.seed == b.seed and a.team == b.team and identical(a.log, b.log)
   require identical(a.puzzle.sheet(a.team), b.puzzle.sheet(b.team))
   claim if a.hint(written) returns first and b.hint(written) returns second { first == second }
 }
 
-// Whether enough has been on the air for the solver to finish the partner's map. Their own reports
-// count, since they may have proved some that the solver couldn't.
+// Whether enough has been on the air to finish the partner's map, by the reasoning that the grade
+// asks for. Their own reports count, since they may have proved some that it couldn't.
 internal fn Climb.can_partner_finish(self) -> Bool {
   // Nobody is left stranded while another mountain fits all that they know.
   claim every heights: Heights, cell: Cell {
@@ -247,12 +250,9 @@ internal fn Climb.can_partner_finish(self) -> Bool {
   }
 
   theirs = @puzzle.sheet(@team.partner()).knowing(@shared())
-  chart = solver.solve(theirs)
+  chart = @seed.grade().solve(theirs)
   prove theirs.fits(@puzzle.mountain)
-  prove every mark in @shared() { options.sole(chart[mark.cell]) == mark.height } by {
-    solver.marks_are_settled(theirs, chart, @puzzle.mountain, mark)
-  }
-
+  prove every mark in @shared() { options.sole(chart[mark.cell]) == mark.height }
   solver.is_complete(chart, @width())
 }
 
@@ -266,18 +266,31 @@ pub fn Climb.guide_calls(self) -> List<Call> {
       and call == @call_for(Report { from: @team.partner(), mark: call.mark })
   }
 
-  // It gives away nothing that the solver would have found for the player.
-  claim every call in result { options.sole(solver.solve(@sheet())[call.mark.cell]) is none }
+  // It says only what its team reaches, and gives away nothing that the player would.
+  spec theirs = @seed.grade().solve(@known_to(@team.partner()))
+  claim every call in result {
+    options.sole(theirs[call.mark.cell]) == call.mark.height
+      and options.sole(@own_reach()[call.mark.cell]) is none
+  }
 
-  // It keeps back nothing else that the solver finds for its team.
-  claim every mark in solver.settled_marks(solver.solve(@known_to(@team.partner())), @width()) {
-    options.sole(solver.solve(@sheet())[mark.cell]) is not none
+  // It keeps back nothing else that its team reaches.
+  claim every mark in solver.settled_marks(theirs, @width()) {
+    options.sole(@own_reach()[mark.cell]) is not none
       or @is_shared(mark.cell)
       or any call in result { call.mark == mark }
   }
 
-  own = solver.solve(@sheet())
-  proved = solver.settled_marks(solver.solve(@known_to(@team.partner())), @width())
+  own = @own_reach()
+  proved = solver.settled_marks(@seed.grade().solve(@known_to(@team.partner())), @width())
   news = proved.filter(mark => options.sole(own[mark.cell]) is none and not @is_shared(mark.cell))
   news.map(mark => @call_for(Report { from: @team.partner(), mark }))
+}
+
+// What the player can work out without the guide. On a gentle mountain they may have reported a
+// height that took a longer chain, and their short finds go on from it.
+fn Climb.own_reach(self) -> Chart {
+  match @seed.grade() {
+    :gentle => short.solve(@sheet().knowing(@shared()))
+    :steep => solver.solve(@sheet())
+  }
 }

@@ -1,5 +1,7 @@
 import random
-import ./helpers { mark, start }
+import ./helpers { gently, mark, start }
+import ./novice
+import ./sketch
 
 // Its rows are 13452, 24315, 41523, 52134 and 35241. At first north can prove only that B3 is 1.
 fn north_start() -> Climb { start("silent horn 42", :north) }
@@ -109,4 +111,102 @@ test "nobody is sent back to the radio once every height has been on it" {
   }
 
   expect log.size == 24 and Climb(fresh.seed, fresh.puzzle, :north, log).can_partner_finish()
+}
+
+test "a height that takes four steps is a steep hint and no gentle one, but it sends either way" {
+  :reasoning(found, steps) = north_start().hint([]) else panic("no hint")
+  expect found == mark("B3", 1) and steps.size == 4
+  var north = gently(:north, [])
+  expect north.hint([]) == :stalled and north.hint([found]) is not :unproved(_)
+  expect north.send(found) succeeds
+  expect gently(:south, []).guide_calls().is_empty()
+}
+
+// One of two friends, who writes only what the hints give.
+data Player { side: Climb, written: List<Mark> = [], inbox: List<Call> = [] }
+
+fn Player.shown(self) -> List<Mark> {
+  @side.shared() + @written.filter(it => not @side.is_shared(it.cell))
+}
+
+// Returns whether the hint gave a height.
+fn Player.follow_hint(edit self) -> Bool {
+  hint = @side.hint(@shown())
+  expect hint is not :unproved(_)
+  if hint is :reasoning(_, steps) { expect steps.size <= 2 }
+  (:last_height(found) | :reasoning(found, _)) = hint else return false
+  expect not @shown().has(found)
+  @written.push(found)
+  true
+}
+
+fn Player.unsent(self) -> List<Mark> { @written.filter(it => not @side.is_shared(it.cell)) }
+
+// Calls wait in an inbox, so they may cross, or be entered in another order than they were sent.
+test "two friends who follow gentle hints reach the summit, in whatever order they report" {
+  set_time_limit(120s)
+  fresh = start("gentle {each("", "great")} peak {each(0..4)}", :north)
+  for order in 0..4 {
+    var rng = random.new(order)
+    var players = Team.all.map(team => Player { side: Climb(fresh.seed, fresh.puzzle, team, []) })
+    loop {
+      turn = rng.below(2)
+      match rng.below(3) {
+        0 => if not players[turn].follow_hint()
+            and players.all(it => it.inbox.is_empty() and it.unsent().is_empty())
+            and not players[1 - turn].follow_hint() {
+          break
+        }
+        1 => {
+          players[turn].side.send(rng.choice(players[turn].unsent()) else continue)
+          call = last_call(players[turn].side)
+          players[1 - turn].inbox.push(call)
+        }
+        else => if not players[turn].inbox.is_empty() {
+          place = rng.below(players[turn].inbox.size)
+          call = players[turn].inbox.remove(place)
+          players[turn].side.receive(call) catch refusal { expect refusal == :already_known }
+        }
+      }
+    }
+
+    expect players.all(it => sketch.is_at_summit(it.side, it.shown()))
+  }
+}
+
+// The player reports anything that the solver finds, and some of that is beyond short finds.
+test "on a gentle mountain, the guide and “may still need you” go by the model's short finds" {
+  set_time_limit(120s)
+  var side = start("gentle {each("peak 0", "peak 1", "peak 2", "great peak 0")}", each(Team.all))
+  var rng = random.new(1)
+  while side.shared().size < side.puzzle.marks().size {
+    own = novice.reach(side.puzzle.sheet(side.team).knowing(side.shared()))
+    theirs = novice.reach(side.puzzle.sheet(side.team.partner()).knowing(side.shared()))
+    calls = side.guide_calls()
+    expect calls.map(call => call.mark) == theirs.filter(it => not own.has(it))
+    expect side.can_partner_finish() == (theirs == side.puzzle.marks())
+    if rng.below(3) > 0 and rng.choice(unsent(side)) is some(said) {
+      side.send(said)
+    } else {
+      for call in calls { side.receive(call) }
+    }
+  }
+}
+
+test "a partner whom the solver could take to the top may still need you on a gentle mountain" {
+  sent = having_sent(:north, "B3 C2")
+  expect sent.can_partner_finish() and not gently(:north, sent.log).can_partner_finish()
+  expect gently(:north, having_sent(:north, "B2 E2").log).can_partner_finish()
+}
+
+test "the guide leaves the player a short find that starts from their own long chain" {
+  var north = start("gentle peak 13", :north)
+  expect not novice.reach(north.sheet()).has(mark("D3", 5))
+  north.send(mark("D3", 5))
+  expect not novice.reach(north.sheet()).has(mark("B1", 5))
+  expect Team.all.all(
+    team => novice.reach(north.puzzle.sheet(team).knowing(north.shared())).has(mark("B1", 5))
+  )
+  expect north.guide_calls().map(call => grid.name(call.mark.cell))
+    == ["E2", "D4", "A5", "C5", "E5"]
 }

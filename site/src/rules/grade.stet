@@ -1,6 +1,6 @@
 // How long a chain of reasoning a mountain asks for.
 import ./clues { Sheet }
-import ./grid { Heights, Width }
+import ./grid { Heights, Mark, Width }
 import ./options { Chart }
 import ./short
 import ./solver { Move }
@@ -11,6 +11,10 @@ pub type Grade = gentle | steep
 pub fn Grade.solve(self, sheet: Sheet) -> Chart {
   claim every heights: Heights {
     if sheet.fits(heights) { options.allows(result, heights, sheet.width) }
+  }
+
+  claim every heights: Heights, mark: Mark {
+    if sheet.fits(heights) and sheet.clues.has(:mark(mark)) { options.sole(result[mark.cell]) == mark.height }
   }
 
   match self {

@@ -65,6 +65,11 @@ pub fn start(text: Str, team: Team) -> Climb {
   Climb(seed.parse(text) else panic("not a seed"), puzzle_for(text), team, [])
 }
 
+// A climb on the sheets of "silent horn 42", which is steep, by the rules of a gentle mountain.
+pub fn gently(team: Team, log: [climb.Report]) -> Climb {
+  Climb(seed.parse("gentle") else panic("not a seed"), puzzle_for("silent horn 42"), team, log)
+}
+
 // Plays a game in which, at each exchange, both teams report whatever the other can't work out.
 pub fn played(text: Str, team: Team) -> Climb {
   first = start(text, team)

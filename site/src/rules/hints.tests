@@ -80,6 +80,7 @@ test "a gentle hint stalls where it would take three steps, but doesn't call tha
   expect sentences(find(sheet, [])).size == 3
   expect find(sheet, [], grade: :gentle) == :stalled
   expect find(sheet, [mark("D1", 5)], grade: :gentle) is :reasoning(_, _)
+  expect certainty.is_proved(sheet, mark("D1", 5))
 }
 
 // Returns every height that hints lead to, until they stall.
