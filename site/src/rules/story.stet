@@ -2,6 +2,7 @@
 import ./certainty
 import ./climb { Climb, Report, marks_from }
 import ./clues { Clue, Sheet, Team }
+import ./grade { Grade }
 import ./grid { Heights, Mark }
 import ./solver
 
@@ -90,7 +91,7 @@ fn reports_needed(climb: Climb, team: Team, log: [Report], goals: [Mark]) -> Lis
   }
 
   prove every mark in marks_from(log, team.partner()) { heard.has(:mark(mark)) }
-  left = try needed(climb.puzzle.sheet(team), heard, goals)
+  left = try needed(climb.puzzle.sheet(team), heard, goals, climb.seed.grade())
   needs = left.marks()
   prove every clue in left.clues {
     clue is :mark(mark) and needs.has(mark) and grid.is_on_map(mark.cell, climb.width())
@@ -108,13 +109,13 @@ fn reports_needed(climb: Climb, team: Team, log: [Report], goals: [Mark]) -> Lis
 // The clues of a team's own that went into a discovery.
 internal fn clues_behind(climb: Climb, discovery: Discovery) -> List<Clue> {
   heard = Sheet { width: climb.width(), clues: [] }.knowing(discovery.needs)
-  needed(heard, climb.puzzle.sheet(discovery.report.from).clues, [discovery.report.mark])?.clues
-    else []
+  own = climb.puzzle.sheet(discovery.report.from).clues
+  needed(heard, own, [discovery.report.mark], climb.seed.grade())?.clues else []
 }
 
 // Drops each extra clue that the goals follow without, latest first, and returns those that are
 // left. Returns none if the goals don't follow even with them all.
-fn needed(given: Sheet, extras: [Clue], goals: [Mark]) -> Sheet? {
+fn needed(given: Sheet, extras: [Clue], goals: [Mark], grade: Grade) -> Sheet? {
   claim if result is some(left) {
     are_enough(given, left.clues, goals) and every clue in left.clues { extras.has(clue) }
   }
@@ -123,18 +124,23 @@ fn needed(given: Sheet, extras: [Clue], goals: [Mark]) -> Sheet? {
     not are_enough(given, extras, goals)
   }
 
-  // A player most likely took the solver's plain route, if there was one, even where a cleverer
-  // route needs less.
-  is_plain = follows(given, extras, goals, is_plain: true)
-  if not is_plain and not follows(given, extras, goals) { return none }
+  route = plainest_route(given, extras, goals, grade)
+  if route is none and not follows(given, extras, goals, none) { return none }
 
   var kept: List<Clue> = copy extras
   for i in reverse 0..extras.size {
     dropped = kept.remove(i)
-    if not follows(given, kept, goals, is_plain: is_plain) { kept.insert(i, dropped) }
+    if not follows(given, kept, goals, route) { kept.insert(i, dropped) }
   }
 
   Sheet { width: given.width, clues: kept }
+}
+
+// A player most likely took the plainest route that there was, even where a cleverer one needs
+// less. Returns none if neither short finds, on a gentle mountain, nor the solver's steps will do.
+fn plainest_route(given: Sheet, extras: [Clue], goals: [Mark], grade: Grade) -> Grade? {
+  if grade == :gentle and follows(given, extras, goals, :gentle) { return :gentle }
+  if follows(given, extras, goals, :steep) { :steep } else { none }
 }
 
 spec fn are_enough(given: Sheet, extras: [Clue], goals: [Mark]) -> Bool {
@@ -153,15 +159,16 @@ spec fn is_on_map(given: Sheet, extras: [Clue], goals: [Mark]) -> Bool {
     and every goal in goals { grid.is_on_map(goal.cell, given.width) }
 }
 
-fn follows(given: Sheet, extras: [Clue], goals: [Mark], is_plain: Bool = false) -> Bool {
+// Whether the goals follow by a grade's reasoning, or with no route given, by any reasoning at all.
+fn follows(given: Sheet, extras: [Clue], goals: [Mark], route: Grade?) -> Bool {
   claim if result { are_enough(given, extras, goals) }
-  claim if not result and not is_plain and is_on_map(given, extras, goals) {
+  claim if not result and route is none and is_on_map(given, extras, goals) {
     not are_enough(given, extras, goals)
   }
 
   sheet = Sheet { ..given, clues: given.clues + extras }
-  if not is_plain { return certainty.are_proved(sheet, goals) }
-  found = solver.settled_marks(solver.solve(sheet), sheet.width)
+  grade = route else return certainty.are_proved(sheet, goals)
+  found = solver.settled_marks(grade.solve(sheet), sheet.width)
   goals.all(goal => found.has(goal))
 }
 

@@ -1,4 +1,5 @@
-import ./helpers { mark, played, start, written }
+import ./helpers { gently, mark, played, start, written }
+import ./novice
 
 fn summary(discovery: Discovery) -> Text {
   needs = discovery.needs.map(need => " {grid.name(need.cell)}").join("")
@@ -89,5 +90,49 @@ test "the solver's plain steps get there from what's shown as needed, and not fr
       story.summit_needs_of(team),
       climb.puzzle.marks(),
     )
+  }
+}
+
+test "a gentle summit credits a route of short finds, where a steep one says “Unaided”" {
+  log = [south("C4", 1), south("D4", 3), south("E5", 1), north("B3", 1)]
+  expect summary(tell(gently(:north, log)).discoveries[3]) == "1: north B3 <- C4 E5"
+  expect summary(tell(with_log(log)).discoveries[3]) == "0: north B3 <-"
+}
+
+test "a gentle summit traces as a steep one does, if the earlier reports allow no short finds" {
+  log: List<Report> = each(
+    [south("C4", 1), south("D4", 3), north("B3", 1)],
+    [north("B3", 1), south("C4", 1), south("E5", 1)],
+    [south("A5", 3)],
+    [north("B3", 1), south("A5", 3)],
+    [south("E1", 2), north("D3", 2)],
+  )
+  expect tell(gently(:north, log)).discoveries == tell(with_log(log)).discoveries
+}
+
+fn is_just_enough_for_a_novice(sheet: Sheet, extras: [Clue], goals: [Mark]) -> Bool {
+  novice_finds(sheet, extras, goals)
+    and extras.all(spare => not novice_finds(sheet, extras.filter(it => it != spare), goals))
+}
+
+fn novice_finds(sheet: Sheet, extras: [Clue], goals: [Mark]) -> Bool {
+  found = novice.reach(Sheet { ..sheet, clues: sheet.clues + extras })
+  goals.all(goal => found.has(goal))
+}
+
+test "in a gentle game, short finds get there from the reports and clues shown, and from no less" {
+  set_time_limit(120s)
+  climb = played("gentle {each("peak 0", "peak 1", "peak 2", "great peak 0")}", :north)
+  story = tell(climb)
+  for it in story.discoveries {
+    needs = it.needs.map(need => Clue.mark(need))
+    expect is_just_enough_for_a_novice(climb.puzzle.sheet(it.report.from), needs, [it.report.mark])
+    heard = Sheet { width: climb.width(), clues: needs }
+    expect is_just_enough_for_a_novice(heard, clues_behind(climb, it), [it.report.mark])
+  }
+
+  for team in Team.all {
+    needs = story.summit_needs_of(team).map(need => Clue.mark(need))
+    expect is_just_enough_for_a_novice(climb.puzzle.sheet(team), needs, climb.puzzle.marks())
   }
 }
