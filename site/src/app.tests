@@ -6,12 +6,31 @@ import ./rules/helpers
 
 with test_tabs
 
-test "the lobby offers a seed, and says how big its mountain is" {
+test "the lobby makes up a gentle 5 × 5, and offers both grades in both sizes" {
   tab = open_tab("/")
-  expect tab.has_text(role(:status), "This one is 5 × 5.")
-  before = tab.value("Seed")
-  tab.click("New 6 × 6")
-  expect tab.value("Seed") != before and tab.has_text(role(:status), "This one is 6 × 6.")
+  expect tab.has_text(role(:status), "This one is a gentle 5 × 5.")
+  expect tab.has_text(css(".lobby"), "A gentle mountain takes at most two steps")
+  for kind in ["steep 6 × 6", "gentle 6 × 6", "steep 5 × 5", "gentle 5 × 5"] {
+    before = tab.value("Seed")
+    tab.click("New {kind}")
+    expect tab.value("Seed") != before and tab.has_text(role(:status), "This one is a {kind}.")
+  }
+}
+
+test "the lobby names the grade and the size of whatever is typed, and the game agrees" {
+  set_time_limit(120s)
+  (text, grade, width) = each(
+    ("great iron crown 17", "steep", 6),
+    ("my gentle horn", "steep", 5),
+    ("Gentleman", "gentle", 5),
+    ("great gentle horn 7", "gentle", 6),
+  )
+  tab = open_tab("/")
+  tab.type("Seed", text)
+  expect tab.has_text(role(:status), "This one is a {grade} {width} × {width}.")
+  tab.click("Climb the north face")
+  expect tab.texts(css("hgroup p")) == ["North face · {grade}"]
+  expect tab.count(css(".square")) == width * width
 }
 
 test "nobody can set off without a seed" {

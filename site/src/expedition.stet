@@ -1,10 +1,12 @@
 // The state of one player's game, which is saved on their device as it changes.
+import random
 import storage
 import extra/undo
 import ./rules/arrival
 import ./rules/climb { Climb, Report }
 import ./rules/clues { Team }
-import ./rules/grid { Cell, Height, Mark }
+import ./rules/grade { Grade }
+import ./rules/grid { Cell, Height, Mark, Width }
 import ./rules/hints { Hint }
 import ./rules/radio { Call }
 import ./rules/seed { Seed }
@@ -30,6 +32,11 @@ pub fn Route.address(self) -> Href {
 
 pub fn lobby_address(seed: Seed, has_guide: Bool) -> Href {
   if has_guide { "?seed={seed.slug()}&with=guide" } else { "?seed={seed.slug()}" }
+}
+
+pub fn fresh_seed(grade: Grade, width: Width) -> Seed {
+  var rng = random.new(Random.below(1 << 40))
+  seed.invent(edit rng, grade, width == 6)
 }
 
 // A hint holds only while the map and the log are as they were when it was asked for.

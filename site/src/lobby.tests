@@ -1,5 +1,5 @@
 // Two friends agree on a seed in the lobby, so it mustn't change behind their backs.
-import test_tabs { BrowserTab, css, open_tab }
+import test_tabs { BrowserTab, css, open_tab, role }
 import ./players
 import ./rules/seed
 
@@ -25,7 +25,7 @@ test "however a game was chosen, and however the lobby is come back to, it offer
   match choice {
     :offered => {}
     :typed | :invited_then_typed => tab.type("Seed", "Écrins, 42")
-    :rolled => tab.click("New 6 × 6")
+    :rolled => tab.click("New steep 6 × 6")
   }
 
   if has_guide { tab.click(guide_switch) }
@@ -56,6 +56,20 @@ test "climbing another mountain offers a new seed" {
   players.climb_north(tab)
   tab.click("Climb another")
   expect tab.value("Seed").words().list().size == 3 and tab.value("Seed") != "silent horn 42"
+}
+
+test "the summit names the grade, and climbing another keeps it and the size" {
+  set_time_limit(120s)
+  (text, kind) = each(
+    ("silent horn 42", "steep 5 × 5"),
+    ("great iron crown 17", "steep 6 × 6"),
+    ("gentle horn 7", "gentle 5 × 5"),
+    ("great gentle horn 7", "gentle 6 × 6"),
+  )
+  tab = players.at_summit_of(text)
+  expect tab.texts(css(".summit .eyebrow")) == ["A {kind}"]
+  tab.click("Climb another")
+  expect tab.value("Seed") != text and tab.has_text(role(:status), "This one is a {kind}.")
 }
 
 fn pasted(text: Str) -> BrowserTab {

@@ -112,6 +112,6 @@ test "choosing a team in the lobby opens its map" {
   tab = open_tab("/")
   tab.type("Seed", "Silent Horn 42")
   tab.click("Climb the south face")
-  expect tab.texts(css("hgroup > *")) == ["South face", "silent horn 42"]
+  expect tab.texts(css("hgroup > *")) == ["South face · steep", "silent horn 42"]
   expect square(tab, "D2") == "D2 is 1"
 }

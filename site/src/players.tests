@@ -1,5 +1,10 @@
 // Steps that the page tests share. They're played on "silent horn 42", whose rows are below.
-import test_tabs { BrowserTab, css, open_tab }
+import json
+import test_tabs { BrowserTab, css, open_tab, wait }
+import ./expedition { Route }
+import ./rules/climb { Report }
+import ./rules/helpers
+import ./rules/seed
 
 pub const rows: List<Text> = ["13452", "24315", "41523", "52134", "35241"]
 
@@ -51,4 +56,20 @@ pub fn climb_north(tab: BrowserTab) {
   report(tab, "D3")
   hear(tab, "E1 2 forest")
   fill_in(tab)
+}
+
+// Opens north's summit of any mountain, with every height heard from south.
+pub fn at_summit_of(text: Str) -> BrowserTab {
+  named = seed.parse(text) else panic("not a seed")
+  route = Route { seed: named, team: :north, has_guide: false }
+  tab = open_tab("/{route.address()}")
+  made = helpers.puzzle_for(text)
+  heard = made.marks().filter(mark => not made.north.marks().has(mark))
+  tab.store(:unsent, "log/{route.key()}", json.encode(heard.map(mark => Report {
+    from: :south,
+    mark,
+  })))
+
+  wait(1s)
+  tab
 }

@@ -40,7 +40,7 @@ fn call(report: Report) -> Text {
 
 fn Desk.screen(self, note: Str) -> Text {
   top = "at /?seed=silent-horn-42&team={@team.name} [Choose another mountain or face]"
-    + " {@team.title} face silent horn 42 [Invite partner] [How to play] [Start over]"
+    + " {@team.title} face · steep silent horn 42 [Invite partner] [How to play] [Start over]"
   [top, @map(), @briefing(), note, @radio()].join(" ")
 }
 

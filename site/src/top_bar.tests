@@ -40,6 +40,7 @@ test "the rules can be read without writing on the map" {
   tab.click("How to play")
   tab.press("3")
   expect tab.has_text(role(:dialog), "Radio what you prove")
+  expect tab.has_text(role(:dialog), "You both know the height at each tent")
   tab.click("Back to the climb")
   expect square(tab, "C3") == "C3 is blank"
 }
@@ -48,5 +49,5 @@ test "someone who took the wrong face can go back and take the other" {
   tab = join("north")
   tab.click("Choose another mountain or face")
   tab.click("Climb the south face")
-  expect tab.texts(css("hgroup > *")) == ["South face", "silent horn 42"]
+  expect tab.texts(css("hgroup > *")) == ["South face · steep", "silent horn 42"]
 }

@@ -14,7 +14,9 @@ pub fn Grade.solve(self, sheet: Sheet) -> Chart {
   }
 
   claim every heights: Heights, mark: Mark {
-    if sheet.fits(heights) and sheet.clues.has(:mark(mark)) { options.sole(result[mark.cell]) == mark.height }
+    if sheet.fits(heights) and sheet.clues.has(:mark(mark)) {
+      options.sole(result[mark.cell]) == mark.height
+    }
   }
 
   match self {

@@ -70,6 +70,9 @@ pub fn Seed.grade(self) -> Grade {
   if @key().starts_with("gentle") or @key().starts_with("greatgentle") { :gentle } else { :steep }
 }
 
+// Such as "gentle 5 × 5".
+pub fn Seed.kind(self) -> Text { "{@grade().name} {@width()} × {@width()}" }
+
 const moods: List<Text> = [
   "amber", "ancient", "bitter", "broken", "burning", "cloudy", "copper", "crooked", "distant",
   "frozen", "golden", "hidden", "hollow", "howling", "iron", "lonely", "misty", "painted",
@@ -81,10 +84,10 @@ const landforms: List<Text> = [
   "pillar", "saddle", "spire", "tooth", "tower",
 ]
 
-// Makes up a seed such as "silent horn 42".
-pub fn invent(edit rng: Rng, is_great: Bool) -> Seed {
+// Makes up a seed such as "silent horn 42" or "gentle great iron crown 17".
+pub fn invent(edit rng: Rng, grade: Grade, is_great: Bool) -> Seed {
+  prefix = "{if grade == :gentle { "gentle" } else { "" }} {if is_great { "great" } else { "" }}"
   mood = moods[rng.below(moods.size)]
   landform = landforms[rng.below(landforms.size)]
-  parse("{if is_great { "great" } else { "" }} {mood} {landform} {rng.between(10, 99)}")
-    else panic("it has letters")
+  parse("{prefix} {mood} {landform} {rng.between(10, 99)}") else panic("it has letters")
 }

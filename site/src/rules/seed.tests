@@ -89,7 +89,12 @@ test "a seed survives being put in a link" (text: Text) {
   if parse(text) is some(typed) { expect seed(typed.slug()).key() == typed.key() }
 }
 
-test "an invented seed has the size that was asked for" (number: u32, is_great: Bool) {
+test "an invented seed has the grade and the size that were asked for" (
+  number: u32,
+  grade: Grade,
+  is_great: Bool,
+) {
   var rng = random.new(number)
-  expect invent(edit rng, is_great).width() == if is_great { 6 } else { 5 }
+  made = invent(edit rng, grade, is_great)
+  expect made.grade() == grade and made.width() == if is_great { 6 } else { 5 }
 }

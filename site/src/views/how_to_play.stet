@@ -6,7 +6,7 @@ pub view HowToPlay() {
     <li>
       <h3><Icon name={icons.map}/>"Map the heights"</h3>
       <p>
-        "Every row and column has each height once, from 1 up to the size of the map. You both know the height at the tent, but the rest of your clues differ."
+        "Every row and column has each height once, from 1 up to the size of the map. You both know the height at each tent, but the rest of your clues differ."
       </p>
     </li>
     <li>

@@ -61,6 +61,12 @@ input:not([type]) {
   font: 1.25rem var(--font-heading);
 }
 
+.kinds {
+  display: grid;
+  grid-template-columns: repeat(auto-fit, minmax(max(9.5rem, 40%), 1fr));
+  gap: 0.5rem;
+}
+
 .teams {
   display: grid;
   grid-template-columns: 1fr 1fr;

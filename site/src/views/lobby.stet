@@ -1,9 +1,9 @@
 // The first screen, where two friends agree on a seed and each picks a team.
 import icons { Icon }
-import random
 import router
-import ../expedition { Route, lobby_address }
+import ../expedition { Route, fresh_seed, lobby_address }
 import ../rules/clues { Team }
+import ../rules/grade { Grade }
 import ../rules/grid { Mark }
 import ../rules/landscape { Scene }
 import ../rules/seed { Seed }
@@ -14,7 +14,7 @@ import ./relief { Relief }
 const poster_rows = ["12321", "24532", "34643", "23452", "11231"]
 
 pub view Lobby(invited_to: Seed?, starts_with_guide: Bool) {
-  var text = (invited_to else fresh_seed(is_great: false)).phrase()
+  var text = (invited_to else fresh_seed(:gentle, 5)).phrase()
   var has_guide = starts_with_guide
   live chosen = seed.parse(@text)
 
@@ -46,20 +46,24 @@ pub view Lobby(invited_to: Seed?, starts_with_guide: Bool) {
         "Seed"
         <input value={edit @text} autocapitalize="none" autocomplete="off" spellcheck="false"/>
       </label>
-      <div class="row">
-        <button on.click={@text = fresh_seed(is_great: false).phrase()}>
-          <Icon name={icons.dices}/>"New 5 × 5"
-        </button>
-        <button on.click={@text = fresh_seed(is_great: true).phrase()}>
-          <Icon name={icons.dices}/>"New 6 × 6"
-        </button>
-      </div>
       <p class="muted" role="status">
         if @chosen is some(chosen) {
-          "This one is {chosen.width()} × {chosen.width()}. Any words will do, as long as you both type the same ones."
+          "This one is a {chosen.kind()}. Any words will do, as long as you both type the same ones."
         } else {
           "Type a word or two to name your mountain."
         }
+      </p>
+      <div class="kinds">
+        for grade in Grade.all {
+          for width in [5, 6] {
+            <button on.click={@text = fresh_seed(grade, width).phrase()}>
+              <Icon name={icons.dices}/>"New {grade.name} {width} × {width}"
+            </button>
+          }
+        }
+      </div>
+      <p class="muted">
+        "A gentle mountain takes at most two steps of reasoning at a time. A steep one takes longer chains."
       </p>
     </section>
     <section class="panel">
@@ -95,11 +99,6 @@ view TeamCard(team: Team, seed: Seed?, has_guide: Bool) {
       <button class="team" disabled>"Climb the {team.name} face"</button>
     }
   </article>
-}
-
-fn fresh_seed(is_great: Bool = false) -> Seed {
-  var rng = random.new(Random.below(1 << 40))
-  seed.invent(edit rng, is_great)
 }
 
 fn poster() -> Scene {

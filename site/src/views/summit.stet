@@ -1,9 +1,11 @@
 // The last screen, which shows how the two teams' discoveries depended on one another.
 import icons { Icon }
+import ../expedition { fresh_seed, lobby_address }
 import ../rules/arrival { Arrival }
 import ../rules/clues { Team }
 import ../rules/grid { Mark }
 import ../rules/landscape { Scene }
+import ../rules/seed { Seed }
 import ../rules/story { Discovery, Story }
 import ../rules/wording
 import ./both_sheets { BothSheets }
@@ -13,11 +15,13 @@ import ./rope_diagram { RopeDiagram }
 pub view Summit(arrival: Arrival, has_guide: Bool, on.leave) {
   live told = arrival.story()
   var picked: Mark? = none
+  var another = another_like(arrival.climb.seed)
   live discovery = @told.discoveries.first_where(it => it.report.mark == @picked)
 
   <main class="summit">
     <div class="arrival">
       <div class="stack">
+        <p class="eyebrow">"A {arrival.climb.seed.kind()}"</p>
         <h2 tabindex="-1" autofocus>"You're on the summit."</h2>
         <dl>
           for team in Team.all {
@@ -34,7 +38,7 @@ pub view Summit(arrival: Arrival, has_guide: Bool, on.leave) {
           </p>
         }
         <div class="row">
-          <a class="button team" href="./">"Climb another"</a>
+          <a class="button team" href={lobby_address(@another, false)}>"Climb another"</a>
           <button on.click={on.leave()}><Icon name={icons.radio_tower}/>"Back to the radio"</button>
         </div>
       </div>
@@ -61,6 +65,13 @@ pub view Summit(arrival: Arrival, has_guide: Bool, on.leave) {
       <BothSheets arrival={arrival} discovery={@discovery}/>
     </section>
   </main>
+}
+
+fn another_like(climbed: Seed) -> Seed {
+  loop {
+    next = fresh_seed(climbed.grade(), climbed.width())
+    if next.key() != climbed.key() { return next }
+  }
 }
 
 fn summit_account(told: Story) -> Text {

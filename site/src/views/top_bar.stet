@@ -43,7 +43,7 @@ pub view TopBar(route: Route, on.restart) {
       <Icon name={icons.arrow_left}/>
     </a>
     <hgroup>
-      <p class="eyebrow">"{route.team.title} face"</p>
+      <p class="eyebrow">"{route.team.title} face · {route.seed.grade().name}"</p>
       <h1>{route.seed.phrase()}</h1>
     </hgroup>
     if not route.has_guide {
