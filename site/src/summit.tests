@@ -152,6 +152,7 @@ fn take_turn(tab: BrowserTab) -> Text {
     if not advice(tab).starts_with("You can work out") { break }
     tab.press("h")
     reasoning = advice(tab)
+    expect not tab.address().contains("gentle") or tab.count(css(".hint li")) <= 2
     tab.press(reasoning[reasoning.size - 2..reasoning.size - 1])
   }
 
@@ -165,8 +166,9 @@ fn take_turn(tab: BrowserTab) -> Text {
 
 test "two friends reach the summit from their own devices, by hints and the radio alone" {
   set_time_limit(120s)
-  north = open_tab("/?seed=amber-crag-10&team=north", browser: "laptop")
-  south = open_tab("/?seed=Amber+Crag+10&team=south", browser: "phone")
+  (typed, retyped) = each(("amber-crag-10", "Amber+Crag+10"), ("gentle-horn-7", "GENTLE-HORN+7!"))
+  north = open_tab("/?seed={typed}&team=north", browser: "laptop")
+  south = open_tab("/?seed={retyped}&team=south", browser: "phone")
   var exchanges = 0
   while not north.is_visible("See the summit") or not south.is_visible("See the summit") {
     (from_north, from_south) = (take_turn(north), take_turn(south))
@@ -181,4 +183,22 @@ test "two friends reach the summit from their own devices, by hints and the radi
 
   expect exchanges >= 3
   expect north.texts(css(".height")) == south.texts(css(".height"))
+}
+
+test "on a gentle mountain, either face reaches the summit by short hints and the guide" {
+  set_time_limit(120s)
+  text = each("gentle-horn-7", "gentle-great-horn-7")
+  tab = open_tab("/?seed={text}&team={each("north", "south")}&with=guide")
+  tab.set_frame_rate(2)
+  expect take_turn(tab) != ""
+  for _ in 0..10 {
+    if tab.is_visible("See the summit") { break }
+    tab.click("Hint")
+    expect advice(tab).starts_with("You've reported all that you have. Now you need to hear from")
+    tab.click("Ask the guide")
+    _ = take_turn(tab)
+  }
+
+  tab.click("See the summit")
+  expect tab.is_visible("You're on the summit.") and tab.count(css(".waiting")) == 0
 }
