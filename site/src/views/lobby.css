@@ -40,6 +40,8 @@ section {
   gap: 0.9rem;
 }
 
+.faces { grid-template-rows: auto auto 1fr }
+
 h2 {
   display: flex;
   align-items: center;
@@ -75,6 +77,7 @@ input:not([type]) {
 
 .team-card {
   display: grid;
+  grid-template-rows: auto 1fr auto;
   gap: 0.6rem;
   padding: 1rem;
   border: 1px solid color-mix(in srgb, var(--team) 40%, transparent);

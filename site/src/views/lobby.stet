@@ -66,7 +66,7 @@ pub view Lobby(invited_to: Seed?, starts_with_guide: Bool) {
         "A gentle mountain takes at most two steps of reasoning at a time. A steep one takes longer chains."
       </p>
     </section>
-    <section class="panel">
+    <section class="panel faces">
       <h2><span class="step">"2"</span>"Take one face each"</h2>
       <label>
         <input type="checkbox" role="switch" checked={edit @has_guide}/>

@@ -26,4 +26,5 @@ h2 { outline: none }
 @media (max-width: 52rem) {
   header button span { display: none }
   h1 { font-size: 1.25rem }
+  hgroup .eyebrow { font-size: 0.7rem; letter-spacing: 0.04em }
 }
