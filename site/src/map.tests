@@ -40,7 +40,7 @@ test "heights can be written, erased, undone and redone, and are there after a r
 
 fn skyline(tab: BrowserTab) -> List<Text> {
   [100, 150, 200, 250, 300].map(
-    n => tab.attribute(css(".relief polygon:nth-of-type({n})"), "points") else ""
+    n => tab.attribute(css(".sky .relief polygon:nth-of-type({n})"), "points") else ""
   )
 }
 

@@ -23,6 +23,13 @@ figure {
   margin: 0;
 }
 
+/* The low ground is dark and the snow is white, so the sky is pale only toward the horizon. */
+.sky {
+  margin-bottom: 0.25rem;
+  border-radius: var(--radius);
+  background: linear-gradient(#3d5f96, #9dbde0 40%, var(--paper) 75%);
+}
+
 figcaption {
   color: var(--soft-text);
   font-size: 0.8rem;

@@ -29,7 +29,7 @@ pub view Briefing(game: expedition) {
       </p>
     </div>
     <figure>
-      <RisingMountain game={game}/>
+      <div class="sky"><RisingMountain game={game}/></div>
       <figcaption>"{game.shown.size} of {@width * @width} heights"</figcaption>
     </figure>
   </div>
