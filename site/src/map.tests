@@ -24,6 +24,26 @@ test "south sees its ridges and their totals, and no slopes" {
   expect tab.texts(css(".here")) == ["The ridge A2–A3 totals 6."]
 }
 
+// Where the total of each of south's ridges is drawn. A square is 100 units across.
+fn badges(tab: BrowserTab) -> List<Text> {
+  List.filled_by(tab.count(css(".ridge")), i => {
+    badge = css("g.ridge:nth-of-type({i + 1}) text")
+    "{tab.attribute(badge, "x") else ""},{tab.attribute(badge, "y") else ""}"
+  })
+}
+
+test "a total is on the edge between two squares, but within the middle one of three" {
+  // The first ridge is E5–D5–C5.
+  expect badges(join("south")) == ["350,484", "50,200", "300,350", "400,50"]
+
+  // The third is B4–A4–A3, and the last is D2–E2–E1.
+  bent = badges(open_tab("/?seed=gentle-great-horn-7&team=south"))
+  expect bent[2] == "16,384" and bent[5] == "484,184"
+
+  // The first is F4–F5–F6.
+  expect badges(open_tab("/?seed=great-gentle-horn-7&team=south"))[0] == "584,450"
+}
+
 test "heights can be written, erased, undone and redone, and are there after a reload" {
   tab = join("north")
   write(tab, "B3", 1)

@@ -141,8 +141,8 @@ test "a slope doesn't hide the total of a ridge on the same edge" {
   wait(1s)
 
   // North knows that C4 is lower than D4, and south that they total 7. Their edge is at 300, 350.
-  expect tab.count(css(".slope circle[cx='300'][cy='331']")) == 1
-  expect tab.texts(css(".ridge text[x='300'][y='369']")) == ["7"]
+  expect tab.count(css(".slope circle[cx='300'][cy='384']")) == 1
+  expect tab.texts(css(".ridge text[x='300'][y='350']")) == ["7"]
 }
 
 // Follows hints until they stall, and reports everything. Returns the new calls, as they're shown.

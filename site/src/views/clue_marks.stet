@@ -6,6 +6,9 @@ import ../rules/sketch
 // A cell is this many units across.
 const cell_size = 100
 
+// How far a badge moves to keep clear of a height, or of another badge.
+const aside = 34
+
 pub view ClueMarks(clues: [Clue], width: Width, shown: [Mark]) {
   <svg viewBox="0 0 {width * cell_size} {width * cell_size}" aria-hidden="true">
     for i, clue in clues key i {
@@ -15,7 +18,7 @@ pub view ClueMarks(clues: [Clue], width: Width, shown: [Mark]) {
           <SlopeSign slope={slope} clues={clues}/>
         </g>
         :ridge(ridge) => <g class="ridge {standing.name}">
-          <RidgeBand ridge={ridge} clues={clues}/>
+          <RidgeBand ridge={ridge}/>
         </g>
         :mark(_) => {}
       }
@@ -25,7 +28,7 @@ pub view ClueMarks(clues: [Clue], width: Width, shown: [Mark]) {
 
 // The arrow points downhill, so it can also be read as "<".
 view SlopeSign(slope: Slope, clues: [Clue]) {
-  (x, y) = badge_place(slope.low, slope.high, clues, -19)
+  (x, y) = slope_place(slope, clues)
   across = (x_of(slope.high) - x_of(slope.low)) / cell_size * 6
   down = (y_of(slope.high) - y_of(slope.low)) / cell_size * 6
 
@@ -33,26 +36,43 @@ view SlopeSign(slope: Slope, clues: [Clue]) {
   <polyline points="{x + across + down},{y + down + across} {x - across},{y - down} {x + across - down},{y + down - across}"/>
 }
 
-view RidgeBand(ridge: Ridge, clues: [Clue]) {
-  (x, y) = badge_place(ridge.first, ridge.second, clues, 19)
+view RidgeBand(ridge: Ridge) {
+  (x, y) = total_place(ridge)
 
   <polyline points={ridge.cells().map(cell => "{x_of(cell)},{y_of(cell)}").join(" ")}/>
-  <circle cx={x} cy={y} r="17"/>
+  <circle cx={x} cy={y} r={if ridge.third is none { 17 } else { 15 }}/>
   <text x={x} y={y}>"{ridge.total}"</text>
 }
 
 fn x_of(cell: Cell) -> Int { grid.column_of(cell) * cell_size + cell_size / 2 }
 fn y_of(cell: Cell) -> Int { grid.row_of(cell) * cell_size + cell_size / 2 }
 
-// A badge sits on the edge between two cells. On the summit's map a slope and a ridge may want the
-// same edge, and then each moves along it by its own `nudge`.
-fn badge_place(a: Cell, b: Cell, clues: [Clue], nudge: Int) -> (Int, Int) {
-  (x, y) = ((x_of(a) + x_of(b)) / 2, (y_of(a) + y_of(b)) / 2)
-  badges = clues.count(
-    clue => clue.cells() is [first, second, ..]
-      and [first, second].has(a)
-      and [first, second].has(b)
-  )
-  if badges < 2 { return (x, y) }
-  if x_of(a) == x_of(b) { (x + nudge, y) } else { (x, y + nudge) }
+fn edge_between(a: Cell, b: Cell) -> (Int, Int) {
+  ((x_of(a) + x_of(b)) / 2, (y_of(a) + y_of(b)) / 2)
+}
+
+// A total is as far from one end of its ridge as from the other. So with three cells it's in the
+// middle one, beside the height, and away from the top left corner, which has other uses.
+fn total_place(ridge: Ridge) -> (Int, Int) {
+  last = ridge.third else return edge_between(ridge.first, ridge.second)
+  (x, y) = (x_of(ridge.second), y_of(ridge.second))
+  if y_of(ridge.first) == y_of(last) { return (x, y + aside) }
+  if x_of(ridge.first) == x_of(last) { return (x + aside, y) }
+  is_rising = (x_of(ridge.first) < x_of(last)) == (y_of(ridge.first) > y_of(last))
+  if is_rising { (x + aside, y + aside) } else { (x - aside, y + aside) }
+}
+
+// A slope sits on the edge between its cells. On the summit's map a total may be in the way, and
+// then it moves along the edge, if it can to the end that has no cell's name.
+fn slope_place(slope: Slope, clues: [Clue]) -> (Int, Int) {
+  (x, y) = edge_between(slope.low, slope.high)
+  is_upright = x_of(slope.low) == x_of(slope.high)
+  places = [0, aside, -aside].map(nudge => if is_upright { (x + nudge, y) } else { (x, y + nudge) })
+  places.first_where(place => not clues.any(clue => has_total_near(clue, place))) else (x, y)
+}
+
+fn has_total_near(clue: Clue, place: (Int, Int)) -> Bool {
+  :ridge(ridge) = clue else return false
+  (x, y) = total_place(ridge)
+  (x - place.0).pow(2) + (y - place.1).pow(2) < aside.pow(2)
 }
