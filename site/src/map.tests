@@ -38,7 +38,7 @@ test "a total is on the edge between two squares, but within the middle one of t
 
   // The third is B4–A4–A3, and the last is D2–E2–E1.
   bent = badges(open_tab("/?seed=gentle-great-horn-7&team=south"))
-  expect bent[2] == "16,384" and bent[5] == "484,184"
+  expect bent[2] == "19,381" and bent[5] == "481,181"
 
   // The first is F4–F5–F6.
   expect badges(open_tab("/?seed=great-gentle-horn-7&team=south"))[0] == "584,450"

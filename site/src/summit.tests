@@ -51,10 +51,10 @@ test "a rope runs from the knot of a report to the knot of what it unlocked" {
   (from, to) =
     (tab.attribute("D4 is 3", "style") else "", tab.attribute("D3 is 2", "style") else "")
   expect from.contains("82%")
-    and from.contains("268px")
+    and from.contains("308px")
     and to.contains("23%")
-    and to.contains("208px")
-  expect tab.attribute(css(".rope.south:not(.faded)"), "d") == "M 82 268 C 50 268 50 208 23 208"
+    and to.contains("236px")
+  expect tab.attribute(css(".rope.south:not(.faded)"), "d") == "M 82 308 C 50 308 50 236 23 236"
 }
 
 // North has started over, and entered south's calls again. South's A4 needed B3, which north has
@@ -143,6 +143,44 @@ test "a slope doesn't hide the total of a ridge on the same edge" {
   // North knows that C4 is lower than D4, and south that they total 7. Their edge is at 300, 350.
   expect tab.count(css(".slope circle[cx='300'][cy='384']")) == 1
   expect tab.texts(css(".ridge text[x='300'][y='350']")) == ["7"]
+}
+
+test "nothing on the summit's map covers a square's name" {
+  set_time_limit(120s)
+  tab = players.at_summit_of(each("silent horn 42", "great iron crown 17"))
+  for width in [1280, 340] {
+    tab.resize(width, 800)
+    badges = tab.bounding_boxes(css(".sheet circle"))
+    cells = tab.bounding_boxes(css(".sheet .cell"))
+    for i, name in tab.bounding_boxes(css(".sheet small")) {
+      expect not badges.any(badge => badge.overlaps(name))
+
+      // A ridge runs through the middle of a square, and is 42% as wide.
+      expect name.x + name.width <= cells[i].x + 0.29 * cells[i].width
+      expect name.y + name.height <= cells[i].y + 0.29 * cells[i].height
+    }
+  }
+}
+
+test "each pitch's label is within its own pitch, clear of the lines and the knots" {
+  set_time_limit(120s)
+  tab = at_summit()
+  expect tab.texts(css(".pitch")) == ["Unaided", "Pitch 1", "Pitch 2"]
+  for width in [1280, 340] {
+    tab.resize(width, 800)
+    top = tab.bounding_box(css(".diagram")).y
+    lines = [1, 2].map(n => {
+      top
+        + ((tab.attribute(css(".diagram line:nth-of-type({n})"), "y1") else "").to_float() else 0.0)
+    })
+
+    knots = tab.bounding_boxes(css(".knot"))
+    for pitch, label in tab.bounding_boxes(css(".pitch")) {
+      expect lines.count(y => y > label.y + label.height + 8.0) == pitch
+      expect lines.count(y => y < label.y - 8.0) == 2 - pitch
+      expect not knots.any(knot => knot.overlaps(label))
+    }
+  }
 }
 
 // Follows hints until they stall, and reports everything. Returns the new calls, as they're shown.

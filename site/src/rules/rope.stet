@@ -12,27 +12,32 @@ pub data Knot { discovery: Discovery, place: Place }
 // A rope runs up from a report to a discovery that needed it, or to the summit if `to` is none.
 pub data Rope { from: Knot, to: Knot? }
 
-// `ledges` has the y of the foot of each pitch, from the lowest pitch up.
-pub data Diagram { knots: List<Knot>, ropes: List<Rope>, ledges: List<Int>, height: Int }
+// The ys of a pitch's foot, and of the middle of its label, which has a row above its knots.
+pub data Ledge { foot: Int, label: Int }
+
+// `ledges` goes from the lowest pitch up.
+pub data Diagram { knots: List<Knot>, ropes: List<Rope>, ledges: List<Ledge>, height: Int }
 
 pub const summit = Place { x: 50, y: 46 }
 
 const row_height = 36
-const pitch_gap = 24
+const label_height = 28
+const foot_gap = 8
 
 pub fn lay_out(story: Story) -> Diagram {
-  var ledges = List<Int>()
+  var ledges = List<Ledge>()
   var height = summit.y + row_height
   for pitch in reverse 0..story.pitches() {
     rows = Team.all.map(team => on_face(story, pitch, team).size).max() else 0
-    height += rows * row_height + pitch_gap
-    ledges.insert(0, height)
+    label = height + label_height * 2 / 3
+    height += label_height + rows * row_height + foot_gap
+    ledges.insert(0, Ledge { foot: height, label })
   }
 
   knots = story.discoveries.map(discovery => {
     row = on_face(story, discovery.pitch, discovery.report.from).find(discovery)
       else panic("it's on its own face")
-    y = ledges[discovery.pitch] - (pitch_gap + row_height) / 2 - row * row_height
+    y = ledges[discovery.pitch].foot - foot_gap - row_height / 2 - row * row_height
     Knot { discovery, place: Place { x: face_x(discovery.report.from, y, height), y } }
   })
 

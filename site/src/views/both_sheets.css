@@ -1,4 +1,6 @@
+/* The ridges are narrower than on a player's map, so that they pass clear of the squares' names. */
 .sheet {
+  --ridge-width: 42;
   position: relative;
   display: grid;
   grid-template: repeat(var(--width), minmax(0, 1fr)) / repeat(var(--width), minmax(0, 1fr));
@@ -27,8 +29,9 @@ b {
 
 small {
   position: absolute;
-  top: 2px;
-  left: 4px;
+  z-index: 1;
+  top: calc(2cqw / var(--width));
+  left: calc(3cqw / var(--width));
   color: #655e4b;
   font-size: calc(17cqw / var(--width));
   line-height: 1.2;

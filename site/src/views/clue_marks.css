@@ -27,9 +27,11 @@ polyline {
   stroke-width: 3.6;
 }
 
+/* A bend is square, so that it reaches out to its total. */
 .ridge polyline {
+  stroke-linejoin: miter;
   stroke: color-mix(in srgb, var(--clue) 55%, orange);
-  stroke-width: 62;
+  stroke-width: var(--ridge-width, 62);
   opacity: 0.27;
 }
 
@@ -39,3 +41,5 @@ text {
   text-anchor: middle;
   dominant-baseline: central;
 }
+
+.compact { font-size: 17px }

@@ -9,6 +9,9 @@ const cell_size = 100
 // How far a badge moves to keep clear of a height, or of another badge.
 const aside = 34
 
+// How far across and down a total is from the middle of the cell where its ridge bends.
+const to_corner = 31
+
 pub view ClueMarks(clues: [Clue], width: Width, shown: [Mark]) {
   <svg viewBox="0 0 {width * cell_size} {width * cell_size}" aria-hidden="true">
     for i, clue in clues key i {
@@ -41,7 +44,7 @@ view RidgeBand(ridge: Ridge) {
 
   <polyline points={ridge.cells().map(cell => "{x_of(cell)},{y_of(cell)}").join(" ")}/>
   <circle cx={x} cy={y} r={if ridge.third is none { 17 } else { 15 }}/>
-  <text x={x} y={y}>"{ridge.total}"</text>
+  <text x={x} y={y} class.compact={ridge.third is not none}>"{ridge.total}"</text>
 }
 
 fn x_of(cell: Cell) -> Int { grid.column_of(cell) * cell_size + cell_size / 2 }
@@ -59,7 +62,7 @@ fn total_place(ridge: Ridge) -> (Int, Int) {
   if y_of(ridge.first) == y_of(last) { return (x, y + aside) }
   if x_of(ridge.first) == x_of(last) { return (x + aside, y) }
   is_rising = (x_of(ridge.first) < x_of(last)) == (y_of(ridge.first) > y_of(last))
-  if is_rising { (x + aside, y + aside) } else { (x - aside, y + aside) }
+  (if is_rising { x + to_corner } else { x - to_corner }, y + to_corner)
 }
 
 // A slope sits on the edge between its cells. On the summit's map a total may be in the way, and

@@ -32,7 +32,7 @@ line {
 .pitch {
   position: absolute;
   left: 0.3rem;
-  translate: 0 -100%;
+  translate: 0 -50%;
   color: var(--soft-text);
   font-size: 0.7rem;
 }

@@ -29,7 +29,7 @@ pub view RopeDiagram(story: Story, edit picked: Mark?) {
       }
     </svg>
     for pitch, ledge in @diagram.ledges key pitch {
-      <span class="pitch" style.top="{ledge}px">
+      <span class="pitch" style.top="{ledge.label}px">
         if pitch == 0 { "Unaided" } else { "Pitch {pitch}" }
       </span>
     }
@@ -61,7 +61,7 @@ view Faces(diagram: Diagram) {
   <polygon class="face north" points={outline(-1, diagram.height)}/>
   <polygon class="face south" points={outline(1, diagram.height)}/>
   for pitch, ledge in diagram.ledges key pitch {
-    if pitch > 0 { <line x1="0" x2="100" y1={ledge} y2={ledge}/> }
+    if pitch > 0 { <line x1="0" x2="100" y1={ledge.foot} y2={ledge.foot}/> }
   }
 }
 
