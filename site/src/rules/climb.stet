@@ -9,8 +9,12 @@ import ./options { Chart }
 import ./puzzle { Puzzle }
 import ./radio { Call }
 import ./seed { Seed }
+import ./relay
 import ./short
+import ./sketch
 import ./solver
+
+part proofs/climb
 
 pub data Report { from: Team, mark: Mark }
 Report is Json
@@ -215,8 +219,18 @@ pub fn Climb.hint(self, written: [Mark]) -> Hint {
   }
 
   claim if result is :unproved(mark) { not @can_prove(@team, mark) }
+  claim result is :unproved(_) or every mark in written { @can_prove(@team, mark) }
 
+  // On a gentle mountain it's short, and sends the player to the radio only with no short find
+  // left.
   claim if @seed.grade() == :gentle and result is :reasoning(_, steps) { steps.size <= 2 }
+  claim if @seed.grade() == :gentle and result is :last_height(mark) | :reasoning(mark, _) {
+    grid.is_on_map(mark.cell, @width()) and not written.has(mark)
+  }
+
+  claim if @seed.grade() == :gentle and result is :stalled {
+    short.is_stalled(short.chart_of(@sheet(), written), @sheet())
+  }
 
   sheet = @sheet()
   prove sheet.is_on_map()
@@ -226,7 +240,7 @@ pub fn Climb.hint(self, written: [Mark]) -> Hint {
 // A hint can't expose the partner's clues, since it would be the same if they were different, and
 // even if the mountain were.
 pub proof fn hints_ignore_the_partner(a: Climb, b: Climb, written: [Mark]) {
-  require a.seed == b.seed and a.team == b.team and identical(a.log, b.log)
+  require a.seed.grade() == b.seed.grade() and a.team == b.team and identical(a.log, b.log)
   require identical(a.puzzle.sheet(a.team), b.puzzle.sheet(b.team))
   claim if a.hint(written) returns first and b.hint(written) returns second { first == second }
 }

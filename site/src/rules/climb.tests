@@ -1,7 +1,6 @@
 import random
 import ./helpers { gently, mark, start }
 import ./novice
-import ./sketch
 
 // Its rows are 13452, 24315, 41523, 52134 and 35241. At first north can prove only that B3 is 1.
 fn north_start() -> Climb { start("silent horn 42", :north) }

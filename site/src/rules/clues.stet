@@ -75,6 +75,10 @@ pub spec fn Sheet.is_on_map(self) -> Bool {
 
 pub fn Sheet.knowing(self, marks: [Mark]) -> Sheet {
   claim result.width == @width
+  claim every clue: Clue {
+    result.clues.has(clue) == (@clues.has(clue) or (clue is :mark(mark) and marks.has(mark)))
+  }
+
   claim every mark in marks { result.clues.has(:mark(mark)) }
   claim every heights: Heights {
     result.fits(heights)

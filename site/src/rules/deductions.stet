@@ -124,6 +124,10 @@ pub fn only_place(chart: Chart, cell: Cell, direction: Direction, width: Width) 
     }
   }
 
+  claim if every height in 1..=width { has_other_place(chart, cell, direction, width, height) } {
+    result == chart[cell]
+  }
+
   elsewhere = room_elsewhere(chart, cell, direction, width)
   for height in 1..=width {
     if not options.has(elsewhere, height) {
@@ -173,6 +177,12 @@ pub fn by_clue(chart: Chart, cell: Cell, clue: Clue, width: Width) -> Options {
     if options.has(result, height) { can_meet(chart, cell, height, clue) }
   }
 
+  claim every height: Height {
+    if options.has(chart[cell], height) and can_meet(chart, cell, height, clue) {
+      options.has(result, height)
+    }
+  }
+
   match clue {
     :mark(mark) if cell == mark.cell => options.only(mark.height)
     :slope(slope) if cell == slope.high => options.above_any(chart[slope.low])
@@ -191,7 +201,8 @@ fn by_ridge(chart: Chart, cell: Cell, ridge: Ridge, width: Width) -> Options {
   }
 
   claim every height: Height {
-    if options.has(result, height) { can_meet(chart, cell, height, :ridge(ridge)) }
+    options.has(result, height)
+      == (options.has(chart[cell], height) and can_meet(chart, cell, height, :ridge(ridge)))
   }
 
   if cell == ridge.first {

@@ -19,10 +19,23 @@ pub fn Grade.solve(self, sheet: Sheet) -> Chart {
     }
   }
 
-  match self {
+  chart = match self {
     :gentle => short.solve(sheet)
     :steep => solver.solve(sheet)
   }
+
+  prove every heights: Heights, mark: Mark {
+    if sheet.fits(heights) and sheet.clues.has(:mark(mark)) {
+      options.sole(chart[mark.cell]) == mark.height
+    }
+  } by {
+    match self {
+      :gentle => short.marks_are_settled(sheet, chart, heights, mark)
+      :steep => solver.marks_are_settled(sheet, chart, heights, mark)
+    }
+  }
+
+  chart
 }
 
 // The same, going on from where the player last stalled.

@@ -42,6 +42,22 @@ pub fn find(sheet: Sheet, written: [Mark], grade: Grade = :steep) -> Hint {
     if sheet.fits(heights) { is_true(result, heights, sheet.width) }
   }
 
+  // A gentle hint gives a new height whenever there's a short find.
+  claim every heights: Heights {
+    if grade == :gentle and sheet.fits(heights) {
+      match result {
+        :last_height(mark) | :reasoning(mark, _) => grid.is_on_map(mark.cell, sheet.width)
+          and not written.has(mark)
+          and not sheet.clues.has(:mark(mark))
+        :stalled => short.is_stalled(short.chart_of(sheet, written), sheet)
+        :unproved(_) => true
+      }
+    }
+  }
+
+  // Any guess is pointed out first.
+  claim result is :unproved(_) or every mark in written { certainty.is_proved(sheet, mark) }
+
   // A player is never told to erase a height that they have proved.
   claim if result is :unproved(mark)
       and sheet.is_on_map()
@@ -53,9 +69,9 @@ pub fn find(sheet: Sheet, written: [Mark], grade: Grade = :steep) -> Hint {
     return :unproved(guess)
   }
 
+  if grade == :gentle { return short_hint(sheet, short.chart_of(sheet, written)) }
   known = sheet.marks() + written
-  if grade == :gentle { return short_hint(sheet, short.chart_of(known, sheet.width)) }
-  start = short.at_a_glance(short.chart_of(known, sheet.width), sheet.width)
+  start = short.at_a_glance(short.chart_of(sheet, written), sheet.width)
   if solver.settled_marks(start, sheet.width).first_where(mark => not known.has(mark))
       is some(mark) {
     return :last_height(mark)
@@ -76,6 +92,22 @@ spec fn is_true(hint: Hint, heights: Heights, width: Width) -> Bool {
 }
 
 fn short_hint(sheet: Sheet, known: Chart) -> Hint {
+  claim result is not :unproved(_)
+  claim if result is :reasoning(_, steps) {
+    steps.size <= 2 and every step in steps { solver.is_from(step.move, sheet) }
+  }
+
+  claim every heights: Heights {
+    if sheet.fits(heights) and options.allows(known, heights, sheet.width) {
+      is_true(result, heights, sheet.width)
+        and if result.cell() is some(cell) {
+          short.is_open(known, cell, sheet.width)
+        } else {
+          short.is_stalled(known, sheet)
+        }
+    }
+  }
+
   found = short.next(known, solver.moves_for(sheet), sheet.width) else return :stalled
   if found.moves.is_empty() { return :last_height(found.mark) }
   :reasoning(found.mark, replay(short.at_a_glance(known, sheet.width), found.moves, sheet.width))

@@ -1,9 +1,8 @@
 // A mountain and its two sheets. `accept` is the only way to make one.
 import ./certainty
 import ./clues { Sheet, Team }
-import ./grade { Grade }
 import ./grid { Cell, Height, Heights, Mark, Width }
-import ./options
+import ./options { Chart }
 import ./relay
 import ./solver
 
@@ -25,7 +24,7 @@ pub type Puzzle {
   claim relay.play(@north, @south).exchanges[1..].count(it => it.from_north > 0) >= 2
   claim relay.play(@north, @south).exchanges[1..].count(it => it.from_south > 0) >= 2
   // Neither player begins by waiting for the other.
-  claim can_open(@north, @south, :steep) and can_open(@south, @north, :steep)
+  claim can_open(@north, @south) and can_open(@south, @north)
   // Even a player who outthinks the solver needs a partner.
   claim fits_another(@north, @mountain) and fits_another(@south, @mountain)
   claim has_open_cell(@north) and has_open_cell(@south)
@@ -53,12 +52,12 @@ spec fn has_open_cell(sheet: Sheet) -> Bool {
   }
 }
 
-// Whether a grade's reasoning gets a height from this sheet alone that it can't from the partner's.
-spec fn can_open(sheet: Sheet, partner: Sheet, grade: Grade) -> Bool {
+// Whether the solver gets a height from this sheet alone that it can't get from the partner's.
+spec fn can_open(sheet: Sheet, partner: Sheet) -> Bool {
   any cell: Cell {
     grid.is_on_map(cell, sheet.width)
-      and options.sole(grade.solve(sheet)[cell]) is not none
-      and options.sole(grade.solve(partner)[cell]) is none
+      and options.sole(solver.solve(sheet)[cell]) is not none
+      and options.sole(solver.solve(partner)[cell]) is none
   }
 }
 
@@ -101,11 +100,17 @@ pub fn accept(mountain: Heights, north: Sheet, south: Sheet) -> Puzzle? {
 
 // What a gentle puzzle has, besides all that any puzzle has.
 pub spec fn Puzzle.is_gentle(self) -> Bool {
-  can_open(@north, @south, :gentle)
-    and can_open(@south, @north, :gentle)
-    and solver.is_complete(relay.play(@north, @south, grade: :gentle).chart, @width())
+  climb = relay.play(@north, @south, grade: :gentle)
+  solver.is_complete(climb.chart, @width())
+    and climb.exchanges.first() is some(opening)
+    and opening.from_north > 0
+    and opening.from_south > 0
     and @north.marks() == @south.marks()
     and @north.marks().size <= max_tents
+    // Whatever they found first, the two never run out of short finds before the map is full.
+    and every known: Chart {
+      if relay.is_dead_end(known, @north, @south, @mountain) { solver.is_complete(known, @width()) }
+    }
 }
 
 // Returns none unless `accept` takes these sheets, and short finds are enough for them too.

@@ -1,4 +1,5 @@
 import ./clues { Clue }
+import ./grade { Grade }
 import ./helpers { cairn, heights_of, ridge, slope }
 
 const mountain = heights_of("13452 24315 41523 52134 35241")

@@ -4,6 +4,7 @@ import ./clues { Sheet, Team }
 import ./grade { Grade }
 import ./grid { Cell, Heights }
 import ./options { Chart }
+import ./short
 import ./solver
 
 // How many heights each team has to tell the other, once both have stalled.
@@ -23,15 +24,37 @@ pub fn play(north: Sheet, south: Sheet, grade: Grade = :steep) -> Relay {
   claim if result.exchanges.first() is some(opening) { is_opening(opening, north, south, grade) }
   claim every exchange in result.exchanges { exchange.from_north + exchange.from_south > 0 }
 
+  // Any other order of finds and reports gets as far, if it goes on until both teams are stalled.
+  claim every heights: Heights, known: Chart {
+    if grade == :gentle and is_dead_end(known, north, south, heights) {
+      options.is_within(known, result.chart)
+    }
+  }
+
   width = north.width
   north_moves = solver.moves_for(north)
   south_moves = solver.moves_for(south)
+  prove every heights: Heights, known: Chart {
+    if is_dead_end(known, north, south, heights) {
+      short.is_possible(heights, known, north_moves, width)
+        and short.are_spent(north_moves, known, width)
+        and short.is_possible(heights, known, south_moves, width)
+        and short.are_spent(south_moves, known, width)
+    }
+  }
+
   var north_chart = options.blank_chart(width), south_chart = options.blank_chart(width)
   var exchanges = List<Exchange>()
   loop {
     invariant every heights: Heights {
       if north.fits(heights) and south.fits(heights) {
         options.allows(north_chart, heights, width) and options.allows(south_chart, heights, width)
+      }
+    }
+
+    invariant every heights: Heights, known: Chart {
+      if grade == :gentle and is_dead_end(known, north, south, heights) {
+        options.is_within(known, north_chart) and options.is_within(known, south_chart)
       }
     }
 
@@ -48,6 +71,16 @@ pub fn play(north: Sheet, south: Sheet, grade: Grade = :steep) -> Relay {
     if from_north == 0 and from_south == 0 { return Relay { exchanges, chart: north_chart } }
     exchanges.push(Exchange { from_north, from_south })
   }
+}
+
+// Whether both teams know these true heights, and neither has a short find left.
+pub spec fn is_dead_end(known: Chart, north: Sheet, south: Sheet, heights: Heights) -> Bool {
+  north.fits(heights)
+    and south.fits(heights)
+    and options.allows(known, heights, north.width)
+    and options.is_within(known, options.blank_chart(north.width))
+    and short.is_stalled(known, north)
+    and short.is_stalled(known, south)
 }
 
 // Whether each team has news just if, working alone, it settles a cell that the other doesn't.

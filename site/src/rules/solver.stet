@@ -15,7 +15,7 @@ pub spec fn are_fair(moves: [Move], heights: Heights, width: Width) -> Bool {
   every move in moves { is_fair(move, heights, width) }
 }
 
-spec fn is_fair(move: Move, heights: Heights, width: Width) -> Bool {
+pub spec fn is_fair(move: Move, heights: Heights, width: Width) -> Bool {
   grid.is_mountain(heights, width)
     and grid.is_on_map(move.cell, width)
     and if move.reason is :clue(clue) { clue.is_true(heights, width) } else { true }
@@ -137,6 +137,16 @@ pub fn make(edit chart: Chart, move: Move, width: Width) -> ignorable Bool {
 
 // The options that a move would leave its cell.
 pub fn left_by(chart: Chart, move: Move, width: Width) -> Options {
+  claim every heights: Heights {
+    if is_fair(move, heights, width) and options.allows(chart, heights, width) {
+      options.has(result, heights[move.cell])
+    }
+  }
+
+  claim every height: Height {
+    if options.has(result, height) { options.has(chart[move.cell], height) }
+  }
+
   options.both(chart[move.cell], permitted(chart, move, width))
 }
 

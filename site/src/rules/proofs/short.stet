@@ -1,0 +1,167 @@
+// Why the search misses no short find, and why knowing more never loses one.
+part of short
+
+spec fn is_subset(fewer: options.Options, more: options.Options) -> Bool {
+  every height: Height {
+    if options.has(fewer, height) { options.has(more, height) }
+  }
+}
+
+// With fewer options in the cells that a move looks at, it leaves no more than it did.
+proof fn fewer_options_leave_fewer(a: Chart, b: Chart, move: Move, heights: Heights, width: Width) {
+  require solver.is_fair(move, heights, width)
+  require options.allows(a, heights, width), options.allows(b, heights, width)
+  require every cell: Cell {
+    if looks_at(move, cell) { is_subset(a[cell], b[cell]) }
+  }
+
+  claim is_subset(solver.left_by(a, move, width), solver.left_by(b, move, width))
+
+  match move.reason {
+    :taken(direction) => {
+      prove every position in 0..width {
+        other = grid.along(move.cell, direction, position)
+        looks_at(move, other) and grid.is_on_map(other, width)
+      }
+
+      prove every height: Height {
+        if deductions.is_taken(b, move.cell, direction, width, height) {
+          deductions.is_taken(a, move.cell, direction, width, height)
+        }
+      }
+    }
+    :only_place(direction) => {
+      prove every position in 0..width {
+        looks_at(move, grid.along(move.cell, direction, position))
+      }
+
+      prove every height: Height {
+        if deductions.has_other_place(a, move.cell, direction, width, height) {
+          deductions.has_other_place(b, move.cell, direction, width, height)
+        }
+      }
+    }
+    :clue(clue) => {
+      prove every height: Height {
+        if deductions.can_meet(a, move.cell, height, clue) {
+          deductions.can_meet(b, move.cell, height, clue)
+        }
+      }
+    }
+  }
+}
+
+proof fn move_keeps_the_order(a: Chart, b: Chart, move: Move, heights: Heights, width: Width) {
+  require solver.is_fair(move, heights, width), options.allows(a, heights, width)
+  require options.is_within(a, b)
+  claim options.is_within(after(a, move, width), after(b, move, width))
+  claim options.allows(after(a, move, width), heights, width)
+
+  fewer_options_leave_fewer(a, b, move, heights, width)
+}
+
+proof fn glance_keeps_the_order(a: Chart, b: Chart, heights: Heights, width: Width) {
+  require grid.is_mountain(heights, width), options.allows(a, heights, width)
+  require options.is_within(a, b)
+  claim options.is_within(at_a_glance(a, width), at_a_glance(b, width))
+
+  prove options.allows(b, heights, width)
+  prove every cell: Cell, direction: grid.Direction, height: Height {
+    if grid.is_on_map(cell, width) and deductions.is_taken(b, cell, direction, width, height) {
+      deductions.is_taken(a, cell, direction, width, height)
+    }
+  } by {
+    prove every position in 0..width {
+      grid.is_on_map(grid.along(cell, direction, position), width)
+    }
+  }
+}
+
+proof fn knowing_more_loses_no_find(
+  more: Chart,
+  known: Chart,
+  moves: [Move],
+  cell: Cell,
+  heights: Heights,
+  width: Width,
+) {
+  require is_possible(heights, more, moves, width), options.is_within(more, known)
+  require grid.is_on_map(cell, width), follows(known, moves, cell, width)
+  claim follows(more, moves, cell, width)
+
+  glance_keeps_the_order(more, known, heights, width)
+  (a, b) = (at_a_glance(more, width), at_a_glance(known, width))
+  prove every first: Move, second: Move {
+    if moves.has(first) and moves.has(second) and is_settled_by(known, first, second, cell, width) {
+      is_settled_by(more, first, second, cell, width)
+    }
+  } by {
+    move_keeps_the_order(a, b, first, heights, width)
+    move_keeps_the_order(after(a, first, width), after(b, first, width), second, heights, width)
+  }
+}
+
+// Whether none of the moves that look at the first one's cell would then settle their own.
+spec fn leads_nowhere(start: Chart, first: Move, moves: [Move], width: Width) -> Bool {
+  every second in moves {
+    if looks_at(second, first.cell) {
+      options.sole(solver.left_by(after(start, first, width), second, width)) is none
+    }
+  }
+}
+
+// The search skips a move on a settled cell, a first move that does nothing, and a second that
+// doesn't look at the first's cell. None of those pairs settles a cell.
+proof fn no_pair_is_missed(
+  start: Chart,
+  open: [Move],
+  first: Move,
+  second: Move,
+  cell: Cell,
+  heights: Heights,
+  width: Width,
+) {
+  require solver.is_fair(first, heights, width), solver.is_fair(second, heights, width)
+  require options.allows(start, heights, width), options.sole(start[cell]) is none
+  require open.has(first) or options.sole(start[first.cell]) is not none
+  require open.has(second) or options.sole(start[second.cell]) is not none
+  require every move in open {
+    options.sole(solver.left_by(start, move, width)) is none
+      and (solver.left_by(start, move, width) == start[move.cell]
+        or leads_nowhere(start, move, open, width))
+  }
+
+  claim options.sole(after(after(start, first, width), second, width)[cell]) is none
+
+  middle = after(start, first, width)
+  move_keeps_the_order(start, start, first, heights, width)
+  if cell == second.cell {
+    if not open.has(first)
+        or solver.left_by(start, first, width) == start[first.cell]
+        or not looks_at(second, first.cell) {
+      fewer_options_leave_fewer(start, middle, second, heights, width)
+      fewer_options_leave_fewer(middle, start, second, heights, width)
+    }
+  }
+}
+
+// A height that's on a true sheet is settled.
+pub proof fn marks_are_settled(sheet: Sheet, known: Chart, heights: Heights, mark: Mark) {
+  require sheet.fits(heights), options.allows(known, heights, sheet.width)
+  require is_stalled(known, sheet), sheet.clues.has(:mark(mark))
+  claim options.sole(known[mark.cell]) == mark.height
+
+  move = Move { cell: mark.cell, reason: :clue(:mark(mark)) }
+  prove solver.is_allowed(move, sheet) and solver.is_fair(move, heights, sheet.width)
+  prove is_settled_by(known, move, move, mark.cell, sheet.width)
+}
+
+pub proof fn fewer_clues_stall_too(known: Chart, fewer: Sheet, more: Sheet) {
+  require is_stalled(known, more), fewer.width == more.width
+  require every clue in fewer.clues { more.clues.has(clue) }
+  claim is_stalled(known, fewer)
+
+  prove every move: Move {
+    if solver.is_allowed(move, fewer) { solver.is_allowed(move, more) }
+  }
+}
