@@ -41,6 +41,12 @@ pub fn play(north: Sheet, south: Sheet, grade: Grade = :steep) -> Relay {
         and short.is_possible(heights, known, south_moves, width)
         and short.are_spent(south_moves, known, width)
     }
+  } by {
+    // This only makes the proof quicker.
+    short.stalled_moves_are_spent(known, north, north_moves)
+
+    // So does this.
+    short.stalled_moves_are_spent(known, south, south_moves)
   }
 
   var north_chart = options.blank_chart(width), south_chart = options.blank_chart(width)

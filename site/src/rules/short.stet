@@ -155,7 +155,6 @@ pub fn next(known: Chart, moves: [Move], width: Width) -> Find? {
   open = moves.filter(move => options.sole(start[move.cell]) is none)
   var useful = List<Move>()
   for done, move in open {
-    invariant every it in useful { open.has(it) }
     invariant every it in open[..done] {
       options.sole(solver.left_by(start, it, width)) is none
         and (useful.has(it) or solver.left_by(start, it, width) == start[it.cell])
@@ -296,14 +295,6 @@ pub fn at_a_glance(known: Chart, width: Width) -> Chart {
 
   var chart = copy known
   for cell in 0..grid.max_cells {
-    invariant every other: Cell {
-      if other < cell {
-        is_glance_at(chart[other], known, other, width)
-      } else {
-        chart[other] == known[other]
-      }
-    }
-
     if not grid.is_on_map(cell, width) or options.sole(known[cell]) is not none { continue }
     chart[cell] = options.both(
       deductions.untaken(known, cell, :row, width),

@@ -28,7 +28,11 @@ pub proof fn gentle_hints_reach_the_summit(
   stalled_on_the_map(south, south_map, south_knows)
   same_maps_same_chart(north_knows, south_knows, north_map, south_map, made.mountain, made.width())
   dead_end_is_the_whole_map(made, north_knows, north_map)
+
+  // North has proved a whole map.
   whole_map_is_the_summit(north, north_map)
+
+  // So has south.
   whole_map_is_the_summit(south, south_map)
 }
 
@@ -78,8 +82,6 @@ proof fn same_maps_same_chart(
   require is_chart_of(a, a_map, mountain, width), is_chart_of(b, b_map, mountain, width)
   require every mark: Mark { a_map.has(mark) == b_map.has(mark) }
   claim a == b
-
-  prove every cell: Cell { a[cell] == b[cell] }
 }
 
 proof fn dead_end_is_the_whole_map(made: Puzzle, known: Chart, shown: [Mark]) {
@@ -97,6 +99,8 @@ proof fn dead_end_is_the_whole_map(made: Puzzle, known: Chart, shown: [Mark]) {
   prove options.allows(known, made.mountain, made.width())
   prove options.is_within(known, options.blank_chart(made.width()))
   prove relay.is_dead_end(known, made.north, made.south, made.mountain)
+
+  // A gentle puzzle has no dead end but the full map.
   prove solver.is_complete(known, made.width())
   prove every cell: Cell {
     if grid.is_on_map(cell, made.width()) {

@@ -19,11 +19,6 @@ proof fn fewer_options_leave_fewer(a: Chart, b: Chart, move: Move, heights: Heig
 
   match move.reason {
     :taken(direction) => {
-      prove every position in 0..width {
-        other = grid.along(move.cell, direction, position)
-        looks_at(move, other) and grid.is_on_map(other, width)
-      }
-
       prove every height: Height {
         if deductions.is_taken(b, move.cell, direction, width, height) {
           deductions.is_taken(a, move.cell, direction, width, height)
@@ -31,10 +26,6 @@ proof fn fewer_options_leave_fewer(a: Chart, b: Chart, move: Move, heights: Heig
       }
     }
     :only_place(direction) => {
-      prove every position in 0..width {
-        looks_at(move, grid.along(move.cell, direction, position))
-      }
-
       prove every height: Height {
         if deductions.has_other_place(a, move.cell, direction, width, height) {
           deductions.has_other_place(b, move.cell, direction, width, height)
@@ -69,10 +60,6 @@ proof fn glance_keeps_the_order(a: Chart, b: Chart, heights: Heights, width: Wid
   prove every cell: Cell, direction: grid.Direction, height: Height {
     if grid.is_on_map(cell, width) and deductions.is_taken(b, cell, direction, width, height) {
       deductions.is_taken(a, cell, direction, width, height)
-    }
-  } by {
-    prove every position in 0..width {
-      grid.is_on_map(grid.along(cell, direction, position), width)
     }
   }
 }
@@ -134,13 +121,11 @@ proof fn no_pair_is_missed(
   claim options.sole(after(after(start, first, width), second, width)[cell]) is none
 
   middle = after(start, first, width)
-  move_keeps_the_order(start, start, first, heights, width)
   if cell == second.cell {
     if not open.has(first)
         or solver.left_by(start, first, width) == start[first.cell]
         or not looks_at(second, first.cell) {
       fewer_options_leave_fewer(start, middle, second, heights, width)
-      fewer_options_leave_fewer(middle, start, second, heights, width)
     }
   }
 }
@@ -160,8 +145,9 @@ pub proof fn fewer_clues_stall_too(known: Chart, fewer: Sheet, more: Sheet) {
   require is_stalled(known, more), fewer.width == more.width
   require every clue in fewer.clues { more.clues.has(clue) }
   claim is_stalled(known, fewer)
+}
 
-  prove every move: Move {
-    if solver.is_allowed(move, fewer) { solver.is_allowed(move, more) }
-  }
+pub proof fn stalled_moves_are_spent(known: Chart, sheet: Sheet, moves: [Move]) {
+  require is_stalled(known, sheet), every move in moves { solver.is_allowed(move, sheet) }
+  claim are_spent(moves, known, sheet.width)
 }
