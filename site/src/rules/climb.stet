@@ -282,14 +282,20 @@ pub fn Climb.guide_calls(self) -> List<Call> {
 
   // It says only what its team reaches, and gives away nothing that the player would.
   spec theirs = @seed.grade().solve(@known_to(@team.partner()))
+  spec players = if @seed.grade() == :gentle {
+    short.solve(@sheet().knowing(@shared()))
+  } else {
+    solver.solve(@sheet())
+  }
+
   claim every call in result {
     options.sole(theirs[call.mark.cell]) == call.mark.height
-      and options.sole(@own_reach()[call.mark.cell]) is none
+      and options.sole(players[call.mark.cell]) is none
   }
 
   // It keeps back nothing else that its team reaches.
   claim every mark in solver.settled_marks(theirs, @width()) {
-    options.sole(@own_reach()[mark.cell]) is not none
+    options.sole(players[mark.cell]) is not none
       or @is_shared(mark.cell)
       or any call in result { call.mark == mark }
   }
