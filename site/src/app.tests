@@ -92,6 +92,12 @@ test "every screen fits a small phone" {
 
 test "clicking and typing at random breaks nothing" {
   set_time_limit(120s)
-  tab = open_tab("/?seed=silent-horn-42&team={each("north", "south&with=guide")}")
+  tab = open_tab(
+    each(
+      "/?seed=silent-horn-42&team=north",
+      "/?seed=silent-horn-42&team=south&with=guide",
+      "/?seed=gentle-horn-7&team=north&with=guide",
+    )
+  )
   tab.run_random_steps(50)
 }

@@ -131,7 +131,7 @@ pub fn marks_from(log: [Report], team: Team) -> List<Mark> {
   log.filter(report => report.from == team).map(report => report.mark)
 }
 
-// The heights that both teams have: base camp, and whatever has been on the air.
+// The heights that both teams have: the tents, and whatever has been on the air.
 pub fn Climb.shared(self) -> List<Mark> {
   claim every mark in result { is_true(mark, @puzzle) }
   claim every mark in @puzzle.sheet(@team).marks() { result.has(mark) }

@@ -1,5 +1,6 @@
 import ./grid { Mark }
 import ./helpers { at, cairn, puzzle_for, slope }
+import ./novice
 
 // South's cairn starts north's slope, and north's answer starts south's.
 test "heights go back and forth until neither team has news" {
@@ -18,17 +19,20 @@ test "what both teams prove for themselves isn't exchanged" {
 }
 
 // The heights that a team gets from its sheet and what it has heard, starting afresh each time.
-fn worked_out(sheet: Sheet, heard: [Mark]) -> List<Mark> {
+fn worked_out(sheet: Sheet, heard: [Mark], grade: Grade) -> List<Mark> {
+  if grade == :gentle { return novice.reach(sheet.knowing(heard)) }
   solver.settled_marks(solver.solve(sheet.knowing(heard)), sheet.width)
 }
 
 test "the exchanges are those of two teams who pass each other lists of heights" {
   set_time_limit(120s)
-  made = puzzle_for("{each("", "great")} peak {each(0..5)}")
+  (prefix, grade) = each(("", Grade.steep), ("gentle", Grade.steep), ("gentle", Grade.gentle))
+  made = puzzle_for("{prefix} {each("", "great")} peak {each(0..5)}")
   var told_north = List<Mark>(), told_south = List<Mark>()
   var expected = List<Exchange>()
   loop {
-    (north, south) = (worked_out(made.north, told_north), worked_out(made.south, told_south))
+    (north, south) =
+      (worked_out(made.north, told_north, grade), worked_out(made.south, told_south, grade))
     from_north = north.filter(it => not south.has(it))
     from_south = south.filter(it => not north.has(it))
     if from_north.is_empty() and from_south.is_empty() {
@@ -41,7 +45,7 @@ test "the exchanges are those of two teams who pass each other lists of heights"
     told_north.append(from_south)
   }
 
-  expect play(made.north, made.south).exchanges == expected
+  expect play(made.north, made.south, grade: grade).exchanges == expected
 }
 
 // North's D1 takes three steps, until south has said what B1 is.
