@@ -3,7 +3,8 @@
 A height puzzle for two people, each on their own device. You both fill in the same map, where every
 row and column has each height once. North sees **slopes**, which say which of two neighbors is
 higher. South sees **ridges**, which say what the heights along a path add up to. Neither sheet is
-enough, so you take turns unlocking each other over the radio.
+enough, so you take turns unlocking each other over the radio. A **gentle** mountain takes at most two
+steps of reasoning at a time, and a **steep** one takes longer chains.
 
 It's a web page of HTML and SVG with no server, written in Stet. Stet's pages are experimental, and
 this one has been tried only in Chromium.
@@ -38,24 +39,28 @@ Back doesn't change it.
 
 The proofs are about calls that return. None of them says that a search ends, or covers what's drawn.
 They stop at site/src/rules: that the page hands those functions the right team, log and map, and draws
-their answers, is only tested.
+their answers, is only tested. Each rule holds for both grades unless it names one. A "short find" is
+defined under [Gentle mountains](#gentle-mountains).
 
 | Rule | Proved | Only tested |
 |-|-|-|
-| The same seed gives both teams the same mountain. | Two typed seeds with the same letters and digits give the same puzzle, whichever team asks. Both sheets are true of its one mountain, which has each height once in every row and column. | Which characters are letters, digits and accents. That a letter and its capital count as one (but see the choices below), and that a seed's title and link give the same seed again. That the lobby opens the whole of the seed that was chosen. That two known seeds still give the same puzzles, and that both sheets have the same tent. |
+| The same seed gives both teams the same mountain. | Two typed seeds with the same letters and digits give the same puzzle, whichever team asks. Both sheets are true of its one mountain, which has each height once in every row and column. | Which characters are letters, digits and accents. That a letter and its capital count as one (but see the choices below), and that a seed's title and link give the same seed again. That the lobby opens the whole of the seed that was chosen. Which size and grade a seed names. That five known seeds still give the same mountains, and that both steep sheets have the same tent. |
 | A puzzle is accepted only if the solver stalls on either sheet alone, and finishes after several exchanges. | The solver stops only when none of its rules can cross off another height. On either sheet alone it leaves a square open. With both it finishes, after at least three exchanges, and each team has news in at least two after the first. | That the exchanges are counted rightly, against a plain model. That a seed finds a puzzle at all: after 100 refused drafts the page would ask for another seed, and more than half of all drafts are accepted. |
+| A gentle puzzle can be climbed by short finds alone. | A gentle seed's puzzle passes all of the checks above and below. By short finds, too, each team has news at the first exchange, and the two finish. Both sheets have the same tents, three at most. | That a short find is just what a pencil model finds. That it opens within two seconds is only measured: the slowest of 5,800 seeds took 1.1 s in Chromium. |
+| On a gentle mountain, two friends who follow the hints both reach the summit, in whatever order they report. | No hint has more than two steps. A height that it gives is new to the player's map, and they can prove it. It sends them to the radio only when they have no short find. If the two maps have the same heights, and both hints say to use the radio, then both are at the summit. | Whole games, with calls that cross or come out of order. That a hint is as short as it can be. |
 | Nobody can finish alone, or begins by waiting. | Each sheet alone fits another mountain, so even a player who outthinks the solver needs a partner. From each sheet alone, the solver gets a height that it can't get from the other. | |
-| Nobody has to guess. | The solver never crosses off a height that a fitting mountain has, and no other mountain fits both sheets. | That the order of reports doesn't matter. |
+| Nobody has to guess. | The solver never crosses off a height that a fitting mountain has, and no other mountain fits both sheets. | That the order of reports doesn't matter on a steep mountain. |
 | Hints never expose the partner's clues, and nor does any screen before the summit. | A hint, the heights and clues on the map, the transcript, a refused report and whether the summit is reached would all be the same if the partner's sheet and the mountain were different. Whether a call is taken, or a save is kept, depends on the mountain but not on the partner's sheet. North has no ridges and south no slopes, and neither's hints quote one. | That every screen of one whole game has just the words that follow from the team's own sheet. The compiler also keeps the puzzle from the views (see The code). |
-| Hints are true. | The height that a hint gives, and what each of its steps leaves, hold for every mountain that fits what the player knows. A height that's called a guess really is in doubt. | The hints' words, by a reader who checks each sentence in pencil. That hints go as far as the solver does. |
-| Only what's proved goes on the air. | A height is sent just when its square isn't yet shared, and every mountain that fits the sender's sheet and what they've heard agrees on it. A call is taken just when it's true, has the right call word and is of a square that isn't yet shared. No false height gets into the log, and no square twice, whatever is typed or was saved. A report changes nothing but the log. The guide says only what its team could prove, and every unshared height that the solver finds for it and not for the player. | Reading a typed call. That a call word changes with the team, the height and the seed. That the guide says enough to finish. |
+| Hints are true. | The height that a hint gives, and what each of its steps leaves, hold for every mountain that fits what the player knows. A height that's called a guess really is in doubt. | The hints' words, by a reader who checks each sentence in pencil. That steep hints go as far as the solver does. |
+| Only what's proved goes on the air. | A height is sent just when its square isn't yet shared, and every mountain that fits the sender's sheet and what they've heard agrees on it. A call is taken just when it's true, has the right call word and is of a square that isn't yet shared. No false height gets into the log, and no square twice, whatever is typed or was saved. A report changes nothing but the log. The guide says only what its team could prove, and just the unshared heights that the solver finds for it and not for the player. On a gentle mountain that goes by short finds. | Reading a typed call. That a call word changes with the team, the height and the seed. That the guide says enough to finish. |
 | The summit is earned. | A map reaches it just when it's full, and every height follows from the player's sheet and what they've heard. So it's the true mountain, and a lucky guess won't do. | |
-| The summit shows how discoveries depended on one another. | The reports that a discovery is said to need came earlier from the other team, and are enough. It's traced whenever that team's earlier reports are enough. One on the ledge "Unaided" follows from its own sheet alone. | That none of those reports is spare, and that every discovery of a whole game is traced. The reports that the summit itself needs, the higher pitches and the diagram. |
-| Whoever finishes first is told if the partner may still need them. | The answer is no only if one mountain alone fits the partner's sheet and the shared heights. It's yes only if a square is left to report. | That it's no as soon as the solver could finish for the partner. That a game with the guide never says it. |
-| A player's work isn't lost. | A stroke changes no other square. The map shows the true height in each shared square, and what the player wrote in the rest. A saved log of true heights, with no square twice, is resumed whole. | That each move is saved, outlasts a killed browser, and keeps what another tab has saved. That a game from an older page is picked up. Undo and pencil marks. |
+| The summit shows how discoveries depended on one another. | The reports that a discovery is said to need came earlier from the other team, and are enough. It's traced whenever that team's earlier reports are enough. One on the ledge "Unaided" follows from its own sheet alone. | That none of those reports is spare, and that every discovery of a whole game is traced. That a gentle summit credits short finds where it can. The reports that the summit itself needs, the higher pitches and the diagram. |
+| Whoever finishes first is told if the partner may still need them. | The answer is no only if one mountain alone fits the partner's sheet and the shared heights. It's yes only if a square is left to report. | That it's yes until the solver could finish for the partner, or on a gentle mountain short finds could, and no from then on. That a game with the guide never says it. |
+| A player's work isn't lost. | A stroke changes no other square. The map shows the true height in each shared square, and what the player wrote in the rest. A saved log of true heights, with no square twice, is resumed whole. | That each move is saved, outlasts a killed browser, and keeps what another tab has saved. That a game from an older page is picked up, unless its seed is now gentle. Undo and pencil marks. |
 
 What's said of a puzzle holds because `puzzle.accept` checks every draft as the page runs, and nothing
-else can make one. What's proved is that a draft which passes that check keeps these rules.
+else can make one. A gentle draft goes through `puzzle.accept_gentle` as well. What's proved is that a
+draft which passes those checks keeps these rules.
 
 ## Choices that the brief left open
 
@@ -66,7 +71,7 @@ their rows and columns. A step is one numbered sentence of a hint. Each height t
 known for the next.
 
 - A gentle puzzle passes every check that a steep one does, with the full solver. By short finds alone,
-  too, each team has news at the first exchange, and the two finish. It has one to three tents, of any
+  too, each team has news at the first exchange, and the two finish. It has three tents, of any
   height, the same on both sheets, and opens within two seconds on a laptop.
 - A hint gives a short find whenever the player has one. Otherwise it sends them to the radio, even if a
   longer chain would do. So two players who only follow the hints, and report what they find, both reach
@@ -76,7 +81,8 @@ known for the next.
   doesn't. The player's own reports count as known to them, but a height that's only written doesn't.
 - "May still need you" stays until the partner could finish by short finds.
 - The summit credits a route of short finds, with no report spare, wherever the partner's earlier reports
-  allow one. Otherwise it traces as on a steep mountain.
+  allow one. Otherwise it traces as on a steep mountain. A route starts from the team's sheet and those
+  reports, so a height that the team itself proved by a longer chain isn't a starting point.
 - A game that was saved before there were grades, under a seed that's now gentle, starts afresh.
 - With no seed in its address, the lobby makes up a gentle 5 × 5. "Climb another" keeps the size and the
   grade.
@@ -103,13 +109,14 @@ known for the next.
   starts over alone, the partner's discoveries that can't be traced go on pitch 1, with no rope up to them.
 - A reload loses the steps for Undo, and a call that's typed but not entered. If two tabs of one game
   save within a few milliseconds, one of the two moves may be lost.
-- Changing the generator or the solver changes every seed's puzzle, and so spoils saved games. A test
-  fails if that happens.
+- Changing the generator or the solver changes every seed's puzzle, and so spoils saved games. Changing
+  what counts as a short find does that to the gentle ones. A test fails if either happens.
 
 ## The code
 
 - site/src/rules has the rules, with no vars or views. Start with puzzle.stet and climb.stet.
-  generator.stet proposes clues, and `puzzle.accept` decides.
+  generator.stet proposes clues, and `puzzle.accept` decides. solver.stet has a steep mountain's
+  reasoning, short.stet has a gentle one's, and grade.stet chooses between them.
 - Outside that folder a climb's puzzle can't be read, except through an `Arrival`, which takes a proved
   map to make. package.stet says which modules may start a climb or question the radio, and which of
   climb.stet's functions the screens may use. If you add a `pub` function that takes a climb, add it to
