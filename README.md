@@ -46,7 +46,7 @@ defined under [Gentle mountains](#gentle-mountains).
 |-|-|-|
 | The same seed gives both teams the same mountain. | Two typed seeds with the same letters and digits give the same puzzle, whichever team asks. Both sheets are true of its one mountain, which has each height once in every row and column. | Which characters are letters, digits and accents. That a letter and its capital count as one (but see the choices below), and that a seed's title and link give the same seed again. That the lobby opens the whole of the seed that was chosen. Which size and grade a seed names. That five known seeds still give the same mountains, and that both steep sheets have the same tent. |
 | A puzzle is accepted only if the solver stalls on either sheet alone, and finishes after several exchanges. | The solver stops only when none of its rules can cross off another height. On either sheet alone it leaves a square open. With both it finishes, after at least three exchanges, and each team has news in at least two after the first. | That the exchanges are counted rightly, against a plain model. That a seed finds a puzzle at all: after 100 refused drafts the page would ask for another seed, and more than half of all drafts are accepted. |
-| A gentle puzzle can be climbed by short finds alone. | A gentle seed's puzzle passes all of the checks above and below. By short finds, too, each team has news at the first exchange, and the two finish. Both sheets have the same tents, three at most. | That a short find is just what a pencil model finds. That it opens within two seconds is only measured: the slowest of 5,800 seeds took 1.1 s in Chromium. |
+| A gentle puzzle can be climbed by short finds alone. | A gentle seed's puzzle passes all of the checks above and below. By short finds, too, each team has news at the first exchange, and the two finish. Both sheets have the same tents, three at most. | That a short find is just what a pencil model finds. That it opens within two seconds is only measured. The slowest of 5,800 seeds that were timed in node opened in 1.1 s in Chromium. |
 | On a gentle mountain, two friends who follow the hints both reach the summit, in whatever order they report. | No hint has more than two steps. A height that it gives is new to the player's map, and they can prove it. It sends them to the radio only when they have no short find. If the two maps have the same heights, and both hints say to use the radio, then both are at the summit. | Whole games, with calls that cross or come out of order. That a hint is as short as it can be. |
 | Nobody can finish alone, or begins by waiting. | Each sheet alone fits another mountain, so even a player who outthinks the solver needs a partner. From each sheet alone, the solver gets a height that it can't get from the other. | |
 | Nobody has to guess. | The solver never crosses off a height that a fitting mountain has, and no other mountain fits both sheets. | That the order of reports doesn't matter on a steep mountain. |
