@@ -23,7 +23,8 @@ this one has been tried only in Chromium.
 
 2. Write the heights that you can prove. There are pencil marks, undo, keys and hints.
 3. Report a height, and read out its call, such as "C3 is 4, otter", or paste it into a chat. Your
-   partner types it into their radio. The devices never talk to each other.
+   partner types it into their radio. The devices never talk to each other. You can skip a
+   [spare height](#spare-heights), which your partner can already work out.
 4. Prove the whole map, and the summit shows which reports each discovery depended on.
 
 To try it alone, let the guide take the other face, or open the two faces in two tabs. A game is saved
@@ -54,7 +55,7 @@ defined under [Gentle mountains](#gentle-mountains).
 | Hints are true. | The height that a hint gives, and what each of its steps leaves, hold for every mountain that fits what the player knows. A height that's called a guess really is in doubt. | The hints' words, by a reader who checks each sentence in pencil. That steep hints go as far as the solver does. |
 | Only what's proved goes on the air. | A height is sent just when its square isn't yet shared, and every mountain that fits the sender's sheet and what they've heard agrees on it. A call is taken just when it's true, has the right call word and is of a square that isn't yet shared. No false height gets into the log, and no square twice, whatever is typed or was saved. A report changes nothing but the log. The guide says only what its team could prove, and just the unshared heights that the solver finds for it and not for the player. On a gentle mountain that goes by short finds. | Reading a typed call. That a call word changes with the team, the height and the seed. That the guide says enough to finish. |
 | The summit is earned. | A map reaches it just when it's full, and every height follows from the player's sheet and what they've heard. So it's the true mountain, and a lucky guess won't do. | |
-| The summit shows how discoveries depended on one another. | The reports that a discovery is said to need came earlier from the other team, and are enough. It's traced whenever that team's earlier reports are enough. One on the ledge "Unaided" follows from its own sheet alone. | That none of those reports is spare, and that every discovery of a whole game is traced. That a gentle summit credits short finds where it can. The reports that the summit itself needs, the higher pitches and the diagram. |
+| The summit shows how discoveries depended on one another. | The reports that a discovery is said to need came earlier from the other team, and are enough. It's traced whenever that team's earlier reports are enough. One on the ledge "Unaided" follows from its own sheet alone. | That none of those reports could be left out, and that every discovery of a whole game is traced. That a gentle summit credits short finds where it can. The reports that the summit itself needs, the higher pitches and the diagram. |
 | Whoever finishes first is told if the partner may still need them. | The answer is no only if one mountain alone fits the partner's sheet and the shared heights. It's yes only if a square is left to report. | That it's yes until the solver could finish for the partner, or on a gentle mountain short finds could, and no from then on. That a game with the guide never says it. |
 | A player's work isn't lost. | A stroke changes no other square. The map shows the true height in each shared square, and what the player wrote in the rest. A saved log of true heights, with no square twice, is resumed whole. | That each move is saved, outlasts a killed browser, and keeps what another tab has saved. That a game from an older page is picked up, unless its seed is now gentle. Undo and pencil marks. |
 
@@ -74,18 +75,37 @@ known for the next.
   too, each team has news at the first exchange, and the two finish. It has three tents, of any
   height, the same on both sheets, and opens within two seconds on a laptop.
 - A hint gives a short find whenever the player has one. Otherwise it sends them to the radio, even if a
-  longer chain would do. So two players who only follow the hints, and report what they find, both reach
-  the summit, in whatever order they report.
+  longer chain would do. So two players who only follow the hints, and report what those ask for, both
+  reach the summit, in whatever order they report.
 - Any proved height still sends, and counts toward the summit, however long its chain.
 - The guide reports just the unshared heights that its team reaches by short finds and the player's team
   doesn't. The player's own reports count as known to them, but a height that's only written doesn't.
 - "May still need you" stays until the partner could finish by short finds.
-- The summit credits a route of short finds, with no report spare, wherever the partner's earlier reports
-  allow one. Otherwise it traces as on a steep mountain. A route starts from the team's sheet and those
-  reports, so a height that the team itself proved by a longer chain isn't a starting point.
+- The summit credits a route of short finds, with no needless report, wherever the partner's earlier
+  reports allow one. Otherwise it traces as on a steep mountain. A route starts from the team's sheet and
+  those reports, so a height that the team itself proved by a longer chain isn't a starting point.
 - A game that was saved before there were grades, under a seed that's now gentle, starts afresh.
 - With no seed in its address, the lobby makes up a gentle 5 × 5. "Climb another" keeps the size and the
   grade.
+
+### Spare heights
+
+An unreported height is **spare** if it follows from the heights that both teams have, by the rule of
+rows and columns alone. Those are the tents and every report so far, sent or heard, since the partner is
+taken to have entered them all. "Follows" goes by the grade: short finds on a gentle mountain, and the
+solver on a steep one.
+
+- No slope or ridge counts. The partner hasn't got the player's, and going by the partner's would expose
+  them: if writing A1 showed that it's spare as soon as B1 was sent, north would learn that south has a
+  ridge there, and could find its total by trying heights. So a height that the partner needs their own
+  clues for isn't spare, and costs a call.
+- A height that's only written doesn't make another spare, and a wrong one is never spare.
+- Spare heights come after the others, dimmed, under "South can work these out" (or "North"). Each group
+  is in reading order. A spare height still sends.
+- The hint that sends a player to the radio names only heights that aren't spare. If all the unreported
+  ones are, it says "South can work out the rest. Now you need to hear from south."
+- On either grade, two players who follow the hints, and never report a spare height, both reach the
+  summit. It's the same with the guide.
 
 ### Both grades
 
