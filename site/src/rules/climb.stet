@@ -156,6 +156,17 @@ pub fn Climb.turns(self) -> List<List<Report>> {
 
 pub fn Climb.is_shared(self, cell: Cell) -> Bool { @shared().any(mark => mark.cell == cell) }
 
+// The heights that needn't be reported, since they follow from those that both teams have. The
+// partner's clues would give more, but the player could then read those clues off the answer.
+pub fn Climb.spare_marks(self) -> List<Mark> { @finds_with(Sheet { width: @width(), clues: [] }) }
+
+// The unreported heights that follow from a sheet and from those that both teams have, by the
+// reasoning that the grade asks for.
+fn Climb.finds_with(self, sheet: Sheet) -> List<Mark> {
+  chart = @seed.grade().solve(sheet.knowing(@shared()))
+  solver.settled_marks(chart, @width()).filter(mark => not @is_shared(mark.cell))
+}
+
 pub fn Climb.call_for(self, report: Report) -> Call {
   radio.call_for(@seed, report.from, report.mark)
 }

@@ -209,3 +209,44 @@ test "the guide leaves the player a short find that starts from their own long c
   expect north.guide_calls().map(call => grid.name(call.mark.cell))
     == ["E2", "D4", "A5", "C5", "E5"]
 }
+
+test "a height is spare once the reports from both teams leave it no other place" {
+  var south = south_start()
+  south.receive(Call { mark: mark("B3", 1), word: "otter" })
+  south.send(mark("C4", 1))
+  expect south.spare_marks().is_empty()
+  south.send(mark("E5", 1))
+  expect south.spare_marks() == [mark("A1", 1)]
+  south.send(mark("A1", 1))
+  expect south.spare_marks().is_empty()
+}
+
+// South has the ridge A1–B1, which north would find out if A1 became spare.
+test "a height isn't spare if the partner needs a clue of their own for it" {
+  var north = start("gentle horn 7", :north)
+  north.send(mark("B1", 5))
+  expect novice.reach(north.puzzle.south.knowing(north.shared())).has(mark("A1", 1))
+  expect north.spare_marks().is_empty()
+}
+
+// Short finds are worked out by the pencil model.
+fn worked_out(side: Climb, sheet: Sheet) -> List<Mark> {
+  if side.seed.grade() == :gentle { return novice.reach(sheet) }
+  solver.settled_marks(solver.solve(sheet), sheet.width)
+}
+
+test "whatever has been reported, the spare heights follow from it, and the partner can get each" {
+  set_time_limit(120s)
+  fresh = start("{each("", "gentle")} {each("", "great")} peak {each(0..2)}", :north)
+  var rng = random.new(1)
+  var left = fresh.puzzle.marks().filter(it => not fresh.is_shared(it.cell))
+  rng.shuffle(edit left)
+  log = left.map(it => Report { from: Team.all[rng.below(2)], mark: it })
+  for size in 0..=log.size {
+    side = Climb(fresh.seed, fresh.puzzle, Team.all[size % 2], log[..size])
+    common = worked_out(side, Sheet { width: side.width(), clues: [] }.knowing(side.shared()))
+    theirs = worked_out(side, side.puzzle.sheet(side.team.partner()).knowing(side.shared()))
+    expect side.spare_marks() == common.filter(it => not side.shared().has(it))
+    expect side.spare_marks().all(it => theirs.has(it))
+  }
+}

@@ -27,6 +27,12 @@ pub proof fn transcript_ignores_the_partner(a: Climb, b: Climb, report: Report) 
   }
 }
 
+// So writing heights to see which are spare can't be used to find the partner's clues.
+pub proof fn spares_ignore_the_partner(a: Climb, b: Climb) {
+  require are_alike(a, b)
+  claim if a.spare_marks() returns first and b.spare_marks() returns second { first == second }
+}
+
 // So filling in the map can't be used to try out guesses.
 pub proof fn arriving_ignores_the_partner(a: Climb, b: Climb, shown: [Mark]) {
   require are_alike(a, b)
