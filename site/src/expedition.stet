@@ -73,6 +73,9 @@ pub helper expedition(route: Route, start: Climb) {
   pub live is_full = @shown.size == start.width() * start.width()
   pub live can_write = not @climb.is_shared(@selected)
   pub live unsent = @shown.filter(mark => not @climb.is_shared(mark.cell))
+  live spare_marks = @climb.spare_marks()
+  pub live to_report = @unsent.filter(mark => not @spare_marks.has(mark))
+  pub live spare = @unsent.filter(mark => @spare_marks.has(mark))
 
   pub live hint: Hint? = if @given is some(it)
       and it.shown == @shown

@@ -7,6 +7,7 @@ import ./rules/clues { Clue, Sheet, Team }
 import ./rules/grid { Cell, Mark }
 import ./rules/helpers { at, cairn, mark, ridge, slope }
 import ./rules/hints { Hint }
+import ./rules/novice
 import ./rules/radio
 import ./rules/seed
 import ./rules/wording
@@ -27,6 +28,16 @@ fn own_clues(team: Team) -> List<Clue> {
 
 fn Desk.shared(self) -> List<Mark> { [mark("D2", 1)] + @log.map(report => report.mark) }
 fn Desk.shown(self) -> List<Mark> { (@shared() + @unsent).sorted_by(it => it.cell) }
+
+// With no slope or ridge, the solver gets no further than the pencil model does.
+fn Desk.spare(self) -> List<Mark> {
+  novice.reach(Sheet { width: 5, clues: [] }.knowing(@shared())).filter(it => @unsent.has(it))
+}
+
+fn Desk.to_report(self) -> List<Mark> {
+  spare = @spare()
+  @unsent.filter(it => not spare.has(it)).sorted_by(it => it.cell)
+}
 
 fn Desk.hint(self) -> Hint {
   sheet = Sheet { width: 5, clues: [cairn("D2", 1)] + own_clues(@team) }
@@ -85,7 +96,12 @@ fn Desk.radio(self) -> Text {
   var parts = List<Text>()
   parts.push("Radio Heard from {partner.name} <Heard from {partner.name}: \"\"> [Enter, disabled]")
   parts.push("Tell {partner.name}")
-  for it in @unsent.sorted_by(it => it.cell) { parts.push("[Report {it.words()}]") }
+  for it in @to_report() { parts.push("[Report {it.words()}]") }
+  for i, it in @spare() {
+    if i == 0 { parts.push("{partner.title} can work these out") }
+    parts.push("[Report {it.words()}]")
+  }
+
   if @unsent.is_empty() {
     parts.push("The heights that you write will be here, ready to report.")
   }
@@ -116,7 +132,7 @@ fn Desk.radio(self) -> Text {
 // What the note says at each press of the hint button.
 fn Desk.notes(self) -> List<Text> {
   partner = @team.partner().name
-  names = @unsent.sorted_by(it => it.cell).map(it => grid.name(it.cell))
+  names = @to_report().map(it => grid.name(it.cell))
   match @hint() {
     :last_height(it) => [
       where_to_look(it),
@@ -130,8 +146,11 @@ fn Desk.notes(self) -> List<Text> {
     :unproved(it) => [
       "“{it.words()}” doesn't follow from what you know. Erase it, or keep it in pencil.",
     ]
-    :stalled if names.is_empty() => [
+    :stalled if @unsent.is_empty() => [
       "You've reported all that you have. Now you need to hear from {partner}.",
+    ]
+    :stalled if names.is_empty() => [
+      "{@team.partner().title} can work out the rest. Now you need to hear from {partner}.",
     ]
     :stalled => [
       "It's time for the radio. Report {wording.listed(names, "and")}, and ask {partner} what they've proved.",

@@ -47,11 +47,15 @@ view Advice(game: expedition, hint: Hint) {
 // Which report would help most depends on the partner's clues, so this doesn't say.
 fn stalled_advice(game: expedition) -> Text {
   if game.is_full { return "There's nothing left to find." }
-  partner = game.climb.team.partner().name
-  unsent = game.unsent.map(mark => grid.name(mark.cell))
-  if unsent.is_empty() {
-    return "You've reported all that you have. Now you need to hear from {partner}."
+  partner = game.climb.team.partner()
+  if game.unsent.is_empty() {
+    return "You've reported all that you have. Now you need to hear from {partner.name}."
   }
 
-  "It's time for the radio. Report {wording.listed(unsent, "and")}, and ask {partner} what they've proved."
+  if game.to_report.is_empty() {
+    return "{partner.title} can work out the rest. Now you need to hear from {partner.name}."
+  }
+
+  names = game.to_report.map(mark => grid.name(mark.cell))
+  "It's time for the radio. Report {wording.listed(names, "and")}, and ask {partner.name} what they've proved."
 }

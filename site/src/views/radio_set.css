@@ -23,7 +23,7 @@ h2 {
 
 .entry :is(button, input), .side > button { height: 2.5rem }
 
-.unsent {
+.unsent, .spare {
   display: flex;
   flex-wrap: wrap;
   align-items: center;
@@ -33,6 +33,17 @@ h2 {
 }
 
 .unsent button { padding-inline: 0.6rem }
+
+.spare, .spare p { width: 100% }
+.spare:not(:first-child) { margin-top: 0.25rem }
+
+.spare button {
+  border-color: var(--line);
+  background: color-mix(in srgb, var(--team) 10%, transparent);
+  color: var(--soft-text);
+}
+
+.spare button:hover { background: color-mix(in srgb, var(--team) 22%, transparent) }
 
 .entry {
   display: flex;

@@ -1,0 +1,123 @@
+// Most of these are played on "gentle horn 7", whose rows are 15432 31254 52143 24315 43521.
+import test_tabs { BrowserTab, css, open_tab, role, wait }
+import ./players { advice, hear, join, write }
+
+with test_tabs
+
+fn join_gentle(team: Str) -> BrowserTab { open_tab("/?seed=gentle-horn-7&team={team}") }
+
+// All that's under "Tell north" or "Tell south", in order.
+fn listed(tab: BrowserTab) -> List<Text> { tab.texts(css(".unsent :is(button, p)")) }
+
+fn hint(tab: BrowserTab) -> Text {
+  tab.click("Hint")
+  advice(tab)
+}
+
+fn leave_b2_spare(north: BrowserTab) {
+  for (cell, height) in [("B1", 5), ("B3", 2)] {
+    write(north, cell, height)
+    north.click("Report {cell} is {height}")
+  }
+
+  write(north, "B2", 1)
+}
+
+fn south_with_b2_spare() -> BrowserTab {
+  south = join_gentle("south")
+  hear(south, "B1 is 5, ginger; B3 is 2, sunset")
+  for (cell, height) in [("A1", 1), ("B2", 1), ("A4", 2)] { write(south, cell, height) }
+  south
+}
+
+test "heights that are only written don't make one another spare" {
+  north = join_gentle("north")
+  for (cell, height) in [("B1", 5), ("B2", 1), ("B3", 2)] { write(north, cell, height) }
+  expect listed(north) == ["B1 is 5", "B2 is 1", "B3 is 2"]
+  expect hint(north)
+    == "It's time for the radio. Report B1, B2 and B3, and ask south what they've proved."
+}
+
+test "a height that follows from the reports is spare, with a friend or the guide, and on reload" {
+  north = open_tab("/?seed=gentle-horn-7&team=north{each("", "&with=guide")}")
+  leave_b2_spare(north)
+  expect listed(north) == ["South can work these out", "B2 is 1"]
+  expect hint(north) == "South can work out the rest. Now you need to hear from south."
+  north.reload()
+  expect listed(north) == ["South can work these out", "B2 is 1"]
+}
+
+test "a spare height still sends, and the focus stays in the list" {
+  north = join_gentle("north")
+  leave_b2_spare(north)
+  north.click("Report B2 is 1")
+  expect north.texts(css(".turn.own li")).last() == "B2 is 1, boots"
+  expect listed(north) == ["The heights that you write will be here, ready to report."]
+  expect north.is_focused(css(".unsent"))
+}
+
+test "spare heights come last, a screen reader says what they are, and the hint leaves them out" {
+  south = south_with_b2_spare()
+  expect listed(south) == ["A1 is 1", "A4 is 2", "North can work these out", "B2 is 1"]
+  expect south.is_visible(role(:group, "North can work these out"))
+  expect south.texts(css("[role=group] button[aria-describedby=spare-words]")) == ["B2 is 1"]
+  expect south.texts(css("#spare-words")) == ["North can work these out"]
+  expect hint(south)
+    == "It's time for the radio. Report A1 and A4, and ask north what they've proved."
+}
+
+test "a wrong height isn't spare, and nor is one that's erased" {
+  south = south_with_b2_spare()
+  write(south, "B2", 4)
+  expect listed(south) == ["A1 is 1", "B2 is 4", "A4 is 2"]
+  south.click("Report B2 is 4")
+  expect south.texts(role(:alert))
+    == ["That isn't proved yet. From what you know, B2 could be something else."]
+  south.click("Undo")
+  expect listed(south) == ["A1 is 1", "A4 is 2", "North can work these out", "B2 is 1"]
+  south.click("Erase")
+  expect listed(south) == ["A1 is 1", "A4 is 2"]
+}
+
+test "the guide goes on from a spare height that wasn't reported" {
+  north = open_tab("/?seed=gentle-horn-7&team=north&with=guide")
+  leave_b2_spare(north)
+  north.click("Ask the guide")
+  expect north.texts(css(".turn.south li")).map(line => "{line.cut(',').0}")
+    == ["A1 is 1", "A4 is 2"]
+}
+
+test "on a steep mountain, a height becomes spare with the report that leaves it no other place" {
+  south = join("south")
+  hear(south, "B3 is 1, otter")
+  for cell in ["A1", "C4", "E5"] { write(south, cell, 1) }
+  expect listed(south) == ["A1 is 1", "C4 is 1", "E5 is 1"]
+  south.click("Report C4 is 1")
+  expect listed(south) == ["A1 is 1", "E5 is 1"]
+  south.click("Report E5 is 1")
+  expect listed(south) == ["North can work these out", "A1 is 1"]
+}
+
+test "a height becomes spare when a report is heard, in this tab or another" {
+  (first, second) = (join_gentle("south"), join_gentle("south"))
+  write(first, "B2", 1)
+  hear(first, "B1 is 5, ginger")
+  wait(1s)
+  expect listed(first) == ["B2 is 1"] and listed(second) == ["B2 is 1"]
+  hear(second, "B3 is 2, sunset")
+  wait(1s)
+  for tab in [first, second] {
+    expect listed(tab) == ["North can work these out", "B2 is 1"]
+  }
+}
+
+// South's ridge A1–B1 totals 6, so south can work out A1 once B1 is reported.
+test "trying heights in a square doesn't show up the partner's ridge" {
+  north = join_gentle("north")
+  write(north, "B1", 5)
+  north.click("Report B1 is 5")
+  for height in 1..=5 {
+    write(north, "A1", height)
+    expect listed(north) == ["A1 is {height}"]
+  }
+}
