@@ -95,10 +95,11 @@ rows and columns alone. Those are the tents and every report so far, sent or hea
 taken to have entered them all. "Follows" goes by the grade: short finds on a gentle mountain, and the
 solver on a steep one.
 
-- No slope or ridge counts. The partner hasn't got the player's, and going by the partner's would expose
-  them: if writing A1 showed that it's spare as soon as B1 was sent, north would learn that south has a
-  ridge there, and could find its total by trying heights. So a height that the partner needs their own
-  clues for isn't spare, and costs a call.
+- Before the summit, a height that takes one of the partner's clues isn't spare, and costs a call.
+  Otherwise the radio and the hints would expose those clues. In "gentle horn 7", north could report B1
+  and try each height in A1. The one that was spare would give away A1, south's ridge and its total.
+- The summit shows both sheets. So a player who goes back to the radio from there, with their map still
+  finished, has every height set apart that the partner can work out, with their clues or without.
 - A height that's only written doesn't make another spare, and a wrong one is never spare.
 - Spare heights come after the others, dimmed, under "South can work these out" (or "North"). Each group
   is in reading order. A spare height still sends.

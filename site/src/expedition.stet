@@ -73,7 +73,10 @@ pub helper expedition(route: Route, start: Climb) {
   pub live is_full = @shown.size == start.width() * start.width()
   pub live can_write = not @climb.is_shared(@selected)
   pub live unsent = @shown.filter(mark => not @climb.is_shared(mark.cell))
-  live spare_marks = @climb.spare_marks()
+
+  // This is apart from the rest so that it's worked out again only when the log changes.
+  live spare_below_summit = @climb.spare_marks()
+  live spare_marks = @arrival?.spare_marks() else @spare_below_summit
   pub live to_report = @unsent.filter(mark => not @spare_marks.has(mark))
   pub live spare = @unsent.filter(mark => @spare_marks.has(mark))
 

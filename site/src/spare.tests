@@ -121,3 +121,21 @@ test "trying heights in a square doesn't show up the partner's ridge" {
     expect listed(north) == ["A1 is {height}"]
   }
 }
+
+// South's ridge D1–E1 gives them D1, since E1 has been reported.
+test "the partner's clues count at the summit, where they're no secret, and only there" {
+  north = join("north")
+  players.climb_north(north)
+  north.click("Back to the radio")
+  expect north.texts(css(".spare button")).has("D1 is 5")
+  expect north.texts(css(".unsent > button")).has("B2 is 4")
+
+  north.click(css("#cell-C1"))
+  north.click("Erase")
+  expect north.texts(css(".unsent > button")).has("D1 is 5")
+
+  // These two are enough for south to finish.
+  north.click("Undo")
+  for call in ["E2 is 5", "B2 is 4"] { north.click("Report {call}") }
+  expect north.count(css(".unsent > button")) == 0 and north.count(css(".spare button")) == 15
+}

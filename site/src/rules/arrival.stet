@@ -24,6 +24,9 @@ pub fn Arrival.puzzle(self) -> read Puzzle { @climb.puzzle }
 pub fn Arrival.story(self) -> Story { story.tell(@climb) }
 pub fn Arrival.can_partner_finish(self) -> Bool { @climb.can_partner_finish() }
 
+// The summit has shown both sheets, so now the partner's clues can make a height spare too.
+pub fn Arrival.spare_marks(self) -> List<Mark> { @climb.partner_finds() }
+
 pub fn Arrival.clues_behind(self, discovery: Discovery) -> List<Clue> {
   story.clues_behind(@climb, discovery)
 }

@@ -160,6 +160,9 @@ pub fn Climb.is_shared(self, cell: Cell) -> Bool { @shared().any(mark => mark.ce
 // partner's clues would give more, but the player could then read those clues off the answer.
 pub fn Climb.spare_marks(self) -> List<Mark> { @finds_with(Sheet { width: @width(), clues: [] }) }
 
+// Every unreported height that the partner can work out.
+internal fn Climb.partner_finds(self) -> List<Mark> { @finds_with(@puzzle.sheet(@team.partner())) }
+
 // The unreported heights that follow from a sheet and from those that both teams have, by the
 // reasoning that the grade asks for.
 fn Climb.finds_with(self, sheet: Sheet) -> List<Mark> {

@@ -248,5 +248,6 @@ test "whatever has been reported, the spare heights follow from it, and the part
     theirs = worked_out(side, side.puzzle.sheet(side.team.partner()).knowing(side.shared()))
     expect side.spare_marks() == common.filter(it => not side.shared().has(it))
     expect side.spare_marks().all(it => theirs.has(it))
+    expect side.partner_finds() == theirs.filter(it => not side.shared().has(it))
   }
 }
