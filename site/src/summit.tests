@@ -183,8 +183,8 @@ test "each pitch's label is within its own pitch, clear of the lines and the kno
   }
 }
 
-// Follows hints until they stall, and reports everything. Returns the new calls, as they're shown.
-fn take_turn(tab: BrowserTab) -> Text {
+// Follows hints until they stall, and reports the heights. Returns the new calls, as they're shown.
+fn take_turn(tab: BrowserTab, skips_spares: Bool) -> Text {
   while tab.count(css(".summit")) == 0 {
     tab.press("h")
     if not advice(tab).starts_with("You can work out") { break }
@@ -195,21 +195,25 @@ fn take_turn(tab: BrowserTab) -> Text {
   }
 
   if tab.count(css(".summit")) > 0 { tab.click("Back to the radio") }
-  unsent = tab.texts(css(".unsent button"))
-  for call in unsent { tab.click("Report {call}") }
-  tab.texts(css(".turn.own li"))
-    .filter(line => unsent.any(call => line.starts_with(call)))
-    .join("; ")
+  buttons = if skips_spares { css(".unsent > button") } else { css(".unsent button") }
+  var sent = List<Text>()
+  while tab.texts(buttons).first() is some(call) {
+    tab.click("Report {call}")
+    sent.push(call)
+  }
+
+  tab.texts(css(".turn.own li")).filter(line => sent.any(call => line.starts_with(call))).join("; ")
 }
 
 test "two friends reach the summit from their own devices, by hints and the radio alone" {
   set_time_limit(120s)
   (typed, retyped) = each(("amber-crag-10", "Amber+Crag+10"), ("gentle-horn-7", "GENTLE-HORN+7!"))
+  skips_spares = each(false, true)
   north = open_tab("/?seed={typed}&team=north", browser: "laptop")
   south = open_tab("/?seed={retyped}&team=south", browser: "phone")
   var exchanges = 0
   while not north.is_visible("See the summit") or not south.is_visible("See the summit") {
-    (from_north, from_south) = (take_turn(north), take_turn(south))
+    (from_north, from_south) = (take_turn(north, skips_spares), take_turn(south, skips_spares))
     for (listener, calls) in [(south, from_north), (north, from_south)] {
       if calls != "" { hear(listener, calls) }
       if listener.count(css(".summit")) > 0 { listener.click("Back to the radio") }
@@ -228,13 +232,13 @@ test "on a gentle mountain, either face reaches the summit by short hints and th
   text = each("gentle-horn-7", "gentle-great-horn-7")
   tab = open_tab("/?seed={text}&team={each("north", "south")}&with=guide")
   tab.set_frame_rate(2)
-  expect take_turn(tab) != ""
+  expect take_turn(tab, false) != ""
   for _ in 0..10 {
     if tab.is_visible("See the summit") { break }
     tab.click("Hint")
     expect advice(tab).starts_with("You've reported all that you have. Now you need to hear from")
     tab.click("Ask the guide")
-    _ = take_turn(tab)
+    _ = take_turn(tab, false)
   }
 
   tab.click("See the summit")

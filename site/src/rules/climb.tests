@@ -1,4 +1,5 @@
 import random
+import ./arrival
 import ./helpers { gently, mark, start }
 import ./novice
 
@@ -132,7 +133,7 @@ fn Player.shown(self) -> List<Mark> {
 fn Player.follow_hint(edit self) -> Bool {
   hint = @side.hint(@shown())
   expect hint is not :unproved(_)
-  if hint is :reasoning(_, steps) { expect steps.size <= 2 }
+  if hint is :reasoning(_, steps) { expect @side.seed.grade() == :steep or steps.size <= 2 }
   (:last_height(found) | :reasoning(found, _)) = hint else return false
   expect not @shown().has(found)
   @written.push(found)
@@ -141,35 +142,68 @@ fn Player.follow_hint(edit self) -> Bool {
 
 fn Player.unsent(self) -> List<Mark> { @written.filter(it => not @side.is_shared(it.cell)) }
 
-// Calls wait in an inbox, so they may cross, or be entered in another order than they were sent.
+fn Player.not_spare(self) -> List<Mark> {
+  spare = arrival.arrive(@side, @shown())?.spare_marks() else @side.spare_marks()
+  @unsent().filter(it => not spare.has(it))
+}
+
+// Plays until neither friend has a hint to follow or a height to report. Calls wait in an inbox, so
+// they may cross, or be entered in another order than they were sent.
+fn play_together(fresh: Climb, order: u64, to_report: fn(Player) -> List<Mark>) -> List<Player> {
+  var rng = random.new(order)
+  var players = Team.all.map(team => Player { side: Climb(fresh.seed, fresh.puzzle, team, []) })
+  loop {
+    turn = rng.below(2)
+    match rng.below(3) {
+      0 => if not players[turn].follow_hint()
+          and players.all(it => it.inbox.is_empty() and to_report(it).is_empty())
+          and not players[1 - turn].follow_hint() {
+        return players
+      }
+      1 => {
+        players[turn].side.send(rng.choice(to_report(players[turn])) else continue)
+        call = last_call(players[turn].side)
+        players[1 - turn].inbox.push(call)
+      }
+      else => if not players[turn].inbox.is_empty() {
+        place = rng.below(players[turn].inbox.size)
+        call = players[turn].inbox.remove(place)
+        players[turn].side.receive(call) catch refusal { expect refusal == :already_known }
+      }
+    }
+  }
+}
+
 test "two friends who follow gentle hints reach the summit, in whatever order they report" {
   set_time_limit(120s)
   fresh = start("gentle {each("", "great")} peak {each(0..4)}", :north)
   for order in 0..4 {
-    var rng = random.new(order)
-    var players = Team.all.map(team => Player { side: Climb(fresh.seed, fresh.puzzle, team, []) })
-    loop {
-      turn = rng.below(2)
-      match rng.below(3) {
-        0 => if not players[turn].follow_hint()
-            and players.all(it => it.inbox.is_empty() and it.unsent().is_empty())
-            and not players[1 - turn].follow_hint() {
-          break
-        }
-        1 => {
-          players[turn].side.send(rng.choice(players[turn].unsent()) else continue)
-          call = last_call(players[turn].side)
-          players[1 - turn].inbox.push(call)
-        }
-        else => if not players[turn].inbox.is_empty() {
-          place = rng.below(players[turn].inbox.size)
-          call = players[turn].inbox.remove(place)
-          players[turn].side.receive(call) catch refusal { expect refusal == :already_known }
-        }
-      }
-    }
-
+    players = play_together(fresh, u64(order), it => it.unsent())
     expect players.all(it => sketch.is_at_summit(it.side, it.shown()))
+  }
+}
+
+test "on either grade, two friends who never report a spare height reach the summit" {
+  set_time_limit(120s)
+  fresh = start("{each("", "gentle")} {each("", "great")} peak {each(0..3)}", :north)
+  for order in 0..3 {
+    players = play_together(fresh, u64(order), it => it.not_spare())
+    expect players.all(it => sketch.is_at_summit(it.side, it.shown()))
+    expect players.all(it => it.side.can_partner_finish() and not it.unsent().is_empty())
+  }
+}
+
+test "on either grade, a player who never reports a spare height reaches the summit with the guide" {
+  set_time_limit(120s)
+  text = "{each("", "gentle")} {each("", "great")} peak {each(0..3)}"
+  var player = Player { side: start(text, each(Team.all)) }
+  loop {
+    if player.follow_hint() { continue }
+    if sketch.is_at_summit(player.side, player.shown()) { break }
+    while player.not_spare().first() is some(said) { player.side.send(said) }
+    calls = player.side.guide_calls()
+    expect not calls.is_empty()
+    for call in calls { player.side.receive(call) }
   }
 }
 
