@@ -44,6 +44,30 @@ test "a total is on the edge between two squares, but within the middle one of t
   expect badges(open_tab("/?seed=great-gentle-horn-7&team=south"))[0] == "584,450"
 }
 
+// The totals are under the marks, in each lower corner, and to their right.
+test "a total doesn't touch the pencil marks in its square, even with all of them there" {
+  set_time_limit(120s)
+  (text, cell, heights) = each(
+    ("silent-horn-42", "D5", 5),
+    ("gentle-great-horn-7", "A4", 6),
+    ("gentle-great-horn-7", "E2", 6),
+    ("great-gentle-horn-7", "F5", 6),
+  )
+  tab = open_tab("/?seed={text}&team=south")
+  tab.click(css("#cell-{cell}"))
+  tab.press("p")
+  for height in 1..=heights { tab.press("{height}") }
+  for width in [1280, 340] {
+    tab.resize(width, 800)
+    box = tab.bounding_box(css("#cell-{cell}"))
+    totals = tab.bounding_boxes(css(".ridge circle"))
+    marks = tab.bounding_boxes(css(".pencil > span"))
+    expect marks.size == heights and totals.any(total => total.overlaps(box))
+    expect marks.all(it => it.x > box.x and it.y > box.y)
+    expect not marks.any(it => totals.any(total => total.overlaps(it)))
+  }
+}
+
 test "heights can be written, erased, undone and redone, and are there after a reload" {
   tab = join("north")
   write(tab, "B3", 1)

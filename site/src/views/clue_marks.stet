@@ -65,6 +65,17 @@ fn total_place(ridge: Ridge) -> (Int, Int) {
   (if is_rising { x + to_corner } else { x - to_corner }, y + to_corner)
 }
 
+// Says where a total is within this cell, if one is, so that its pencil marks can make room.
+pub fn total_side(clues: [Clue], cell: Cell) -> Literal? {
+  for clue in clues {
+    if clue is :ridge(ridge) and ridge.third is not none and ridge.second == cell {
+      return if total_place(ridge).1 > y_of(cell) { "below" } else { "right" }
+    }
+  }
+
+  none
+}
+
 // A slope sits on the edge between its cells. On the summit's map a total may be in the way, and
 // then it moves along the edge, if it can to the end that has no cell's name.
 fn slope_place(slope: Slope, clues: [Clue]) -> (Int, Int) {

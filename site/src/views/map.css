@@ -85,6 +85,10 @@
   font: italic 600 calc(23 * var(--unit)) / 1.15 var(--font-sans);
 }
 
+/* In the middle square of a ridge, the marks move away from its total. */
+[data-total="below"] { translate: 0 calc(-14 * var(--unit)) }
+[data-total="right"] { translate: calc(-12 * var(--unit)) 0 }
+
 .ruled-out {
   opacity: 0.4;
   text-decoration: line-through;

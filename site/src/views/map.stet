@@ -46,7 +46,7 @@ view Square(game: expedition, cell: Cell) {
     if @height is some(height) {
       <span class="height">"{height}"</span>
     } else {
-      <span class="pencil">
+      <span class="pencil" data-total={clue_marks.total_side(game.sheet.clues, cell)}>
         for height in @pencil {
           <span class.ruled-out={sketch.is_repeated(game.shown, Mark { cell, height })}>
             "{height}"
