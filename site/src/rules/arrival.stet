@@ -25,7 +25,16 @@ pub fn Arrival.story(self) -> Story { story.tell(@climb) }
 pub fn Arrival.can_partner_finish(self) -> Bool { @climb.can_partner_finish() }
 
 // The summit has shown both sheets, so now the partner's clues can make a height spare too.
-pub fn Arrival.spare_marks(self) -> List<Mark> { @climb.partner_finds() }
+pub fn Arrival.spare_marks(self) -> List<Mark> {
+  spec theirs = @climb.puzzle.sheet(@climb.team.partner()).knowing(@climb.shared())
+  claim every mark: Mark {
+    result.has(mark)
+      == (@climb.seed.grade().leads_to(theirs, mark, @climb.puzzle.mountain)
+        and not @climb.is_shared(mark.cell))
+  }
+
+  @climb.partner_finds()
+}
 
 pub fn Arrival.clues_behind(self, discovery: Discovery) -> List<Clue> {
   story.clues_behind(@climb, discovery)

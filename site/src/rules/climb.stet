@@ -158,16 +158,35 @@ pub fn Climb.is_shared(self, cell: Cell) -> Bool { @shared().any(mark => mark.ce
 
 // The heights that needn't be reported, since they follow from those that both teams have. The
 // partner's clues would give more, but the player could then read those clues off the answer.
-pub fn Climb.spare_marks(self) -> List<Mark> { @finds_with(Sheet { width: @width(), clues: [] }) }
+pub fn Climb.spare_marks(self) -> List<Mark> {
+  // A height is never spare unless the partner can work it out.
+  claim if @puzzle.sheet(@team.partner()).knowing(@shared()) returns theirs {
+    every mark in result {
+      @seed.grade().leads_to(theirs, mark, @puzzle.mountain) and is_true(mark, @puzzle)
+    }
+  }
+
+  // It's spare just if that takes no clue.
+  spec common = Sheet { width: @width(), clues: [] }.knowing(@shared())
+  claim every mark: Mark {
+    result.has(mark)
+      == (@seed.grade().leads_to(common, mark, @puzzle.mountain) and not @is_shared(mark.cell))
+  }
+
+  found = @seed.grade().finds(Sheet { width: @width(), clues: [] }, @shared())
+  prove common.fits(@puzzle.mountain)
+  found
+}
 
 // Every unreported height that the partner can work out.
-internal fn Climb.partner_finds(self) -> List<Mark> { @finds_with(@puzzle.sheet(@team.partner())) }
+internal fn Climb.partner_finds(self) -> List<Mark> {
+  spec theirs = @puzzle.sheet(@team.partner()).knowing(@shared())
+  claim every mark: Mark {
+    result.has(mark)
+      == (@seed.grade().leads_to(theirs, mark, @puzzle.mountain) and not @is_shared(mark.cell))
+  }
 
-// The unreported heights that follow from a sheet and from those that both teams have, by the
-// reasoning that the grade asks for.
-fn Climb.finds_with(self, sheet: Sheet) -> List<Mark> {
-  chart = @seed.grade().solve(sheet.knowing(@shared()))
-  solver.settled_marks(chart, @width()).filter(mark => not @is_shared(mark.cell))
+  @seed.grade().finds(@puzzle.sheet(@team.partner()), @shared())
 }
 
 pub fn Climb.call_for(self, report: Report) -> Call {

@@ -73,6 +73,11 @@ pub spec fn Sheet.is_on_map(self) -> Bool {
   }
 }
 
+// Whether a sheet has every clue of another, for the same map.
+pub spec fn Sheet.includes(self, other: Sheet) -> Bool {
+  @width == other.width and every clue in other.clues { @clues.has(clue) }
+}
+
 pub fn Sheet.knowing(self, marks: [Mark]) -> Sheet {
   claim result.width == @width
   claim every clue: Clue {

@@ -18,6 +18,7 @@ const comfortable_news = 3
 
 internal fn generate(seed: Seed) -> Puzzle? {
   claim if seed.grade() == :gentle and result is some(made) { made.is_gentle() }
+  claim if result is some(made) { made.has_same_tents() }
 
   first_accepted(seed.number(), seed.width(), seed.grade())
 }

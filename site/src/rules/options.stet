@@ -121,3 +121,9 @@ pub spec fn allows(chart: Chart, heights: Heights, width: Width) -> Bool {
     if grid.is_on_map(cell, width) { has(chart[cell], heights[cell]) }
   }
 }
+
+// Whether a chart is a blank one with some heights crossed off, and none of them off the map.
+pub spec fn is_from_blank(chart: Chart, width: Width) -> Bool {
+  is_within(chart, blank_chart(width))
+    and every cell: Cell { grid.is_on_map(cell, width) or chart[cell] == up_to(width) }
+}

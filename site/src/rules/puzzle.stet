@@ -98,6 +98,13 @@ pub fn accept(mountain: Heights, north: Sheet, south: Sheet) -> Puzzle? {
   Puzzle { mountain, north, south }
 }
 
+// So each team knows the other's tents, without seeing its sheet.
+pub spec fn Puzzle.has_same_tents(self) -> Bool {
+  every mark: Mark {
+    @north.clues.has(:mark(mark)) == @south.clues.has(:mark(mark))
+  }
+}
+
 // What a gentle puzzle has, besides all that any puzzle has.
 pub spec fn Puzzle.is_gentle(self) -> Bool {
   climb = relay.play(@north, @south, grade: :gentle)

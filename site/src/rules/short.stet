@@ -87,6 +87,12 @@ pub fn settle(edit known: Chart, moves: [Move], width: Width) {
     }
   }
 
+  claim every heights: Heights {
+    if is_possible(heights, old known, moves, width) and options.is_from_blank(old known, width) {
+      options.is_from_blank(known, width)
+    }
+  }
+
   // The order of the finds makes no difference. Whoever knew as much, and has run out of them, has
   // all that this does.
   claim every heights: Heights, other: Chart {

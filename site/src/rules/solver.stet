@@ -5,6 +5,8 @@ import ./deductions
 import ./grid { Cell, Direction, Height, Heights, Mark, Width }
 import ./options { Chart, Options }
 
+part proofs/solver
+
 pub type Reason = taken(Direction) | only_place(Direction) | clue(Clue)
 
 // One way to narrow the options of one cell.
@@ -44,6 +46,13 @@ pub spec fn is_spent(move: Move, chart: Chart, width: Width) -> Bool {
       if options.has(left, height) { deductions.can_meet(chart, move.cell, height, clue) }
     }
   }
+}
+
+// Whether these moves and this chart are true of these heights, and none of the moves would help.
+pub spec fn are_spent(moves: [Move], chart: Chart, heights: Heights, width: Width) -> Bool {
+  are_fair(moves, heights, width)
+    and options.allows(chart, heights, width)
+    and every move in moves { is_spent(move, chart, width) }
 }
 
 // Whether a move is about one of a clue's own cells, or about a line through a cell of the map.
@@ -110,10 +119,30 @@ pub fn settle(edit chart: Chart, moves: [Move], width: Width) {
     if every move in moves { move.cell != cell } { chart[cell] == (old chart)[cell] }
   }
 
+  // The order of the moves makes no difference. Whoever knew as much, and has run out of them, has
+  // all that this does.
+  claim every heights: Heights, other: Chart {
+    if are_spent(moves, other, heights, width) and options.is_within(other, old chart) {
+      options.is_within(other, chart)
+    }
+  }
+
   var has_changed = true
   while has_changed {
     has_changed = false
     for move in moves {
+      prove every heights: Heights, other: Chart {
+        if are_spent(moves, other, heights, width) and options.is_within(other, chart) {
+          every height: Height {
+            if options.has(other[move.cell], height) {
+              options.has(left_by(chart, move, width), height)
+            }
+          }
+        }
+      } by {
+        spent_move_takes_nothing_more(other, chart, move, heights, width)
+      }
+
       if make(edit chart, move, width) { has_changed = true }
     }
   }
