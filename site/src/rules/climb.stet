@@ -3,6 +3,7 @@ import json { Json }
 import ./certainty
 import ./clues { Sheet, Team }
 import ./generator
+import ./grade { Grade }
 import ./grid { Cell, Heights, Mark, Width }
 import ./hints { Hint }
 import ./options { Chart }
@@ -161,10 +162,10 @@ pub fn Climb.is_shared(self, cell: Cell) -> Bool { @shared().any(mark => mark.ce
 pub fn Climb.spare_marks(self) -> List<Mark> {
   // A height is never spare unless the partner can work it out.
   claim if @puzzle.sheet(@team.partner()).knowing(@shared()) returns theirs {
-    every mark in result {
-      @seed.grade().leads_to(theirs, mark, @puzzle.mountain) and is_true(mark, @puzzle)
-    }
+    every mark in result { @seed.grade().leads_to(theirs, mark, @puzzle.mountain) }
   }
+
+  claim every mark in result { is_true(mark, @puzzle) }
 
   // It's spare just if that takes no clue.
   spec common = Sheet { width: @width(), clues: [] }.knowing(@shared())
@@ -263,6 +264,13 @@ pub fn Climb.hint(self, written: [Mark]) -> Hint {
 
   claim if @seed.grade() == :gentle and result is :stalled {
     short.is_stalled(short.chart_of(@sheet(), written), @sheet())
+  }
+
+  // On either grade, it does that only when the player's reasoning would give no more.
+  claim if result is :stalled {
+    any chart: Chart {
+      hints.is_stall_at(chart, written, @sheet(), @seed.grade(), @puzzle.mountain)
+    }
   }
 
   sheet = @sheet()

@@ -55,6 +55,13 @@ pub fn find(sheet: Sheet, written: [Mark], grade: Grade = :steep) -> Hint {
     }
   }
 
+  // On either grade, it sends a player to the radio only when their reasoning would give no more.
+  claim every heights: Heights {
+    if result is :stalled and sheet.fits(heights) {
+      any chart: Chart { is_stall_at(chart, written, sheet, grade, heights) }
+    }
+  }
+
   // Any guess is pointed out first.
   claim result is :unproved(_) or every mark in written { certainty.is_proved(sheet, mark) }
 
@@ -69,7 +76,18 @@ pub fn find(sheet: Sheet, written: [Mark], grade: Grade = :steep) -> Hint {
     return :unproved(guess)
   }
 
-  if grade == :gentle { return short_hint(sheet, short.chart_of(sheet, written)) }
+  if grade == :gentle {
+    chart = short.chart_of(sheet, written)
+    hint = short_hint(sheet, chart)
+    prove every heights: Heights {
+      if hint is :stalled and sheet.fits(heights) {
+        is_stall_at(chart, written, sheet, grade, heights)
+      }
+    }
+
+    return hint
+  }
+
   known = sheet.marks() + written
   start = short.at_a_glance(short.chart_of(sheet, written), sheet.width)
   if solver.settled_marks(start, sheet.width).first_where(mark => not known.has(mark))
@@ -78,8 +96,56 @@ pub fn find(sheet: Sheet, written: [Mark], grade: Grade = :steep) -> Hint {
   }
 
   trail = useful_moves(start, solver.moves_for(sheet), sheet.width)
-  (mark, moves) = shortest_route(start, trail, sheet.width) else return :stalled
+  (mark, moves) = shortest_route(start, trail, sheet.width) else {
+    spec end = after_all(start, trail, sheet.width)
+    prove every heights: Heights {
+      if sheet.fits(heights) { is_stall_at(end, written, sheet, grade, heights) }
+    } by {
+      prove short.are_true(written, heights)
+      prove options.allows(end, heights, sheet.width)
+      prove options.is_from_blank(start, sheet.width)
+      prove options.is_from_blank(end, sheet.width)
+      prove solver.is_stalled(end, sheet)
+    }
+
+    return :stalled
+  }
+
   :reasoning(mark, replay(start, moves, sheet.width))
+}
+
+// Whether a player stalls at a chart that has settled just the heights on their sheet and their
+// map.
+pub spec fn is_stall_at(
+  chart: Chart,
+  written: [Mark],
+  sheet: Sheet,
+  grade: Grade,
+  heights: Heights,
+) -> Bool {
+  grade.is_stalled(chart, sheet, heights) and every cell: Cell {
+    mark = Mark { cell, height: heights[cell] }
+    if grid.is_on_map(cell, sheet.width) {
+      (options.sole(chart[cell]) is not none) == (sheet.clues.has(:mark(mark)) or written.has(mark))
+    }
+  }
+}
+
+// The chart after each of these moves in turn.
+spec fn after_all(start: Chart, moves: [Move], width: Width) -> Chart {
+  claim options.is_within(result, start)
+  claim every cell: Cell {
+    if every move in moves { move.cell != cell } { result[cell] == start[cell] }
+  }
+
+  claim every heights: Heights {
+    if solver.are_fair(moves, heights, width) and options.allows(start, heights, width) {
+      options.allows(result, heights, width)
+    }
+  }
+
+  last = moves.last() else return start
+  short.after(after_all(start, moves[..moves.size - 1], width), last, width)
 }
 
 spec fn is_true(hint: Hint, heights: Heights, width: Width) -> Bool {
@@ -116,11 +182,20 @@ fn short_hint(sheet: Sheet, known: Chart) -> Hint {
 // Runs the solver, and lists the moves that crossed something off.
 fn useful_moves(take chart: Chart, moves: [Move], width: Width) -> List<Move> {
   claim every move in result { moves.has(move) }
+  claim every move in moves {
+    solver.is_spent(move, after_all(old chart, result, width), width)
+  }
 
   var trail = List<Move>()
   loop {
+    invariant chart == after_all(old chart, trail, width)
+
     before = trail.size
-    for move in moves {
+    for done, move in moves {
+      invariant chart == after_all(old chart, trail, width) and trail.size >= before
+      invariant trail.size > before
+        or every it in moves[..done] { solver.is_spent(it, chart, width) }
+
       if solver.make(edit chart, move, width) { trail.push(move) }
     }
 
@@ -141,9 +216,13 @@ fn shortest_route(start: Chart, trail: [Move], width: Width) -> (Mark, List<Move
     }
   }
 
+  claim if result is none { settles_no_more(after_all(start, trail, width), start) }
+
   var routes = List<(Mark, List<Move>)>()
   var chart = copy start
   for i, move in trail {
+    invariant chart == after_all(start, trail[..i], width)
+    invariant if routes.is_empty() { settles_no_more(chart, start) }
     invariant every heights: Heights {
       if solver.are_fair(trail, heights, width) and options.allows(start, heights, width) {
         options.allows(chart, heights, width)
@@ -160,6 +239,12 @@ fn shortest_route(start: Chart, trail: [Move], width: Width) -> (Mark, List<Move
   }
 
   routes.min_by(((_, moves)) => moves.size)
+}
+
+spec fn settles_no_more(chart: Chart, start: Chart) -> Bool {
+  every cell: Cell {
+    options.sole(chart[cell]) is none or chart[cell] == start[cell]
+  }
 }
 
 // Drops each move that the target can be settled without.

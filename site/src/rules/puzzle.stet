@@ -1,6 +1,7 @@
 // A mountain and its two sheets. `accept` is the only way to make one.
 import ./certainty
 import ./clues { Sheet, Team }
+import ./grade { Grade }
 import ./grid { Cell, Height, Heights, Mark, Width }
 import ./options { Chart }
 import ./relay
@@ -23,6 +24,7 @@ pub type Puzzle {
   claim every team: Team { relay.play(@north, @south).unlocks(team) >= 2 }
   claim relay.play(@north, @south).exchanges[1..].count(it => it.from_north > 0) >= 2
   claim relay.play(@north, @south).exchanges[1..].count(it => it.from_south > 0) >= 2
+  claim has_no_dead_end(@north, @south, :steep, @mountain)
   // Neither player begins by waiting for the other.
   claim can_open(@north, @south) and can_open(@south, @north)
   // Even a player who outthinks the solver needs a partner.
@@ -34,6 +36,16 @@ pub type Puzzle {
       other[cell] == @mountain[cell]
     }
   }
+
+// Whatever they found first, the two never both run out of reasoning before the map is full.
+pub spec fn has_no_dead_end(north: Sheet, south: Sheet, grade: Grade, mountain: Heights) -> Bool {
+  every north_end: Chart, south_end: Chart, cell: Cell {
+    if relay.is_dead_end(north_end, south_end, north, south, grade, mountain)
+        and grid.is_on_map(cell, north.width) {
+      options.sole(north_end[cell]) is not none
+    }
+  }
+}
 
 spec fn fits_another(sheet: Sheet, mountain: Heights) -> Bool {
   any other: Heights, cell: Cell {
@@ -114,10 +126,7 @@ pub spec fn Puzzle.is_gentle(self) -> Bool {
     and opening.from_south > 0
     and @north.marks() == @south.marks()
     and @north.marks().size <= max_tents
-    // Whatever they found first, the two never run out of short finds before the map is full.
-    and every known: Chart {
-      if relay.is_dead_end(known, @north, @south, @mountain) { solver.is_complete(known, @width()) }
-    }
+    and has_no_dead_end(@north, @south, :gentle, @mountain)
 }
 
 // Returns none unless `accept` takes these sheets, and short finds are enough for them too.

@@ -1,10 +1,9 @@
 // Plays out a whole climb with the solver on both sides, or at the gentle grade with short finds.
 // Each team works until it stalls, and then they exchange every height that they have proved.
 import ./clues { Sheet, Team }
-import ./grade { Grade }
+import ./grade { Grade, stalled_moves_are_spent }
 import ./grid { Cell, Heights }
 import ./options { Chart }
-import ./short
 import ./solver
 
 // How many heights each team has to tell the other, once both have stalled.
@@ -25,28 +24,23 @@ pub fn play(north: Sheet, south: Sheet, grade: Grade = :steep) -> Relay {
   claim every exchange in result.exchanges { exchange.from_north + exchange.from_south > 0 }
 
   // Any other order of finds and reports gets as far, if it goes on until both teams are stalled.
-  claim every heights: Heights, known: Chart {
-    if grade == :gentle and is_dead_end(known, north, south, heights) {
-      options.is_within(known, result.chart)
+  claim every heights: Heights, north_end: Chart, south_end: Chart {
+    if is_dead_end(north_end, south_end, north, south, grade, heights) {
+      options.is_within(north_end, result.chart)
     }
   }
 
   width = north.width
   north_moves = solver.moves_for(north)
   south_moves = solver.moves_for(south)
-  prove every heights: Heights, known: Chart {
-    if is_dead_end(known, north, south, heights) {
-      short.is_possible(heights, known, north_moves, width)
-        and short.are_spent(north_moves, known, width)
-        and short.is_possible(heights, known, south_moves, width)
-        and short.are_spent(south_moves, known, width)
+  prove every heights: Heights, north_end: Chart, south_end: Chart {
+    if is_dead_end(north_end, south_end, north, south, grade, heights) {
+      grade.are_spent(north_moves, north_end, heights, width)
+        and grade.are_spent(south_moves, south_end, heights, width)
     }
   } by {
-    // This only makes the proof quicker.
-    short.stalled_moves_are_spent(known, north, north_moves)
-
-    // So does this.
-    short.stalled_moves_are_spent(known, south, south_moves)
+    stalled_moves_are_spent(grade, north_end, north, north_moves, heights)
+    stalled_moves_are_spent(grade, south_end, south, south_moves, heights)
   }
 
   var north_chart = options.blank_chart(width), south_chart = options.blank_chart(width)
@@ -58,9 +52,9 @@ pub fn play(north: Sheet, south: Sheet, grade: Grade = :steep) -> Relay {
       }
     }
 
-    invariant every heights: Heights, known: Chart {
-      if grade == :gentle and is_dead_end(known, north, south, heights) {
-        options.is_within(known, north_chart) and options.is_within(known, south_chart)
+    invariant every heights: Heights, north_end: Chart, south_end: Chart {
+      if is_dead_end(north_end, south_end, north, south, grade, heights) {
+        options.is_within(north_end, north_chart) and options.is_within(south_end, south_chart)
       }
     }
 
@@ -71,7 +65,32 @@ pub fn play(north: Sheet, south: Sheet, grade: Grade = :steep) -> Relay {
     }
 
     grade.settle(edit north_chart, north_moves, width)
+    prove every heights: Heights, north_end: Chart, south_end: Chart {
+      if is_dead_end(north_end, south_end, north, south, grade, heights) {
+        options.is_within(north_end, north_chart)
+      }
+    } by {
+      prove grade.are_spent(north_moves, north_end, heights, width)
+    }
+
     grade.settle(edit south_chart, south_moves, width)
+    prove every heights: Heights, north_end: Chart, south_end: Chart {
+      if is_dead_end(north_end, south_end, north, south, grade, heights) {
+        options.is_within(south_end, south_chart)
+      }
+    } by {
+      prove grade.are_spent(south_moves, south_end, heights, width)
+    }
+
+    prove every heights: Heights, north_end: Chart, south_end: Chart {
+      if is_dead_end(north_end, south_end, north, south, grade, heights) {
+        not has_news_for(north_chart, south_end) and not has_news_for(south_chart, north_end)
+      }
+    } by {
+      known_heights_are_no_news(north_chart, north_end, south_end, heights, width)
+      known_heights_are_no_news(south_chart, south_end, north_end, heights, width)
+    }
+
     from_north = tell(north_chart, edit south_chart)
     from_south = tell(south_chart, edit north_chart)
     if from_north == 0 and from_south == 0 { return Relay { exchanges, chart: north_chart } }
@@ -79,14 +98,49 @@ pub fn play(north: Sheet, south: Sheet, grade: Grade = :steep) -> Relay {
   }
 }
 
-// Whether both teams know these true heights, and neither has a short find left.
-pub spec fn is_dead_end(known: Chart, north: Sheet, south: Sheet, heights: Heights) -> Bool {
-  north.fits(heights)
-    and south.fits(heights)
-    and options.allows(known, heights, north.width)
-    and options.is_within(known, options.blank_chart(north.width))
-    and short.is_stalled(known, north)
-    and short.is_stalled(known, south)
+// Whether both teams have stalled with the same heights settled, so neither has any to tell.
+pub spec fn is_dead_end(
+  north_end: Chart,
+  south_end: Chart,
+  north: Sheet,
+  south: Sheet,
+  grade: Grade,
+  heights: Heights,
+) -> Bool {
+  grade.is_stalled(north_end, north, heights)
+    and grade.is_stalled(south_end, south, heights)
+    and every cell: Cell {
+      options.sole(north_end[cell]) == options.sole(south_end[cell])
+    }
+}
+
+// Whether the speaker has settled a cell at which the listener has any other height left.
+spec fn has_news_for(speaker: Chart, listener: Chart) -> Bool {
+  any cell: Cell {
+    options.sole(speaker[cell]) is not none
+      and options.sole(listener[cell]) != options.sole(speaker[cell])
+  }
+}
+
+// A team that's on its way to a dead end has nothing to tell a partner who is already there.
+proof fn known_heights_are_no_news(
+  chart: Chart,
+  own_end: Chart,
+  partners_end: Chart,
+  heights: Heights,
+  width: grid.Width,
+) {
+  require options.is_within(own_end, chart), options.allows(own_end, heights, width)
+  require options.is_from_blank(own_end, width)
+  require every cell: Cell {
+    options.sole(own_end[cell]) == options.sole(partners_end[cell])
+  }
+
+  claim not has_news_for(chart, partners_end)
+
+  prove every cell: Cell {
+    grid.is_on_map(cell, width) or (options.has(chart[cell], 1) and options.has(chart[cell], 2))
+  }
 }
 
 // Whether each team has news just if, working alone, it settles a cell that the other doesn't.

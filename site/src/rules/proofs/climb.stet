@@ -1,19 +1,40 @@
-// Why two friends who follow a gentle mountain's hints can't get stuck.
+// Why two friends who follow the hints can't get stuck, even if they report no spare height.
 part of climb
 
-// Each hint gives a new height that will send, so play goes on until the two maps agree, and both
-// hints say to use the radio. However they came to that, both friends are then on the summit.
-pub proof fn gentle_hints_reach_the_summit(
+// Play goes on until both hints say to use the radio, every report has been entered, and whatever
+// is left to report is spare. However they came to that, both friends are then on the summit.
+pub proof fn spares_need_no_report(
   north: Climb,
   south: Climb,
   north_map: [Mark],
   south_map: [Mark],
 ) {
-  require north.team == :north,
-    south.team == :south,
-    north.seed == south.seed,
-    north.puzzle == south.puzzle
-  require north.seed.grade() == :gentle, north.puzzle.is_gentle()
+  require are_partners(north, south), north.puzzle.has_same_tents()
+  require every report in north.log { south.log.any(other => other.mark == report.mark) }
+  require every report in south.log { north.log.any(other => other.mark == report.mark) }
+  require every mark in north.shared() { north_map.has(mark) }
+  require every mark in south.shared() { south_map.has(mark) }
+  require north.hint(north_map) == :stalled, south.hint(south_map) == :stalled
+
+  // A height may be spare as it is below the summit, or as it is at the summit.
+  require is_among(north_map, north.shared(), north.spare_marks(), north.partner_finds())
+  require is_among(south_map, south.shared(), south.spare_marks(), south.partner_finds())
+  claim if sketch.is_at_summit(north, north_map) returns is_up { is_up }
+  claim if sketch.is_at_summit(south, south_map) returns is_up { is_up }
+
+  partner_has_the_spares(north, south, north_map, south_map)
+  partner_has_the_spares(south, north, south_map, north_map)
+  hints_reach_the_summit(north, south, north_map, south_map)
+}
+
+// The same if the two maps agree, whatever was reported.
+pub proof fn hints_reach_the_summit(
+  north: Climb,
+  south: Climb,
+  north_map: [Mark],
+  south_map: [Mark],
+) {
+  require are_partners(north, south)
   require every mark: Mark { north_map.has(mark) == south_map.has(mark) }
   require every mark in north.shared() { north_map.has(mark) }
   require every mark in south.shared() { south_map.has(mark) }
@@ -21,13 +42,20 @@ pub proof fn gentle_hints_reach_the_summit(
   claim if sketch.is_at_summit(north, north_map) returns is_up { is_up }
   claim if sketch.is_at_summit(south, south_map) returns is_up { is_up }
 
-  made = north.puzzle
-  north_knows = short.chart_of(north.sheet(), north_map)
-  south_knows = short.chart_of(south.sheet(), south_map)
-  stalled_on_the_map(north, north_map, north_knows)
-  stalled_on_the_map(south, south_map, south_knows)
-  same_maps_same_chart(north_knows, south_knows, north_map, south_map, made.mountain, made.width())
-  dead_end_is_the_whole_map(made, north_knows, north_map)
+  stalled_on_the_map(north, north_map)
+  stalled_on_the_map(south, south_map)
+  prove every north_end: Chart, south_end: Chart, cell: Cell {
+    if is_stalled_at(north_end, north, north_map)
+        and is_stalled_at(south_end, south, south_map)
+        and grid.is_on_map(cell, north.width()) {
+      north_map.has(Mark { cell, height: north.puzzle.mountain[cell] })
+    }
+  } by {
+    made = north.puzzle
+    grade = north.seed.grade()
+    prove relay.is_dead_end(north_end, south_end, made.north, made.south, grade, made.mountain)
+    prove puzzle.has_no_dead_end(made.north, made.south, grade, made.mountain)
+  }
 
   // North has proved a whole map.
   whole_map_is_the_summit(north, north_map)
@@ -36,76 +64,72 @@ pub proof fn gentle_hints_reach_the_summit(
   whole_map_is_the_summit(south, south_map)
 }
 
-// Whether a chart has this mountain's height in each cell that's shown, and every height in the
-// rest.
-spec fn is_chart_of(known: Chart, shown: [Mark], mountain: Heights, width: Width) -> Bool {
-  every cell: Cell {
-    known[cell]
-      == if shown.has(Mark { cell, height: mountain[cell] }) {
-        options.only(mountain[cell])
-      } else {
-        options.up_to(width)
-      }
+spec fn are_partners(north: Climb, south: Climb) -> Bool {
+  north.team == :north
+    and south.team == :south
+    and north.seed == south.seed
+    and north.puzzle == south.puzzle
+    and (north.seed.grade() == :steep or north.puzzle.is_gentle())
+}
+
+spec fn is_among(marks: [Mark], first: [Mark], second: [Mark], third: [Mark]) -> Bool {
+  every mark in marks { first.has(mark) or second.has(mark) or third.has(mark) }
+}
+
+// Whether a team's own clues get no further than a chart, which has settled just what's shown.
+spec fn is_stalled_at(chart: Chart, side: Climb, shown: [Mark]) -> Bool {
+  mountain = side.puzzle.mountain
+  side.seed.grade().is_stalled(chart, side.puzzle.sheet(side.team), mountain) and every cell: Cell {
+    if grid.is_on_map(cell, side.width()) {
+      (options.sole(chart[cell]) is not none) == shown.has(Mark { cell, height: mountain[cell] })
+    }
   }
 }
 
-proof fn stalled_on_the_map(side: Climb, shown: [Mark], known: Chart) {
-  require side.seed.grade() == :gentle, side.hint(shown) == :stalled
-  require every mark in side.shared() { shown.has(mark) }
-  require known == short.chart_of(side.sheet(), shown)
+proof fn stalled_on_the_map(side: Climb, shown: [Mark]) {
+  require side.hint(shown) == :stalled, every mark in side.shared() { shown.has(mark) }
   claim every mark in shown {
     side.can_prove(side.team, mark) and is_true(mark, side.puzzle)
   }
 
-  claim is_chart_of(known, shown, side.puzzle.mountain, side.width())
-  claim short.is_stalled(known, side.puzzle.sheet(side.team))
+  claim any chart: Chart { is_stalled_at(chart, side, shown) }
 
+  (sheet, mountain) = (side.sheet(), side.puzzle.mountain)
   prove every mark in shown { side.can_prove(side.team, mark) }
-  prove side.seems_possible(side.team, side.puzzle.mountain)
-  prove short.are_true(shown, side.puzzle.mountain)
-  prove side.sheet().fits(side.puzzle.mountain)
+  prove side.seems_possible(side.team, mountain)
   prove every mark: Mark {
-    if side.sheet().clues.has(:mark(mark)) { shown.has(mark) }
+    if sheet.clues.has(:mark(mark)) { shown.has(mark) }
   }
 
-  short.fewer_clues_stall_too(known, side.puzzle.sheet(side.team), side.sheet())
-}
-
-proof fn same_maps_same_chart(
-  a: Chart,
-  b: Chart,
-  a_map: [Mark],
-  b_map: [Mark],
-  mountain: Heights,
-  width: Width,
-) {
-  require is_chart_of(a, a_map, mountain, width), is_chart_of(b, b_map, mountain, width)
-  require every mark: Mark { a_map.has(mark) == b_map.has(mark) }
-  claim a == b
-}
-
-proof fn dead_end_is_the_whole_map(made: Puzzle, known: Chart, shown: [Mark]) {
-  require made.is_gentle(), is_chart_of(known, shown, made.mountain, made.width())
-  require every mark in shown { is_true(mark, made) }
-  require short.is_stalled(known, made.north), short.is_stalled(known, made.south)
-  claim every cell: Cell {
-    if grid.is_on_map(cell, made.width()) { shown.has(Mark { cell, height: made.mountain[cell] }) }
-  }
-
-  prove every cell: Cell {
-    if grid.is_on_map(cell, made.width()) { made.mountain[cell] <= made.width() }
-  }
-
-  prove options.allows(known, made.mountain, made.width())
-  prove options.is_within(known, options.blank_chart(made.width()))
-  prove relay.is_dead_end(known, made.north, made.south, made.mountain)
-
-  // A gentle puzzle has no dead end but the full map.
-  prove solver.is_complete(known, made.width())
-  prove every cell: Cell {
-    if grid.is_on_map(cell, made.width()) {
-      not options.has(known[cell], 1) or not options.has(known[cell], 2)
+  prove every chart: Chart {
+    if hints.is_stall_at(chart, shown, sheet, side.seed.grade(), mountain) {
+      is_stalled_at(chart, side, shown)
     }
+  } by {
+    own = side.puzzle.sheet(side.team)
+    grade.fewer_clues_stall_too(side.seed.grade(), chart, own, sheet, mountain)
+  }
+}
+
+proof fn partner_has_the_spares(side: Climb, partner: Climb, shown: [Mark], theirs: [Mark]) {
+  require side.seed == partner.seed, side.puzzle == partner.puzzle
+  require partner.team == side.team.partner()
+  require side.puzzle.has_same_tents()
+  require every report in side.log { partner.log.any(other => other.mark == report.mark) }
+  require is_among(shown, side.shared(), side.spare_marks(), side.partner_finds())
+  require partner.hint(theirs) == :stalled, every mark in partner.shared() { theirs.has(mark) }
+  claim every mark in shown { theirs.has(mark) }
+
+  stalled_on_the_map(partner, theirs)
+  prove every mark in side.shared() { theirs.has(mark) }
+  own = side.puzzle.sheet(partner.team)
+  told = own.knowing(side.shared())
+  prove every chart: Chart {
+    if is_stalled_at(chart, partner, theirs) {
+      side.seed.grade().is_stalled(chart, told, side.puzzle.mountain)
+    }
+  } by {
+    grade.known_heights_are_no_help(side.seed.grade(), chart, own, told, side.puzzle.mountain)
   }
 }
 

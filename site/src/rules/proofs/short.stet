@@ -141,10 +141,66 @@ pub proof fn marks_are_settled(sheet: Sheet, known: Chart, heights: Heights, mar
   prove is_settled_by(known, move, move, mark.cell, sheet.width)
 }
 
-pub proof fn fewer_clues_stall_too(known: Chart, fewer: Sheet, more: Sheet) {
-  require is_stalled(known, more), fewer.width == more.width
-  require every clue in fewer.clues { more.clues.has(clue) }
-  claim is_stalled(known, fewer)
+pub proof fn known_heights_are_no_help(known: Chart, sheet: Sheet, more: Sheet, heights: Heights) {
+  require is_stalled(known, sheet), options.allows(known, heights, sheet.width)
+  require more.fits(heights), sheet.fits(heights), more.width == sheet.width
+  require every clue in more.clues {
+    sheet.clues.has(clue) or clue is :mark(mark) and options.sole(known[mark.cell]) == mark.height
+  }
+
+  claim is_stalled(known, more)
+
+  prove every cell: Cell, first: Move, second: Move {
+    if is_open(known, cell, sheet.width)
+        and solver.is_allowed(first, more)
+        and solver.is_allowed(second, more) {
+      not is_settled_by(known, first, second, cell, sheet.width)
+    }
+  } by {
+    width = sheet.width
+    start = at_a_glance(known, width)
+    prove solver.is_fair(first, heights, width) and solver.is_fair(second, heights, width)
+    prove options.allows(start, heights, width)
+
+    // A move that the first sheet doesn't allow is on a settled cell, and changes nothing.
+    if not solver.is_allowed(first, sheet) {
+      prove options.sole(start[first.cell]) is not none
+      settled_cell_stays(start, first, heights, width)
+      if solver.is_allowed(second, sheet) {
+        one_move_settles_nothing(known, sheet, second, cell, heights)
+      } else {
+        prove second.cell != cell
+      }
+    } else if not solver.is_allowed(second, sheet) {
+      prove second.cell != cell
+      one_move_settles_nothing(known, sheet, first, cell, heights)
+    }
+  }
+}
+
+proof fn settled_cell_stays(chart: Chart, move: Move, heights: Heights, width: Width) {
+  require solver.is_fair(move, heights, width), options.allows(chart, heights, width)
+  require options.sole(chart[move.cell]) is not none
+  claim after(chart, move, width) == chart
+
+  prove solver.left_by(chart, move, width) == chart[move.cell]
+}
+
+proof fn one_move_settles_nothing(
+  known: Chart,
+  sheet: Sheet,
+  move: Move,
+  cell: Cell,
+  heights: Heights,
+) {
+  require is_stalled(known, sheet), options.allows(known, heights, sheet.width)
+  require solver.is_allowed(move, sheet), solver.is_fair(move, heights, sheet.width)
+  require is_open(known, cell, sheet.width)
+  claim options.sole(after(at_a_glance(known, sheet.width), move, sheet.width)[cell]) is none
+
+  start = at_a_glance(known, sheet.width)
+  prove not is_settled_by(known, move, move, cell, sheet.width)
+  move_keeps_the_order(start, start, move, heights, sheet.width)
 }
 
 pub proof fn stalled_moves_are_spent(known: Chart, sheet: Sheet, moves: [Move]) {
