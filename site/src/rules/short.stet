@@ -75,7 +75,15 @@ pub fn solve(sheet: Sheet) -> Chart {
 
   // A height that's on the sheet is a find of one move.
   var known = options.blank_chart(sheet.width)
-  settle(edit known, solver.moves_for(sheet), sheet.width)
+  moves = solver.moves_for(sheet)
+  settle(edit known, moves, sheet.width)
+  prove every heights: Heights {
+    if sheet.fits(heights) { is_stalled(known, sheet) }
+  } by {
+    prove is_possible(heights, options.blank_chart(sheet.width), moves, sheet.width)
+    spent_moves_stall(known, sheet, moves)
+  }
+
   known
 }
 

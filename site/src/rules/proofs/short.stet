@@ -207,3 +207,12 @@ pub proof fn stalled_moves_are_spent(known: Chart, sheet: Sheet, moves: [Move]) 
   require is_stalled(known, sheet), every move in moves { solver.is_allowed(move, sheet) }
   claim are_spent(moves, known, sheet.width)
 }
+
+proof fn spent_moves_stall(known: Chart, sheet: Sheet, moves: [Move]) {
+  require are_spent(moves, known, sheet.width)
+  require every move: Move {
+    if solver.is_allowed(move, sheet) { moves.has(move) }
+  }
+
+  claim is_stalled(known, sheet)
+}
