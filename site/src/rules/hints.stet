@@ -102,10 +102,8 @@ pub fn find(sheet: Sheet, written: [Mark], grade: Grade = :steep) -> Hint {
       if sheet.fits(heights) { is_stall_at(end, written, sheet, grade, heights) }
     } by {
       prove short.are_true(written, heights)
-      prove options.allows(end, heights, sheet.width)
       prove options.is_from_blank(start, sheet.width)
       prove options.is_from_blank(end, sheet.width)
-      prove solver.is_stalled(end, sheet)
     }
 
     return :stalled

@@ -95,7 +95,6 @@ proof fn stalled_on_the_map(side: Climb, shown: [Mark]) {
   claim any chart: Chart { is_stalled_at(chart, side, shown) }
 
   (sheet, mountain) = (side.sheet(), side.puzzle.mountain)
-  prove every mark in shown { side.can_prove(side.team, mark) }
   prove side.seems_possible(side.team, mountain)
   prove every mark: Mark {
     if sheet.clues.has(:mark(mark)) { shown.has(mark) }

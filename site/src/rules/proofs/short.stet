@@ -160,7 +160,6 @@ pub proof fn known_heights_are_no_help(known: Chart, sheet: Sheet, more: Sheet, 
     width = sheet.width
     start = at_a_glance(known, width)
     prove solver.is_fair(first, heights, width) and solver.is_fair(second, heights, width)
-    prove options.allows(start, heights, width)
 
     // A move that the first sheet doesn't allow is on a settled cell, and changes nothing.
     if not solver.is_allowed(first, sheet) {
