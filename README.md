@@ -45,14 +45,15 @@ defined under [Gentle mountains](#gentle-mountains).
 
 | Rule | Proved | Only tested |
 |-|-|-|
-| The same seed gives both teams the same mountain. | Two typed seeds with the same letters and digits give the same puzzle, whichever team asks. Both sheets are true of its one mountain, which has each height once in every row and column. | Which characters are letters, digits and accents. That a letter and its capital count as one (but see the choices below), and that a seed's title and link give the same seed again. That the lobby opens the whole of the seed that was chosen. Which size and grade a seed names. That five known seeds still give the same mountains, and that both steep sheets have the same tent. |
+| The same seed gives both teams the same mountain. | Two typed seeds with the same letters and digits give the same puzzle, whichever team asks. Both sheets are true of its one mountain, which has each height once in every row and column, and both have the same tents. | Which characters are letters, digits and accents. That a letter and its capital count as one (but see the choices below), and that a seed's title and link give the same seed again. That the lobby opens the whole of the seed that was chosen. Which size and grade a seed names. That five known seeds still give the same mountains. |
 | A puzzle is accepted only if the solver stalls on either sheet alone, and finishes after several exchanges. | The solver stops only when none of its rules can cross off another height. On either sheet alone it leaves a square open. With both it finishes, after at least three exchanges, and each team has news in at least two after the first. | That the exchanges are counted rightly, against a plain model. That a seed finds a puzzle at all: after 100 refused drafts the page would ask for another seed, and more than half of all drafts are accepted. |
-| A gentle puzzle can be climbed by short finds alone. | A gentle seed's puzzle passes all of the checks above and below. By short finds, too, each team has news at the first exchange, and the two finish. Both sheets have the same tents, three at most. | That a short find is just what a pencil model finds. That it opens within two seconds is only measured. The slowest of 5,800 seeds that were timed in node opened in 1.1 s in Chromium. |
-| On a gentle mountain, two friends who follow the hints both reach the summit, in whatever order they report. | No hint has more than two steps. A height that it gives is new to the player's map, and they can prove it. It sends them to the radio only when they have no short find. If the two maps have the same heights, and both hints say to use the radio, then both are at the summit. | Whole games, with calls that cross or come out of order. That a hint is as short as it can be. |
+| A gentle puzzle can be climbed by short finds alone. | A gentle seed's puzzle passes all of the checks above and below. By short finds, too, each team has news at the first exchange, and the two finish. It has three tents at most. | That a short find is just what a pencil model finds. That it opens within two seconds is only measured. The slowest of 5,800 seeds that were timed in node opened in 1.1 s in Chromium. |
+| Two friends who follow the hints both reach the summit, in whatever order they report, even if they never report a spare height. | A hint sends a player to the radio only when short finds, or on a steep mountain the solver, would give them no new height. If both hints say so, each friend has entered the other's reports, and all that's unreported is spare, then both are at the summit. So they are if the two maps have the same heights. A gentle hint has at most two steps, and a height that it gives is new to the player's map. | Whole games, with calls that cross or come out of order, and with the guide. That a steep hint's height is new. That a hint is as short as it can be. |
+| A height is never called spare unless the partner can work it out. | A spare height is true. A partner who has entered every report has it before their short finds, or on a steep mountain the solver's rules, run out. Before the summit, a height is spare just when it's unreported and follows in that way with no slope or ridge. At the summit, it's spare just when it's unreported and the partner can work it out. | The two groups on the radio, and the hint's words. That a spare height sends. |
 | Nobody can finish alone, or begins by waiting. | Each sheet alone fits another mountain, so even a player who outthinks the solver needs a partner. From each sheet alone, the solver gets a height that it can't get from the other. | |
-| Nobody has to guess. | The solver never crosses off a height that a fitting mountain has, and no other mountain fits both sheets. | That the order of reports doesn't matter on a steep mountain. |
-| Hints never expose the partner's clues, and nor does any screen before the summit. | A hint, the heights and clues on the map, the transcript, a refused report and whether the summit is reached would all be the same if the partner's sheet and the mountain were different. Whether a call is taken, or a save is kept, depends on the mountain but not on the partner's sheet. North has no ridges and south no slopes, and neither's hints quote one. | That every screen of one whole game has just the words that follow from the team's own sheet. The compiler also keeps the puzzle from the views (see The code). |
-| Hints are true. | The height that a hint gives, and what each of its steps leaves, hold for every mountain that fits what the player knows. A height that's called a guess really is in doubt. | The hints' words, by a reader who checks each sentence in pencil. That steep hints go as far as the solver does. |
+| Nobody has to guess. | The solver never crosses off a height that a fitting mountain has, and no other mountain fits both sheets. | |
+| Hints never expose the partner's clues, and nor does any screen before the summit. | A hint, the heights and clues on the map, which heights are spare, the transcript, a refused report and whether the summit is reached would all be the same if the partner's sheet and the mountain were different. Whether a call is taken, or a save is kept, depends on the mountain but not on the partner's sheet. North has no ridges and south no slopes, and neither's hints quote one. | That every screen of one whole game has just the words that follow from the team's own sheet. The compiler also keeps the puzzle from the views (see The code). |
+| Hints are true. | The height that a hint gives, and what each of its steps leaves, hold for every mountain that fits what the player knows. A height that's called a guess really is in doubt. | The hints' words, by a reader who checks each sentence in pencil. |
 | Only what's proved goes on the air. | A height is sent just when its square isn't yet shared, and every mountain that fits the sender's sheet and what they've heard agrees on it. A call is taken just when it's true, has the right call word and is of a square that isn't yet shared. No false height gets into the log, and no square twice, whatever is typed or was saved. A report changes nothing but the log. The guide says only what its team could prove, and just the unshared heights that the solver finds for it and not for the player. On a gentle mountain that goes by short finds. | Reading a typed call. That a call word changes with the team, the height and the seed. That the guide says enough to finish. |
 | The summit is earned. | A map reaches it just when it's full, and every height follows from the player's sheet and what they've heard. So it's the true mountain, and a lucky guess won't do. | |
 | The summit shows how discoveries depended on one another. | The reports that a discovery is said to need came earlier from the other team, and are enough. It's traced whenever that team's earlier reports are enough. One on the ledge "Unaided" follows from its own sheet alone. | That none of those reports could be left out, and that every discovery of a whole game is traced. That a gentle summit credits short finds where it can. The reports that the summit itself needs, the higher pitches and the diagram. |
