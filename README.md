@@ -38,31 +38,41 @@ Back doesn't change it.
 
 ## The rules that it keeps
 
-The proofs are about calls that return. None of them says that a search ends, or covers what's drawn.
-They stop at site/src/rules: that the page hands those functions the right team, log and map, and draws
-their answers, is only tested. Each rule holds for both grades unless it names one. A "short find" is
-defined under [Gentle mountains](#gentle-mountains).
+Each rule holds for both grades unless it names one. The table uses these words:
+
+- A **tent** is a height that both teams are given at the start. A height is **shared** if it's a tent or
+  is in the **log**, which is one device's list of the reports that it has sent and heard.
+- A mountain **fits** a sheet if all of the sheet's clues are true of it.
+- The **solver** crosses off heights by a few fixed rules, and never guesses. A **short find** is a height
+  that takes at most two such steps (see [Gentle mountains](#gentle-mountains)).
+
+These gaps apply throughout:
+
+- The proofs stop at site/src/rules. That the page gives those rules the right team, log and map, and
+  draws their answers, is only tested. No proof says that a search ends.
+- A device knows only its own log. It takes the partner to have entered each report as soon as it's sent.
+- A true height with the right call word counts as heard, whoever typed it. So a player who tries every
+  word can learn a height that nobody proved, and it counts toward the summit.
+- The rules about puzzles are checked on every draft as the page runs, by `puzzle.accept`, and on a gentle
+  one by `puzzle.accept_gentle` too. What's proved is that a draft which passes keeps those rules, and
+  that there's no other way to make a puzzle.
 
 | Rule | Proved | Only tested |
 |-|-|-|
-| The same seed gives both teams the same mountain. | Two typed seeds with the same letters and digits give the same puzzle, whichever team asks. Both sheets are true of its one mountain, which has each height once in every row and column, and both have the same tents. | Which characters are letters, digits and accents. That a letter and its capital count as one (but see the choices below), and that a seed's title and link give the same seed again. That the lobby opens the whole of the seed that was chosen. Which size and grade a seed names. That five known seeds still give the same mountains. |
-| A puzzle is accepted only if the solver stalls on either sheet alone, and finishes after several exchanges. | The solver stops only when none of its rules can cross off another height. On either sheet alone it leaves a square open. With both it finishes, after at least three exchanges, and each team has news in at least two after the first. | That the exchanges are counted rightly, against a plain model. That a seed finds a puzzle at all: after 100 refused drafts the page would ask for another seed, and more than half of all drafts are accepted. |
-| A gentle puzzle can be climbed by short finds alone. | A gentle seed's puzzle passes all of the checks above and below. By short finds, too, each team has news at the first exchange, and the two finish. It has three tents at most. | That a short find is just what a pencil model finds. That it opens within two seconds is only measured. The slowest of 5,800 seeds that were timed in node opened in 1.1 s in Chromium. |
-| Two friends who follow the hints both reach the summit, in whatever order they report, even if they never report a spare height. | A hint sends a player to the radio only when short finds, or on a steep mountain the solver, would give them no new height. If both hints say so, each friend has entered the other's reports, and all that's unreported is spare, then both are at the summit. So they are if the two maps have the same heights. A gentle hint has at most two steps, and a height that it gives is new to the player's map. | Whole games, with calls that cross or come out of order, and with the guide. That a steep hint's height is new. That a hint is as short as it can be. |
-| A height is never called spare unless the partner can work it out. | A spare height is true. A partner who has entered every report has it before their short finds, or on a steep mountain the solver's rules, run out. Before the summit, a height is spare just when it's unreported and follows in that way with no slope or ridge. At the summit, it's spare just when it's unreported and the partner can work it out. | The two groups on the radio, and the hint's words. That a spare height sends. |
-| Nobody can finish alone, or begins by waiting. | Each sheet alone fits another mountain, so even a player who outthinks the solver needs a partner. From each sheet alone, the solver gets a height that it can't get from the other. | |
-| Nobody has to guess. | The solver never crosses off a height that a fitting mountain has, and no other mountain fits both sheets. | |
-| Hints never expose the partner's clues, and nor does any screen before the summit. | A hint, the heights and clues on the map, which heights are spare, the transcript, a refused report and whether the summit is reached would all be the same if the partner's sheet and the mountain were different. Whether a call is taken, or a save is kept, depends on the mountain but not on the partner's sheet. North has no ridges and south no slopes, and neither's hints quote one. | That every screen of one whole game has just the words that follow from the team's own sheet. The compiler also keeps the puzzle from the views (see The code). |
-| Hints are true. | The height that a hint gives, and what each of its steps leaves, hold for every mountain that fits what the player knows. A height that's called a guess really is in doubt. | The hints' words, by a reader who checks each sentence in pencil. |
-| Only what's proved goes on the air. | A height is sent just when its square isn't yet shared, and every mountain that fits the sender's sheet and what they've heard agrees on it. A call is taken just when it's true, has the right call word and is of a square that isn't yet shared. No false height gets into the log, and no square twice, whatever is typed or was saved. A report changes nothing but the log. The guide says only what its team could prove, and just the unshared heights that the solver finds for it and not for the player. On a gentle mountain that goes by short finds. | Reading a typed call. That a call word changes with the team, the height and the seed. That the guide says enough to finish. |
-| The summit is earned. | A map reaches it just when it's full, and every height follows from the player's sheet and what they've heard. So it's the true mountain, and a lucky guess won't do. | |
-| The summit shows how discoveries depended on one another. | The reports that a discovery is said to need came earlier from the other team, and are enough. It's traced whenever that team's earlier reports are enough. One on the ledge "Unaided" follows from its own sheet alone. | That none of those reports could be left out, and that every discovery of a whole game is traced. That a gentle summit credits short finds where it can. The reports that the summit itself needs, the higher pitches and the diagram. |
-| Whoever finishes first is told if the partner may still need them. | The answer is no only if one mountain alone fits the partner's sheet and the shared heights. It's yes only if a square is left to report. | That it's yes until the solver could finish for the partner, or on a gentle mountain short finds could, and no from then on. That a game with the guide never says it. |
-| A player's work isn't lost. | A stroke changes no other square. The map shows the true height in each shared square, and what the player wrote in the rest. A saved log of true heights, with no square twice, is resumed whole. | That each move is saved, outlasts a killed browser, and keeps what another tab has saved. That a game from an older page is picked up, unless its seed is now gentle. Undo and pencil marks. |
-
-What's said of a puzzle holds because `puzzle.accept` checks every draft as the page runs, and nothing
-else can make one. A gentle draft goes through `puzzle.accept_gentle` as well. What's proved is that a
-draft which passes those checks keeps these rules.
+| The same seed gives both teams the same mountain. | Two typed seeds with the same letters and digits give the same puzzle, whichever team asks. Its mountain has each height once in every row and column, and fits both sheets. Both sheets have the same tents. | Which characters are letters, digits and accents. That a letter and its capital count as one (but see the choices below), and that a seed's title and link give the same seed again. That the lobby opens the whole of the seed that was chosen. Which size and grade a seed names. That five known seeds still give the same mountains. |
+| A puzzle is accepted only if the solver stalls on either sheet alone, and finishes after several exchanges. | The solver stops only when none of its rules can cross off another height. On either sheet alone it leaves a square open. With both it finishes, after at least three exchanges. Each team has a new height to report in at least two of those after the first. | That the exchanges are counted rightly, against a plain model. That a seed finds a puzzle at all: after 100 refused drafts the page would ask for another seed, and more than half of all drafts are accepted. |
+| A gentle puzzle can be climbed by short finds alone. | By short finds alone, each team has a new height to report at the first exchange, and the two finish. There are three tents at most. | That the code finds just the short finds that a pencil-and-paper model does. That a puzzle opens within two seconds is only measured: the slowest of 5,800 seeds that were timed in node opened in 1.1 s in Chromium. |
+| Two friends who follow the hints both reach the summit, in whatever order they report, even if they never report a spare height. | If each friend has written every height that the hints give, reported all that aren't spare, and entered the other's reports, then both are at the summit. The hints stop giving heights only when short finds, or on a steep mountain the solver, would give no new one. **It isn't proved that the hints ask for all of those reports, and they don't.** Whoever finishes first has to go by the summit's "may still need you" (see [REVIEWS.md](REVIEWS.md)). | Whole games, with calls that cross or come out of order, and with the guide. Which reports a hint asks for. |
+| A height is never called spare unless the partner can work it out. | A spare height is true, and the partner can reach it by short finds, or on a steep mountain by the solver's rules. Before the summit, an unreported height is spare just when it follows in that way from the shared heights, with no slope or ridge. At the summit, the partner's clues count too. | The two groups on the radio, and the hint's words. That a spare height sends. |
+| Nobody can finish alone, or begins by waiting. | A second mountain fits each sheet alone, so even a player who outthinks the solver needs a partner. From each sheet alone, the solver gets a height that it can't get from the other. | |
+| Nobody has to guess. | Only one mountain fits both sheets. The solver never crosses off a height that a fitting mountain has. | |
+| Hints never expose the partner's clues, and nor does any screen before the summit. | These don't depend on the partner's sheet or on the mountain: a hint, the map's heights and clues, which heights are spare, the radio's list of reports, a refusal to send, and whether the summit is reached. Whether a typed call or a saved report is taken depends on the mountain, but not on the partner's sheet. North's sheet and hints have no ridges, and south's have no slopes. The guide's reports do come from the other sheet, as a partner's would. | That every screen of one whole game has just the words that follow from the team's own sheet. The compiler also keeps the puzzle from the views (see [The code](#the-code)). |
+| Hints are true. | The height that a hint gives holds for every mountain that fits what the player knows, and no step crosses off a possible height. A height that's called a guess really is in doubt. A gentle hint has at most two steps, and gives a height that isn't yet on the map. | That the steps are enough to reach the height, and that their words are right, by a model that checks each sentence in pencil. That a steep hint's height is new. That a hint is as short as it can be. |
+| Only what's proved goes on the air. | A height is sent just when it isn't yet shared, and follows from the sender's sheet and what they've heard. A call is taken just when it's true, has the right call word and isn't yet shared. No false height gets into the log, and no square twice, whatever is typed or was saved. A report changes nothing but the log. The guide reports just the unshared heights that its team reaches and the player's doesn't, by the solver, or on a gentle mountain by short finds. | Reading a typed call. That a call word changes with the team, the height and the seed. That the guide says enough to finish. |
+| The summit is earned. | A map reaches it just when it's full, and every height follows from the player's sheet and what they've heard. So it's the true mountain, and a lucky guess on the map won't do. | |
+| The summit shows how discoveries depended on one another. | If the other team's earlier reports in the log are enough for a discovery, the summit names some that are enough. It names no later report, and none of the team's own. A discovery that's drawn as "Unaided" follows from its team's sheet alone. | That none of the named reports could be left out, and that every discovery of a whole game is explained. That a gentle summit credits short finds where it can. The reports that the summit itself needs, and the rest of the diagram. |
+| Whoever finishes first is told if the partner may still need them. | "May still need you" stays for as long as a second mountain fits the partner's sheet and the shared heights. It never shows with nothing left to report. | That it goes just when the solver could finish for the partner, or on a gentle mountain short finds could. That a game with the guide never shows it. |
+| A player's work isn't lost. | Writing or erasing in one square changes no other. The map shows the true height in each shared square, and what the player wrote in the rest. A saved log of true heights, with no square twice, is loaded whole. | That each move is saved, outlasts a killed browser, and keeps what another tab has saved. That a game from an older page is picked up, unless its seed is now gentle. Undo and pencil marks. |
 
 ## Choices that the brief left open
 
