@@ -65,3 +65,73 @@ Each of these was seen, and may be deliberate. README.md names all but the last.
 - **Work that doesn't come back.** A reload empties Undo. When two tabs of one game were made to write at
   the same instant, one height was lost in four tries of four. At 100 ms apart, both were kept.
 - **"Climb another" turns the guide off,** so someone who plays alone has to turn it on again.
+
+## 2027-01-08, second review, of 3fdf278
+
+The code is the same as in the review above, so its two bugs are still open. This one looked elsewhere.
+
+### What was tried
+
+All of it was on the released page, in Chromium. Phones, keyboard layouts and high contrast were emulated.
+
+- The summits of 106 two-player games, of both grades and both sizes, against a separate exhaustive solver
+  that read the clues from the drawn arrows and ridges. Half went by the hints, and half by perfect
+  reasoning. Every knot was picked. The named reports were always enough, and so were the clues drawn for
+  it. "It led to", "rests on" and "Longest chain" were right, and no click took over a second.
+- 22 games with the guide, to see how much of the map it fills.
+- Switching tabs between moves, French and Russian keyboards, Caps Lock, a held Enter and a double tap.
+  17 pasted calls, some on two lines or with a chat's words round them.
+- Full storage, coming Back to a page that another tab has played on, and a killed browser: after starting
+  over, twice running, and with a move made as the page reopens.
+- A folder with a space and an accent in its name, plain http, a phone held both ways, double-size text,
+  high contrast and the accessibility tree.
+
+### Bugs
+
+No proved rule was seen to fail.
+
+**3. After a hint by the H key, a look at another tab makes the next height overwrite the wrong square.**
+
+- Input: as north in "gentle horn 7", click B3 and type 2. Press H twice, which selects B2 and says "so B2
+  is 1". Switch to another tab, as to a chat or the other face, and come back. Type 1.
+- Right answer: B2 is 1 and B3 is still 2, as happens without the switch. The player chose no other square.
+- What it did: the selection had jumped back to B3, though B2 was still lit as the hint's square. B3 became
+  1, and B2 stayed blank, in three tries of three. Undo brings the 2 back.
+
+**4. After a crash, a move made while the page is opening loses the saved heights for good.**
+
+- Input: as north in a new "gentle horn 7", write B1 is 5, B2 is 1 and B3 is 2. A second later, kill the
+  browser. Start it again, open the game's address, and press 1 while the page is loading.
+- Right answer: the three heights are back, with the new one beside them, as they are if the key comes a
+  little later. README.md says that each move "outlasts a killed browser".
+- What it did: the map had only the tents and C3 is 1, with no warning. Neither Undo nor a reload brought
+  the three back. That was so in all six tries with the key 0.1 to 0.35 s after opening, and in none of the
+  four from 0.4 s on.
+- It will be rare. The map shows without its saved heights for about 0.1 s, or 0.55 s with the processor
+  slowed six times.
+
+**5. In high contrast, the map doesn't show which square is selected.**
+
+- Input: turn on forced colors, as Windows' contrast themes do, dark or light. Open "gentle horn 7" as
+  north, and move with the arrow keys, or ask for a hint.
+- Right answer: the selected square stands out, as it does otherwise, since the next height goes there.
+- What it did: pictures of the map before and after an arrow key are identical, and a hint's square isn't
+  marked either. Only the sentence under "Your sheet", such as "You have no slope at A2", tells where a
+  height will go.
+
+### For the owner to decide
+
+Each of these was seen, and may be deliberate.
+
+- **The guide often finishes the puzzle for the player.** In 12 of the 22 games, all played as north by the
+  hints, "Ask the guide" filled the rest of the map and went straight to the summit. In "crag 1" the second
+  ask filled the last 13 squares, and the player had found 5 heights in all.
+- **The guide can't take over from a friend who leaves.** Turning it on opens an empty map of the same
+  mountain, since that game is saved apart, and the lobby doesn't say so.
+- **Undo can seem to do nothing.** Write E5, then write and report B1. The first Undo changes nothing on
+  the map, and the second erases E5.
+- **On a phone, what a tap brings up can be off the screen.** At 390 × 664, "Back to the radio" lands on the
+  map, with the radio below the screen. On the summit of "great crag 3" with the guide, the sentence about
+  the top knot is more than a screen below it.
+- **One stray word refuses a whole paste,** as in "B1 is 5, ginger and B3 is 2, sunset". So do full-width
+  letters and digits, as in "Ｂ１ is ５, ginger". The radio then shows how to type a call.
