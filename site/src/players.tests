@@ -12,6 +12,9 @@ pub fn join(team: Str, browser: Str = "laptop") -> BrowserTab {
   open_tab("/?seed=silent-horn-42&team={team}", browser: browser)
 }
 
+// This one is "gentle horn 7", whose rows are 15432 31254 52143 24315 43521.
+pub fn join_gentle(team: Str) -> BrowserTab { open_tab("/?seed=gentle-horn-7&team={team}") }
+
 pub fn write(tab: BrowserTab, cell: Str, height: Int) {
   tab.click(css("#cell-{cell}"))
   tab.click("Write {height}")
@@ -28,6 +31,11 @@ pub fn hear(tab: BrowserTab, call: Str) {
 }
 
 pub fn advice(tab: BrowserTab) -> Text { tab.texts(css(".hint .words")).join("") }
+
+pub fn hint(tab: BrowserTab) -> Text {
+  tab.click("Hint")
+  advice(tab)
+}
 
 pub fn height_of(cell: Str) -> Int { rows[cell[1] - '1'][cell[0] - 'A'] - '0' }
 

@@ -1,18 +1,11 @@
 // Most of these are played on "gentle horn 7", whose rows are 15432 31254 52143 24315 43521.
 import test_tabs { BrowserTab, css, open_tab, role, wait }
-import ./players { advice, hear, join, write }
+import ./players { hear, hint, join, join_gentle, write }
 
 with test_tabs
 
-fn join_gentle(team: Str) -> BrowserTab { open_tab("/?seed=gentle-horn-7&team={team}") }
-
 // All that's under "Tell north" or "Tell south", in order.
 fn listed(tab: BrowserTab) -> List<Text> { tab.texts(css(".unsent :is(button, p)")) }
-
-fn hint(tab: BrowserTab) -> Text {
-  tab.click("Hint")
-  advice(tab)
-}
 
 fn leave_b2_spare(north: BrowserTab) {
   for (cell, height) in [("B1", 5), ("B3", 2)] {
