@@ -77,7 +77,7 @@ pub helper expedition(route: Route, start: Climb) {
   // This is apart from the rest so that it's worked out again only when the log changes.
   live spare_below_summit = @climb.spare_marks()
   live spare_marks = @arrival?.spare_marks() else @spare_below_summit
-  pub live to_report = @unsent.filter(mark => not @spare_marks.has(mark))
+  pub live to_report = sketch.to_report(@shown, @climb.shared(), @spare_marks)
   pub live spare = @unsent.filter(mark => @spare_marks.has(mark))
 
   pub live hint: Hint? = if @given is some(it)

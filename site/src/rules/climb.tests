@@ -147,6 +147,10 @@ fn Player.not_spare(self) -> List<Mark> {
   @unsent().filter(it => not spare.has(it))
 }
 
+fn Player.asked_for(self) -> List<Mark> {
+  if @side.hint(@shown()) == :stalled { arrival.reports_wanted(@side, @shown()) } else { [] }
+}
+
 // Plays until neither friend has a hint to follow or a height to report. Calls wait in an inbox, so
 // they may cross, or be entered in another order than they were sent.
 fn play_together(fresh: Climb, order: u64, to_report: fn(Player) -> List<Mark>) -> List<Player> {
@@ -191,6 +195,13 @@ test "on either grade, two friends who never report a spare height reach the sum
     expect players.all(it => sketch.is_at_summit(it.side, it.shown()))
     expect players.all(it => it.side.can_partner_finish() and not it.unsent().is_empty())
   }
+}
+
+test "on either grade, two friends who report only what the hints ask for reach the summit" {
+  set_time_limit(120s)
+  fresh = start("{each("", "gentle")} {each("", "great")} peak {each(0..2)}", :north)
+  players = play_together(fresh, 1, it => it.asked_for())
+  expect players.all(it => sketch.is_at_summit(it.side, it.shown()))
 }
 
 test "on either grade, a player who never reports a spare height reaches the summit with the guide" {

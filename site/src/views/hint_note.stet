@@ -1,6 +1,7 @@
 // A hint comes in two stages: first where to look, and then the reasoning.
 import icons { Icon }
 import ../expedition { expedition }
+import ../rules/arrival
 import ../rules/grid
 import ../rules/hints { Hint }
 import ../rules/wording
@@ -52,10 +53,11 @@ fn stalled_advice(game: expedition) -> Text {
     return "You've reported all that you have. Now you need to hear from {partner.name}."
   }
 
-  if game.to_report.is_empty() {
+  wanted = arrival.reports_wanted(game.climb, game.shown)
+  if wanted.is_empty() {
     return "{partner.title} can work out the rest. Now you need to hear from {partner.name}."
   }
 
-  names = game.to_report.map(mark => grid.name(mark.cell))
+  names = wanted.map(mark => grid.name(mark.cell))
   "It's time for the radio. Report {wording.listed(names, "and")}, and ask {partner.name} what they've proved."
 }

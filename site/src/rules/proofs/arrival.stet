@@ -33,6 +33,17 @@ pub proof fn spares_ignore_the_partner(a: Climb, b: Climb) {
   claim if a.spare_marks() returns first and b.spare_marks() returns second { first == second }
 }
 
+// With `climb.hints_ignore_the_partner`, this covers all that a hint says below the summit.
+pub proof fn asking_ignores_the_partner(a: Climb, b: Climb, shown: [Mark]) {
+  require are_alike(a, b), arrive(a, shown) is none
+  claim if reports_wanted(a, shown) returns first and reports_wanted(b, shown) returns second {
+    first == second
+  }
+
+  arriving_ignores_the_partner(a, b, shown)
+  spares_ignore_the_partner(a, b)
+}
+
 // So filling in the map can't be used to try out guesses.
 pub proof fn arriving_ignores_the_partner(a: Climb, b: Climb, shown: [Mark]) {
   require are_alike(a, b)

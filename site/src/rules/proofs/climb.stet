@@ -64,7 +64,7 @@ pub proof fn hints_reach_the_summit(
   whole_map_is_the_summit(south, south_map)
 }
 
-spec fn are_partners(north: Climb, south: Climb) -> Bool {
+pub spec fn are_partners(north: Climb, south: Climb) -> Bool {
   north.team == :north
     and south.team == :south
     and north.seed == south.seed
