@@ -62,16 +62,16 @@ These gaps apply throughout:
 | The same seed gives both teams the same mountain. | Two typed seeds with the same letters and digits give the same puzzle, whichever team asks. Its mountain has each height once in every row and column, and fits both sheets. Both sheets have the same tents. | Which characters are letters, digits and accents. That a letter and its capital count as one (but see the choices below), and that a seed's title and link give the same seed again. That the lobby opens the whole of the seed that was chosen. Which size and grade a seed names. That five known seeds still give the same mountains. |
 | A puzzle is accepted only if the solver stalls on either sheet alone, and finishes after several exchanges. | The solver stops only when none of its rules can cross off another height. On either sheet alone it leaves a square open. With both it finishes, after at least three exchanges. Each team has a new height to report in at least two of those after the first. | That the exchanges are counted rightly, against a plain model. That a seed finds a puzzle at all: after 100 refused drafts the page would ask for another seed, and more than half of all drafts are accepted. |
 | A gentle puzzle can be climbed by short finds alone. | By short finds alone, each team has a new height to report at the first exchange, and the two finish. There are three tents at most. | That the code finds just the short finds that a pencil-and-paper model does. That a puzzle opens within two seconds is only measured: the slowest of 5,800 seeds that were timed in node opened in 1.1 s in Chromium. |
-| Two friends who follow the hints both reach the summit, in whatever order they report, even if they never report a spare height. | If each friend has written every height that the hints give, reported all that aren't spare, and entered the other's reports, then both are at the summit. The hints stop giving heights only when short finds, or on a steep mountain the solver, would give no new one. **It isn't proved that the hints ask for all of those reports, and they don't.** Whoever finishes first has to go by the summit's "may still need you" (see [REVIEWS.md](REVIEWS.md)). | Whole games, with calls that cross or come out of order, and with the guide. Which reports a hint asks for. |
+| Two friends who follow the hints both reach the summit, in whatever order they report, even if they report only what the hints ask for. | If neither friend's hint gives a height or asks for a report, and each has entered the other's reports, then both are at the summit. A hint asks for just the heights on the map that are neither shared nor spare. The hints stop giving heights only when short finds, or on a steep mountain the solver, would give no new one. | Whole games, with calls that cross or come out of order, and with the guide. That a hint's words name the reports that it asks for, in reading order. |
 | A height is never called spare unless the partner can work it out. | A spare height is true, and the partner can reach it by short finds, or on a steep mountain by the solver's rules. Before the summit, an unreported height is spare just when it follows in that way from the shared heights, with no slope or ridge. At the summit, the partner's clues count too. | The two groups on the radio, and the hint's words. That a spare height sends. |
 | Nobody can finish alone, or begins by waiting. | A second mountain fits each sheet alone, so even a player who outthinks the solver needs a partner. From each sheet alone, the solver gets a height that it can't get from the other. | |
 | Nobody has to guess. | Only one mountain fits both sheets. The solver never crosses off a height that a fitting mountain has. | |
-| Hints never expose the partner's clues, and nor does any screen before the summit. | These don't depend on the partner's sheet or on the mountain: a hint, the map's heights and clues, which heights are spare, the radio's list of reports, a refusal to send, and whether the summit is reached. Whether a typed call or a saved report is taken depends on the mountain, but not on the partner's sheet. North's sheet and hints have no ridges, and south's have no slopes. The guide's reports do come from the other sheet, as a partner's would. | That every screen of one whole game has just the words that follow from the team's own sheet. The compiler also keeps the puzzle from the views (see [The code](#the-code)). |
+| Hints never expose the partner's clues, and nor does any screen before the summit. | These don't depend on the partner's sheet or on the mountain: a hint and the reports that it asks for below the summit, the map's heights and clues, which heights are spare, the radio's list of reports, a refusal to send, and whether the summit is reached. Whether a typed call or a saved report is taken depends on the mountain, but not on the partner's sheet. North's sheet and hints have no ridges, and south's have no slopes. The guide's reports do come from the other sheet, as a partner's would. | That every screen of one whole game has just the words that follow from the team's own sheet. The compiler also keeps the puzzle from the views (see [The code](#the-code)). |
 | Hints are true. | The height that a hint gives holds for every mountain that fits what the player knows, and no step crosses off a possible height. A height that's called a guess really is in doubt. A gentle hint has at most two steps, and gives a height that isn't yet on the map. | That the steps are enough to reach the height, and that their words are right, by a model that checks each sentence in pencil. That a steep hint's height is new. That a hint is as short as it can be. |
 | Only what's proved goes on the air. | A height is sent just when it isn't yet shared, and follows from the sender's sheet and what they've heard. A call is taken just when it's true, has the right call word and isn't yet shared. No false height gets into the log, and no square twice, whatever is typed or was saved. A report changes nothing but the log. The guide reports just the unshared heights that its team reaches and the player's doesn't, by the solver, or on a gentle mountain by short finds. | Reading a typed call. That a call word changes with the team, the height and the seed. That the guide says enough to finish. |
 | The summit is earned. | A map reaches it just when it's full, and every height follows from the player's sheet and what they've heard. So it's the true mountain, and a lucky guess on the map won't do. | |
 | The summit shows how discoveries depended on one another. | If the other team's earlier reports in the log are enough for a discovery, the summit names some that are enough. It names no later report, and none of the team's own. A discovery that's drawn as "Unaided" follows from its team's sheet alone. | That none of the named reports could be left out, and that every discovery of a whole game is explained. That a gentle summit credits short finds where it can. The reports that the summit itself needs, and the rest of the diagram. |
-| Whoever finishes first is told if the partner may still need them. | "May still need you" stays for as long as a second mountain fits the partner's sheet and the shared heights. It never shows with nothing left to report. | That it goes just when the solver could finish for the partner, or on a gentle mountain short finds could. That a game with the guide never shows it. |
+| Whoever finishes first is told if the partner may still need them. | "May still need you" stays for as long as a second mountain fits the partner's sheet and the shared heights. It never shows with nothing left to report. A finished map's hint asks for reports just when it shows. | That it goes just when the solver could finish for the partner, or on a gentle mountain short finds could. That in a game with the guide, neither the summit nor a hint says it. |
 | A player's work isn't lost. | Writing or erasing in one square changes no other. The map shows the true height in each shared square, and what the player wrote in the rest. A saved log of true heights, with no square twice, is loaded whole. | That each move is saved, outlasts a killed browser, and keeps what another tab has saved. That a game from an older page is picked up, unless its seed is now gentle. Undo and pencil marks. |
 
 ## Choices that the brief left open
@@ -116,6 +116,9 @@ solver on a steep one.
   is in reading order. A spare height still sends.
 - The hint that sends a player to the radio names only heights that aren't spare. If all the unreported
   ones are, it says "South can work out the rest. Now you need to hear from south."
+- While the summit says that the partner may still need you, so does a finished map's hint. It names the
+  unreported heights that aren't spare, as in "North may still need you. Report A2 and D2." Otherwise,
+  and always with the guide, it says "There's nothing left to find."
 - On either grade, two players who follow the hints, and never report a spare height, both reach the
   summit. It's the same with the guide.
 

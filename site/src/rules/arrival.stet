@@ -3,12 +3,16 @@
 import ./climb { Climb, Refusal, Report }
 import ./clues { Clue }
 import ./grid { Cell, Mark }
+import ./options
+import ./solver
 import ./puzzle { Puzzle }
 import ./radio { Call }
 import ./sketch { Sketch }
 import ./story { Discovery, Story }
+import ./grade
 
 part proofs/arrival
+part proofs/asking
 
 pub type Arrival { pub readonly climb: Climb }
   claim every mark in @climb.puzzle.marks() { @climb.can_prove(@climb.team, mark) }
@@ -42,22 +46,12 @@ pub fn Arrival.clues_behind(self, discovery: Discovery) -> List<Clue> {
 
 // The heights that a hint asks a player to report, once it has no more to give them.
 pub fn reports_wanted(climb: Climb, shown: [Mark]) -> List<Mark> {
-  if arrive(climb, shown) is not none { return [] }
-  sketch.to_report(shown, climb.shared(), climb.spare_marks())
-}
+  spec is_up = sketch.is_at_summit(climb, shown)
+  spec needless = if is_up { climb.partner_finds() } else { climb.spare_marks() }
+  claim every mark: Mark {
+    result.has(mark) == (shown.has(mark) and not climb.shared().has(mark) and not needless.has(mark))
+  }
 
-// Play goes on until neither hint gives a height or asks for a report, and every report has been
-// entered. However they came to that, both friends are then on the summit.
-pub proof fn hints_strand_nobody(north: Climb, south: Climb, north_map: [Mark], south_map: [Mark]) {
-  require climb.are_partners(north, south), north.puzzle.has_same_tents()
-  require every report in north.log { south.log.any(other => other.mark == report.mark) }
-  require every report in south.log { north.log.any(other => other.mark == report.mark) }
-  require every mark in north.shared() { north_map.has(mark) }
-  require every mark in south.shared() { south_map.has(mark) }
-  require north.hint(north_map) == :stalled, reports_wanted(north, north_map).is_empty()
-  require south.hint(south_map) == :stalled, reports_wanted(south, south_map).is_empty()
-  claim if arrive(north, north_map) returns end { end is not none }
-  claim if arrive(south, south_map) returns end { end is not none }
-
-  climb.spares_need_no_report(north, south, north_map, south_map)
+  spare = arrive(climb, shown)?.spare_marks() else climb.spare_marks()
+  sketch.to_report(shown, climb.shared(), spare)
 }

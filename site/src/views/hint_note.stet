@@ -47,17 +47,21 @@ view Advice(game: expedition, hint: Hint) {
 
 // Which report would help most depends on the partner's clues, so this doesn't say.
 fn stalled_advice(game: expedition) -> Text {
-  if game.is_full { return "There's nothing left to find." }
   partner = game.climb.team.partner()
+  wanted = arrival.reports_wanted(game.climb, game.shown)
+  names = wording.listed(wanted.map(mark => grid.name(mark.cell)), "and")
+  if game.is_at_summit {
+    if game.has_guide or wanted.is_empty() { return "There's nothing left to find." }
+    return "{partner.title} may still need you. Report {names}."
+  }
+
   if game.unsent.is_empty() {
     return "You've reported all that you have. Now you need to hear from {partner.name}."
   }
 
-  wanted = arrival.reports_wanted(game.climb, game.shown)
   if wanted.is_empty() {
     return "{partner.title} can work out the rest. Now you need to hear from {partner.name}."
   }
 
-  names = wanted.map(mark => grid.name(mark.cell))
-  "It's time for the radio. Report {wording.listed(names, "and")}, and ask {partner.name} what they've proved."
+  "It's time for the radio. Report {names}, and ask {partner.name} what they've proved."
 }

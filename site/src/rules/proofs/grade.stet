@@ -58,3 +58,21 @@ pub proof fn known_heights_are_no_help(
 
   if grade == :gentle { short.known_heights_are_no_help(chart, sheet, more, heights) }
 }
+
+// A player is sure to get just the heights that `solve` settles.
+pub proof fn solve_is_the_limit(
+  grade: Grade,
+  sheet: Sheet,
+  chart: Chart,
+  heights: Heights,
+  mark: Mark,
+) {
+  require sheet.fits(heights), chart == grade.solve(sheet)
+  require grid.is_on_map(mark.cell, sheet.width), heights[mark.cell] == mark.height
+  claim grade.leads_to(sheet, mark, heights) == (options.sole(chart[mark.cell]) is not none)
+
+  prove grade.is_stalled(chart, sheet, heights)
+  prove every other: Chart {
+    if grade.is_stalled(other, sheet, heights) { options.is_within(other, chart) }
+  }
+}
