@@ -159,13 +159,3 @@ test "choosing a team in the lobby opens its map" {
   expect tab.texts(css("hgroup > *")) == ["South face · steep", "silent horn 42"]
   expect square(tab, "D2") == "D2 is 1"
 }
-
-// test/selection.mjs has the same with a look at another tab, which test_tabs can't take.
-test "after a hint by the H key, and then Enter, a height goes into the hint's square" {
-  tab = players.join_gentle("north")
-  tab.click(css("#cell-B3"))
-  for key in ["2", "h", "h", "enter"] { tab.press(key) }
-  expect tab.attribute(css(".selected"), "id") == "cell-B2"
-  tab.press("1")
-  expect square(tab, "B2") == "B2 is 1" and square(tab, "B3") == "B3 is 2"
-}
