@@ -32,7 +32,7 @@ in the browser as you play, under its seed. The lobby keeps its seed in the addr
 Back doesn't change it.
 
     stet run --watch    # serves it at http://127.0.0.1:8080
-    stet test           # runs the tests, a few of them in Chromium
+    stet test           # runs the tests, a few of them in Chromium. --scripts adds those in test/
     stet prove          # proves the claims
     stet release        # writes the site to site/dist, for any folder of a static host
 
@@ -72,6 +72,7 @@ These gaps apply throughout:
 | The summit is earned. | A map reaches it just when it's full, and every height follows from the player's sheet and what they've heard. So it's the true mountain, and a lucky guess on the map won't do. | |
 | The summit shows how discoveries depended on one another. | If the other team's earlier reports in the log are enough for a discovery, the summit names some that are enough. It names no later report, and none of the team's own. A discovery that's drawn as "Unaided" follows from its team's sheet alone. | That none of the named reports could be left out, and that every discovery of a whole game is explained. That a gentle summit credits short finds where it can. The reports that the summit itself needs, and the rest of the diagram. |
 | Whoever finishes first is told if the partner may still need them. | "May still need you" stays for as long as a second mountain fits the partner's sheet and the shared heights. It never shows with nothing left to report. A finished map's hint asks for reports just when it shows. | That it goes just when the solver could finish for the partner, or on a gentle mountain short finds could. That in a game with the guide, neither the summit nor a hint says it. |
+| A height goes into the square that's shown as selected, and only the player's own choice or a hint moves the selection. | | All of it, with clicks, keys and hints in random order, and with a look at another tab. |
 | A player's work isn't lost. | Writing or erasing in one square changes no other. The map shows the true height in each shared square, and what the player wrote in the rest. A saved log of true heights, with no square twice, is loaded whole. | That each move is saved, outlasts a killed browser, and keeps what another tab has saved. That a game from an older page is picked up, unless its seed is now gentle. Undo and pencil marks. |
 
 ## Choices that the brief left open
@@ -157,7 +158,8 @@ solver on a steep one.
   climb.stet's functions the screens may use. If you add a `pub` function that takes a climb, add it to
   the proofs in rules/proofs/arrival.stet. Nothing reminds you to, if it's in another file.
 - site/src/expedition.stet has a game's state, and site/src/views has the screens.
-- The page tests are in site/src, and the rules' tests are beside them.
+- The page tests are in site/src, and the rules' tests are beside them. The scripts in test/ drive
+  Chromium themselves, for the steps that a page test can't take.
 
 It uses Stet's look, icons, dialog, toasts, shortcuts and undo. It leaves widgets/tabs, since the summit
 is a screen that's earned, and not a tab to choose. The map is a board with clues drawn across its

@@ -1,4 +1,5 @@
 // A height goes into the selected square, so the selection mustn't move behind the player's back.
+import random { Rng }
 import test_tabs { BrowserTab, css }
 import ./players { join, join_gentle, square }
 import ./rules/grid { Cell }
@@ -30,6 +31,7 @@ type Gesture =
   | height_button(Spot)
   | undo
   | tab_away_and_back
+  | radio_and_back
   | press_square(is_enter: Bool)
   // A browser does this on coming back from another tab or window.
   | regain_focus
@@ -71,6 +73,10 @@ fn make(tab: BrowserTab, gesture: Gesture, selected: Cell) -> Cell {
     }
     :undo => tab.press("ctrl+z")
     :tab_away_and_back => for key in ["tab", "shift+tab"] { tab.press(key) }
+    :radio_and_back => {
+      tab.type(css("#heard"), "h1")
+      tab.click(css(".square.selected"))
+    }
     :press_square(is_enter) => if square_with(tab, ":focus") is not none {
       tab.press(if is_enter { "enter" } else { "space" })
     }
@@ -82,13 +88,24 @@ fn make(tab: BrowserTab, gesture: Gesture, selected: Cell) -> Cell {
   selected
 }
 
-test "only a choice or a hint moves the selection, and a height goes there" (gestures: [Gesture]) {
+fn draw_gesture(edit rng: Rng) -> Gesture {
+  (first, second, flag) = (Spot(rng.below(5)), Spot(rng.below(5)), rng.below(2) == 0)
+  all: List<Gesture> = [
+    :click(first, second), :focus(first, second), :arrow(flag), :hint_key, :hint_button(flag),
+    :height_key(first), :height_button(first), :undo, :tab_away_and_back, :radio_and_back,
+    :press_square(flag), :regain_focus,
+  ]
+  all[rng.below(all.size)]
+}
+
+test "only a choice or a hint moves the selection, and a height goes there" {
   set_time_limit(120s)
   tab = join("south")
   tab.set_frame_rate(2)
   var selected = helpers.at("C3")
-  for gesture in gestures {
-    selected = make(tab, gesture, selected)
+  var rng = random.new(u64(each(0..4)))
+  for _ in 0..100 {
+    selected = make(tab, draw_gesture(edit rng), selected)
     expect square_with(tab, ".selected") == selected
 
     // Enter, or a look at another tab, would choose the square that has the focus.

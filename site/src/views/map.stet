@@ -10,6 +10,16 @@ import ./clue_marks { ClueMarks }
 pub view PaperMap(game: expedition) {
   live width = game.climb.width()
 
+  // Enter, or coming back from another tab, selects the square that has the focus. So the focus
+  // mustn't stay behind when a hint moves the selection.
+  task keep_focus_on_selection {
+    restart on game.selected
+
+    if Window.find(".square", "id").any(((_, has_focus)) => has_focus) {
+      Window.focus("cell-{grid.name(game.selected)}")
+    }
+  }
+
   <div class="map" style.--width={@width}>
     <div class="letters" aria-hidden="true">
       for column in 0..@width { <span>{grid.column_name(column)}</span> }
