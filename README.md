@@ -73,7 +73,7 @@ These gaps apply throughout:
 | The summit shows how discoveries depended on one another. | If the other team's earlier reports in the log are enough for a discovery, the summit names some that are enough. It names no later report, and none of the team's own. A discovery that's drawn as "Unaided" follows from its team's sheet alone. | That none of the named reports could be left out, and that every discovery of a whole game is explained. That a gentle summit credits short finds where it can. The reports that the summit itself needs, and the rest of the diagram. |
 | Whoever finishes first is told if the partner may still need them. | "May still need you" stays for as long as a second mountain fits the partner's sheet and the shared heights. It never shows with nothing left to report. A finished map's hint asks for reports just when it shows. | That it goes just when the solver could finish for the partner, or on a gentle mountain short finds could. That in a game with the guide, neither the summit nor a hint says it. |
 | A height goes into the square that's shown as selected, and only the player's own choice or a hint moves the selection. | | All of it, with clicks, keys and hints in random order, and with a look at another tab. |
-| A player's work isn't lost. | Writing or erasing in one square changes no other. The map shows the true height in each shared square, and what the player wrote in the rest. A saved log of true heights, with no square twice, is loaded whole. | That each move is saved, outlasts a killed browser, and keeps what another tab has saved. That a game from an older page is picked up, unless its seed is now gentle. Undo and pencil marks. |
+| A player's work isn't lost. | Writing or erasing in one square changes no other. The map shows the true height in each shared square, and what the player wrote in the rest. A saved log of true heights, with no square twice, is loaded whole. | That each move is saved, outlasts a killed browser, and keeps what another tab has saved. That no move made while the page is opening costs saved work. That a game from an older page is picked up, unless its seed is now gentle. Undo and pencil marks. |
 
 ## Choices that the brief left open
 
@@ -143,6 +143,7 @@ solver on a steep one.
   earlier in the log, the summit says that A5 needed it.
 - Each device draws the summit from its own log, so the two may differ if reports crossed. If one player
   starts over alone, the partner's discoveries that can't be traced go on pitch 1, with no rope up to them.
+- A game isn't shown until whatever a crash took has been put back, so a key before then is ignored.
 - A reload loses the steps for Undo, and a call that's typed but not entered. If two tabs of one game
   save within a few milliseconds, one of the two moves may be lost.
 - Changing the generator or the solver changes every seed's puzzle, and so spoils saved games. Changing

@@ -55,8 +55,7 @@ await test("a key as the page opens after a crash loses nothing", async browser 
 
   browser.start()
   const tab = await browser.open_tab("/icon.svg")
-  await tab.send("Page.enable")
-  await tab.send("Page.addScriptToEvaluateOnNewDocument", { source: `(${press_early})()` })
+  await tab.before_each_page(press_early)
   for (const _ of ["opened", "reloaded"]) {
     await tab.visit(game)
     await tab.wait_for(".turn li")
@@ -142,3 +141,14 @@ for (const [name, make_move] of Object.entries(moves)) {
     }
   })
 }
+
+await test("a game still opens in a browser that refuses to look on the disk", async browser => {
+  const tab = await browser.open_tab("/icon.svg")
+  await tab.before_each_page(() => {
+    IDBFactory.prototype.open = () => { throw new DOMException("refused", "SecurityError") }
+  })
+  await tab.visit(game)
+  await tab.wait_for(".square")
+  await tab.press("1")
+  assert.deepEqual(await tab.squares("C3"), ["C3 is 1"])
+})

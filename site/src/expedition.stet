@@ -39,6 +39,17 @@ pub fn fresh_seed(grade: Grade, width: Width) -> Seed {
   seed.invent(edit rng, grade, width == 6)
 }
 
+// What a crash took from `:unsent` is put back a moment after the page opens, but not over anything
+// that has been saved since. So no game may be played until then.
+pub var are_saves_back = false
+
+// Nothing announces that moment. But a tab's calls to the disk happen in order, so it has passed
+// once any file has been looked for.
+task wait_for_saves {
+  _ = await Storage.get_file("none")
+  @are_saves_back = true
+}
+
 // A hint holds only while the map and the log are as they were when it was asked for.
 data GivenHint { hint: Hint, shown: List<Mark>, reports: Size, is_explained: Bool = false }
 

@@ -103,6 +103,11 @@ class Tab {
     return result.value
   }
 
+  async before_each_page(code) {
+    await this.send("Page.enable")
+    await this.send("Page.addScriptToEvaluateOnNewDocument", { source: `(${code})()` })
+  }
+
   async until(condition, ...values) {
     const deadline = Date.now() + 30_000
     while (!(await this.run(condition, ...values))) {

@@ -16,7 +16,7 @@ pub view Game(route: Route) {
   live start = climb.set_out(route.seed, route.team)
 
   if @start is some(start) {
-    <Ascent route={route} start={start}/>
+    if expedition.are_saves_back { <Ascent route={route} start={start}/> }
   } else {
     <main class="flow narrow">
       <h1>"There's no way up this mountain"</h1>
