@@ -130,12 +130,17 @@ class Tab {
     await this.until(() => document.readyState == "complete")
   }
 
-  async click(selector) {
+  // Scrolls to an element, and says where it is in the window.
+  async box_of(selector) {
     await this.wait_for(selector)
-    const { x, y, width, height } = await this.run(it => {
+    return this.run(it => {
       document.querySelector(it).scrollIntoView({ block: "nearest" })
       return document.querySelector(it).getBoundingClientRect().toJSON()
     }, selector)
+  }
+
+  async click(selector) {
+    const { x, y, width, height } = await this.box_of(selector)
     const where = { x: x + width / 2, y: y + height / 2, button: "left", clickCount: 1 }
     await this.send("Input.dispatchMouseEvent", { type: "mousePressed", ...where })
     await this.send("Input.dispatchMouseEvent", { type: "mouseReleased", ...where })
@@ -148,6 +153,15 @@ class Tab {
       await this.send("Input.dispatchKeyEvent", { type: "keyUp", key })
       await this.settle()
     }
+  }
+
+  // A PNG of an element, in base 64, once it has stopped changing.
+  async picture(selector) {
+    const { x, y, width, height } = await this.box_of(selector)
+    await this.until(() => document.getAnimations().length == 0)
+    const [left, top] = await this.run(() => [scrollX, scrollY])
+    const clip = { x: left + x, y: top + y, width, height, scale: 1 }
+    return (await this.send("Page.captureScreenshot", { clip })).data
   }
 
   // What a screen reader says of each of these squares.

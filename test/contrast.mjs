@@ -1,0 +1,48 @@
+#!/usr/bin/env node
+// Forced colors drop a page's backgrounds and shadows, so these tests compare what's really drawn.
+import assert from "node:assert/strict"
+import { test } from "./support/chromium.mjs"
+
+async function open_forced(browser, scheme, address) {
+  const tab = await browser.open_tab(address)
+  const features = [
+    { name: "forced-colors", value: "active" },
+    { name: "prefers-color-scheme", value: scheme },
+  ]
+  await tab.send("Emulation.setEmulatedMedia", { features })
+  return tab
+}
+
+// Whether a twentieth of the pixels are much lighter or darker in one picture than in the other.
+async function look_different(...pictures) {
+  const [first, second] = await Promise.all(pictures.map(async picture => {
+    const bytes = Uint8Array.from(atob(picture), it => it.charCodeAt(0))
+    const bitmap = await createImageBitmap(new Blob([bytes]))
+    const pen = new OffscreenCanvas(100, 100).getContext("2d")
+    pen.filter = "grayscale(1)"
+    pen.drawImage(bitmap, 0, 0, 100, 100)
+    return pen.getImageData(0, 0, 100, 100).data.filter((_, i) => i % 4 == 0)
+  }))
+  return first.filter((gray, i) => Math.abs(gray - second[i]) > 100).length > first.length / 20
+}
+
+for (const scheme of ["dark", "light"]) {
+  await test(`the selection and a hint stand out in ${scheme} high contrast`, async browser => {
+    const tab = await open_forced(browser, scheme, "/?seed=gentle-horn-7&team=north")
+    const picture = name => tab.picture(`#cell-${name}`)
+    const blank = await picture("E1")
+    const stands_out = async name => tab.run(look_different, blank, await picture(name))
+    assert.ok(await stands_out("C3"))
+
+    await tab.click("#cell-C3")
+    await tab.press("ArrowRight")
+    assert.deepEqual([await stands_out("C3"), await stands_out("D3")], [false, true])
+
+    const unhinted = await picture("B3")
+    await tab.click(".hint button")
+    await tab.click("#cell-E5")
+    await tab.wait_for("#cell-B3.hinted")
+    assert.ok(await stands_out("E5"))
+    assert.ok(await tab.run(look_different, unhinted, await picture("B3")))
+  })
+}
