@@ -46,3 +46,51 @@ for (const scheme of ["dark", "light"]) {
     assert.ok(await tab.run(look_different, unhinted, await picture("B3")))
   })
 }
+
+// Gives an element each set of classes in turn, and expects no two of them to look alike.
+async function expect_all_different(tab, selector, states) {
+  const pictures = []
+  for (const state of states) {
+    await tab.run((it, all, own) => {
+      for (const name of all) document.querySelector(it).classList.toggle(name, own.includes(name))
+    }, selector, states.flat(), state)
+    const picture = await tab.picture(selector)
+    for (const [i, other] of pictures.entries()) {
+      const is_different = await tab.run(look_different, picture, other)
+      assert.ok(is_different, `${selector} looks the same with [${state}] as with [${states[i]}]`)
+    }
+
+    pictures.push(picture)
+  }
+}
+
+// Follows the hints and asks the guide.
+async function climb(tab) {
+  const has = selector => tab.run(it => document.querySelector(it) != null, selector)
+  while (!(await has(".summit"))) {
+    await tab.press("h", "h")
+    if (await has(".hinted")) {
+      await tab.press(await tab.run(() => document.querySelector(".hint .words").innerText.at(-2)))
+    } else {
+      while (await has(".unsent > button")) await tab.click(".unsent > button")
+      await tab.click(".radio .side > button")
+    }
+  }
+}
+
+for (const [scheme, team] of [["dark", "south"], ["light", "north"]]) {
+  await test(`each way to mark a square is its own in ${scheme} high contrast`, async browser => {
+    const tab = await open_forced(browser, scheme, `/?seed=gentle-horn-7&team=${team}&with=guide`)
+    await tab.wait_for(".square")
+    await tab.press("p", "1", "2", "4", "5", "p")
+
+    // Between them, these have nothing, a slope or a ridge, a total, a tent and pencil marks.
+    for (const name of ["E1", "A1", "E5", "B4", "C3"]) {
+      const states = [["selected", "hinted"], ["selected"], ["hinted"], []]
+      await expect_all_different(tab, `#cell-${name}`, states)
+    }
+
+    await climb(tab)
+    await expect_all_different(tab, ".sheet .cell", [["found"], []])
+  })
+}
