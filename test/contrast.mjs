@@ -30,20 +30,24 @@ for (const scheme of ["dark", "light"]) {
   await test(`the selection and a hint stand out in ${scheme} high contrast`, async browser => {
     const tab = await open_forced(browser, scheme, "/?seed=gentle-horn-7&team=north")
     const picture = name => tab.picture(`#cell-${name}`)
-    const blank = await picture("E1")
-    const stands_out = async name => tab.run(look_different, blank, await picture(name))
-    assert.ok(await stands_out("C3"))
+    const plain = {}
+    for (const name of ["D3", "B3", "E5"]) plain[name] = await picture(name)
+    const stands_out = async name => tab.run(look_different, plain[name], await picture(name))
+
+    const opening = await picture("C3")
+    await tab.press("ArrowUp")
+    plain.C3 = await picture("C3")
+    assert.ok(await tab.run(look_different, plain.C3, opening))
 
     await tab.click("#cell-C3")
     await tab.press("ArrowRight")
-    assert.deepEqual([await stands_out("C3"), await stands_out("D3")], [false, true])
+    assert.ok(await stands_out("D3"))
+    assert.ok((await picture("C3")) == plain.C3)
 
-    const unhinted = await picture("B3")
     await tab.click(".hint button")
     await tab.click("#cell-E5")
     await tab.wait_for("#cell-B3.hinted")
-    assert.ok(await stands_out("E5"))
-    assert.ok(await tab.run(look_different, unhinted, await picture("B3")))
+    assert.ok((await stands_out("E5")) && (await stands_out("B3")))
   })
 }
 

@@ -39,3 +39,8 @@ small {
 
 .found { background: var(--lamp) }
 .faded b { opacity: 0.16 }
+
+/* Forced colors drop tints, but keep lines. */
+@media (forced-colors: active) {
+  .found { outline: 3px dashed CanvasText; outline-offset: -4px }
+}

@@ -64,6 +64,24 @@
 
 .hinted { --tint: var(--lamp) }
 
+/* Forced colors drop shadows and tints, but keep lines. */
+@media (forced-colors: active) {
+  /* Otherwise the square under the pointer gets the selection's color too. */
+  .square { border-color: CanvasText }
+
+  .selected {
+    outline: 4px solid Highlight;
+    outline-offset: -5px;
+  }
+
+  .hinted::after {
+    content: "";
+    position: absolute;
+    inset: 6px;
+    border: calc(4.5 * var(--unit)) dashed CanvasText;
+  }
+}
+
 .height {
   font: 600 calc(46 * var(--unit)) / 1 var(--font-sans);
 }
