@@ -51,3 +51,52 @@ await test("going back or forward two entries at once offers that lobby's game",
     link: "?seed=second-peak&team=north&with=guide",
   })
 })
+
+// Some of these have the same seed, and two have the same address.
+const lobbies = [["one", false], ["two", true], ["one", true], ["one", false]]
+
+// What may be left in a lobby's controls, and not in its address, when the player jumps away.
+const leftovers = {
+  async nothing() {},
+  async "no seed and the other guide"(tab) {
+    await type_seed(tab, "?")
+    await tab.click(guide_switch)
+  },
+}
+
+for (const [name, leave] of Object.entries(leftovers)) {
+  await test(`a jump from a lobby with ${name} left in it shows its new address`, async browser => {
+    // The lobbies are the even entries, and each is followed by its game.
+    const tab = await browser.open_tab("/")
+    const entries = []
+    for (const [seed, has_guide] of lobbies) {
+      if (entries.length > 0) await tab.click(choose_another)
+      await type_seed(tab, seed)
+      if ((await offer(tab)).has_guide != has_guide) await tab.click(guide_switch)
+      const guide = has_guide ? "&with=guide" : ""
+      const link = `?seed=${seed}&team=north${guide}`
+      entries.push({ address: `?seed=${seed}${guide}`, seed, has_guide, link }, { address: link })
+      await tab.click(climb_north)
+      await tab.wait_for(".square")
+    }
+
+    let at = entries.length - 1
+    async function go_to(next) {
+      if (next == at) return
+      if (at % 2 == 0) await leave(tab)
+      await jump(tab, next - at)
+      const is_lobby = next % 2 == 0
+      await tab.wait_for(is_lobby ? ".lobby" : ".square")
+      const shown = is_lobby ? await offer(tab) : { address: await tab.run(() => location.search) }
+      assert.deepEqual(shown, entries[next], `from entry ${at} to ${next}`)
+      at = next
+    }
+
+    for (let from = 0; from < entries.length; from += 2) {
+      for (const to of [0, 2, 3, 4, 6]) {
+        await go_to(from)
+        await go_to(to)
+      }
+    }
+  })
+}
