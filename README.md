@@ -28,8 +28,8 @@ this one has been tried only in Chromium.
 4. Prove the whole map, and the summit shows which reports each discovery depended on.
 
 To try it alone, let the guide take the other face, or open the two faces in two tabs. A game is saved
-in the browser as you play, under its seed. The lobby keeps its seed in the address, so that a reload or
-Back doesn't change it.
+in the browser as you play, under its seed. The lobby keeps its seed and the guide's switch in the
+address, so a reload doesn't change them, and after Back or Forward it offers what the address says.
 
     stet run --watch    # serves it at http://127.0.0.1:8080
     stet test           # runs the tests, a few of them in Chromium. --scripts adds those in test/
@@ -59,7 +59,7 @@ These gaps apply throughout:
 
 | Rule | Proved | Only tested |
 |-|-|-|
-| The same seed gives both teams the same mountain. | Two typed seeds with the same letters and digits give the same puzzle, whichever team asks. Its mountain has each height once in every row and column, and fits both sheets. Both sheets have the same tents. | Which characters are letters, digits and accents. That a letter and its capital count as one (but see the choices below), and that a seed's title and link give the same seed again. That the lobby opens the whole of the seed that was chosen. Which size and grade a seed names. That five known seeds still give the same mountains. |
+| The same seed gives both teams the same mountain. | Two typed seeds with the same letters and digits give the same puzzle, whichever team asks. Its mountain has each height once in every row and column, and fits both sheets. Both sheets have the same tents. | Which characters are letters, digits and accents. That a letter and its capital count as one (but see the choices below), and that a seed's title and link give the same seed again. That the lobby opens the whole of the seed that was chosen, and matches its address after a jump through the history. Which size and grade a seed names. That five known seeds still give the same mountains. |
 | A puzzle is accepted only if the solver stalls on either sheet alone, and finishes after several exchanges. | The solver stops only when none of its rules can cross off another height. On either sheet alone it leaves a square open. With both it finishes, after at least three exchanges. Each team has a new height to report in at least two of those after the first. | That the exchanges are counted rightly, against a plain model. That a seed finds a puzzle at all: after 100 refused drafts the page would ask for another seed, and more than half of all drafts are accepted. |
 | A gentle puzzle can be climbed by short finds alone. | By short finds alone, each team has a new height to report at the first exchange, and the two finish. There are three tents at most. | That the code finds just the short finds that a pencil-and-paper model does. That a puzzle opens within two seconds is only measured: the slowest of 5,800 seeds that were timed in node opened in 1.1 s in Chromium. |
 | Two friends who follow the hints both reach the summit, in whatever order they report, even if they report only what the hints ask for. | If neither friend's hint gives a height or asks for a report, and each has entered the other's reports, then both are at the summit. A hint asks for just the heights on the map that are neither shared nor spare. The hints stop giving heights only when short finds, or on a steep mountain the solver, would give no new one. | Whole games, with calls that cross or come out of order, and with the guide. That a hint's words name the reports that it asks for, in reading order. |

@@ -14,10 +14,21 @@ view Page() {
   live named = seed.parse(router.query("seed") else "")
   live has_guide = router.query("with") == "guide"
 
+  // The lobby reads the address only when it appears, and Back or Forward can jump from one lobby
+  // straight to another. So it starts over at each of those.
+  var jumps = 0
+
+  task count_jumps {
+    loop {
+      await Window.wait_for(["popstate"])
+      @jumps += 1
+    }
+  }
+
   if @named is some(named) and Team.from_name(router.query("team") else "") is some(team) {
     route = Route { seed: named, team, has_guide: @has_guide }
     <Game key={route.key()} route={route}/>
   } else {
-    <Lobby invited_to={@named} starts_with_guide={@has_guide}/>
+    <Lobby key={@jumps} invited_to={@named} starts_with_guide={@has_guide}/>
   }
 }
