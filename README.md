@@ -66,7 +66,7 @@ These gaps apply throughout:
 | A height is never called spare unless the partner can work it out. | A spare height is true, and the partner can reach it by short finds, or on a steep mountain by the solver's rules. Before the summit, an unreported height is spare just when it follows in that way from the shared heights, with no slope or ridge. At the summit, the partner's clues count too. | The two groups on the radio, and the hint's words. That a spare height sends. |
 | Nobody can finish alone, or begins by waiting. | A second mountain fits each sheet alone, so even a player who outthinks the solver needs a partner. From each sheet alone, the solver gets a height that it can't get from the other. | |
 | Nobody has to guess. | Only one mountain fits both sheets. The solver never crosses off a height that a fitting mountain has. | |
-| Hints never expose the partner's clues, and nor does any screen before the summit. | These don't depend on the partner's sheet or on the mountain: a hint and the reports that it asks for below the summit, the map's heights and clues, which heights are spare, the radio's list of reports, a refusal to send, and whether the summit is reached. Whether a typed call or a saved report is taken depends on the mountain, but not on the partner's sheet. North's sheet and hints have no ridges, and south's have no slopes. The guide's reports do come from the other sheet, as a partner's would. | That every screen of one whole game has just the words that follow from the team's own sheet. The compiler also keeps the puzzle from the views (see [The code](#the-code)). |
+| Before the summit, which shows both sheets, no hint or screen exposes the partner's clues. | Until then, these don't depend on the partner's sheet or on the mountain: a hint, the reports that it asks for, the map's heights and clues, which heights are spare, the radio's list of reports, a refusal to send, and whether the summit is reached. Whether a typed call or a saved report is taken depends on the mountain, but not on the partner's sheet. North's sheet and hints have no ridges, and south's have no slopes. The guide's reports do come from the other sheet, as a partner's would. | That every screen of one whole game has just the words that follow from the team's own sheet. The compiler also keeps the puzzle from the views (see [The code](#the-code)). |
 | Hints are true. | The height that a hint gives holds for every mountain that fits what the player knows, and no step crosses off a possible height. A height that's called a guess really is in doubt. A gentle hint has at most two steps, and gives a height that isn't yet on the map. | That the steps are enough to reach the height, and that their words are right, by a model that checks each sentence in pencil. That a steep hint's height is new. That a hint is as short as it can be. |
 | Only what's proved goes on the air. | A height is sent just when it isn't yet shared, and follows from the sender's sheet and what they've heard. A call is taken just when it's true, has the right call word and isn't yet shared. No false height gets into the log, and no square twice, whatever is typed or was saved. A report changes nothing but the log. The guide reports just the unshared heights that its team reaches and the player's doesn't, by the solver, or on a gentle mountain by short finds. | Reading a typed call. That a call word changes with the team, the height and the seed. That the guide says enough to finish. |
 | The summit is earned. | A map reaches it just when it's full, and every height follows from the player's sheet and what they've heard. So it's the true mountain, and a lucky guess on the map won't do. | |
@@ -132,6 +132,10 @@ solver on a steep one.
   mountain gets through now and then, though only if its height is true here too. A word isn't a
   secret from someone who reads the code or opens the other face.
 - The radio doesn't limit tries, so pasting all 64 words with each height finds a square.
+- One stray word refuses a whole paste, as in "B1 is 5, ginger and B3 is 2, sunset". So do full-width
+  letters and digits. The radio then shows how to type a call.
+- A report counts as heard once it's clicked. So "may still need you" goes before the partner has entered
+  the last calls, which the summit doesn't show, and the summit can credit a call that was never read out.
 - Only a seed's letters and digits count, in any script and with their accents. Emoji and invisible
   characters don't. "GROSSGLOCKNER" and "Großglockner" are different seeds, as are "AĞRI" and "Ağrı",
   "İzmir" and "izmir", "ΟΛΥΜΠΟΣ" and "Όλυμπος", and "peak ４２" and "peak 42".
@@ -143,6 +147,13 @@ solver on a steep one.
   earlier in the log, the summit says that A5 needed it.
 - Each device draws the summit from its own log, so the two may differ if reports crossed. If one player
   starts over alone, the partner's discoveries that can't be traced go on pitch 1, with no rope up to them.
+- The guide says all that it has at once, which often fills the rest of the map and ends the climb.
+- A game with the guide is saved apart, so the guide can't take over from a friend who leaves. Turning it
+  on opens an empty map of the same mountain, and the lobby doesn't say so.
+- "Climb another" turns the guide off.
+- On a phone, what a tap brings up can be off the screen. "Back to the radio" lands on the map, above the
+  radio, and the sentence about a knot can be more than a screen below it.
+- Undo can seem to do nothing, when the step that it takes back is a height that has since been reported.
 - A game isn't shown until whatever a crash took has been put back, so a key before then is ignored.
 - A reload loses the steps for Undo, and a call that's typed but not entered. If two tabs of one game
   save within a few milliseconds, one of the two moves may be lost.
