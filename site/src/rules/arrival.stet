@@ -49,7 +49,8 @@ pub fn reports_wanted(climb: Climb, shown: [Mark]) -> List<Mark> {
   spec is_up = sketch.is_at_summit(climb, shown)
   spec needless = if is_up { climb.partner_finds() } else { climb.spare_marks() }
   claim every mark: Mark {
-    result.has(mark) == (shown.has(mark) and not climb.shared().has(mark) and not needless.has(mark))
+    result.has(mark)
+      == (shown.has(mark) and not climb.shared().has(mark) and not needless.has(mark))
   }
 
   spare = arrive(climb, shown)?.spare_marks() else climb.spare_marks()
