@@ -71,7 +71,7 @@ These gaps apply throughout:
 | Only what's proved goes on the air. | A height is sent just when it isn't yet shared, and follows from the sender's sheet and what they've heard. A call is taken just when it's true, has the right call word and isn't yet shared. No false height gets into the log, and no square twice, whatever is typed or was saved. A report changes nothing but the log. The guide reports just the unshared heights that its team reaches and the player's doesn't, by the solver, or on a gentle mountain by short finds. | Reading a typed call. That a call word changes with the team, the height and the seed. That the guide says enough to finish. |
 | The summit is earned. | A map reaches it just when it's full, and every height follows from the player's sheet and what they've heard. So it's the true mountain, and a lucky guess on the map won't do. | |
 | The summit shows how discoveries depended on one another. | If the other team's earlier reports in the log are enough for a discovery, the summit names some that are enough. It names no later report, and none of the team's own. A discovery that's drawn as "Unaided" follows from its team's sheet alone. | That none of the named reports could be left out, and that every discovery of a whole game is explained. That a gentle summit credits short finds where it can. The reports that the summit itself needs, and the rest of the diagram. |
-| Whoever finishes first is told if the partner may still need them. | "May still need you" stays for as long as a second mountain fits the partner's sheet and the shared heights. It never shows with nothing left to report. A finished map's hint asks for reports just when it shows. | That it goes just when the solver could finish for the partner, or on a gentle mountain short finds could. That in a game with the guide, neither the summit nor a hint says it. |
+| Whoever finishes first is told if the partner may still need them. | "May still need you" stays for as long as a second mountain fits the partner's sheet and the shared heights. It never shows with nothing left to report. With a friend, a finished map's hint asks for reports just when the summit says it. | That it goes just when the solver could finish for the partner, or on a gentle mountain short finds could. That in a game with the guide, neither the summit nor a hint says it. |
 | A height goes into the square that's shown as selected, and only the player's own choice or a hint moves the selection. | | All of it, with clicks, keys and hints in random order, and with a look at another tab. That in high contrast (forced colors), the selected square and a hint's each stand out in a way of their own. |
 | A player's work isn't lost. | Writing or erasing in one square changes no other. The map shows the true height in each shared square, and what the player wrote in the rest. A saved log of true heights, with no square twice, is loaded whole. | That each move is saved, outlasts a killed browser, and keeps what another tab has saved. That no move made while the page is opening costs saved work. That a game from an older page is picked up, unless its seed is now gentle. Undo and pencil marks. |
 

@@ -2,14 +2,14 @@
 // get at a puzzle only through an Arrival, so no screen can show them any sooner.
 import ./climb { Climb, Refusal, Report }
 import ./clues { Clue }
+import ./grade
 import ./grid { Cell, Mark }
 import ./options
-import ./solver
 import ./puzzle { Puzzle }
 import ./radio { Call }
 import ./sketch { Sketch }
+import ./solver
 import ./story { Discovery, Story }
-import ./grade
 
 part proofs/arrival
 part proofs/asking
