@@ -1,6 +1,6 @@
 import random
 import ./arrival
-import ./helpers { gently, mark, start }
+import ./helpers { from_north, from_south, gently, mark, start, steeply, with_log, worked_out }
 import ./novice
 
 // Its rows are 13452, 24315, 41523, 52134 and 35241. At first north can prove only that B3 is 1.
@@ -38,14 +38,8 @@ test "two friends who chose the same team are told so" {
 }
 
 test "a saved log loses whatever is false or repeated" {
-  good = Report { from: :south, mark: mark("C4", 1) }
-  saved = [
-    Report { from: :south, mark: mark("A1", 5) },
-    good,
-    good,
-    Report { from: :north, mark: mark("F6", 1) },
-  ]
-  expect Climb(north_start().seed, north_start().puzzle, :north, saved).log == [good]
+  good = from_south("C4", 1)
+  expect steeply(:north, [from_south("A1", 5), good, good, from_north("F6", 1)]).log == [good]
 }
 
 test "the guide has nothing more to say until it's sent something" {
@@ -58,8 +52,7 @@ test "the guide has nothing more to say until it's sent something" {
 }
 
 fn unsent(climb: Climb) -> List<Mark> {
-  solver.settled_marks(solver.solve(climb.sheet()), climb.width())
-    .filter(it => not climb.is_shared(it.cell))
+  worked_out(climb.sheet(), :steep).filter(it => not climb.is_shared(it.cell))
 }
 
 test "two teams reach the top in whatever order they report" {
@@ -79,10 +72,12 @@ test "two teams reach the top in whatever order they report" {
   }
 }
 
-fn having_sent(team: Team, cells: Str) -> Climb {
-  fresh = start("silent horn 42", team)
-  sent = fresh.puzzle.marks().filter(it => cells.contains(grid.name(it.cell)))
-  Climb(fresh.seed, fresh.puzzle, team, sent.map(it => Report { from: team, mark: it }))
+// A team's reports of these squares of "silent horn 42".
+fn sent(team: Team, cells: Str) -> List<Report> {
+  helpers.puzzle_for("silent horn 42")
+    .marks()
+    .filter(it => cells.contains(grid.name(it.cell)))
+    .map(it => Report { from: team, mark: it })
 }
 
 test "whether the partner can finish depends on which heights they have, and not on how many" {
@@ -90,9 +85,9 @@ test "whether the partner can finish depends on which heights they have, and not
     (Team.north, "B2 E2", "A1 D1 E1 A2 E2 A3 B3 C3 E3 A4 C4 D4 E4 A5 B5 C5 D5 E5"),
     (Team.south, "D1 A2 E4", "A1 C1 D1 E1 B2 E2 A3 B3 C3 D3 A4 B4 C4 D4 E4 B5 D5 E5"),
   )
-  expect having_sent(team, enough).can_partner_finish()
-  expect not having_sent(team, too_little).can_partner_finish()
-  expect not having_sent(team, "").can_partner_finish()
+  expect steeply(team, sent(team, enough)).can_partner_finish()
+  expect not steeply(team, sent(team, too_little)).can_partner_finish()
+  expect not steeply(team, sent(team, "")).can_partner_finish()
 }
 
 test "nobody is sent back to the radio once every height has been on it" {
@@ -102,7 +97,7 @@ test "nobody is sent back to the radio once every height has been on it" {
   fresh = start(each("peak 19", "peak 25"), :north)
   var log = List<Report>()
   for turn in 0..20 {
-    side = Climb(fresh.seed, fresh.puzzle, if turn % 2 == 0 { :south } else { :north }, log)
+    side = with_log(fresh, if turn % 2 == 0 { :south } else { :north }, log)
     for it in fresh.puzzle.marks() {
       if not side.is_shared(it.cell) and certainty.is_proved(side.sheet(), it) {
         log.push(Report { from: side.team, mark: it })
@@ -110,7 +105,7 @@ test "nobody is sent back to the radio once every height has been on it" {
     }
   }
 
-  expect log.size == 24 and Climb(fresh.seed, fresh.puzzle, :north, log).can_partner_finish()
+  expect log.size == 24 and with_log(fresh, :north, log).can_partner_finish()
 }
 
 test "a height that takes four steps is a steep hint and no gentle one, but it sends either way" {
@@ -155,7 +150,7 @@ fn Player.asked_for(self) -> List<Mark> {
 // they may cross, or be entered in another order than they were sent.
 fn play_together(fresh: Climb, order: u64, to_report: fn(Player) -> List<Mark>) -> List<Player> {
   var rng = random.new(order)
-  var players = Team.all.map(team => Player { side: Climb(fresh.seed, fresh.puzzle, team, []) })
+  var players = Team.all.map(team => Player { side: with_log(fresh, team, []) })
   loop {
     turn = rng.below(2)
     match rng.below(3) {
@@ -238,9 +233,9 @@ test "on a gentle mountain, the guide and “may still need you” go by the mod
 }
 
 test "a partner whom the solver could take to the top may still need you on a gentle mountain" {
-  sent = having_sent(:north, "B3 C2")
-  expect sent.can_partner_finish() and not gently(:north, sent.log).can_partner_finish()
-  expect gently(:north, having_sent(:north, "B2 E2").log).can_partner_finish()
+  log = sent(:north, "B3 C2")
+  expect steeply(:north, log).can_partner_finish() and not gently(:north, log).can_partner_finish()
+  expect gently(:north, sent(:north, "B2 E2")).can_partner_finish()
 }
 
 test "the guide leaves the player a short find that starts from their own long chain" {
@@ -274,23 +269,18 @@ test "a height isn't spare if the partner needs a clue of their own for it" {
   expect north.spare_marks().is_empty()
 }
 
-// Short finds are worked out by the pencil model.
-fn worked_out(side: Climb, sheet: Sheet) -> List<Mark> {
-  if side.seed.grade() == :gentle { return novice.reach(sheet) }
-  solver.settled_marks(solver.solve(sheet), sheet.width)
-}
-
 test "whatever has been reported, the spare heights follow from it, and the partner can get each" {
   set_time_limit(120s)
   fresh = start("{each("", "gentle")} {each("", "great")} peak {each(0..2)}", :north)
+  grade = fresh.seed.grade()
   var rng = random.new(1)
   var left = fresh.puzzle.marks().filter(it => not fresh.is_shared(it.cell))
   rng.shuffle(edit left)
   log = left.map(it => Report { from: Team.all[rng.below(2)], mark: it })
   for size in 0..=log.size {
-    side = Climb(fresh.seed, fresh.puzzle, Team.all[size % 2], log[..size])
-    common = worked_out(side, Sheet { width: side.width(), clues: [] }.knowing(side.shared()))
-    theirs = worked_out(side, side.puzzle.sheet(side.team.partner()).knowing(side.shared()))
+    side = with_log(fresh, Team.all[size % 2], log[..size])
+    common = worked_out(Sheet { width: side.width(), clues: [] }.knowing(side.shared()), grade)
+    theirs = worked_out(side.puzzle.sheet(side.team.partner()).knowing(side.shared()), grade)
     expect side.spare_marks() == common.filter(it => not side.shared().has(it))
     expect side.spare_marks().all(it => theirs.has(it))
     expect side.partner_finds() == theirs.filter(it => not side.shared().has(it))

@@ -1,11 +1,14 @@
-// Ways to write cells, clues and mountains in tests.
+// Ways to write cells, clues, mountains and climbs in tests.
 import random
-import ./climb { Climb }
-import ./clues { Clue, Ridge, Slope, Team }
+import ./climb { Climb, Report }
+import ./clues { Clue, Ridge, Sheet, Slope, Team }
 import ./generator
+import ./grade { Grade }
 import ./grid { Cell, Height, Heights, Mark }
+import ./novice
 import ./puzzle
 import ./seed
+import ./solver
 import ./terrain
 
 pub fn at(name: Str) -> Cell {
@@ -37,7 +40,7 @@ pub fn rows_of(heights: Heights, width: grid.Width) -> Text {
 }
 
 // Writes a sheet's clues as in "A1=1, A2<B2, C1+C2=7".
-pub fn written(sheet: clues.Sheet) -> Text {
+pub fn written(sheet: Sheet) -> Text {
   sheet.clues
     .map(clue => match clue {
       :mark(it) => "{grid.name(it.cell)}={it.height}"
@@ -48,41 +51,67 @@ pub fn written(sheet: clues.Sheet) -> Text {
 }
 
 // A few heights, slopes and ridges that are all true of one mountain.
-pub fn random_sheet(number: u32, width: grid.Width) -> clues.Sheet {
+pub fn random_sheet(number: u32, width: grid.Width) -> Sheet {
   var rng = random.new(number)
   truth = terrain.draw_mountain(edit rng, width)
   var given: List<Clue> = rng.sample(terrain.all_slopes(truth, width), rng.below(2 * width))
   for _ in 0..rng.below(width) { given.push(terrain.draw_ridge(edit rng, truth, width)) }
   known = rng.sample(grid.cells(width), rng.below(2 * width))
-  clues.Sheet { width, clues: given }.knowing(known.map(cell => Mark { cell, height: truth[cell] }))
+  Sheet { width, clues: given }.knowing(known.map(cell => Mark { cell, height: truth[cell] }))
 }
 
 pub fn puzzle_for(text: Str) -> puzzle.Puzzle {
   generator.generate(seed.parse(text) else panic("not a seed")) else panic("no puzzle")
 }
 
+// The heights that a sheet has or leads to. Short finds are worked out by the pencil model.
+pub fn worked_out(sheet: Sheet, grade: Grade) -> List<Mark> {
+  match grade {
+    :gentle => novice.reach(sheet)
+    :steep => solver.settled_marks(solver.solve(sheet), sheet.width)
+  }
+}
+
+pub fn from_north(name: Str, height: Height) -> Report {
+  Report { from: :north, mark: mark(name, height) }
+}
+
+pub fn from_south(name: Str, height: Height) -> Report {
+  Report { from: :south, mark: mark(name, height) }
+}
+
 pub fn start(text: Str, team: Team) -> Climb {
   Climb(seed.parse(text) else panic("not a seed"), puzzle_for(text), team, [])
 }
 
-// A climb on the sheets of "silent horn 42", which is steep, by the rules of a gentle mountain.
-pub fn gently(team: Team, log: [climb.Report]) -> Climb {
+// Either team's climb of the same mountain, with another log.
+pub fn with_log(game: Climb, team: Team, log: [Report]) -> Climb {
+  Climb(game.seed, game.puzzle, team, log)
+}
+
+// A climb of "silent horn 42", which is steep.
+pub fn steeply(team: Team, log: [Report]) -> Climb {
+  with_log(start("silent horn 42", team), team, log)
+}
+
+// A climb on the same sheets, by the rules of a gentle mountain.
+pub fn gently(team: Team, log: [Report]) -> Climb {
   Climb(seed.parse("gentle") else panic("not a seed"), puzzle_for("silent horn 42"), team, log)
 }
 
 // Plays a game in which, at each exchange, both teams report whatever the other can't work out.
 pub fn played(text: Str, team: Team) -> Climb {
   first = start(text, team)
-  var log = List<climb.Report>()
+  var log = List<Report>()
   loop {
     before = log.size
-    sides = Team.all.map(listener => Climb(first.seed, first.puzzle, listener, log))
+    sides = Team.all.map(listener => with_log(first, listener, log))
     for side in reverse sides {
       for call in side.guide_calls() {
-        log.push(climb.Report { from: side.team.partner(), mark: call.mark })
+        log.push(Report { from: side.team.partner(), mark: call.mark })
       }
     }
 
-    if log.size == before { return Climb(first.seed, first.puzzle, team, log) }
+    if log.size == before { return with_log(first, team, log) }
   }
 }

@@ -1,6 +1,5 @@
 import ./grid { Mark }
-import ./helpers { at, cairn, puzzle_for, slope }
-import ./novice
+import ./helpers { at, cairn, puzzle_for, slope, worked_out }
 
 // South's cairn starts north's slope, and north's answer starts south's.
 test "heights go back and forth until neither team has news" {
@@ -18,12 +17,7 @@ test "what both teams prove for themselves isn't exchanged" {
   expect play(sheet, sheet).unlocks(:north) == 0
 }
 
-// The heights that a team gets from its sheet and what it has heard, starting afresh each time.
-fn worked_out(sheet: Sheet, heard: [Mark], grade: Grade) -> List<Mark> {
-  if grade == :gentle { return novice.reach(sheet.knowing(heard)) }
-  solver.settled_marks(solver.solve(sheet.knowing(heard)), sheet.width)
-}
-
+// At each exchange, a team here starts afresh from its sheet and what it has heard.
 test "the exchanges are those of two teams who pass each other lists of heights" {
   set_time_limit(120s)
   (prefix, grade) = each(("", Grade.steep), ("gentle", Grade.steep), ("gentle", Grade.gentle))
@@ -31,8 +25,8 @@ test "the exchanges are those of two teams who pass each other lists of heights"
   var told_north = List<Mark>(), told_south = List<Mark>()
   var expected = List<Exchange>()
   loop {
-    (north, south) =
-      (worked_out(made.north, told_north, grade), worked_out(made.south, told_south, grade))
+    north = worked_out(made.north.knowing(told_north), grade)
+    south = worked_out(made.south.knowing(told_south), grade)
     from_north = north.filter(it => not south.has(it))
     from_south = south.filter(it => not north.has(it))
     if from_north.is_empty() and from_south.is_empty() {

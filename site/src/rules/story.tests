@@ -1,4 +1,4 @@
-import ./helpers { gently, mark, played, start, written }
+import ./helpers { from_north, from_south, gently, mark, played, steeply, worked_out, written }
 import ./novice
 
 fn summary(discovery: Discovery) -> Text {
@@ -6,23 +6,13 @@ fn summary(discovery: Discovery) -> Text {
   "{discovery.pitch}: {discovery.report.from.name} {grid.name(discovery.report.mark.cell)} <-{needs}"
 }
 
-fn with_log(log: [Report]) -> Climb {
-  fresh = start("silent horn 42", :north)
-  Climb(fresh.seed, fresh.puzzle, :north, log)
-}
-
-fn north(name: Str, height: grid.Height) -> Report {
-  Report { from: :north, mark: mark(name, height) }
-}
-
-fn south(name: Str, height: grid.Height) -> Report {
-  Report { from: :south, mark: mark(name, height) }
-}
-
 // D4 is 3 and base camp is in the same column, so D3, which is lower, is 2. That takes 2 out of
 // column D, so on the ridge D1–E1, which totals 7, it has to be E1 that's 2.
 test "each discovery is traced to the reports that it needed, and no others" {
-  climb = with_log([south("C4", 1), south("D4", 3), north("B3", 1), north("D3", 2), south("E1", 2)])
+  climb = steeply(:north, [
+    from_south("C4", 1), from_south("D4", 3), from_north("B3", 1), from_north("D3", 2),
+    from_south("E1", 2),
+  ])
   story = tell(climb)
   expect story.discoveries.map(summary) == [
     "0: south C4 <-", "0: south D4 <-", "0: north B3 <-", "1: north D3 <- D4", "2: south E1 <- D3",
@@ -35,12 +25,15 @@ test "each discovery is traced to the reports that it needed, and no others" {
 }
 
 test "a height that's beyond the solver is traced too" {
-  expect tell(with_log([south("A5", 3)])).discoveries.map(it => (it.needs, it.is_traced))
+  expect tell(steeply(:north, [from_south("A5", 3)])).discoveries
+      .map(it => (it.needs, it.is_traced))
     == [([], true)]
 }
 
 test "a report whose grounds aren't in the log isn't traced" {
-  expect not tell(with_log([south("E1", 2), north("D3", 2)])).discoveries[0].is_traced
+  expect not tell(steeply(:north, [
+    from_south("E1", 2), from_north("D3", 2),
+  ])).discoveries[0].is_traced
 }
 
 test "in a whole game, what a discovery needed came earlier from the partner, and is enough" {
@@ -67,7 +60,7 @@ test "in a whole game, what a discovery needed came earlier from the partner, an
 }
 
 fn solver_finds(sheet: Sheet, goals: [Mark]) -> Bool {
-  found = solver.settled_marks(solver.solve(sheet), sheet.width)
+  found = worked_out(sheet, :steep)
   goals.all(goal => found.has(goal))
 }
 
@@ -94,20 +87,20 @@ test "the solver's plain steps get there from what's shown as needed, and not fr
 }
 
 test "a gentle summit credits a route of short finds, where a steep one says “Unaided”" {
-  log = [south("C4", 1), south("D4", 3), south("E5", 1), north("B3", 1)]
+  log = [from_south("C4", 1), from_south("D4", 3), from_south("E5", 1), from_north("B3", 1)]
   expect summary(tell(gently(:north, log)).discoveries[3]) == "1: north B3 <- C4 E5"
-  expect summary(tell(with_log(log)).discoveries[3]) == "0: north B3 <-"
+  expect summary(tell(steeply(:north, log)).discoveries[3]) == "0: north B3 <-"
 }
 
 test "a gentle summit traces as a steep one does, if the earlier reports allow no short finds" {
   log: List<Report> = each(
-    [south("C4", 1), south("D4", 3), north("B3", 1)],
-    [north("B3", 1), south("C4", 1), south("E5", 1)],
-    [south("A5", 3)],
-    [north("B3", 1), south("A5", 3)],
-    [south("E1", 2), north("D3", 2)],
+    [from_south("C4", 1), from_south("D4", 3), from_north("B3", 1)],
+    [from_north("B3", 1), from_south("C4", 1), from_south("E5", 1)],
+    [from_south("A5", 3)],
+    [from_north("B3", 1), from_south("A5", 3)],
+    [from_south("E1", 2), from_north("D3", 2)],
   )
-  expect tell(gently(:north, log)).discoveries == tell(with_log(log)).discoveries
+  expect tell(gently(:north, log)).discoveries == tell(steeply(:north, log)).discoveries
 }
 
 fn is_just_enough_for_a_novice(sheet: Sheet, extras: [Clue], goals: [Mark]) -> Bool {
