@@ -1,6 +1,6 @@
 import json
 import test_tabs { css, open_tab, role }
-import ./players
+import ./players { address, gentle_horn }
 import ./rules/climb { Report }
 import ./rules/helpers
 
@@ -83,9 +83,9 @@ test "every screen fits a small phone" {
   tab = open_tab("/")
   tab.resize(340, 700)
   expect not tab.overflows_horizontally(css("html"))
-  tab.visit("/?seed=great-and-very-long-name-for-a-mountain&team=south")
+  tab.visit(address("south", on: "great and very long name for a mountain"))
   expect not tab.overflows_horizontally(css("html"))
-  tab.visit("/?seed=silent-horn-42&team=north")
+  tab.visit(address("north"))
   players.climb_north(tab)
   expect tab.is_visible("You're on the summit.") and not tab.overflows_horizontally(css("html"))
 }
@@ -94,9 +94,9 @@ test "clicking and typing at random breaks nothing" {
   set_time_limit(120s)
   tab = open_tab(
     each(
-      "/?seed=silent-horn-42&team=north",
-      "/?seed=silent-horn-42&team=south&with=guide",
-      "/?seed=gentle-horn-7&team=north&with=guide",
+      address("north"),
+      address("south", has_guide: true),
+      address("north", on: gentle_horn, has_guide: true),
     )
   )
   tab.run_random_steps(50)

@@ -1,5 +1,5 @@
-import test_tabs { BrowserTab, css, open_tab }
-import ./players { advice, hear, hint, join, join_gentle, square, write }
+import test_tabs { css }
+import ./players { advice, follow_hints, gentle_horn, hear, hint, join, report, square, write }
 
 with test_tabs
 
@@ -43,40 +43,24 @@ test "a player who is stuck is sent to the radio, and a report gets them going a
   expect advice(tab).starts_with("You can work out")
 }
 
-// Writes each height that a hint gives, until there's none or the summit shows.
-fn follow_hints(tab: BrowserTab) {
-  while tab.count(css(".summit")) == 0 and hint(tab).starts_with("You can work out") {
-    tab.click("Show me why")
-    height = advice(tab).bytes.last_where(it => it.is_digit()) else panic("no height")
-    tab.click("Write {height - '0'}")
-  }
-}
-
-// Writes and reports calls such as "B1 is 5, ginger; B2 is 1, boots", and the partner enters them.
-fn tell(speaker: BrowserTab, listener: BrowserTab, calls: Str) {
-  for call in calls.split_text("; ") {
-    words = call.cut(',').0
-    write(speaker, words[..2], words[6] - '0')
-    speaker.click("Report {words}")
-  }
-
-  hear(listener, calls)
-}
-
 test "whoever finishes first is asked for what their friend needs, until it's enough" {
   set_time_limit(120s)
-  (north, south) = (join_gentle("north"), join_gentle("south"))
-  tell(north, south, "B1 is 5, ginger; B2 is 1, boots")
-  tell(south, north, "A1 is 1, rabbit; A4 is 2, dragon")
-  tell(north, south, "C1 is 4, jacket; D1 is 3, cabin; C2 is 2, anchor; C3 is 1, anchor")
-  for tab in [north, south] { follow_hints(tab) }
+  (north, south) = (join("north", on: gentle_horn), join("south", on: gentle_horn))
+  report(north, "B1 B2")
+  hear(south, "B1 is 5, ginger; B2 is 1, boots")
+  report(south, "A1 A4")
+  hear(north, "A1 is 1, rabbit; A4 is 2, dragon")
+  report(north, "C1 D1 C2 C3")
+  hear(south, "C1 is 4, jacket; D1 is 3, cabin; C2 is 2, anchor; C3 is 1, anchor")
+  for tab in [north, south] { follow_hints(tab, :buttons) }
   expect north.is_visible("19 of 25 heights")
   south.click("Back to the radio")
   expect hint(south) == "North may still need you. Report A2, D2, E2, A3, D3 and E3."
 
-  tell(south, north, "A2 is 3, comet")
+  report(south, "A2")
+  hear(north, "A2 is 3, comet")
   expect hint(south) == "There's nothing left to find."
-  follow_hints(north)
+  follow_hints(north, :buttons)
   expect north.is_visible("You're on the summit.")
 }
 
@@ -100,7 +84,7 @@ test "with the guide, a finished map's hint asks for nothing, whatever is unrepo
     friend.store(:unsent, "{key}/guided", friend.stored(:unsent, key))
   }
 
-  north = open_tab("/?seed=silent-horn-42&team=north&with=guide", browser: "laptop")
+  north = join("north", has_guide: true)
   north.click("Back to the radio")
   expect north.count(css(".unsent > button")) == 7
   expect hint(north) == "There's nothing left to find."

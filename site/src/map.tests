@@ -1,5 +1,5 @@
 import test_tabs { BrowserTab, css, open_tab, wait }
-import ./players { join, square, write }
+import ./players { address, join, square, write }
 
 with test_tabs
 
@@ -37,23 +37,23 @@ test "a total is on the edge between two squares, but within the middle one of t
   expect badges(join("south")) == ["350,484", "50,200", "300,350", "400,50"]
 
   // The third is B4–A4–A3, and the last is D2–E2–E1.
-  bent = badges(open_tab("/?seed=gentle-great-horn-7&team=south"))
+  bent = badges(join("south", on: "gentle great horn 7"))
   expect bent[2] == "19,381" and bent[5] == "481,181"
 
   // The first is F4–F5–F6.
-  expect badges(open_tab("/?seed=great-gentle-horn-7&team=south"))[0] == "584,450"
+  expect badges(join("south", on: "great gentle horn 7"))[0] == "584,450"
 }
 
 // The totals are under the marks, in each lower corner, and to their right.
 test "a total doesn't touch the pencil marks in its square, even with all of them there" {
   set_time_limit(120s)
   (text, cell, heights) = each(
-    ("silent-horn-42", "D5", 5),
-    ("gentle-great-horn-7", "A4", 6),
-    ("gentle-great-horn-7", "E2", 6),
-    ("great-gentle-horn-7", "F5", 6),
+    ("silent horn 42", "D5", 5),
+    ("gentle great horn 7", "A4", 6),
+    ("gentle great horn 7", "E2", 6),
+    ("great gentle horn 7", "F5", 6),
   )
-  tab = open_tab("/?seed={text}&team=south")
+  tab = join("south", on: text)
   tab.click(css("#cell-{cell}"))
   tab.press("p")
   for height in 1..=heights { tab.press("{height}") }
@@ -134,9 +134,9 @@ test "a repeated height and a broken clue are shown up" {
 test "each team and each seed has a map of its own" {
   tab = join("north")
   write(tab, "A1", 1)
-  tab.visit("/?seed=silent-horn-42&team=south")
+  tab.visit(address("south"))
   expect square(tab, "A1") == "A1 is blank"
-  tab.visit("/?seed=great-iron-crown-17&team=north")
+  tab.visit(address("north", on: "great iron crown 17"))
   expect square(tab, "A1") == "A1 is blank" and tab.count(css(".square")) == 36
   tab.visit("/?seed=Silent%20Horn%2042&team=north")
   expect square(tab, "A1") == "A1 is 1"

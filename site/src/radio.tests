@@ -122,7 +122,7 @@ test "the guide plays the other face, and waits to be told something" {
   expect not tab.has_text(css(".radio"), "Nothing that you can't work out yourself.")
 
   // A game with a friend on the same mountain starts afresh.
-  tab.visit("/?seed=silent-horn-42&team=north")
+  tab.visit(players.address("north"))
   expect tab.is_visible("1 of 25 heights")
 }
 
@@ -137,7 +137,7 @@ test "after starting over, the radio doesn't say that a height is known" {
   tab = join("north")
   for _ in 0..2 { hear(tab, "C4 is 1, walnut") }
   expect tab.count(role(:alert)) == 1
-  for button in ["Start over", "Wipe them"] { tab.click(button) }
+  players.start_over(tab)
   expect tab.count(role(:alert)) == 0
 }
 
@@ -159,6 +159,6 @@ test "whatever is entered, the radio explains the first call that's left, and sa
   expect tab.value("Heard from south") == left.map(it => it.call).join("; ")
   if left.first() is some(refused) { expect tab.has_text(role(:alert), refused.complaint) }
 
-  for button in ["Start over", "Wipe them"] { tab.click(button) }
+  players.start_over(tab)
   expect not tab.texts(role(:alert)).any(it => it.contains("already"))
 }

@@ -23,8 +23,7 @@ type Move = ink | pencil | erase | undo | redo | report | hear | ask_guide | sta
 
 // Opens north's map with B3 written, and with something to undo and something to redo.
 fn ready_for(move: Move, browser: Str) -> BrowserTab {
-  guide = if move == :ask_guide { "&with=guide" } else { "" }
-  tab = open_tab("/?seed=silent-horn-42&team=north{guide}", browser: browser)
+  tab = join("north", has_guide: move == :ask_guide, browser: browser)
   tab.set_frame_rate(2)
   for (cell, height) in [("B3", 1), ("A1", 2), ("A1", 3)] { write(tab, cell, height) }
   tab.click("Undo")
@@ -41,7 +40,7 @@ fn make(tab: BrowserTab, move: Move) {
     :report => tab.click("Report B3 is 1")
     :hear => hear(tab, "D4 is 3, carrot")
     :ask_guide => tab.click("Ask the guide")
-    :start_over => for button in ["Start over", "Wipe them"] { tab.click(button) }
+    :start_over => players.start_over(tab)
   }
 }
 
@@ -90,7 +89,7 @@ test "a game goes on in a browser that can't save it, and says so" {
   tab.set_storage_full(true)
   players.report(tab, "B3")
   hear(tab, "C4 is 1, walnut; D4 is 3, carrot")
-  for cell in ["A1", "B1"] { write(tab, cell, players.height_of(cell)) }
+  for cell in ["A1", "B1"] { write(tab, cell, players.true_height(tab, cell)) }
   tab.click("Undo")
   expect tab.is_visible("5 of 25 heights") and square(tab, "A1") == "A1 is 1"
   expect tab.screen().contains("Your changes couldn't be saved on this device.")
@@ -163,12 +162,11 @@ test "a game that was saved before its seed was gentle starts afresh, and is the
   game = "gentlehorn7/north{if has_guide { "/guided" } else { "" }}"
   tab.store(area, "sketch/{game}", json.encode(drawn), is_heard: false)
   tab.store(area, "log/{game}", json.encode(log), is_heard: false)
-  tab.visit("/?seed=gentle-horn-7&team=north{if has_guide { "&with=guide" } else { "" }}")
+  tab.visit(players.address("north", on: players.gentle_horn, has_guide: has_guide))
   expect tab.texts(css(".square .height")) == ["4", "3", "3"] and tab.count(css(".camp")) == 3
   expect tab.count(css(".turn")) == 0
 
-  write(tab, "B3", 2)
-  tab.click("Report B3 is 2")
+  players.report(tab, "B3")
   write(tab, "B2", 1)
   crash(tab)
   expect square(tab, "B2") == "B2 is 1" and tab.is_visible("5 of 25 heights")

@@ -1,7 +1,7 @@
 // A height goes into the selected square, so the selection mustn't move behind the player's back.
 import random { Rng }
 import test_tabs { BrowserTab, css }
-import ./players { join, join_gentle, square }
+import ./players { gentle_horn, join, square }
 import ./rules/grid { Cell }
 import ./rules/helpers
 
@@ -9,7 +9,7 @@ with test_tabs
 
 // test/selection.mjs has the same with a look at another tab, which test_tabs can't take.
 test "after a hint by the H key, and then Enter, a height goes into the hint's square" {
-  tab = join_gentle("north")
+  tab = join("north", on: gentle_horn)
   tab.click(css("#cell-B3"))
   for key in ["2", "h", "h", "enter"] { tab.press(key) }
   expect tab.attribute(css(".selected"), "id") == "cell-B2"

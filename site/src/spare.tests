@@ -1,6 +1,6 @@
 // Most of these are played on "gentle horn 7", whose rows are 15432 31254 52143 24315 43521.
-import test_tabs { BrowserTab, css, open_tab, role, wait }
-import ./players { hear, hint, join, join_gentle, write }
+import test_tabs { BrowserTab, css, role, wait }
+import ./players { gentle_horn, hear, hint, join, report, write }
 
 with test_tabs
 
@@ -8,23 +8,19 @@ with test_tabs
 fn listed(tab: BrowserTab) -> List<Text> { tab.texts(css(".unsent :is(button, p)")) }
 
 fn leave_b2_spare(north: BrowserTab) {
-  for (cell, height) in [("B1", 5), ("B3", 2)] {
-    write(north, cell, height)
-    north.click("Report {cell} is {height}")
-  }
-
+  report(north, "B1 B3")
   write(north, "B2", 1)
 }
 
 fn south_with_b2_spare() -> BrowserTab {
-  south = join_gentle("south")
+  south = join("south", on: gentle_horn)
   hear(south, "B1 is 5, ginger; B3 is 2, sunset")
   for (cell, height) in [("A1", 1), ("B2", 1), ("A4", 2)] { write(south, cell, height) }
   south
 }
 
 test "heights that are only written don't make one another spare" {
-  north = join_gentle("north")
+  north = join("north", on: gentle_horn)
   for (cell, height) in [("B1", 5), ("B2", 1), ("B3", 2)] { write(north, cell, height) }
   expect listed(north) == ["B1 is 5", "B2 is 1", "B3 is 2"]
   expect hint(north)
@@ -32,7 +28,7 @@ test "heights that are only written don't make one another spare" {
 }
 
 test "a height that follows from the reports is spare, with a friend or the guide, and on reload" {
-  north = open_tab("/?seed=gentle-horn-7&team=north{each("", "&with=guide")}")
+  north = join("north", on: gentle_horn, has_guide: each(false, true))
   leave_b2_spare(north)
   expect listed(north) == ["South can work these out", "B2 is 1"]
   expect hint(north) == "South can work out the rest. Now you need to hear from south."
@@ -41,7 +37,7 @@ test "a height that follows from the reports is spare, with a friend or the guid
 }
 
 test "a spare height still sends, and the focus stays in the list" {
-  north = join_gentle("north")
+  north = join("north", on: gentle_horn)
   leave_b2_spare(north)
   north.click("Report B2 is 1")
   expect north.texts(css(".turn.own li")).last() == "B2 is 1, boots"
@@ -73,7 +69,7 @@ test "a wrong height isn't spare, and nor is one that's erased" {
 }
 
 test "the guide goes on from a spare height that wasn't reported" {
-  north = open_tab("/?seed=gentle-horn-7&team=north&with=guide")
+  north = join("north", on: gentle_horn, has_guide: true)
   leave_b2_spare(north)
   north.click("Ask the guide")
   expect north.texts(css(".turn.south li")).map(line => "{line.cut(',').0}")
@@ -92,7 +88,7 @@ test "on a steep mountain, a height becomes spare with the report that leaves it
 }
 
 test "a height becomes spare when a report is heard, in this tab or another" {
-  (first, second) = (join_gentle("south"), join_gentle("south"))
+  (first, second) = (join("south", on: gentle_horn), join("south", on: gentle_horn))
   write(first, "B2", 1)
   hear(first, "B1 is 5, ginger")
   wait(1s)
@@ -106,9 +102,8 @@ test "a height becomes spare when a report is heard, in this tab or another" {
 
 // South's ridge A1–B1 totals 6, so south can work out A1 once B1 is reported.
 test "trying heights in a square doesn't show up the partner's ridge" {
-  north = join_gentle("north")
-  write(north, "B1", 5)
-  north.click("Report B1 is 5")
+  north = join("north", on: gentle_horn)
+  report(north, "B1")
   for height in 1..=5 {
     write(north, "A1", height)
     expect listed(north) == ["A1 is {height}"]

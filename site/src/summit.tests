@@ -1,6 +1,6 @@
 import json
-import test_tabs { BrowserTab, css, open_tab, role, wait }
-import ./players { advice, climb_north, fill_in, hear, join, report, square, write }
+import test_tabs { BrowserTab, css, role, wait }
+import ./players { advice, climb_north, fill_in, follow_hints, hear, join, report }
 import ./rules/climb { Report }
 import ./rules/helpers
 
@@ -18,7 +18,8 @@ test "the summit counts the reports, and shows the mountain under both sheets" {
   tab = at_summit()
   expect tab.is_visible("You're on the summit.")
   expect tab.texts(css("dd")) == ["2", "5", "3"]
-  expect tab.texts(css(".sheet b")).join("") == players.rows.join("")
+  expect tab.texts(css(".sheet b")).join("")
+    == players.rows_of(players.silent_horn).replace(" ", "")
   expect tab.count(css(".slope")) == 6 and tab.count(css(".ridge")) == 4
   expect tab.texts(css(".sheet .north small")) == ["B3", "D3"]
   expect tab.texts(css(".knot.south")) == ["C4 is 1", "D4 is 3", "A4 is 5", "A5 is 3", "E1 is 2"]
@@ -94,7 +95,7 @@ test "the partner needs the right reports, however few" {
 
 // Opens south's map with the two reports from north that it needs, and fills in the rest.
 fn south_at_summit(has_guide: Bool) -> BrowserTab {
-  tab = open_tab("/?seed=silent-horn-42&team=south{if has_guide { "&with=guide" } else { "" }}")
+  tab = join("south", has_guide: has_guide)
   heard = [helpers.mark("B2", 4), helpers.mark("E2", 5)].map(mark => Report { from: :north, mark })
   tab.store(
     :unsent,
@@ -134,7 +135,7 @@ test "the right answer isn't the summit until it's proved" {
 }
 
 test "a slope doesn't hide the total of a ridge on the same edge" {
-  tab = open_tab("/?seed=great-iron-crown-17&team=north")
+  tab = join("north", on: "great iron crown 17")
   made = helpers.puzzle_for("great iron crown 17")
   tab.store(:unsent, "log/greatironcrown17/north", json.encode(made.marks()
     .map(mark => Report { from: :south, mark })))
@@ -185,15 +186,7 @@ test "each pitch's label is within its own pitch, clear of the lines and the kno
 
 // Follows hints until they stall, and reports the heights. Returns the new calls, as they're shown.
 fn take_turn(tab: BrowserTab, skips_spares: Bool) -> Text {
-  while tab.count(css(".summit")) == 0 {
-    tab.press("h")
-    if not advice(tab).starts_with("You can work out") { break }
-    tab.press("h")
-    reasoning = advice(tab)
-    expect not tab.address().contains("gentle") or tab.count(css(".hint li")) <= 2
-    tab.press(reasoning[reasoning.size - 2..reasoning.size - 1])
-  }
-
+  follow_hints(tab, :keys)
   if tab.count(css(".summit")) > 0 { tab.click("Back to the radio") }
   buttons = if skips_spares { css(".unsent > button") } else { css(".unsent button") }
   var sent = List<Text>()
@@ -209,8 +202,8 @@ test "two friends reach the summit from their own devices, by hints and the radi
   set_time_limit(120s)
   (typed, retyped) = each(("amber-crag-10", "Amber+Crag+10"), ("gentle-horn-7", "GENTLE-HORN+7!"))
   skips_spares = each(false, true)
-  north = open_tab("/?seed={typed}&team=north", browser: "laptop")
-  south = open_tab("/?seed={retyped}&team=south", browser: "phone")
+  north = join("north", on: typed)
+  south = join("south", on: retyped, browser: "phone")
   var exchanges = 0
   while not north.is_visible("See the summit") or not south.is_visible("See the summit") {
     (from_north, from_south) = (take_turn(north, skips_spares), take_turn(south, skips_spares))
@@ -229,8 +222,8 @@ test "two friends reach the summit from their own devices, by hints and the radi
 
 test "on a gentle mountain, either face reaches the summit by short hints and the guide" {
   set_time_limit(120s)
-  text = each("gentle-horn-7", "gentle-great-horn-7")
-  tab = open_tab("/?seed={text}&team={each("north", "south")}&with=guide")
+  text = each("gentle horn 7", "gentle great horn 7")
+  tab = join(each("north", "south"), on: text, has_guide: true)
   tab.set_frame_rate(2)
   expect take_turn(tab, false) != ""
   for _ in 0..10 {

@@ -1,5 +1,5 @@
 import test_tabs { css, open_tab, role }
-import ./players { climb_north, join, report, square }
+import ./players { climb_north, join, report, square, start_over }
 
 with test_tabs
 
@@ -29,8 +29,7 @@ test "a second climb ends at the summit too" {
   tab = join("north")
   climb_north(tab)
   tab.click("Back to the radio")
-  tab.click("Start over")
-  tab.click("Wipe them")
+  start_over(tab)
   climb_north(tab)
   expect tab.is_visible("You're on the summit.")
 }
