@@ -1,8 +1,5 @@
-import json
 import test_tabs { css, open_tab, role }
 import ./players { address, gentle_horn }
-import ./rules/climb { Report }
-import ./rules/helpers
 
 with test_tabs
 
@@ -63,19 +60,6 @@ test "an emoji in a seed doesn't change its mountain" {
   tab.type("Seed", each("peak", "🏔\u{fe0f} peak"))
   tab.click("Climb the north face")
   expect tab.texts(css("h1")) == ["peak"] and tab.count(css("#cell-E1 .camp")) == 1
-}
-
-test "a damaged save is ignored, and a false report in one is dropped" {
-  tab = players.join("north")
-  false_report = Report { from: :south, mark: helpers.mark("A1", 5) }
-  true_report = Report { from: :south, mark: helpers.mark("C4", 1) }
-  tab.store(:unsent, "sketch/silenthorn42/north", "[1, 2")
-  tab.store(:unsent, "log/silenthorn42/north", json.encode<List<Report>>([
-    false_report,
-    true_report,
-  ]))
-  tab.reload()
-  expect tab.texts(css(".turn li")) == ["C4 is 1, walnut"] and tab.is_visible("2 of 25 heights")
 }
 
 test "every screen fits a small phone" {

@@ -1,5 +1,6 @@
 import test_tabs { css }
 import ./players { advice, follow_hints, gentle_horn, hear, hint, join, report, square, write }
+import ./rules/helpers { from_north, from_south }
 
 with test_tabs
 
@@ -77,14 +78,14 @@ test "on a steep mountain too, a finished map's hint names what isn't spare" {
 
 test "with the guide, a finished map's hint asks for nothing, whatever is unreported" {
   set_time_limit(120s)
-  friend = join("north")
-  players.climb_north(friend)
-  for part in ["sketch", "log"] {
-    key = "{part}/silenthorn42/north"
-    friend.store(:unsent, "{key}/guided", friend.stored(:unsent, key))
-  }
 
+  // This is the log that `climb_north` makes with a friend.
   north = join("north", has_guide: true)
+  players.plant(north, log: [
+    from_north("B3", 1), from_south("C4", 1), from_south("D4", 3), from_south("A4", 5),
+    from_south("A5", 3), from_north("D3", 2), from_south("E1", 2),
+  ])
+  players.fill_in(north)
   north.click("Back to the radio")
   expect north.count(css(".unsent > button")) == 7
   expect hint(north) == "There's nothing left to find."

@@ -1,10 +1,12 @@
 // Steps that the page tests share. They're played on "silent horn 42", unless a test names a seed.
 import json
-import test_tabs { BrowserTab, css, open_tab, wait }
+import test_tabs { BrowserTab, TabStorageArea, css, open_tab, wait }
 import ./expedition { Route }
 import ./rules/climb { Report }
+import ./rules/grid { Mark }
 import ./rules/helpers
 import ./rules/seed
+import ./rules/sketch { Sketch }
 
 pub const silent_horn = "silent horn 42"
 pub const gentle_horn = "gentle horn 7"
@@ -106,18 +108,44 @@ pub fn climb_north(tab: BrowserTab) {
   fill_in(tab)
 }
 
-// Opens north's summit of any mountain, with every height heard from south.
-pub fn at_summit_of(text: Str) -> BrowserTab {
-  named = seed.parse(text) else panic("not a seed")
-  route = Route { seed: named, team: :north, has_guide: false }
-  tab = open_tab("/{route.address()}")
-  made = helpers.puzzle_for(text)
-  heard = made.marks().filter(mark => not made.north.marks().has(mark))
-  tab.store(:unsent, "log/{route.key()}", json.encode(heard.map(mark => Report {
-    from: :south,
-    mark,
-  })))
+// The key of the game that a tab shows, whatever keys the page uses. saving.tests spells them out.
+fn game_of(tab: BrowserTab) -> Text {
+  Route {
+    seed: seed.parse(mountain_of(tab)) else panic("not a seed"),
+    team: if tab.address().contains("team=north") { :north } else { :south },
+    has_guide: tab.address().contains("with=guide"),
+  }.key()
+}
+
+// Saves a log and heights in pen, as another tab or an older page would. Either may be left out.
+// They go under the tab's own game, unless another is named.
+pub fn plant(
+  tab: BrowserTab,
+  log: List<Report>? = none,
+  written: List<Mark>? = none,
+  game: Str? = none,
+  area: TabStorageArea = :unsent,
+  is_heard: Bool = true,
+) {
+  key: Text = game else game_of(tab)
+  if written is some(marks) {
+    var drawn = Sketch {}
+    for mark in marks { drawn.draw(mark.cell, :ink(mark.height)) }
+    tab.store(area, "sketch/{key}", json.encode(drawn), is_heard: is_heard)
+  }
+
+  if log is some(reports) {
+    tab.store(area, "log/{key}", json.encode(reports), is_heard: is_heard)
+  }
 
   wait(1s)
+}
+
+// Opens north's summit of any mountain, with every height heard from south.
+pub fn at_summit_of(text: Str) -> BrowserTab {
+  tab = join("north", on: text)
+  made = helpers.puzzle_for(text)
+  heard = made.marks().filter(mark => not made.north.marks().has(mark))
+  plant(tab, log: heard.map(mark => Report { from: :south, mark }))
   tab
 }

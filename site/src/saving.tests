@@ -1,18 +1,14 @@
 // Nothing that a player has written or heard may be lost.
-import json
-import test_tabs { BrowserTab, TabStorageArea, css, open_tab, role, wait }
-import ./players { hear, join, square, write }
-import ./rules/climb { Report }
-import ./rules/helpers { at, mark }
-import ./rules/sketch { Sketch }
-import ./rules/grid
+import test_tabs { BrowserTab, TabStorageArea, css, open_tab, role }
+import ./players { gentle_horn, hear, join, plant, silent_horn, square, write }
+import ./rules/grid { Mark }
+import ./rules/helpers { from_north, from_south, mark }
 
 with test_tabs
 
 test "a tab that missed another's report doesn't save over it" {
   tab = join("north")
-  missed: List<Report> = [Report { from: :south, mark: mark("C4", 1) }]
-  tab.store(:unsent, "log/silenthorn42/north", json.encode(missed), is_heard: false)
+  plant(tab, log: [from_south("C4", 1)], is_heard: false)
   hear(tab, "D4 is 3, carrot")
   tab.reload()
   expect tab.texts(css(".turn li")) == ["C4 is 1, walnut", "D4 is 3, carrot"]
@@ -46,13 +42,8 @@ fn make(tab: BrowserTab, move: Move) {
 
 // Saves a height and a report, as another tab of the same game would.
 fn save_elsewhere(tab: BrowserTab, is_heard: Bool) {
-  game = "silenthorn42/north{if tab.address().ends_with("guide") { "/guided" } else { "" }}"
-  var drawn = Sketch {}
-  for (cell, height) in [("B3", 1), ("A1", 2), ("E2", 5)] { drawn.draw(at(cell), :ink(height)) }
-  log: List<Report> = [Report { from: :south, mark: mark("C4", 1) }]
-  tab.store(:unsent, "sketch/{game}", json.encode(drawn), is_heard: is_heard)
-  tab.store(:unsent, "log/{game}", json.encode(log), is_heard: is_heard)
-  wait(1s)
+  written: List<Mark> = [mark("B3", 1), mark("A1", 2), mark("E2", 5)]
+  plant(tab, log: [from_south("C4", 1)], written: written, is_heard: is_heard)
 }
 
 test "every move saves the same, whether or not its tab has heard of another's work" {
@@ -78,8 +69,7 @@ test "every move saves the same, whether or not its tab has heard of another's w
 test "reporting a height that another tab has reported doesn't call it a guess" {
   tab = join("north")
   write(tab, "B3", 1)
-  missed: List<Report> = [Report { from: :north, mark: mark("B3", 1) }]
-  tab.store(:unsent, "log/silenthorn42/north", json.encode(missed), is_heard: false)
+  plant(tab, log: [from_north("B3", 1)], is_heard: false)
   tab.click("Report B3 is 1")
   expect tab.count(role(:alert)) == 0 and tab.texts(css(".turn li")) == ["B3 is 1, otter"]
 }
@@ -136,11 +126,14 @@ test "every move is still there after the browser has been killed" {
 
 test "a game that an older page saved is picked up, and stays wiped after starting over" {
   tab = join("north")
-  var drawn = Sketch {}
-  drawn.draw(at("A1"), :ink(1))
-  log: List<Report> = [Report { from: :south, mark: mark("C4", 1) }]
-  tab.store(:local, "sketch/silenthorn42/north", json.encode(drawn), is_heard: false)
-  tab.store(:local, "log/silenthorn42/north", json.encode(log), is_heard: false)
+  plant(
+    tab,
+    log: [from_south("C4", 1)],
+    written: [mark("A1", 1)],
+    game: "silenthorn42/north",
+    area: :local,
+    is_heard: false,
+  )
   tab.reload()
   players.report(tab, "B3")
   tab.reload()
@@ -156,13 +149,15 @@ test "a game that was saved before its seed was gentle starts afresh, and is the
   set_time_limit(120s)
   (area, has_guide) = (each(TabStorageArea.unsent, TabStorageArea.local), each(false, true))
   tab = open_tab("/?seed=my-gentle-horn")
-  var drawn = Sketch {}
-  for (cell, height) in [("A1", 1), ("E2", 5)] { drawn.draw(at(cell), :ink(height)) }
-  log: List<Report> = [Report { from: :south, mark: mark("A1", 1) }]
-  game = "gentlehorn7/north{if has_guide { "/guided" } else { "" }}"
-  tab.store(area, "sketch/{game}", json.encode(drawn), is_heard: false)
-  tab.store(area, "log/{game}", json.encode(log), is_heard: false)
-  tab.visit(players.address("north", on: players.gentle_horn, has_guide: has_guide))
+  plant(
+    tab,
+    log: [from_south("A1", 1)],
+    written: [mark("A1", 1), mark("E2", 5)],
+    game: if has_guide { "gentlehorn7/north/guided" } else { "gentlehorn7/north" },
+    area: area,
+    is_heard: false,
+  )
+  tab.visit(players.address("north", on: gentle_horn, has_guide: has_guide))
   expect tab.texts(css(".square .height")) == ["4", "3", "3"] and tab.count(css(".camp")) == 3
   expect tab.count(css(".turn")) == 0
 
@@ -171,4 +166,29 @@ test "a game that was saved before its seed was gentle starts afresh, and is the
   crash(tab)
   expect square(tab, "B2") == "B2 is 1" and tab.is_visible("5 of 25 heights")
   expect tab.count(css(".turn li")) == 1 and tab.has_text(css(".turn li"), "B3 is 2")
+}
+
+test "a damaged save is ignored, and a false report in one is dropped" {
+  tab = join("north")
+  tab.store(:unsent, "sketch/silenthorn42/north", "[1, 2")
+  plant(tab, log: [from_south("A1", 5), from_south("C4", 1)])
+  tab.reload()
+  expect tab.texts(css(".turn li")) == ["C4 is 1, walnut"] and tab.is_visible("2 of 25 heights")
+}
+
+// Players have games under these keys, so a page that used any others would lose them.
+test "each kind of game is picked up from the key that it has always had" {
+  set_time_limit(120s)
+  (game, team, mountain, has_guide) = each(
+    ("silenthorn42/north", "north", silent_horn, false),
+    ("silenthorn42/north/guided", "north", silent_horn, true),
+    ("silenthorn42/south", "south", silent_horn, false),
+    ("silenthorn42/south/guided", "south", silent_horn, true),
+    ("gentlehorn7/gentle/north", "north", gentle_horn, false),
+    ("gentlehorn7/gentle/south/guided", "south", gentle_horn, true),
+  )
+  tab = open_tab("/")
+  plant(tab, log: [from_south("A1", 1)], written: [mark("E2", 5)], game: game)
+  tab.visit(players.address(team, on: mountain, has_guide: has_guide))
+  expect square(tab, "A1") == "A1 is 1" and square(tab, "E2") == "E2 is 5"
 }

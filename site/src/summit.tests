@@ -1,8 +1,6 @@
-import json
-import test_tabs { BrowserTab, css, role, wait }
+import test_tabs { BrowserTab, css, role }
 import ./players { advice, climb_north, fill_in, follow_hints, hear, join, report }
-import ./rules/climb { Report }
-import ./rules/helpers
+import ./rules/helpers { from_north }
 
 with test_tabs
 
@@ -96,13 +94,7 @@ test "the partner needs the right reports, however few" {
 // Opens south's map with the two reports from north that it needs, and fills in the rest.
 fn south_at_summit(has_guide: Bool) -> BrowserTab {
   tab = join("south", has_guide: has_guide)
-  heard = [helpers.mark("B2", 4), helpers.mark("E2", 5)].map(mark => Report { from: :north, mark })
-  tab.store(
-    :unsent,
-    "log/silenthorn42/south{if has_guide { "/guided" } else { "" }}",
-    json.encode<List<Report>>(heard),
-  )
-  wait(1s)
+  players.plant(tab, log: [from_north("B2", 4), from_north("E2", 5)])
   fill_in(tab)
   tab
 }
@@ -135,11 +127,7 @@ test "the right answer isn't the summit until it's proved" {
 }
 
 test "a slope doesn't hide the total of a ridge on the same edge" {
-  tab = join("north", on: "great iron crown 17")
-  made = helpers.puzzle_for("great iron crown 17")
-  tab.store(:unsent, "log/greatironcrown17/north", json.encode(made.marks()
-    .map(mark => Report { from: :south, mark })))
-  wait(1s)
+  tab = players.at_summit_of("great iron crown 17")
 
   // North knows that C4 is lower than D4, and south that they total 7. Their edge is at 300, 350.
   expect tab.count(css(".slope circle[cx='300'][cy='384']")) == 1
