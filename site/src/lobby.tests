@@ -1,10 +1,85 @@
-// Two friends agree on a seed in the lobby, so it mustn't change behind their backs.
+// The lobby, where two friends agree on a seed and each takes a face.
 import test_tabs { BrowserTab, css, open_tab, role }
 import ./players
 import ./rules/seed
 
 with test_tabs
 
+test "the lobby makes up a gentle 5 × 5, and offers both grades in both sizes" {
+  tab = open_tab("/")
+  expect tab.has_text(role(:status), "This one is a gentle 5 × 5.")
+  expect tab.has_text(css(".lobby"), "A gentle mountain takes at most two steps")
+  for kind in ["steep 6 × 6", "gentle 6 × 6", "steep 5 × 5", "gentle 5 × 5"] {
+    before = tab.value("Seed")
+    tab.click("New {kind}")
+    expect tab.value("Seed") != before and tab.has_text(role(:status), "This one is a {kind}.")
+  }
+}
+
+test "the lobby names the grade and the size of whatever is typed, and the game agrees" {
+  set_time_limit(120s)
+  (text, grade, width) = each(
+    ("great iron crown 17", "steep", 6),
+    ("my gentle horn", "steep", 5),
+    ("Gentleman", "gentle", 5),
+    ("great gentle horn 7", "gentle", 6),
+  )
+  tab = open_tab("/")
+  tab.type("Seed", text)
+  expect tab.has_text(role(:status), "This one is a {grade} {width} × {width}.")
+  tab.click("Climb the north face")
+  expect tab.texts(css("hgroup p")) == ["North face · {grade}"]
+  expect tab.count(css(".square")) == width * width
+}
+
+test "nobody can set off without a seed" {
+  tab = open_tab("/")
+  tab.type("Seed", " ?! ")
+  expect tab.is_disabled("Climb the north face") and tab.is_disabled("Climb the south face")
+  expect tab.is_visible("Type a word or two to name your mountain.")
+}
+
+test "an invitation fills in the seed" {
+  tab = open_tab("/?seed=silent-horn-42")
+  expect tab.value("Seed") == "silent horn 42"
+  expect tab.attribute("Climb the south face", "href") == "?seed=silent-horn-42&team=south"
+}
+
+test "an address with no such team opens the lobby" {
+  tab = open_tab("/?seed=silent-horn-42&team=east")
+  expect tab.value("Seed") == "silent horn 42"
+}
+
+test "a seed in another alphabet opens its mountain" {
+  tab = open_tab("/")
+  tab.type("Seed", "富士山 & Écrins")
+  tab.click("Climb the north face")
+  expect tab.texts(css("h1")) == ["富士山 écrins"]
+}
+
+test "an emoji in a seed doesn't change its mountain" {
+  tab = open_tab("/")
+  tab.type("Seed", each("peak", "🏔\u{fe0f} peak"))
+  tab.click("Climb the north face")
+  expect tab.texts(css("h1")) == ["peak"] and tab.count(css("#cell-E1 .camp")) == 1
+}
+
+test "choosing a team in the lobby opens its map" {
+  tab = open_tab("/")
+  tab.type("Seed", "Silent Horn 42")
+  tab.click("Climb the south face")
+  expect tab.texts(css("hgroup > *")) == ["South face · steep", "silent horn 42"]
+  expect players.square(tab, "D2") == "D2 is 1"
+}
+
+test "someone who took the wrong face can go back and take the other" {
+  tab = players.join("north")
+  tab.click("Choose another mountain or face")
+  tab.click("Climb the south face")
+  expect tab.texts(css("hgroup > *")) == ["South face · steep", "silent horn 42"]
+}
+
+// Once they have agreed on a seed, it mustn't change behind their backs.
 test "the seed is still there after going back to take the other face" {
   tab = open_tab("/")
   tab.type("Seed", "our peak")
@@ -42,7 +117,7 @@ test "however a game was chosen, and however the lobby is come back to, it offer
 }
 
 test "changing the address leaves the field as it was typed, and adds no step for Back" {
-  tab = open_tab("/?seed=silent-horn-42&team=north")
+  tab = players.join("north")
   tab.click("Choose another mountain or face")
   tab.type("Seed", "Our Peak, 2 ")
   expect tab.address() == "/?seed=our-peak-2"

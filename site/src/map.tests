@@ -1,4 +1,4 @@
-import test_tabs { BrowserTab, css, open_tab, wait }
+import test_tabs { BrowserTab, css, wait }
 import ./players { address, join, square, write }
 
 with test_tabs
@@ -150,12 +150,4 @@ test "two tabs of one game keep each other's work" {
   wait(1s)
   expect first.is_disabled("Undo") and square(first, "B3") == "B3 is 1"
   expect square(second, "A1") == "A1 is 1"
-}
-
-test "choosing a team in the lobby opens its map" {
-  tab = open_tab("/")
-  tab.type("Seed", "Silent Horn 42")
-  tab.click("Climb the south face")
-  expect tab.texts(css("hgroup > *")) == ["South face · steep", "silent horn 42"]
-  expect square(tab, "D2") == "D2 is 1"
 }

@@ -1,4 +1,4 @@
-import test_tabs { css, open_tab, role }
+import test_tabs { css, role }
 import ./players { climb_north, join, report, square, start_over }
 
 with test_tabs
@@ -42,11 +42,4 @@ test "the rules can be read without writing on the map" {
   expect tab.has_text(role(:dialog), "You both know the height at each tent")
   tab.click("Back to the climb")
   expect square(tab, "C3") == "C3 is blank"
-}
-
-test "someone who took the wrong face can go back and take the other" {
-  tab = join("north")
-  tab.click("Choose another mountain or face")
-  tab.click("Climb the south face")
-  expect tab.texts(css("hgroup > *")) == ["South face · steep", "silent horn 42"]
 }
