@@ -44,6 +44,18 @@ test "a player who is stuck is sent to the radio, and a report gets them going a
   expect advice(tab).starts_with("You can work out")
 }
 
+test "a steep hint goes on from a written height that's proved, but beyond the solver" {
+  tab = join("south")
+  for (cell, height) in [("C4", 1), ("D4", 3), ("E5", 1)] { write(tab, cell, height) }
+  expect hint(tab)
+    == "It's time for the radio. Report C4, D4 and E5, and ask north what they've proved."
+  write(tab, "A5", 3)
+  expect hint(tab) == "You can work out B5."
+  tab.click("Show me why")
+  steps = tab.texts(css(".hint li"))
+  expect steps.size == 3 and steps.last() == "In row 5, only B5 has room for a 5."
+}
+
 test "whoever finishes first is asked for what their friend needs, until it's enough" {
   set_time_limit(120s)
   (north, south) = (join("north", on: gentle_horn), join("south", on: gentle_horn))

@@ -1,5 +1,5 @@
 import test_tabs { BrowserTab, css, wait }
-import ./players { address, join, square, write }
+import ./players { address, gentle_horn, join, square, write }
 
 with test_tabs
 
@@ -117,6 +117,19 @@ test "the keyboard moves within the map, and writes in pen or pencil" {
   expect tab.is_focused(css("#cell-E2"))
   tab.press("backspace")
   expect square(tab, "E2") == "E2 is blank"
+}
+
+test "a pencil mark is struck out for as long as its row or its column has that height" {
+  tab = join("north", on: gentle_horn)
+  struck_out = css("#cell-B1 .ruled-out")
+  tab.click("Pencil")
+  for height in [3, 4, 5] { write(tab, "B1", height) }
+  expect square(tab, "B1") == "B1 may be 3 or 4 or 5" and tab.texts(struck_out) == ["3", "4"]
+  tab.click("Pencil")
+  write(tab, "E1", 5)
+  expect tab.texts(struck_out) == ["3", "4", "5"]
+  tab.press("delete")
+  expect square(tab, "E1") == "E1 is blank" and tab.texts(struck_out) == ["3", "4"]
 }
 
 test "a repeated height and a broken clue are shown up" {

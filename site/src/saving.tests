@@ -124,6 +124,21 @@ test "every move is still there after the browser has been killed" {
   expect after != before and progress(tab) == after
 }
 
+test "starting over with the guide leaves the game with a friend as it was" {
+  set_time_limit(120s)
+  with_friend = join("north", on: gentle_horn)
+  players.report(with_friend, "B3")
+  with_guide = join("north", on: gentle_horn, has_guide: true)
+  write(with_guide, "B1", 5)
+  expect square(with_guide, "B1") == "B1 is 5"
+  players.start_over(with_guide)
+  expect square(with_guide, "B1") == "B1 is blank"
+
+  with_friend.reload()
+  expect square(with_friend, "B3") == "B3 is 2"
+  expect with_friend.texts(css(".turn li")) == ["B3 is 2, sunset"]
+}
+
 test "a game that an older page saved is picked up, and stays wiped after starting over" {
   tab = join("north")
   plant(

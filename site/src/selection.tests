@@ -17,6 +17,15 @@ test "after a hint by the H key, and then Enter, a height goes into the hint's s
   expect square(tab, "B2") == "B2 is 1" and square(tab, "B3") == "B3 is 2"
 }
 
+test "a hint leaves a focus that's off the map where it is, and an arrow key brings it back" {
+  tab = join("north", on: gentle_horn)
+  tab.click("Pencil")
+  tab.press("h")
+  expect tab.attribute(css(".selected"), "id") == "cell-B3" and tab.is_focused("Pencil")
+  tab.press("up")
+  expect tab.attribute(css(".selected"), "id") == "cell-B2" and tab.is_focused(css("#cell-B2"))
+}
+
 type Spot = Int where 0 <= it < 5
 
 type Gesture =

@@ -7,6 +7,10 @@ with test_tabs
 // All that's under "Tell north" or "Tell south", in order.
 fn listed(tab: BrowserTab) -> List<Text> { tab.texts(css(".unsent :is(button, p)")) }
 
+fn spare_squares(tab: BrowserTab) -> Text {
+  tab.texts(css(".spare button")).map(words => words[..2]).join(" ")
+}
+
 fn leave_b2_spare(north: BrowserTab) {
   report(north, "B1 B3")
   write(north, "B2", 1)
@@ -126,4 +130,20 @@ test "the partner's clues count at the summit, where they're no secret, and only
   north.click("Undo")
   for call in ["E2 is 5", "B2 is 4"] { north.click("Report {call}") }
   expect north.count(css(".unsent > button")) == 0 and north.count(css(".spare button")) == 15
+}
+
+test "a wrong height on a finished map takes back the spares that need the partner's clues" {
+  set_time_limit(120s)
+  north = join("north")
+  players.climb_north(north)
+  north.click("Back to the radio")
+  write(north, "A1", 2)
+  expect north.has_text(css(".notice"), "Every square is filled, but not every height is proved.")
+  expect spare_squares(north) == "A2 A3 B4 E4 C5 E5"
+  expect hint(north)
+    == "“A1 is 2” doesn't follow from what you know. Erase it, or keep it in pencil."
+
+  north.click("Undo")
+  expect spare_squares(north) == "A1 D1 A2 A3 B4 E4 B5 C5 D5 E5"
+  expect hint(north) == "South may still need you. Report B1, C1, B2, C2, E2, C3 and E3."
 }

@@ -44,6 +44,15 @@ test "picking a discovery shows what it needed and what it led to" {
   expect tab.count(css(".faded")) == 0
 }
 
+test "picking a discovery a second time brings back both sheets" {
+  tab = at_summit()
+  tab.click("D3 is 2")
+  expect tab.texts(css(".detail h3")) == ["D3 is 2"]
+  tab.click("D3 is 2")
+  expect tab.texts(css(".detail h3")) == ["Both sheets, at last"]
+  expect tab.count(css(".slope")) == 6 and tab.count(css(".ridge")) == 4
+}
+
 test "a rope runs from the knot of a report to the knot of what it unlocked" {
   tab = at_summit()
   tab.click("D3 is 2")

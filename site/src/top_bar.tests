@@ -25,6 +25,17 @@ test "starting over asks first, and then wipes the map and the log for good" {
   expect tab.is_visible("1 of 25 heights")
 }
 
+test "the partner is invited, and told to start over too, only if they're a friend" {
+  (has_guide, warning) = each(
+    (false, "Your map and your radio log will be wiped. Your partner should start over too."),
+    (true, "Your map and your radio log will be wiped."),
+  )
+  tab = join("north", has_guide: has_guide)
+  expect tab.is_visible("Invite partner") == not has_guide
+  tab.click("Start over")
+  expect tab.texts(css("dialog p")) == [warning]
+}
+
 test "a second climb ends at the summit too" {
   tab = join("north")
   climb_north(tab)
