@@ -61,7 +61,7 @@ test "an emoji in a seed doesn't change its mountain" {
   tab = open_tab("/")
   tab.type("Seed", each("peak", "🏔\u{fe0f} peak"))
   tab.click("Climb the north face")
-  expect tab.texts(css("h1")) == ["peak"] and tab.count(css("#cell-E1 .camp")) == 1
+  expect tab.texts(css("h1")) == ["peak"] and tab.count(css("#cell-E1 .tent")) == 1
 }
 
 test "choosing a team in the lobby opens its map" {

@@ -100,7 +100,7 @@ test "a height tints its square, and the small mountain rises to match" {
   expect risen != flat and risen == skyline(tab)
 }
 
-test "base camp can't be written over" {
+test "a tent can't be written over" {
   tab = join("north")
   tab.click(css("#cell-D2"))
   tab.press("4")

@@ -28,7 +28,7 @@ test "the newest turn is on top, and the map shows who reported each height" {
   players.report(tab, "B3")
   hear(tab, "C4 is 1, walnut")
   expect tab.texts(css(".turn .eyebrow")) == ["South says", "You say"]
-  expect tab.count(css("#cell-B3 .north, #cell-C4 .south, #cell-D2 .camp")) == 3
+  expect tab.count(css("#cell-B3 .north, #cell-C4 .south, #cell-D2 .tent")) == 3
 }
 
 test "two tabs of one game keep each other's reports" {

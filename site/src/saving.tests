@@ -173,7 +173,7 @@ test "a game that was saved before its seed was gentle starts afresh, and is the
     is_heard: false,
   )
   tab.visit(players.address("north", on: gentle_horn, has_guide: has_guide))
-  expect tab.texts(css(".square .height")) == ["4", "3", "3"] and tab.count(css(".camp")) == 3
+  expect tab.texts(css(".square .height")) == ["4", "3", "3"] and tab.count(css(".tent")) == 3
   expect tab.count(css(".turn")) == 0
 
   players.report(tab, "B3")

@@ -5,7 +5,7 @@ import ./players { hear, join, write }
 import ./rules/climb { Report }
 import ./rules/clues { Clue, Sheet, Team }
 import ./rules/grid { Cell, Mark }
-import ./rules/helpers { at, cairn, mark, ridge, slope }
+import ./rules/helpers { at, tent, mark, ridge, slope }
 import ./rules/hints { Hint }
 import ./rules/novice
 import ./rules/radio
@@ -40,7 +40,7 @@ fn Desk.to_report(self) -> List<Mark> {
 }
 
 fn Desk.hint(self) -> Hint {
-  sheet = Sheet { width: 5, clues: [cairn("D2", 1)] + own_clues(@team) }
+  sheet = Sheet { width: 5, clues: [tent("D2", 1)] + own_clues(@team) }
   hints.find(sheet.knowing(climb.marks_from(@log, @team.partner())), @shown())
 }
 

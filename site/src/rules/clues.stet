@@ -21,7 +21,7 @@ pub type Total = Int where 2 <= it <= 3 * grid.max_width
 // A path of two or three cells, and the sum of their heights.
 pub data Ridge { first: Cell, second: Cell, third: Cell? = none, total: Total }
 
-// A mark is a cairn that both teams can see, or a height that came over the radio.
+// A mark is a tent that both teams can see, or a height that came over the radio.
 pub type Clue = mark(Mark) | slope(Slope) | ridge(Ridge)
 
 // All that one team knows.

@@ -88,7 +88,7 @@ table changes_to_try(grade: Grade, score: Int) -> Int {
 }
 
 fn pitch_tents(edit rng: Rng, mountain: Heights, width: Width, grade: Grade) -> List<Clue> {
-  if grade == :steep { return [terrain.draw_base_camp(edit rng, mountain, width)] }
+  if grade == :steep { return [terrain.draw_valley_tent(edit rng, mountain, width)] }
   var tents = List<Clue>()
   while tents.size < puzzle.max_tents {
     tent = terrain.draw_tent(edit rng, mountain, width)

@@ -16,7 +16,7 @@ pub fn at(name: Str) -> Cell {
 }
 
 pub fn mark(name: Str, height: Height) -> Mark { Mark { cell: at(name), height } }
-pub fn cairn(name: Str, height: Height) -> Clue { :mark(mark(name, height)) }
+pub fn tent(name: Str, height: Height) -> Clue { :mark(mark(name, height)) }
 pub fn slope(low: Str, high: Str) -> Clue { :slope(Slope { low: at(low), high: at(high) }) }
 
 // Reads a path such as "A1 A2 B2".

@@ -1,4 +1,4 @@
-import ./helpers { at, cairn, mark, puzzle_for, random_sheet, ridge, slope }
+import ./helpers { at, tent, mark, puzzle_for, random_sheet, ridge, slope }
 import ./novice
 import ./reader
 
@@ -9,7 +9,7 @@ fn sentences(hint: Hint) -> List<Text> {
 test "a hint gives only the steps that its height needs" {
   sheet = Sheet {
     width: 4,
-    clues: [slope("C4", "D4"), slope("A1", "B1"), slope("B1", "B2"), cairn("D2", 4)],
+    clues: [slope("C4", "D4"), slope("A1", "B1"), slope("B1", "B2"), tent("D2", 4)],
   }
 
   expect sentences(find(sheet, [])) == [
@@ -19,12 +19,12 @@ test "a hint gives only the steps that its height needs" {
 }
 
 test "a slope's hint gives a neighbor's height plainly if it's known" {
-  sheet = Sheet { width: 5, clues: [cairn("A1", 2), slope("B1", "A1")] }
+  sheet = Sheet { width: 5, clues: [tent("A1", 2), slope("B1", "A1")] }
   expect sentences(find(sheet, [])) == ["B1 is lower than A1, which is 2, so B1 is 1."]
 }
 
 test "a ridge's hint names its cells and its total" {
-  sheet = Sheet { width: 5, clues: [cairn("D2", 1), ridge("D4 C4", 4)] }
+  sheet = Sheet { width: 5, clues: [tent("D2", 1), ridge("D4 C4", 4)] }
   expect sentences(find(sheet, [])) == ["For the ridge D4–C4 to total 4, D4 has to be 3."]
   expect sentences(find(sheet, [mark("D4", 3)]))
     == ["For the ridge D4–C4 to total 4, C4 has to be 1."]
@@ -32,7 +32,7 @@ test "a ridge's hint names its cells and its total" {
 }
 
 test "a height with only one place left is pointed out" {
-  sheet = Sheet { width: 4, clues: [cairn("B2", 4), cairn("C3", 4), cairn("D1", 1)] }
+  sheet = Sheet { width: 4, clues: [tent("B2", 4), tent("C3", 4), tent("D1", 1)] }
   expect sentences(find(sheet, [])) == ["In row 1, only A1 has room for a 4."]
 }
 
@@ -42,7 +42,7 @@ test "a step names the row or the column that it used" {
     (solver.Reason.taken(:column), "The rest of column C leaves C2 only 4."),
     (solver.Reason.only_place(:row), "In row 2, only C2 has room for a 4."),
     (solver.Reason.only_place(:column), "In column C, only C2 has room for a 4."),
-    (solver.Reason.clue(cairn("C2", 4)), "C2 is known to be 4."),
+    (solver.Reason.clue(tent("C2", 4)), "C2 is known to be 4."),
   )
   var chart = options.blank_chart(5)
   chart[at("C2")] = options.only(4)
@@ -52,7 +52,7 @@ test "a step names the row or the column that it used" {
 test "a cell with only one height left comes first" {
   sheet = Sheet {
     width: 4,
-    clues: [cairn("A2", 1), cairn("B2", 2), cairn("D4", 3), slope("A1", "A3")],
+    clues: [tent("A2", 1), tent("B2", 2), tent("D4", 3), slope("A1", "A3")],
   }
 
   expect find(sheet, [], grade: each(Grade.all)) == :last_height(mark("D2", 4))
@@ -65,7 +65,7 @@ test "a guess is pointed out, whichever height it is" {
 }
 
 test "a gentle hint gives a height in two steps, and the next one builds on it" {
-  sheet = Sheet { width: 5, clues: [cairn("A1", 3), slope("A1", "B1"), slope("B1", "C1")] }
+  sheet = Sheet { width: 5, clues: [tent("A1", 3), slope("A1", "B1"), slope("B1", "C1")] }
   expect sentences(find(sheet, [], grade: :gentle)) == [
     "B1 is higher than A1, which is 3, so B1 is 4 or 5.",
     "B1 is lower than C1, which is at most 5, so B1 is 4.",
@@ -76,7 +76,7 @@ test "a gentle hint gives a height in two steps, and the next one builds on it" 
 
 test "a gentle hint stalls where it would take three steps, but doesn't call that height a guess" {
   run = [slope("A1", "B1"), slope("B1", "C1"), slope("C1", "D1")]
-  sheet = Sheet { width: 5, clues: [cairn("A1", 2)] + run }
+  sheet = Sheet { width: 5, clues: [tent("A1", 2)] + run }
   expect sentences(find(sheet, [])).size == 3
   expect find(sheet, [], grade: :gentle) == :stalled
   expect find(sheet, [mark("D1", 5)], grade: :gentle) is :reasoning(_, _)

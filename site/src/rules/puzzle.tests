@@ -1,35 +1,35 @@
 import ./clues { Clue }
 import ./grade { Grade }
-import ./helpers { cairn, heights_of, ridge, slope }
+import ./helpers { tent, heights_of, ridge, slope }
 
 const mountain = heights_of("13452 24315 41523 52134 35241")
 
 const north_clues: List<Clue> = [
-  cairn("D2", 1), slope("A1", "B1"), slope("A5", "B5"), slope("B1", "B2"), slope("D3", "D4"),
+  tent("D2", 1), slope("A1", "B1"), slope("A5", "B5"), slope("B1", "B2"), slope("D3", "D4"),
   slope("C4", "B4"), slope("C2", "C3"),
 ]
 
 const south_clues: List<Clue> = [
-  cairn("D2", 1), ridge("E5 D5 C5", 7), ridge("A2 A3", 6), ridge("D4 C4", 4), ridge("D1 E1", 7),
+  tent("D2", 1), ridge("E5 D5 C5", 7), ridge("A2 A3", 6), ridge("D4 C4", 4), ridge("D1 E1", 7),
 ]
 
 fn is_accepted(north: [Clue], south: [Clue]) -> Bool {
   accept(mountain, Sheet { width: 5, clues: north }, Sheet { width: 5, clues: south }) is not none
 }
 
-fn cairns(count: Size) -> List<Clue> {
+fn tents(count: Size) -> List<Clue> {
   grid.cells(5)[..count].map(cell => Clue.mark(grid.Mark { cell, height: mountain[cell] }))
 }
 
 expect is_accepted(north_clues, south_clues)
 
 test "a sheet that can be finished alone is refused" {
-  expect not is_accepted(north_clues + cairns(20), south_clues)
-  expect not is_accepted(north_clues, south_clues + cairns(20))
+  expect not is_accepted(north_clues + tents(20), south_clues)
+  expect not is_accepted(north_clues, south_clues + tents(20))
 }
 
 test "a sheet that stalls the solver leaves no doubt if only one mountain fits it" {
-  sheet = Sheet { width: 5, clues: south_clues + [cairn("B2", 4), cairn("C3", 5)] }
+  sheet = Sheet { width: 5, clues: south_clues + [tent("B2", 4), tent("C3", 5)] }
   expect stalls(sheet) and not leaves_doubt(sheet, mountain)
   expect leaves_doubt(Sheet { width: 5, clues: south_clues }, mountain)
 }
@@ -39,7 +39,7 @@ test "sheets that can't be finished together are refused" {
 }
 
 test "sheets that finish after just two exchanges are refused" {
-  north = Sheet { width: 5, clues: north_clues + cairns(3) }
+  north = Sheet { width: 5, clues: north_clues + tents(3) }
   south = Sheet { width: 5, clues: south_clues }
   climb = relay.play(north, south)
   expect stalls(north) and stalls(south) and solver.is_complete(climb.chart, 5)
@@ -82,7 +82,7 @@ test "the flag goes on the highest cell that's nearest the middle" {
 const gentle_mountain = heights_of("32541 45132 51324 23415 14253")
 
 const gentle_clues: List<Clue> = [
-  cairn("E3", 4), cairn("E2", 2), cairn("A2", 4), slope("C5", "B5"), slope("A2", "B2"),
+  tent("E3", 4), tent("E2", 2), tent("A2", 4), slope("C5", "B5"), slope("A2", "B2"),
   slope("E5", "D5"), slope("C2", "D2"), slope("D4", "E4"), ridge("A3 A2", 9), ridge("B2 B1", 7),
   ridge("E3 D3", 6), ridge("B5 A5", 5),
 ]
@@ -106,7 +106,7 @@ fn swapped(dropped: Clue, added: Clue) -> (Sheet, Sheet) {
 }
 
 expect is_accepted_as(:gentle, dealt(gentle_clues))
-expect is_accepted_as(:gentle, swapped(cairn("E2", 2), ridge("C2 C3", 4)))
+expect is_accepted_as(:gentle, swapped(tent("E2", 2), ridge("C2 C3", 4)))
 
 // Whether short finds finish, and whether north and south each have news at the first exchange.
 fn by_short_finds(sheets: (Sheet, Sheet)) -> (Bool, Bool, Bool) {
@@ -118,16 +118,16 @@ fn by_short_finds(sheets: (Sheet, Sheet)) -> (Bool, Bool, Bool) {
 test "sheets aren't gentle if short finds don't finish them, or leave a team waiting at the start" {
   (sheets, outcome) = each(
     (swapped(slope("C2", "D2"), slope("B3", "B4")), (false, true, true)),
-    (swapped(cairn("A2", 4), cairn("D5", 5)), (true, false, true)),
+    (swapped(tent("A2", 4), tent("D5", 5)), (true, false, true)),
   )
   expect by_short_finds(sheets) == outcome
   expect is_accepted_as(:steep, sheets) and not is_accepted_as(:gentle, sheets)
 }
 
 test "sheets aren't gentle with a fourth tent, or with a tent that only one of them has" {
-  two_tents = swapped(cairn("E2", 2), ridge("C2 C3", 4))
+  two_tents = swapped(tent("E2", 2), ridge("C2 C3", 4))
   sheets = each(
-    dealt(gentle_clues + [cairn("D3", 2)]),
+    dealt(gentle_clues + [tent("D3", 2)]),
     (two_tents.0, two_tents.1.knowing([helpers.mark("D3", 2)])),
   )
   expect by_short_finds(sheets) == (true, true, true)

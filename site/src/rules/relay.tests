@@ -1,10 +1,10 @@
 import ./grid { Mark }
-import ./helpers { at, cairn, puzzle_for, slope, worked_out }
+import ./helpers { at, tent, puzzle_for, slope, worked_out }
 
-// South's cairn starts north's slope, and north's answer starts south's.
+// South's tent starts north's slope, and north's answer starts south's.
 test "heights go back and forth until neither team has news" {
   north = Sheet { width: 5, clues: [slope("B1", "A1")] }
-  south = Sheet { width: 5, clues: [cairn("A1", 2), helpers.ridge("B1 B2", 6)] }
+  south = Sheet { width: 5, clues: [tent("A1", 2), helpers.ridge("B1 B2", 6)] }
   played = play(north, south)
   expect played.exchanges.map(it => (it.from_north, it.from_south)) == [(0, 1), (1, 0), (0, 1)]
   expect options.list(played.chart[at("B2")]) == [5]
@@ -12,7 +12,7 @@ test "heights go back and forth until neither team has news" {
 }
 
 test "what both teams prove for themselves isn't exchanged" {
-  sheet = Sheet { width: 4, clues: [cairn("A1", 2), slope("B1", "A1")] }
+  sheet = Sheet { width: 4, clues: [tent("A1", 2), slope("B1", "A1")] }
   expect play(sheet, sheet).exchanges.is_empty()
   expect play(sheet, sheet).unlocks(:north) == 0
 }
@@ -45,8 +45,8 @@ test "the exchanges are those of two teams who pass each other lists of heights"
 // North's D1 takes three steps, until south has said what B1 is.
 test "at the gentle grade, only short finds are news" {
   run = [slope("A1", "B1"), slope("B1", "C1"), slope("C1", "D1")]
-  north = Sheet { width: 5, clues: [cairn("A1", 2)] + run }
-  south = Sheet { width: 5, clues: [cairn("A1", 2), helpers.ridge("A1 B1", 5)] }
+  north = Sheet { width: 5, clues: [tent("A1", 2)] + run }
+  south = Sheet { width: 5, clues: [tent("A1", 2), helpers.ridge("A1 B1", 5)] }
   expect play(north, south).exchanges.map(it => (it.from_north, it.from_south)) == [(3, 0)]
   expect play(north, south, grade: :gentle).exchanges.map(it => (it.from_north, it.from_south))
     == [(0, 1), (3, 0)]

@@ -1,17 +1,17 @@
-import ./helpers { cairn, mark, random_sheet, slope }
+import ./helpers { tent, mark, random_sheet, slope }
 import ./novice
 
 fn reached(sheet: Sheet) -> List<Mark> { solver.settled_marks(solve(sheet), sheet.width) }
 
 test "each height that's found counts as known for the next" {
   run = [slope("A1", "B1"), slope("B1", "C1"), slope("D1", "E1")]
-  expect reached(Sheet { width: 5, clues: [cairn("A1", 3)] + run })
+  expect reached(Sheet { width: 5, clues: [tent("A1", 3)] + run })
     == [mark("A1", 3), mark("B1", 4), mark("C1", 5), mark("D1", 1), mark("E1", 2)]
 }
 
 test "a height that takes three steps isn't reached" {
   run = [slope("A1", "B1"), slope("B1", "C1"), slope("C1", "D1")]
-  sheet = Sheet { width: 5, clues: [cairn("A1", 2)] + run }
+  sheet = Sheet { width: 5, clues: [tent("A1", 2)] + run }
   expect solver.settled_marks(solver.solve(sheet), 5).has(mark("D1", 5))
   expect reached(sheet) == [mark("A1", 2)]
 }

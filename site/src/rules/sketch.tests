@@ -13,7 +13,7 @@ expect square_after([:pencil(2), :ink(3), :erase]) == (none, [2])
 expect square_after([:pencil(2), :ink(3), :erase, :erase]) == (none, [])
 expect square_after([:pencil(2), :ink(3), :pencil(2)]) == (none, [2])
 
-test "base camp and reports cover what was written, and nothing shows off the map" {
+test "tents and reports cover what was written, and nothing shows off the map" {
   var north = start("silent horn 42", :north)
   north.receive(north.call_for(Report { from: :south, mark: mark("C4", 1) }))
   var sketch = Sketch {}

@@ -1,17 +1,17 @@
 import ./grid { Height }
-import ./helpers { at, cairn, ridge, slope }
+import ./helpers { at, tent, ridge, slope }
 
 fn left_at(name: Str, width: Width, clues: [Clue]) -> List<Height> {
   options.list(solve(Sheet { width, clues })[at(name)])
 }
 
 test "a settled height is crossed off along its row and its column" {
-  expect left_at("B2", 4, [cairn("D2", 1), cairn("B4", 3), cairn("A1", 2)]) == [2, 4]
+  expect left_at("B2", 4, [tent("D2", 1), tent("B4", 3), tent("A1", 2)]) == [2, 4]
 }
 
 test "a height goes in the only cell of a line that has room for it" {
-  expect left_at("A1", 4, [cairn("B2", 4), cairn("C3", 4), cairn("D1", 1)]) == [4]
-  expect left_at("A1", 4, [cairn("B2", 4), cairn("C3", 4), cairn("A4", 1)]) == [4]
+  expect left_at("A1", 4, [tent("B2", 4), tent("C3", 4), tent("D1", 1)]) == [4]
+  expect left_at("A1", 4, [tent("B2", 4), tent("C3", 4), tent("A4", 1)]) == [4]
 }
 
 test "a run of slopes squeezes its cells from both ends" {

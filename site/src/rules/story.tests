@@ -6,7 +6,7 @@ fn summary(discovery: Discovery) -> Text {
   "{discovery.pitch}: {discovery.report.from.name} {grid.name(discovery.report.mark.cell)} <-{needs}"
 }
 
-// D4 is 3 and base camp is in the same column, so D3, which is lower, is 2. That takes 2 out of
+// D4 is 3 and the tent is in the same column, so D3, which is lower, is 2. That takes 2 out of
 // column D, so on the ridge D1–E1, which totals 7, it has to be E1 that's 2.
 test "each discovery is traced to the reports that it needed, and no others" {
   climb = steeply(:north, [

@@ -56,8 +56,8 @@ pub fn pick<T: Copy>(edit rng: Rng, items: [T]) -> T? {
   if items.is_empty() { none } else { items[rng.below(items.size)] }
 }
 
-// Base camp is at the bottom of one of the valleys.
-pub fn draw_base_camp(edit rng: Rng, heights: Heights, width: Width) -> Clue {
+// A steep mountain's one tent is at the bottom of one of the valleys.
+pub fn draw_valley_tent(edit rng: Rng, heights: Heights, width: Width) -> Clue {
   valleys = grid.cells(width).filter(cell => heights[cell] == 1)
   :mark(Mark { cell: pick(edit rng, valleys) else panic("every row has a 1"), height: 1 })
 }

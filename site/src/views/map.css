@@ -121,4 +121,4 @@
   font-size: calc(20 * var(--unit));
 }
 
-.camp { color: var(--ink) }
+.tent { color: var(--ink) }

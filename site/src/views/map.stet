@@ -67,7 +67,7 @@ view Square(game: expedition, cell: Cell) {
     if game.climb.log.first_where(report => report.mark.cell == cell) is some(report) {
       <span class="source {report.from.name}"><Icon name={icons.radio}/></span>
     } else if game.climb.is_shared(cell) {
-      <span class="source camp"><Icon name={icons.tent}/></span>
+      <span class="source tent"><Icon name={icons.tent}/></span>
     }
   </button>
 }
