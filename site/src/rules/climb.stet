@@ -269,7 +269,7 @@ pub fn Climb.hint(self, written: [Mark]) -> Hint {
   // On either grade, it does that only when the player's reasoning would give no more.
   claim if result is :stalled {
     any chart: Chart {
-      hints.is_stall_at(chart, written, @sheet(), @seed.grade(), @puzzle.mountain)
+      hints.is_out_of_finds(chart, written, @sheet(), @seed.grade(), @puzzle.mountain)
     }
   }
 

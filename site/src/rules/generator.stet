@@ -48,7 +48,7 @@ fn first_accepted(number: u64, width: Width, grade: Grade) -> Puzzle? {
 
 fn draft(edit rng: Rng, width: Width, grade: Grade) -> Puzzle? {
   mountain = terrain.draw_mountain(edit rng, width)
-  clues = without_spares(choose_clues(edit rng, mountain, width, grade), width, grade)
+  clues = without_needless_clues(choose_clues(edit rng, mountain, width, grade), width, grade)
   (north, south) = (deal(clues, :north, width), deal(clues, :south, width))
   match grade {
     :gentle => puzzle.accept_gentle(mountain, north, south)
@@ -114,7 +114,7 @@ fn are_crossing_ridges(a: Clue, b: Clue) -> Bool {
   a is :ridge(_) and b is :ridge(_) and a.cells().any(cell => b.cells().has(cell))
 }
 
-fn without_spares(take clues: List<Clue>, width: Width, grade: Grade) -> List<Clue> {
+fn without_needless_clues(take clues: List<Clue>, width: Width, grade: Grade) -> List<Clue> {
   best = merit(clues, width, grade)
   for clue in copy clues {
     if clue is not :mark(_) and merit(toggled(clues, clue), width, grade, to_match: best) >= best {
@@ -147,10 +147,10 @@ fn merit(clues: [Clue], width: Width, grade: Grade, to_match: Int? = none) -> In
 }
 
 // Goes by how far the teams get, and by how good their exchanges are on the way.
-fn steep_merit(climb: Relay, width: Width) -> Int {
-  var score = solver.settled_marks(climb.chart, width).size
-  if solver.is_complete(climb.chart, width) { score += 15 }
-  for turn, exchange in climb.exchanges {
+fn steep_merit(played: Relay, width: Width) -> Int {
+  var score = solver.settled_marks(played.chart, width).size
+  if solver.is_complete(played.chart, width) { score += 15 }
+  for turn, exchange in played.exchanges {
     // A climb can have too many exchanges, so the late ones earn nothing.
     if turn < width { score += liveliness(exchange, is_opening: turn == 0) }
     score -= 2 * chores(exchange)
@@ -181,18 +181,19 @@ fn gentle_merit(north: Sheet, south: Sheet, to_match: Int?) -> Int {
   at_best = -(faults + finishing_faults(full, width))
   if at_best < 0 and to_match is some(needed) and at_best < needed { return at_best }
 
-  climb = relay.play(north, south, grade: :gentle)
-  score = -(faults + opening_faults(climb) + finishing_faults(climb, width))
-  if score < 0 { score } else { grid.max_cells - climb.exchanges.sum(chores) }
+  played = relay.play(north, south, grade: :gentle)
+  score = -(faults + opening_faults(played) + finishing_faults(played, width))
+  if score < 0 { score } else { grid.max_cells - played.exchanges.sum(chores) }
 }
 
 // An opening is the hardest thing to add to a sheet later on, so it counts for the most.
-fn opening_faults(climb: Relay) -> Int {
-  200
-    * Team.all.count(team => climb.exchanges.is_empty() or climb.exchanges[0].news_from(team) == 0)
+fn opening_faults(played: Relay) -> Int {
+  200 * Team.all.count(
+    team => played.exchanges.is_empty() or played.exchanges[0].news_from(team) == 0
+  )
 }
 
-fn finishing_faults(climb: Relay, width: Width) -> Int {
-  open = width * width - solver.settled_marks(climb.chart, width).size
+fn finishing_faults(played: Relay, width: Width) -> Int {
+  open = width * width - solver.settled_marks(played.chart, width).size
   if open == 0 { 0 } else { 30 + 2 * open }
 }

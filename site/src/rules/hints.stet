@@ -58,7 +58,7 @@ pub fn find(sheet: Sheet, written: [Mark], grade: Grade = :steep) -> Hint {
   // On either grade, it sends a player to the radio only when their reasoning would give no more.
   claim every heights: Heights {
     if result is :stalled and sheet.fits(heights) {
-      any chart: Chart { is_stall_at(chart, written, sheet, grade, heights) }
+      any chart: Chart { is_out_of_finds(chart, written, sheet, grade, heights) }
     }
   }
 
@@ -81,7 +81,7 @@ pub fn find(sheet: Sheet, written: [Mark], grade: Grade = :steep) -> Hint {
     hint = short_hint(sheet, chart)
     prove every heights: Heights {
       if hint is :stalled and sheet.fits(heights) {
-        is_stall_at(chart, written, sheet, grade, heights)
+        is_out_of_finds(chart, written, sheet, grade, heights)
       }
     }
 
@@ -99,7 +99,7 @@ pub fn find(sheet: Sheet, written: [Mark], grade: Grade = :steep) -> Hint {
   (mark, moves) = shortest_route(start, trail, sheet.width) else {
     spec end = after_all(start, trail, sheet.width)
     prove every heights: Heights {
-      if sheet.fits(heights) { is_stall_at(end, written, sheet, grade, heights) }
+      if sheet.fits(heights) { is_out_of_finds(end, written, sheet, grade, heights) }
     } by {
       prove short.are_true(written, heights)
       prove options.is_from_blank(start, sheet.width)
@@ -114,7 +114,7 @@ pub fn find(sheet: Sheet, written: [Mark], grade: Grade = :steep) -> Hint {
 
 // Whether a player stalls at a chart that has settled just the heights on their sheet and their
 // map.
-pub spec fn is_stall_at(
+pub spec fn is_out_of_finds(
   chart: Chart,
   written: [Mark],
   sheet: Sheet,

@@ -94,17 +94,17 @@ pub fn accept(mountain: Heights, north: Sheet, south: Sheet) -> Puzzle? {
 
   if not leaves_doubt(north, mountain) or not leaves_doubt(south, mountain) { return none }
 
-  climb = relay.play(north, south)
-  if not solver.is_complete(climb.chart, north.width) { return none }
-  if climb.unlocks(:north) < min_unlocks or climb.unlocks(:south) < min_unlocks { return none }
+  played = relay.play(north, south)
+  if not solver.is_complete(played.chart, north.width) { return none }
+  if played.unlocks(:north) < min_unlocks or played.unlocks(:south) < min_unlocks { return none }
 
   // Neither player should begin by waiting for the other.
-  opening = climb.exchanges[0]
+  opening = played.exchanges[0]
   if opening.from_north == 0 or opening.from_south == 0 { return none }
 
   // The solver left each cell one height, and never crossed off one that a fitting mountain has.
   prove every cell: Cell {
-    if grid.is_on_map(cell, north.width) { options.sole(climb.chart[cell]) == mountain[cell] }
+    if grid.is_on_map(cell, north.width) { options.sole(played.chart[cell]) == mountain[cell] }
   }
 
   Puzzle { mountain, north, south }
@@ -119,9 +119,9 @@ pub spec fn Puzzle.has_same_tents(self) -> Bool {
 
 // What a gentle puzzle has, besides all that any puzzle has.
 pub spec fn Puzzle.is_gentle(self) -> Bool {
-  climb = relay.play(@north, @south, grade: :gentle)
-  solver.is_complete(climb.chart, @width())
-    and climb.exchanges.first() is some(opening)
+  played = relay.play(@north, @south, grade: :gentle)
+  solver.is_complete(played.chart, @width())
+    and played.exchanges.first() is some(opening)
     and opening.from_north > 0
     and opening.from_south > 0
     and @north.marks() == @south.marks()
@@ -136,10 +136,10 @@ pub fn accept_gentle(mountain: Heights, north: Sheet, south: Sheet) -> Puzzle? {
   made = try accept(mountain, north, south)
   if north.marks() != south.marks() or north.marks().size > max_tents { return none }
 
-  climb = relay.play(north, south, grade: :gentle)
-  opening = try climb.exchanges.first()
+  played = relay.play(north, south, grade: :gentle)
+  opening = try played.exchanges.first()
   if opening.from_north == 0 or opening.from_south == 0 { return none }
-  if solver.is_complete(climb.chart, north.width) { made } else { none }
+  if solver.is_complete(played.chart, north.width) { made } else { none }
 }
 
 fn stalls(sheet: Sheet) -> Bool { not solver.is_complete(solver.solve(sheet), sheet.width) }

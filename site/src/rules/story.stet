@@ -22,7 +22,7 @@ internal fn tell(climb: Climb) -> Story {
   // The summit calls pitch 0 "Unaided", so a height there follows from its team's sheet alone.
   claim every discovery in result.discoveries {
     if discovery.pitch == 0 {
-      leads_to(climb.puzzle.sheet(discovery.report.from), [], [discovery.report.mark])
+      proves(climb.puzzle.sheet(discovery.report.from), [], [discovery.report.mark])
     }
   }
 
@@ -30,7 +30,7 @@ internal fn tell(climb: Climb) -> Story {
   claim every i, discovery in result.discoveries {
     team = discovery.report.from
     heard = marks_from(climb.log[..i], team.partner())
-    discovery.is_traced or not leads_to(climb.puzzle.sheet(team), heard, [discovery.report.mark])
+    discovery.is_traced or not proves(climb.puzzle.sheet(team), heard, [discovery.report.mark])
   }
 
   var discoveries = List<Discovery>()
@@ -60,10 +60,11 @@ spec fn is_explained(discovery: Discovery, climb: Climb, place: Size) -> Bool {
       climb.log[..place].has(Report { from: team.partner(), mark: need })
     })
     and (not discovery.is_traced
-      or leads_to(climb.puzzle.sheet(team), discovery.needs, [discovery.report.mark]))
+      or proves(climb.puzzle.sheet(team), discovery.needs, [discovery.report.mark]))
 }
 
-spec fn leads_to(sheet: Sheet, heard: [Mark], goals: [Mark]) -> Bool {
+// Whether the goals follow from a sheet and some reports, by any reasoning at all.
+spec fn proves(sheet: Sheet, heard: [Mark], goals: [Mark]) -> Bool {
   every heights: Heights {
     if sheet.fits(heights) and (every mark in heard { heights[mark.cell] == mark.height }) {
       every goal in goals { heights[goal.cell] == goal.height }
@@ -74,12 +75,12 @@ spec fn leads_to(sheet: Sheet, heard: [Mark], goals: [Mark]) -> Bool {
 fn reports_needed(climb: Climb, team: Team, log: [Report], goals: [Mark]) -> List<Mark>? {
   proved require every report in log { climb.log.has(report) }
   claim if result is some(needs) {
-    leads_to(climb.puzzle.sheet(team), needs, goals)
+    proves(climb.puzzle.sheet(team), needs, goals)
       and every need in needs { log.has(Report { from: team.partner(), mark: need }) }
   }
 
   claim if result is none and (every goal in goals { grid.is_on_map(goal.cell, climb.width()) }) {
-    not leads_to(climb.puzzle.sheet(team), marks_from(log, team.partner()), goals)
+    not proves(climb.puzzle.sheet(team), marks_from(log, team.partner()), goals)
   }
 
   heard = marks_from(log, team.partner()).map(mark => Clue.mark(mark))

@@ -66,7 +66,9 @@ fn solver_finds(sheet: Sheet, goals: [Mark]) -> Bool {
 
 fn is_just_enough(sheet: Sheet, needs: [Mark], goals: [Mark]) -> Bool {
   solver_finds(sheet.knowing(needs), goals)
-    and needs.all(spare => not solver_finds(sheet.knowing(needs.filter(it => it != spare)), goals))
+    and needs.all(
+      dropped => not solver_finds(sheet.knowing(needs.filter(it => it != dropped)), goals)
+    )
 }
 
 test "the solver's plain steps get there from what's shown as needed, and not from any less" {
@@ -105,7 +107,7 @@ test "a gentle summit traces as a steep one does, if the earlier reports allow n
 
 fn is_just_enough_for_a_novice(sheet: Sheet, extras: [Clue], goals: [Mark]) -> Bool {
   novice_finds(sheet, extras, goals)
-    and extras.all(spare => not novice_finds(sheet, extras.filter(it => it != spare), goals))
+    and extras.all(dropped => not novice_finds(sheet, extras.filter(it => it != dropped), goals))
 }
 
 fn novice_finds(sheet: Sheet, extras: [Clue], goals: [Mark]) -> Bool {

@@ -45,8 +45,8 @@ pub proof fn hints_reach_the_summit(
   stalled_on_the_map(north, north_map)
   stalled_on_the_map(south, south_map)
   prove every north_end: Chart, south_end: Chart, cell: Cell {
-    if is_stalled_at(north_end, north, north_map)
-        and is_stalled_at(south_end, south, south_map)
+    if own_clues_stop_at(north_end, north, north_map)
+        and own_clues_stop_at(south_end, south, south_map)
         and grid.is_on_map(cell, north.width()) {
       north_map.has(Mark { cell, height: north.puzzle.mountain[cell] })
     }
@@ -77,7 +77,7 @@ spec fn is_among(marks: [Mark], first: [Mark], second: [Mark], third: [Mark]) ->
 }
 
 // Whether a team's own clues get no further than a chart, which has settled just what's shown.
-spec fn is_stalled_at(chart: Chart, side: Climb, shown: [Mark]) -> Bool {
+spec fn own_clues_stop_at(chart: Chart, side: Climb, shown: [Mark]) -> Bool {
   mountain = side.puzzle.mountain
   side.seed.grade().is_stalled(chart, side.puzzle.sheet(side.team), mountain) and every cell: Cell {
     if grid.is_on_map(cell, side.width()) {
@@ -92,7 +92,7 @@ proof fn stalled_on_the_map(side: Climb, shown: [Mark]) {
     side.can_prove(side.team, mark) and is_true(mark, side.puzzle)
   }
 
-  claim any chart: Chart { is_stalled_at(chart, side, shown) }
+  claim any chart: Chart { own_clues_stop_at(chart, side, shown) }
 
   (sheet, mountain) = (side.sheet(), side.puzzle.mountain)
   prove side.seems_possible(side.team, mountain)
@@ -101,8 +101,8 @@ proof fn stalled_on_the_map(side: Climb, shown: [Mark]) {
   }
 
   prove every chart: Chart {
-    if hints.is_stall_at(chart, shown, sheet, side.seed.grade(), mountain) {
-      is_stalled_at(chart, side, shown)
+    if hints.is_out_of_finds(chart, shown, sheet, side.seed.grade(), mountain) {
+      own_clues_stop_at(chart, side, shown)
     }
   } by {
     own = side.puzzle.sheet(side.team)
@@ -124,7 +124,7 @@ proof fn partner_has_the_spares(side: Climb, partner: Climb, shown: [Mark], thei
   own = side.puzzle.sheet(partner.team)
   told = own.knowing(side.shared())
   prove every chart: Chart {
-    if is_stalled_at(chart, partner, theirs) {
+    if own_clues_stop_at(chart, partner, theirs) {
       side.seed.grade().is_stalled(chart, told, side.puzzle.mountain)
     }
   } by {
