@@ -41,7 +41,7 @@ fn Desk.to_report(self) -> List<Mark> {
 
 fn Desk.hint(self) -> Hint {
   sheet = Sheet { width: 5, clues: [tent("D2", 1)] + own_clues(@team) }
-  hints.find(sheet.knowing(climb.marks_from(@log, @team.partner())), @shown())
+  hints.find(sheet.knowing(climb.marks_from(@log, @team.partner())), @shown(), :steep)
 }
 
 fn call(report: Report) -> Text {

@@ -275,7 +275,7 @@ pub fn Climb.hint(self, written: [Mark]) -> Hint {
 
   sheet = @sheet()
   prove sheet.is_on_map()
-  hints.find(sheet, written, grade: @seed.grade())
+  hints.find(sheet, written, @seed.grade())
 }
 
 // A hint can't expose the partner's clues, since it would be the same if they were different, and

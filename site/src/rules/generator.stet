@@ -142,7 +142,7 @@ fn merit(clues: [Clue], width: Width, grade: Grade, to_match: Int? = none) -> In
   (north, south) = (deal(clues, :north, width), deal(clues, :south, width))
   match grade {
     :gentle => gentle_merit(north, south, to_match)
-    :steep => steep_merit(relay.play(north, south), width)
+    :steep => steep_merit(relay.play(north, south, :steep), width)
   }
 }
 
@@ -173,7 +173,7 @@ fn liveliness(exchange: Exchange, is_opening: Bool = false) -> Int {
 // would be accepted does it matter how good their exchanges are.
 fn gentle_merit(north: Sheet, south: Sheet, to_match: Int?) -> Int {
   width = north.width
-  full = relay.play(north, south)
+  full = relay.play(north, south, :steep)
   missing_unlocks = Team.all.sum(team => max(puzzle.min_unlocks - full.unlocks(team), 0))
   faults = 20 * missing_unlocks + opening_faults(full)
 
@@ -181,7 +181,7 @@ fn gentle_merit(north: Sheet, south: Sheet, to_match: Int?) -> Int {
   at_best = -(faults + finishing_faults(full, width))
   if at_best < 0 and to_match is some(needed) and at_best < needed { return at_best }
 
-  played = relay.play(north, south, grade: :gentle)
+  played = relay.play(north, south, :gentle)
   score = -(faults + opening_faults(played) + finishing_faults(played, width))
   if score < 0 { score } else { grid.max_cells - played.exchanges.sum(chores) }
 }

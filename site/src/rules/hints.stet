@@ -31,7 +31,7 @@ pub fn Hint.cell(self) -> Cell? {
 // Of the cells that the solver settles, only this many of the first are compared.
 const cells_compared = 8
 
-pub fn find(sheet: Sheet, written: [Mark], grade: Grade = :steep) -> Hint {
+pub fn find(sheet: Sheet, written: [Mark], grade: Grade) -> Hint {
   claim if grade == :gentle and result is :reasoning(_, steps) { steps.size <= 2 }
   claim if result is :reasoning(_, steps) {
     every step in steps { solver.is_from(step.move, sheet) }

@@ -12,7 +12,7 @@ test "a hint gives only the steps that its height needs" {
     clues: [slope("C4", "D4"), slope("A1", "B1"), slope("B1", "B2"), tent("D2", 4)],
   }
 
-  expect sentences(find(sheet, [])) == [
+  expect sentences(find(sheet, [], :steep)) == [
     "B1 is higher than A1, which is at least 1, so B1 is 2, 3 or 4.",
     "B1 is lower than B2, which is at most 3, so B1 is 2.",
   ]
@@ -20,20 +20,20 @@ test "a hint gives only the steps that its height needs" {
 
 test "a slope's hint gives a neighbor's height plainly if it's known" {
   sheet = Sheet { width: 5, clues: [tent("A1", 2), slope("B1", "A1")] }
-  expect sentences(find(sheet, [])) == ["B1 is lower than A1, which is 2, so B1 is 1."]
+  expect sentences(find(sheet, [], :steep)) == ["B1 is lower than A1, which is 2, so B1 is 1."]
 }
 
 test "a ridge's hint names its cells and its total" {
   sheet = Sheet { width: 5, clues: [tent("D2", 1), ridge("D4 C4", 4)] }
-  expect sentences(find(sheet, [])) == ["For the ridge D4–C4 to total 4, D4 has to be 3."]
-  expect sentences(find(sheet, [mark("D4", 3)]))
+  expect sentences(find(sheet, [], :steep)) == ["For the ridge D4–C4 to total 4, D4 has to be 3."]
+  expect sentences(find(sheet, [mark("D4", 3)], :steep))
     == ["For the ridge D4–C4 to total 4, C4 has to be 1."]
-  expect find(sheet, [mark("D4", 3), mark("C4", 1)]) == :stalled
+  expect find(sheet, [mark("D4", 3), mark("C4", 1)], :steep) == :stalled
 }
 
 test "a height with only one place left is pointed out" {
   sheet = Sheet { width: 4, clues: [tent("B2", 4), tent("C3", 4), tent("D1", 1)] }
-  expect sentences(find(sheet, [])) == ["In row 1, only A1 has room for a 4."]
+  expect sentences(find(sheet, [], :steep)) == ["In row 1, only A1 has room for a 4."]
 }
 
 test "a step names the row or the column that it used" {
@@ -55,39 +55,39 @@ test "a cell with only one height left comes first" {
     clues: [tent("A2", 1), tent("B2", 2), tent("D4", 3), slope("A1", "A3")],
   }
 
-  expect find(sheet, [], grade: each(Grade.all)) == :last_height(mark("D2", 4))
+  expect find(sheet, [], each(Grade.all)) == :last_height(mark("D2", 4))
 }
 
 test "a guess is pointed out, whichever height it is" {
   guess = mark("A1", each(1, 2, 3, 4))
   sheet = Sheet { width: 4, clues: [slope("A1", "B1")] }
-  expect find(sheet, [guess], grade: each(Grade.all)) == :unproved(guess)
+  expect find(sheet, [guess], each(Grade.all)) == :unproved(guess)
 }
 
 test "a gentle hint gives a height in two steps, and the next one builds on it" {
   sheet = Sheet { width: 5, clues: [tent("A1", 3), slope("A1", "B1"), slope("B1", "C1")] }
-  expect sentences(find(sheet, [], grade: :gentle)) == [
+  expect sentences(find(sheet, [], :gentle)) == [
     "B1 is higher than A1, which is 3, so B1 is 4 or 5.",
     "B1 is lower than C1, which is at most 5, so B1 is 4.",
   ]
-  expect sentences(find(sheet, [mark("B1", 4)], grade: :gentle))
+  expect sentences(find(sheet, [mark("B1", 4)], :gentle))
     == ["C1 is higher than B1, which is 4, so C1 is 5."]
 }
 
 test "a gentle hint stalls where it would take three steps, but doesn't call that height a guess" {
   run = [slope("A1", "B1"), slope("B1", "C1"), slope("C1", "D1")]
   sheet = Sheet { width: 5, clues: [tent("A1", 2)] + run }
-  expect sentences(find(sheet, [])).size == 3
-  expect find(sheet, [], grade: :gentle) == :stalled
-  expect find(sheet, [mark("D1", 5)], grade: :gentle) is :reasoning(_, _)
+  expect sentences(find(sheet, [], :steep)).size == 3
+  expect find(sheet, [], :gentle) == :stalled
+  expect find(sheet, [mark("D1", 5)], :gentle) is :reasoning(_, _)
   expect certainty.is_proved(sheet, mark("D1", 5))
 }
 
 // Returns every height that hints lead to, until they stall.
-fn follow_hints(sheet: Sheet, grade: Grade = :steep) -> List<Mark> {
+fn follow_hints(sheet: Sheet, grade: Grade) -> List<Mark> {
   var written = List<Mark>()
   loop {
-    match find(sheet, written, grade: grade) {
+    match find(sheet, written, grade) {
       :last_height(next) => {
         expect reader.follow(sheet, written, [], next.cell) == [next.height]
         written.push(next)
@@ -112,7 +112,7 @@ test "hints are true, can be followed from their words alone, and go just as far
   var sheets = [made.north, made.south]
   for turn in 0..20 {
     sheet = sheets[turn % 2]
-    found = follow_hints(sheet)
+    found = follow_hints(sheet, :steep)
     expect found.all(it => made.mountain[it.cell] == it.height)
     expect Set.of(found + sheet.marks()) == Set.of(solver.settled_marks(solver.solve(sheet), width))
     sheets = [sheets[0].knowing(found), sheets[1].knowing(found)]
@@ -127,5 +127,5 @@ test "gentle hints can be followed from their words alone, and go just as far as
 ) {
   set_time_limit(120s)
   sheet = random_sheet(number, width)
-  expect Set.of(follow_hints(sheet, grade: :gentle) + sheet.marks()) == Set.of(novice.reach(sheet))
+  expect Set.of(follow_hints(sheet, :gentle) + sheet.marks()) == Set.of(novice.reach(sheet))
 }

@@ -19,11 +19,11 @@ pub type Puzzle {
   claim every clue in @south.clues { clue is not :slope(_) }
   // The solver stalls on either sheet alone, and finishes after several exchanges.
   claim stalls(@north) and stalls(@south)
-  claim solver.is_complete(relay.play(@north, @south).chart, @north.width)
-  claim relay.play(@north, @south).exchanges.size >= 3
-  claim every team: Team { relay.play(@north, @south).unlocks(team) >= 2 }
-  claim relay.play(@north, @south).exchanges[1..].count(it => it.from_north > 0) >= 2
-  claim relay.play(@north, @south).exchanges[1..].count(it => it.from_south > 0) >= 2
+  claim solver.is_complete(relay.play(@north, @south, :steep).chart, @north.width)
+  claim relay.play(@north, @south, :steep).exchanges.size >= 3
+  claim every team: Team { relay.play(@north, @south, :steep).unlocks(team) >= 2 }
+  claim relay.play(@north, @south, :steep).exchanges[1..].count(it => it.from_north > 0) >= 2
+  claim relay.play(@north, @south, :steep).exchanges[1..].count(it => it.from_south > 0) >= 2
   claim has_no_dead_end(@north, @south, :steep, @mountain)
   // Neither player begins by waiting for the other.
   claim can_open(@north, @south) and can_open(@south, @north)
@@ -94,7 +94,7 @@ pub fn accept(mountain: Heights, north: Sheet, south: Sheet) -> Puzzle? {
 
   if not leaves_doubt(north, mountain) or not leaves_doubt(south, mountain) { return none }
 
-  played = relay.play(north, south)
+  played = relay.play(north, south, :steep)
   if not solver.is_complete(played.chart, north.width) { return none }
   if played.unlocks(:north) < min_unlocks or played.unlocks(:south) < min_unlocks { return none }
 
@@ -119,7 +119,7 @@ pub spec fn Puzzle.has_same_tents(self) -> Bool {
 
 // What a gentle puzzle has, besides all that any puzzle has.
 pub spec fn Puzzle.is_gentle(self) -> Bool {
-  played = relay.play(@north, @south, grade: :gentle)
+  played = relay.play(@north, @south, :gentle)
   solver.is_complete(played.chart, @width())
     and played.exchanges.first() is some(opening)
     and opening.from_north > 0
@@ -136,7 +136,7 @@ pub fn accept_gentle(mountain: Heights, north: Sheet, south: Sheet) -> Puzzle? {
   made = try accept(mountain, north, south)
   if north.marks() != south.marks() or north.marks().size > max_tents { return none }
 
-  played = relay.play(north, south, grade: :gentle)
+  played = relay.play(north, south, :gentle)
   opening = try played.exchanges.first()
   if opening.from_north == 0 or opening.from_south == 0 { return none }
   if solver.is_complete(played.chart, north.width) { made } else { none }

@@ -41,7 +41,7 @@ test "sheets that can't be finished together are refused" {
 test "sheets that finish after just two exchanges are refused" {
   north = Sheet { width: 5, clues: north_clues + tents(3) }
   south = Sheet { width: 5, clues: south_clues }
-  played = relay.play(north, south)
+  played = relay.play(north, south, :steep)
   expect stalls(north) and stalls(south) and solver.is_complete(played.chart, 5)
   expect played.exchanges.size == 2
   expect accept(mountain, north, south) is none
@@ -61,7 +61,7 @@ test "sheets are refused if one team has nothing to report at the start" {
     ),
   )
   (north, south) = (Sheet { width: 5, clues: slopes }, Sheet { width: 5, clues: ridges })
-  played = relay.play(north, south)
+  played = relay.play(north, south, :steep)
   expect leaves_doubt(north, mountain) and leaves_doubt(south, mountain)
   expect solver.is_complete(played.chart, 5) and Team.all.all(team => played.unlocks(team) >= 2)
   expect Team.all.filter(team => played.exchanges[0].news_from(team) == 0) == [idle]
@@ -110,7 +110,7 @@ expect is_accepted_as(:gentle, swapped(tent("E2", 2), ridge("C2 C3", 4)))
 
 // Whether short finds finish, and whether north and south each have news at the first exchange.
 fn by_short_finds(sheets: (Sheet, Sheet)) -> (Bool, Bool, Bool) {
-  played = relay.play(sheets.0, sheets.1, grade: :gentle)
+  played = relay.play(sheets.0, sheets.1, :gentle)
   opening = played.exchanges[0]
   (solver.is_complete(played.chart, 5), opening.from_north > 0, opening.from_south > 0)
 }

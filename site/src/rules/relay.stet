@@ -12,7 +12,7 @@ pub data Exchange { from_north: Size, from_south: Size }
 // `chart` is where both teams stand once neither has anything left to tell.
 pub data Relay { exchanges: List<Exchange>, chart: Chart }
 
-pub fn play(north: Sheet, south: Sheet, grade: Grade = :steep) -> Relay {
+pub fn play(north: Sheet, south: Sheet, grade: Grade) -> Relay {
   require north.width == south.width
   claim every heights: Heights {
     if north.fits(heights) and south.fits(heights) {

@@ -5,7 +5,7 @@ import ./helpers { at, tent, puzzle_for, slope, worked_out }
 test "heights go back and forth until neither team has news" {
   north = Sheet { width: 5, clues: [slope("B1", "A1")] }
   south = Sheet { width: 5, clues: [tent("A1", 2), helpers.ridge("B1 B2", 6)] }
-  played = play(north, south)
+  played = play(north, south, :steep)
   expect played.exchanges.map(it => (it.from_north, it.from_south)) == [(0, 1), (1, 0), (0, 1)]
   expect options.list(played.chart[at("B2")]) == [5]
   expect played.unlocks(:north) == 1 and played.unlocks(:south) == 1
@@ -13,8 +13,8 @@ test "heights go back and forth until neither team has news" {
 
 test "what both teams prove for themselves isn't exchanged" {
   sheet = Sheet { width: 4, clues: [tent("A1", 2), slope("B1", "A1")] }
-  expect play(sheet, sheet).exchanges.is_empty()
-  expect play(sheet, sheet).unlocks(:north) == 0
+  expect play(sheet, sheet, :steep).exchanges.is_empty()
+  expect play(sheet, sheet, :steep).unlocks(:north) == 0
 }
 
 // At each exchange, a team here starts afresh from its sheet and what it has heard.
@@ -39,7 +39,7 @@ test "the exchanges are those of two teams who pass each other lists of heights"
     told_north.append(from_south)
   }
 
-  expect play(made.north, made.south, grade: grade).exchanges == expected
+  expect play(made.north, made.south, grade).exchanges == expected
 }
 
 // North's D1 takes three steps, until south has said what B1 is.
@@ -47,7 +47,7 @@ test "at the gentle grade, only short finds are news" {
   run = [slope("A1", "B1"), slope("B1", "C1"), slope("C1", "D1")]
   north = Sheet { width: 5, clues: [tent("A1", 2)] + run }
   south = Sheet { width: 5, clues: [tent("A1", 2), helpers.ridge("A1 B1", 5)] }
-  expect play(north, south).exchanges.map(it => (it.from_north, it.from_south)) == [(3, 0)]
-  expect play(north, south, grade: :gentle).exchanges.map(it => (it.from_north, it.from_south))
+  expect play(north, south, :steep).exchanges.map(it => (it.from_north, it.from_south)) == [(3, 0)]
+  expect play(north, south, :gentle).exchanges.map(it => (it.from_north, it.from_south))
     == [(0, 1), (3, 0)]
 }
