@@ -3,6 +3,7 @@ import json { Json }
 import ./certainty
 import ./clues { Sheet, Team }
 import ./generator
+import ./glance
 import ./grade { Grade }
 import ./grid { Cell, Heights, Mark, Width }
 import ./hints { Hint }
@@ -263,7 +264,7 @@ pub fn Climb.hint(self, written: [Mark]) -> Hint {
   }
 
   claim if @seed.grade() == :gentle and result is :stalled {
-    short.is_stalled(short.chart_of(@sheet(), written), @sheet())
+    short.is_stalled(glance.chart_of(@sheet(), written), @sheet())
   }
 
   // On either grade, it does that only when the player's reasoning would give no more.

@@ -2,6 +2,7 @@
 // mountain or the partner's sheet, so a hint has no way to give them away.
 import ./certainty
 import ./clues { Sheet }
+import ./glance
 import ./grade { Grade }
 import ./grid { Cell, Heights, Mark, Width }
 import ./options { Chart }
@@ -49,7 +50,7 @@ pub fn find(sheet: Sheet, written: [Mark], grade: Grade) -> Hint {
         :last_height(mark) | :reasoning(mark, _) => grid.is_on_map(mark.cell, sheet.width)
           and not written.has(mark)
           and not sheet.clues.has(:mark(mark))
-        :stalled => short.is_stalled(short.chart_of(sheet, written), sheet)
+        :stalled => short.is_stalled(glance.chart_of(sheet, written), sheet)
         :unproved(_) => true
       }
     }
@@ -77,7 +78,7 @@ pub fn find(sheet: Sheet, written: [Mark], grade: Grade) -> Hint {
   }
 
   if grade == :gentle {
-    chart = short.chart_of(sheet, written)
+    chart = glance.chart_of(sheet, written)
     hint = short_hint(sheet, chart)
     prove every heights: Heights {
       if hint is :stalled and sheet.fits(heights) {
@@ -89,7 +90,7 @@ pub fn find(sheet: Sheet, written: [Mark], grade: Grade) -> Hint {
   }
 
   known = sheet.marks() + written
-  start = short.at_a_glance(short.chart_of(sheet, written), sheet.width)
+  start = glance.at_a_glance(glance.chart_of(sheet, written), sheet.width)
   if solver.settled_marks(start, sheet.width).first_where(mark => not known.has(mark))
       is some(mark) {
     return :last_height(mark)
@@ -101,7 +102,7 @@ pub fn find(sheet: Sheet, written: [Mark], grade: Grade) -> Hint {
     prove every heights: Heights {
       if sheet.fits(heights) { is_out_of_finds(end, written, sheet, grade, heights) }
     } by {
-      prove short.are_true(written, heights)
+      prove glance.are_true(written, heights)
       prove options.is_from_blank(start, sheet.width)
       prove options.is_from_blank(end, sheet.width)
     }
@@ -143,7 +144,7 @@ spec fn after_all(start: Chart, moves: [Move], width: Width) -> Chart {
   }
 
   last = moves.last() else return start
-  short.after(after_all(start, moves[..moves.size - 1], width), last, width)
+  solver.after(after_all(start, moves[..moves.size - 1], width), last, width)
 }
 
 spec fn is_true(hint: Hint, heights: Heights, width: Width) -> Bool {
@@ -165,7 +166,7 @@ fn short_hint(sheet: Sheet, known: Chart) -> Hint {
     if sheet.fits(heights) and options.allows(known, heights, sheet.width) {
       is_true(result, heights, sheet.width)
         and if result.cell() is some(cell) {
-          short.is_open(known, cell, sheet.width)
+          glance.is_open(known, cell, sheet.width)
         } else {
           short.is_stalled(known, sheet)
         }
@@ -174,7 +175,7 @@ fn short_hint(sheet: Sheet, known: Chart) -> Hint {
 
   found = short.next(known, solver.moves_for(sheet), sheet.width) else return :stalled
   if found.moves.is_empty() { return :last_height(found.mark) }
-  :reasoning(found.mark, replay(short.at_a_glance(known, sheet.width), found.moves, sheet.width))
+  :reasoning(found.mark, replay(glance.at_a_glance(known, sheet.width), found.moves, sheet.width))
 }
 
 // Runs the solver, and lists the moves that crossed something off.

@@ -21,7 +21,7 @@ expect reached(Sheet { width: 6, clues: [] }).is_empty()
 test "a find is made just when the model has one, and in as few steps" (number: u32, width: Width) {
   set_time_limit(120s)
   sheet = random_sheet(number, width)
-  found = next(chart_of(sheet, []), solver.moves_for(sheet), width)
+  found = next(glance.chart_of(sheet, []), solver.moves_for(sheet), width)
   expect found?.moves.size
     == [0, 1, 2].first_where(steps => not novice.finds(sheet, steps: steps).is_empty())
   if found is some(it) {

@@ -164,6 +164,12 @@ pub fn make(edit chart: Chart, move: Move, width: Width) -> ignorable Bool {
   chart[move.cell] != before
 }
 
+// The chart as a move would leave it.
+pub fn after(take chart: Chart, move: Move, width: Width) -> Chart {
+  chart[move.cell] = left_by(chart, move, width)
+  chart
+}
+
 // The options that a move would leave its cell.
 pub fn left_by(chart: Chart, move: Move, width: Width) -> Options {
   claim every heights: Heights {
