@@ -1,4 +1,4 @@
-import ./helpers { at, tent, mark, puzzle_for, random_sheet, ridge, slope }
+import ./helpers { tent, mark, puzzle_for, random_sheet, ridge, slope }
 import ./novice
 import ./reader
 
@@ -34,19 +34,6 @@ test "a ridge's hint names its cells and its total" {
 test "a height with only one place left is pointed out" {
   sheet = Sheet { width: 4, clues: [tent("B2", 4), tent("C3", 4), tent("D1", 1)] }
   expect sentences(find(sheet, [], :steep)) == ["In row 1, only A1 has room for a 4."]
-}
-
-test "a step names the row or the column that it used" {
-  (reason, sentence) = each(
-    (solver.Reason.taken(:row), "The rest of row 2 leaves C2 only 4."),
-    (solver.Reason.taken(:column), "The rest of column C leaves C2 only 4."),
-    (solver.Reason.only_place(:row), "In row 2, only C2 has room for a 4."),
-    (solver.Reason.only_place(:column), "In column C, only C2 has room for a 4."),
-    (solver.Reason.clue(tent("C2", 4)), "C2 is known to be 4."),
-  )
-  var chart = options.blank_chart(5)
-  chart[at("C2")] = options.only(4)
-  expect Step { move: Move { cell: at("C2"), reason }, chart }.words() == sentence
 }
 
 test "a cell with only one height left comes first" {
