@@ -9,6 +9,7 @@ import ./rules/grade { Grade }
 import ./rules/grid { Cell, Height, Mark, Width }
 import ./rules/hints { Hint }
 import ./rules/radio { Call }
+import ./rules/reporting
 import ./rules/seed { Seed }
 import ./rules/sketch { Sketch, Stroke }
 
@@ -83,13 +84,14 @@ pub helper expedition(route: Route, start: Climb) {
   pub live is_at_summit = @arrival is not none
   pub live is_full = @shown.size == start.width() * start.width()
   pub live can_write = not @climb.is_shared(@selected)
-  pub live unsent = @shown.filter(mark => not @climb.is_shared(mark.cell))
 
-  // This is apart from the rest so that it's worked out again only when the log changes.
-  live spare_below_summit = @climb.spare_marks()
-  live spare_marks = @arrival?.spare_marks() else @spare_below_summit
-  pub live to_report = sketch.to_report(@shown, @climb.shared(), @spare_marks)
-  pub live spare = @unsent.filter(mark => @spare_marks.has(mark))
+  // This is apart so that it's worked out again only when the log or the arrival changes.
+  live spare_marks = reporting.spare_marks(@climb, @arrival)
+  pub live unsent = reporting.unsent(@climb, @shown, @spare_marks)
+
+  // Whether to tell a player who has finished that their partner may still need them.
+  pub live is_still_needed =
+    not route.has_guide and @arrival is some(it) and not it.can_partner_finish()
 
   pub live hint: Hint? = if @given is some(it)
       and it.shown == @shown

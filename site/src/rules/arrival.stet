@@ -7,6 +7,7 @@ import ./grid { Cell, Mark }
 import ./options
 import ./puzzle { Puzzle }
 import ./radio { Call }
+import ./reporting { reports_wanted }
 import ./sketch { Sketch }
 import ./solver
 import ./story { Discovery, Story }
@@ -28,31 +29,6 @@ pub fn Arrival.puzzle(self) -> read Puzzle { @climb.puzzle }
 pub fn Arrival.story(self) -> Story { story.tell(@climb) }
 pub fn Arrival.can_partner_finish(self) -> Bool { @climb.can_partner_finish() }
 
-// The summit has shown both sheets, so now the partner's clues can make a height spare too.
-pub fn Arrival.spare_marks(self) -> List<Mark> {
-  spec theirs = @climb.puzzle.sheet(@climb.team.partner()).knowing(@climb.shared())
-  claim every mark: Mark {
-    result.has(mark)
-      == (@climb.seed.grade().leads_to(theirs, mark, @climb.puzzle.mountain)
-        and not @climb.is_shared(mark.cell))
-  }
-
-  @climb.partner_finds()
-}
-
 pub fn Arrival.clues_behind(self, discovery: Discovery) -> List<Clue> {
   story.clues_behind(@climb, discovery)
-}
-
-// The heights that a hint asks a player to report, once it has no more to give them.
-pub fn reports_wanted(climb: Climb, shown: [Mark]) -> List<Mark> {
-  spec is_up = sketch.is_at_summit(climb, shown)
-  spec needless = if is_up { climb.partner_finds() } else { climb.spare_marks() }
-  claim every mark: Mark {
-    result.has(mark)
-      == (shown.has(mark) and not climb.shared().has(mark) and not needless.has(mark))
-  }
-
-  spare = arrive(climb, shown)?.spare_marks() else climb.spare_marks()
-  sketch.to_report(shown, climb.shared(), spare)
 }

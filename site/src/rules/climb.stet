@@ -158,9 +158,9 @@ pub fn Climb.turns(self) -> List<List<Report>> {
 
 pub fn Climb.is_shared(self, cell: Cell) -> Bool { @shared().any(mark => mark.cell == cell) }
 
-// The heights that needn't be reported, since they follow from those that both teams have. The
-// partner's clues would give more, but the player could then read those clues off the answer.
-pub fn Climb.spare_marks(self) -> List<Mark> {
+// The heights that are spare below the summit, since they follow from those that both teams have.
+// The partner's clues would give more, but the player could then read those clues off the answer.
+internal fn Climb.common_finds(self) -> List<Mark> {
   // A height is never spare unless the partner can work it out.
   claim if @puzzle.sheet(@team.partner()).knowing(@shared()) returns theirs {
     every mark in result { @seed.grade().leads_to(theirs, mark, @puzzle.mountain) }
@@ -180,7 +180,7 @@ pub fn Climb.spare_marks(self) -> List<Mark> {
   found
 }
 
-// Every unreported height that the partner can work out.
+// The heights that are spare at the summit: every unreported one that the partner can work out.
 internal fn Climb.partner_finds(self) -> List<Mark> {
   spec theirs = @puzzle.sheet(@team.partner()).knowing(@shared())
   claim every mark: Mark {

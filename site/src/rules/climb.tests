@@ -1,7 +1,7 @@
 import random
-import ./arrival
 import ./helpers { from_north, from_south, gently, mark, start, steeply, with_log, worked_out }
 import ./novice
+import ./reporting
 
 // Its rows are 13452, 24315, 41523, 52134 and 35241. At first north can prove only that B3 is 1.
 fn north_start() -> Climb { start("silent horn 42", :north) }
@@ -137,13 +137,10 @@ fn Player.follow_hint(edit self) -> Bool {
 
 fn Player.unsent(self) -> List<Mark> { @written.filter(it => not @side.is_shared(it.cell)) }
 
-fn Player.not_spare(self) -> List<Mark> {
-  spare = arrival.arrive(@side, @shown())?.spare_marks() else @side.spare_marks()
-  @unsent().filter(it => not spare.has(it))
-}
+fn Player.not_spare(self) -> List<Mark> { reporting.reports_wanted(@side, @shown()) }
 
 fn Player.asked_for(self) -> List<Mark> {
-  if @side.hint(@shown()) == :stalled { arrival.reports_wanted(@side, @shown()) } else { [] }
+  if @side.hint(@shown()) == :stalled { @not_spare() } else { [] }
 }
 
 // Plays until neither friend has a hint to follow or a height to report. Calls wait in an inbox, so
@@ -254,11 +251,11 @@ test "a height is spare once the reports from both teams leave it no other place
   var south = south_start()
   south.receive(Call { mark: mark("B3", 1), word: "otter" })
   south.send(mark("C4", 1))
-  expect south.spare_marks().is_empty()
+  expect south.common_finds().is_empty()
   south.send(mark("E5", 1))
-  expect south.spare_marks() == [mark("A1", 1)]
+  expect south.common_finds() == [mark("A1", 1)]
   south.send(mark("A1", 1))
-  expect south.spare_marks().is_empty()
+  expect south.common_finds().is_empty()
 }
 
 // South has the ridge A1–B1, which north would find out if A1 became spare.
@@ -266,7 +263,7 @@ test "a height isn't spare if the partner needs a clue of their own for it" {
   var north = start("gentle horn 7", :north)
   north.send(mark("B1", 5))
   expect novice.reach(north.puzzle.south.knowing(north.shared())).has(mark("A1", 1))
-  expect north.spare_marks().is_empty()
+  expect north.common_finds().is_empty()
 }
 
 test "whatever has been reported, the spare heights follow from it, and the partner can get each" {
@@ -281,8 +278,8 @@ test "whatever has been reported, the spare heights follow from it, and the part
     side = with_log(fresh, Team.all[size % 2], log[..size])
     common = worked_out(Sheet { width: side.width(), clues: [] }.knowing(side.shared()), grade)
     theirs = worked_out(side.puzzle.sheet(side.team.partner()).knowing(side.shared()), grade)
-    expect side.spare_marks() == common.filter(it => not side.shared().has(it))
-    expect side.spare_marks().all(it => theirs.has(it))
+    expect side.common_finds() == common.filter(it => not side.shared().has(it))
+    expect side.common_finds().all(it => theirs.has(it))
     expect side.partner_finds() == theirs.filter(it => not side.shared().has(it))
   }
 }

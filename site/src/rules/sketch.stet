@@ -55,14 +55,6 @@ pub fn Sketch.shown(self, climb: Climb) -> List<Mark> {
   })
 }
 
-pub fn to_report(shown: [Mark], shared: [Mark], spare: [Mark]) -> List<Mark> {
-  claim every mark: Mark {
-    result.has(mark) == (shown.has(mark) and not shared.has(mark) and not spare.has(mark))
-  }
-
-  shown.filter(mark => not shared.has(mark) and not spare.has(mark))
-}
-
 pub fn height_at(marks: [Mark], cell: Cell) -> Height? {
   marks.first_where(mark => mark.cell == cell)?.height
 }

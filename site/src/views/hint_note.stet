@@ -1,7 +1,6 @@
 // A hint comes in two stages: first where to look, and then the reasoning.
 import icons { Icon }
 import ../expedition { expedition }
-import ../rules/arrival
 import ../rules/grid
 import ../rules/hints { Hint }
 import ../rules/wording
@@ -45,21 +44,18 @@ view Advice(game: expedition, hint: Hint) {
   }
 }
 
-// Which report would help most depends on the partner's clues, so this doesn't say.
+// What to do when there's no height to give. It names the heights that the radio lists first.
 fn stalled_advice(game: expedition) -> Text {
   partner = game.climb.team.partner()
-  wanted = arrival.reports_wanted(game.climb, game.shown)
-  names = wording.listed(wanted.map(mark => grid.name(mark.cell)), "and")
-  if game.is_at_summit {
-    if game.has_guide or wanted.is_empty() { return "There's nothing left to find." }
-    return "{partner.title} may still need you. Report {names}."
-  }
+  names = wording.listed(game.unsent.wanted.map(mark => grid.name(mark.cell)), "and")
+  if game.is_still_needed { return "{partner.title} may still need you. Report {names}." }
+  if game.is_at_summit { return "There's nothing left to find." }
 
   if game.unsent.is_empty() {
     return "You've reported all that you have. Now you need to hear from {partner.name}."
   }
 
-  if wanted.is_empty() {
+  if game.unsent.wanted.is_empty() {
     return "{partner.title} can work out the rest. Now you need to hear from {partner.name}."
   }
 

@@ -32,17 +32,17 @@ view Transmitter(game: expedition) {
   <div class="side">
     <p class="eyebrow">"Tell {game.climb.team.partner().name}"</p>
     <div class="unsent" tabindex="-1">
-      for mark in game.to_report key mark.cell {
+      for mark in game.unsent.wanted key mark.cell {
         <button class="team" aria-label="Report {mark.words()}" on.click={send(mark)}>
           {mark.words()}
         </button>
       }
-      if not game.spare.is_empty() {
+      if not game.unsent.spare.is_empty() {
         <div class="spare" role="group" aria-labelledby="spare-words">
           <p id="spare-words" class="muted">
             "{game.climb.team.partner().title} can work these out"
           </p>
-          for mark in game.spare key mark.cell {
+          for mark in game.unsent.spare key mark.cell {
             <button
               aria-label="Report {mark.words()}"
               aria-describedby="spare-words"

@@ -12,7 +12,7 @@ import ./both_sheets { BothSheets }
 import ./relief { Relief }
 import ./rope_diagram { RopeDiagram }
 
-pub view Summit(arrival: Arrival, has_guide: Bool, on.leave) {
+pub view Summit(arrival: Arrival, is_still_needed: Bool, on.leave) {
   live told = arrival.story()
   var picked: Mark? = none
   var another = another_like(arrival.climb.seed)
@@ -32,7 +32,7 @@ pub view Summit(arrival: Arrival, has_guide: Bool, on.leave) {
           }
           <div><dt>"Longest chain"</dt><dd>"{@told.pitches()}"</dd></div>
         </dl>
-        if not has_guide and not arrival.can_partner_finish() {
+        if is_still_needed {
           <p class="waiting" role="status">
             "{arrival.climb.team.partner().title} may still need you. Go back to the radio, and report a few more heights."
           </p>

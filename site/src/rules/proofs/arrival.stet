@@ -30,7 +30,7 @@ pub proof fn transcript_ignores_the_partner(a: Climb, b: Climb, report: Report) 
 // So writing heights to see which are spare can't be used to find the partner's clues.
 pub proof fn spares_ignore_the_partner(a: Climb, b: Climb) {
   require are_alike(a, b)
-  claim if a.spare_marks() returns first and b.spare_marks() returns second { first == second }
+  claim if a.common_finds() returns first and b.common_finds() returns second { first == second }
 }
 
 // With `climb.hints_ignore_the_partner`, this covers all that a hint says below the summit.

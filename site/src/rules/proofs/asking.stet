@@ -13,8 +13,8 @@ pub proof fn hints_strand_nobody(north: Climb, south: Climb, north_map: [Mark], 
   require south.hint(south_map) == :stalled, reports_wanted(south, south_map).is_empty()
 
   // No proof says that the searches for spare heights end.
-  require north.spare_marks() returns _, north.partner_finds() returns _
-  require south.spare_marks() returns _, south.partner_finds() returns _
+  require north.common_finds() returns _, north.partner_finds() returns _
+  require south.common_finds() returns _, south.partner_finds() returns _
   claim if arrive(north, north_map) returns end { end is not none }
   claim if arrive(south, south_map) returns end { end is not none }
 

@@ -17,8 +17,8 @@ pub proof fn spares_need_no_report(
   require north.hint(north_map) == :stalled, south.hint(south_map) == :stalled
 
   // A height may be spare as it is below the summit, or as it is at the summit.
-  require is_among(north_map, north.shared(), north.spare_marks(), north.partner_finds())
-  require is_among(south_map, south.shared(), south.spare_marks(), south.partner_finds())
+  require is_among(north_map, north.shared(), north.common_finds(), north.partner_finds())
+  require is_among(south_map, south.shared(), south.common_finds(), south.partner_finds())
   claim if sketch.is_at_summit(north, north_map) returns is_up { is_up }
   claim if sketch.is_at_summit(south, south_map) returns is_up { is_up }
 
@@ -115,7 +115,7 @@ proof fn partner_has_the_spares(side: Climb, partner: Climb, shown: [Mark], thei
   require partner.team == side.team.partner()
   require side.puzzle.has_same_tents()
   require every report in side.log { partner.log.any(other => other.mark == report.mark) }
-  require is_among(shown, side.shared(), side.spare_marks(), side.partner_finds())
+  require is_among(shown, side.shared(), side.common_finds(), side.partner_finds())
   require partner.hint(theirs) == :stalled, every mark in partner.shared() { theirs.has(mark) }
   claim every mark in shown { theirs.has(mark) }
 
