@@ -168,7 +168,7 @@ solver on a steep one.
 - Outside that folder a climb's puzzle can't be read, except through an `Arrival`, which takes a proved
   map to make. package.stet says which modules may start a climb or question the radio, and which of
   climb.stet's functions the screens may use. If you add a `pub` function that takes a climb, add it to
-  the proofs in rules/proofs/arrival.stet. Nothing reminds you to, if it's in another file.
+  the proofs in rules/proofs/secrecy.stet. Nothing reminds you to, if it's in another file.
 - site/src/expedition.stet has a game's state, and site/src/views has the screens.
 - The page tests are in site/src, and the rules' tests are beside them. The scripts in test/ drive
   Chromium themselves, for the steps that a page test can't take.

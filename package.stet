@@ -10,7 +10,7 @@ limits site
   only site/src/expedition, site/src/rules/arrival may use site/src/rules/climb.Climb.receive
   only site/src/expedition may use site/src/rules/climb.Climb.resumed
   only site/src/expedition may use site/src/rules/climb.Climb.guide_calls
-  // Before you let the screens use another, prove in rules/proofs/arrival.stet that it gives nothing
+  // Before you let the screens use another, prove in rules/proofs/secrecy.stet that it gives nothing
   // of the partner's sheet away.
   only site/src/rules/ may use site/src/rules/climb.stet except site/src/rules/climb.set_out, site/src/rules/climb.Climb.resumed, site/src/rules/climb.Climb.receive, site/src/rules/climb.Climb.guide_calls, site/src/rules/climb.Climb.width, site/src/rules/climb.Climb.sheet, site/src/rules/climb.Climb.shared, site/src/rules/climb.Climb.turns, site/src/rules/climb.Climb.is_shared, site/src/rules/climb.Climb.call_for, site/src/rules/climb.Climb.send, site/src/rules/climb.Climb.hint
 

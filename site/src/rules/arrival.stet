@@ -2,18 +2,14 @@
 // get at a puzzle only through an Arrival, so no screen can show them any sooner.
 import ./climb { Climb, Refusal, Report }
 import ./clues { Clue }
-import ./grade
 import ./grid { Cell, Mark }
-import ./options
 import ./puzzle { Puzzle }
 import ./radio { Call }
 import ./reporting { reports_wanted }
 import ./sketch { Sketch }
-import ./solver
 import ./story { Discovery, Story }
 
-part proofs/arrival
-part proofs/asking
+part proofs/secrecy
 
 pub type Arrival { pub readonly climb: Climb }
   claim every mark in @climb.puzzle.marks() { @climb.can_prove(@climb.team, mark) }

@@ -11,12 +11,9 @@ import ./options { Chart }
 import ./puzzle { Puzzle }
 import ./radio { Call }
 import ./seed { Seed }
-import ./relay
 import ./short
 import ./sketch
 import ./solver
-
-part proofs/climb
 
 pub data Report { from: Team, mark: Mark }
 Report is Json
@@ -277,14 +274,6 @@ pub fn Climb.hint(self, written: [Mark]) -> Hint {
   sheet = @sheet()
   prove sheet.is_on_map()
   hints.find(sheet, written, @seed.grade())
-}
-
-// A hint can't expose the partner's clues, since it would be the same if they were different, and
-// even if the mountain were.
-pub proof fn hints_ignore_the_partner(a: Climb, b: Climb, written: [Mark]) {
-  require a.seed.grade() == b.seed.grade() and a.team == b.team and identical(a.log, b.log)
-  require identical(a.puzzle.sheet(a.team), b.puzzle.sheet(b.team))
-  claim if a.hint(written) returns first and b.hint(written) returns second { first == second }
 }
 
 // Whether enough has been on the air to finish the partner's map, by the reasoning that the grade

@@ -8,15 +8,15 @@ import ./short
 import ./solver
 import ./step { replay }
 
-// `hints.find` has already made sure that the written heights are proved.
 internal fn find(sheet: Sheet, written: [Mark]) -> Hint {
+  proved require hints.has_no_guess(written, sheet)
   claim result is not :unproved(_)
   claim if result is :reasoning(_, steps) {
     steps.size <= 2 and every step in steps { solver.is_from(step.move, sheet) }
   }
 
   claim every heights: Heights {
-    if sheet.fits(heights) and glance.are_true(written, heights) {
+    if sheet.fits(heights) {
       hints.is_true(result, heights, sheet.width)
         and if result.cell() is some(cell) {
           glance.is_open(glance.chart_of(sheet, written), cell, sheet.width)

@@ -1,4 +1,5 @@
-// What a player knows, and what they can see from it without thinking. Both grades' hints start here.
+// What a player knows, and what they can see from it without thinking. Both grades' hints start
+// here.
 //
 // In a chart that's called `known`, each cell has either one height or all of them.
 import ./clues { Sheet }

@@ -80,6 +80,13 @@ pub fn find(sheet: Sheet, written: [Mark], grade: Grade) -> Hint {
   }
 }
 
+// A grade's search starts from the written heights, so it's only given a map with no guess on it.
+internal spec fn has_no_guess(written: [Mark], sheet: Sheet) -> Bool {
+  every mark in written {
+    grid.is_on_map(mark.cell, sheet.width) and not certainty.is_in_doubt(sheet, mark)
+  }
+}
+
 // Whether a player stalls at a chart that has settled just the heights on their sheet and their
 // map.
 pub spec fn is_out_of_finds(

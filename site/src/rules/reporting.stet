@@ -1,8 +1,17 @@
 // What a player has left to report. The radio's list and the hints both go by this.
 import ./arrival { Arrival }
 import ./climb { Climb }
-import ./grid { Mark }
+import ./grade
+import ./grid { Cell, Mark }
+import ./hints
+import ./options { Chart }
+import ./puzzle
+import ./relay
 import ./sketch
+import ./solver
+
+part proofs/asking
+part proofs/finishing
 
 // The heights on a map that aren't yet shared. Each group is in the map's order.
 pub data Unsent { wanted: List<Mark>, spare: List<Mark> }

@@ -10,22 +10,22 @@ import ./step { replay }
 // Of the cells that the solver settles, only this many of the first are compared.
 const cells_compared = 8
 
-// `hints.find` has already made sure that the written heights are proved.
 internal fn find(sheet: Sheet, written: [Mark]) -> Hint {
+  proved require hints.has_no_guess(written, sheet)
   claim result is not :unproved(_)
   claim if result is :reasoning(_, steps) {
     every step in steps { solver.is_from(step.move, sheet) }
   }
 
   claim every heights: Heights {
-    if sheet.fits(heights) and glance.are_true(written, heights) {
-      hints.is_true(result, heights, sheet.width)
-    }
+    if sheet.fits(heights) { hints.is_true(result, heights, sheet.width) }
   }
 
   claim every heights: Heights {
-    if result is :stalled and sheet.fits(heights) and glance.are_true(written, heights) {
-      any chart: Chart { hints.is_out_of_finds(chart, written, sheet, :steep, heights) }
+    if result is :stalled and sheet.fits(heights) {
+      any chart: Chart {
+        hints.is_out_of_finds(chart, written, sheet, :steep, heights)
+      }
     }
   }
 
@@ -40,10 +40,9 @@ internal fn find(sheet: Sheet, written: [Mark]) -> Hint {
   (mark, moves) = shortest_route(start, trail, sheet.width) else {
     spec end = after_all(start, trail, sheet.width)
     prove every heights: Heights {
-      if sheet.fits(heights) and glance.are_true(written, heights) {
-        hints.is_out_of_finds(end, written, sheet, :steep, heights)
-      }
+      if sheet.fits(heights) { hints.is_out_of_finds(end, written, sheet, :steep, heights) }
     } by {
+      prove glance.are_true(written, heights)
       prove options.is_from_blank(start, sheet.width)
       prove options.is_from_blank(end, sheet.width)
     }

@@ -46,7 +46,11 @@ view Ascent(route: Route, start: Climb) {
     <title>"{route.team.title} face of {route.seed.phrase()}"</title>
     <TopBar route={route} on.restart={start_over()}/>
     if @shows_summit and @game.arrival is some(arrival) {
-      <Summit arrival={arrival} is_still_needed={@game.is_still_needed} on.leave={@has_left_summit = true}/>
+      <Summit
+        arrival={arrival}
+        is_still_needed={@game.is_still_needed}
+        on.leave={@has_left_summit = true}
+      />
     } else {
       <Desk game={@game} on.summit={@has_left_summit = false}/>
     }

@@ -33,7 +33,15 @@ pub proof fn spares_ignore_the_partner(a: Climb, b: Climb) {
   claim if a.common_finds() returns first and b.common_finds() returns second { first == second }
 }
 
-// With `climb.hints_ignore_the_partner`, this covers all that a hint says below the summit.
+// A hint can't expose the partner's clues, since it would be the same if they were different, and
+// even if the mountain were.
+pub proof fn hints_ignore_the_partner(a: Climb, b: Climb, written: [Mark]) {
+  require a.seed.grade() == b.seed.grade() and a.team == b.team and identical(a.log, b.log)
+  require identical(a.puzzle.sheet(a.team), b.puzzle.sheet(b.team))
+  claim if a.hint(written) returns first and b.hint(written) returns second { first == second }
+}
+
+// With that, this covers all that a hint says below the summit.
 pub proof fn asking_ignores_the_partner(a: Climb, b: Climb, shown: [Mark]) {
   require are_alike(a, b), arrive(a, shown) is none
   claim if reports_wanted(a, shown) returns first and reports_wanted(b, shown) returns second {
