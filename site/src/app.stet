@@ -1,7 +1,7 @@
 // Two Faces of the Mountain: a height puzzle for two people, each on their own device.
 import router
 import site
-import ./expedition { Route }
+import ./route { Route }
 import ./rules/clues { Team }
 import ./rules/seed
 import ./views/game { Game }

@@ -1,44 +1,14 @@
 // The state of one player's game, which is saved on their device as it changes.
-import random
 import storage
 import extra/undo
+import ./route { Route }
 import ./rules/arrival
 import ./rules/climb { Climb, Report }
-import ./rules/clues { Team }
-import ./rules/grade { Grade }
-import ./rules/grid { Cell, Height, Mark, Width }
+import ./rules/grid { Cell, Height, Mark }
 import ./rules/hints { Hint }
 import ./rules/radio { Call }
 import ./rules/reporting
-import ./rules/seed { Seed }
 import ./rules/sketch { Sketch, Stroke }
-
-// What the page's address says about a game.
-pub data Route { seed: Seed, team: Team, has_guide: Bool }
-
-// Each team's game is saved apart, so that two tabs of one browser can play each other. A gentle
-// seed once named a steep mountain, and a game that was saved on that one mustn't be picked up.
-pub fn Route.key(self) -> Text {
-  grade = if @seed.grade() == :gentle { "/gentle" } else { "" }
-  "{@seed.key()}{grade}/{@team.name}{if @has_guide { "/guided" } else { "" }}"
-}
-
-pub fn Route.address(self) -> Href {
-  if @has_guide {
-    "?seed={@seed.slug()}&team={@team.name}&with=guide"
-  } else {
-    "?seed={@seed.slug()}&team={@team.name}"
-  }
-}
-
-pub fn lobby_address(seed: Seed, has_guide: Bool) -> Href {
-  if has_guide { "?seed={seed.slug()}&with=guide" } else { "?seed={seed.slug()}" }
-}
-
-pub fn fresh_seed(grade: Grade, width: Width) -> Seed {
-  var rng = random.new(Random.below(1 << 40))
-  seed.invent(edit rng, grade, width == 6)
-}
 
 // What a crash took from `:unsent` is put back a moment after the page opens, but not over anything
 // that has been saved since. So no game may be played until then.

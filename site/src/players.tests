@@ -1,7 +1,7 @@
 // Steps that the page tests share. They're played on "silent horn 42", unless a test names a seed.
 import json
 import test_tabs { BrowserTab, TabStorageArea, css, open_tab, wait }
-import ./expedition { Route }
+import ./route { Route }
 import ./rules/climb { Report }
 import ./rules/grid { Mark }
 import ./rules/helpers

@@ -2,7 +2,8 @@
 import widgets/dialog
 import widgets/shortcuts
 import widgets/toasts
-import ../expedition { Route, expedition }
+import ../expedition { expedition }
+import ../route { Route }
 import ../rules/climb { Climb }
 import ./briefing { Briefing }
 import ./hint_note { HintNote }

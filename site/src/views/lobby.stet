@@ -1,7 +1,8 @@
 // The first screen, where two friends agree on a seed and each picks a team.
 import icons { Icon }
 import router
-import ../expedition { Route, fresh_seed, lobby_address }
+import ../new_seeds { fresh_seed }
+import ../route { Route, lobby_address }
 import ../rules/clues { Team }
 import ../rules/grade { Grade }
 import ../rules/grid { Mark }

@@ -1,11 +1,11 @@
 // The last screen, which shows how the two teams' discoveries depended on one another.
 import icons { Icon }
-import ../expedition { fresh_seed, lobby_address }
+import ../new_seeds { another_like }
+import ../route { lobby_address }
 import ../rules/arrival { Arrival }
 import ../rules/clues { Team }
 import ../rules/grid { Mark }
 import ../rules/landscape { Scene }
-import ../rules/seed { Seed }
 import ../rules/story { Discovery, Story }
 import ../rules/wording
 import ./both_sheets { BothSheets }
@@ -65,13 +65,6 @@ pub view Summit(arrival: Arrival, is_still_needed: Bool, on.leave) {
       <BothSheets arrival={arrival} discovery={@discovery}/>
     </section>
   </main>
-}
-
-fn another_like(climbed: Seed) -> Seed {
-  loop {
-    next = fresh_seed(climbed.grade(), climbed.width())
-    if next.key() != climbed.key() { return next }
-  }
 }
 
 fn summit_account(told: Story) -> Text {

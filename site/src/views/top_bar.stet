@@ -3,7 +3,7 @@ import browser
 import icons { Icon }
 import widgets/dialog
 import widgets/shortcuts
-import ../expedition { Route, lobby_address }
+import ../route { Route, lobby_address }
 import ./clipboard
 import ./how_to_play { HowToPlay }
 import ./keypad
