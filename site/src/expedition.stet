@@ -1,5 +1,4 @@
 // The state of one player's game, which is saved on their device as it changes.
-import storage
 import extra/undo
 import ./route { Route }
 import ./rules/arrival
@@ -9,46 +8,23 @@ import ./rules/hints { Hint }
 import ./rules/radio { Call }
 import ./rules/reporting
 import ./rules/sketch { Sketch, Stroke }
-
-// What a crash took from `:unsent` is put back a moment after the page opens, but not over anything
-// that has been saved since. So no game may be played until then.
-pub var are_saves_back = false
-
-// Nothing announces that moment. But a tab's calls to the disk happen in order, so it has passed
-// once any file has been looked for.
-task wait_for_saves {
-  _ = await Storage.get_file("none")
-  @are_saves_back = true
-}
+import ./saves { saved_game }
 
 // A hint holds only while the map and the log are as they were when it was asked for.
 data GivenHint { hint: Hint, shown: List<Mark>, reports: Size, is_explained: Bool = false }
 
-// A tab may miss another's save, so each move is made on the newest one, by `change`.
 pub helper expedition(route: Route, start: Climb) {
-  // A game is saved in `:unsent`, the one area that outlasts a killed browser. Until it has been,
-  // it's read from `:local`, where older pages saved it.
-  live older_sketch = storage.slot("sketch/{route.key()}", Sketch {})
-  live older_log = storage.slot("log/{route.key()}", List<Report>())
-
   // Undo would erase another tab's work, so it forgets its steps when there's been any.
-  live saved_sketch = storage.slot(
-    "sketch/{route.key()}",
-    @older_sketch.value,
-    area: :unsent,
-    on.outside_change: @history.clear(),
-  )
-
-  live saved_log = storage.slot("log/{route.key()}", @older_log.value, area: :unsent)
+  live saved = saved_game(route, on.outside_drawing: @history.clear())
   var history = undo.History<Sketch>.new()
   var given: GivenHint? = none
   pub var selected: Cell = grid.cell_at(2, 2)
   pub var is_penciling = false
 
-  pub live climb = start.resumed(@saved_log.value)
+  pub live climb = start.resumed(@saved.log.value)
   pub live has_guide = route.has_guide
   pub live sheet = @climb.sheet()
-  pub live sketch = @saved_sketch.value
+  pub live sketch = @saved.sketch.value
   pub live shown = @sketch.shown(@climb)
   pub live arrival = arrival.arrive(@climb, @shown)
   pub live is_at_summit = @arrival is not none
@@ -89,7 +65,7 @@ pub helper expedition(route: Route, start: Climb) {
   fn draw(stroke: Stroke) {
     if not @can_write { return }
     cell = @selected
-    before = @saved_sketch.change(it => {
+    before = @saved.sketch.change(it => {
       found = copy it
       it.draw(cell, stroke)
       found
@@ -111,7 +87,7 @@ pub helper expedition(route: Route, start: Climb) {
   // It does nothing if another tab has changed the map since this one last saw it.
   fn restore(version: Sketch) {
     seen = copy @sketch
-    @saved_sketch.change(it => if it == seen { it = copy version })
+    @saved.sketch.change(it => if it == seen { it = copy version })
   }
 
   pub fn send(mark: Mark) { change_climb(it => it.send(mark)) }
@@ -131,7 +107,7 @@ pub helper expedition(route: Route, start: Climb) {
 
   fn change_climb<R: Owned, E>(make_change: pure fn(edit Climb) -> R fails E) -> R fails E {
     fresh = copy start
-    @saved_log.change(log => {
+    @saved.log.change(log => {
       var next = fresh.resumed(log)
       answer = make_change(edit next)
       log = next.log
@@ -154,8 +130,8 @@ pub helper expedition(route: Route, start: Climb) {
   }
 
   pub fn start_over() {
-    @saved_log.set([])
-    @saved_sketch.set(Sketch {})
+    @saved.log.set([])
+    @saved.sketch.set(Sketch {})
     @history.clear()
     @given = none
   }

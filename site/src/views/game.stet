@@ -5,6 +5,7 @@ import widgets/toasts
 import ../expedition { expedition }
 import ../route { Route }
 import ../rules/climb { Climb }
+import ../saves
 import ./briefing { Briefing }
 import ./hint_note { HintNote }
 import ./keypad { Keypad }
@@ -17,7 +18,7 @@ pub view Game(route: Route) {
   live start = climb.set_out(route.seed, route.team)
 
   if @start is some(start) {
-    if expedition.are_saves_back { <Ascent route={route} start={start}/> }
+    if saves.are_saves_back { <Ascent route={route} start={start}/> }
   } else {
     <main class="flow narrow">
       <h1>"There's no way up this mountain"</h1>
