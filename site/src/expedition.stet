@@ -3,12 +3,13 @@ import extra/undo
 import ./route { Route }
 import ./rules/arrival
 import ./rules/climb { Climb, Report }
-import ./rules/grid { Cell, Height, Mark }
+import ./rules/grid { Height, Mark }
 import ./rules/hints { Hint }
 import ./rules/radio { Call }
 import ./rules/reporting
 import ./rules/sketch { Sketch, Stroke }
 import ./saves { saved_game }
+import ./selection { selected_square }
 
 // A hint holds only while the map and the log are as they were when it was asked for.
 data GivenHint { hint: Hint, shown: List<Mark>, reports: Size, is_explained: Bool = false }
@@ -18,7 +19,7 @@ pub helper expedition(route: Route, start: Climb) {
   live saved = saved_game(route, on.outside_drawing: @history.clear())
   var history = undo.History<Sketch>.new()
   var given: GivenHint? = none
-  pub var selected: Cell = grid.cell_at(2, 2)
+  pub live selection = selected_square(start.width())
   pub var is_penciling = false
 
   pub live climb = start.resumed(@saved.log.value)
@@ -29,7 +30,7 @@ pub helper expedition(route: Route, start: Climb) {
   pub live arrival = arrival.arrive(@climb, @shown)
   pub live is_at_summit = @arrival is not none
   pub live is_full = @shown.size == start.width() * start.width()
-  pub live can_write = not @climb.is_shared(@selected)
+  pub live can_write = not @climb.is_shared(@selection.cell)
 
   // This is apart so that it's worked out again only when the log or the arrival changes.
   live spare_marks = reporting.spare_marks(@climb, @arrival)
@@ -53,7 +54,6 @@ pub helper expedition(route: Route, start: Climb) {
   pub live can_undo = @history.can_undo()
   pub live can_redo = @history.can_redo()
 
-  pub fn select(cell: Cell) { @selected = cell }
   pub fn toggle_pencil() { @is_penciling = not @is_penciling }
 
   pub fn write(height: Height) {
@@ -64,7 +64,7 @@ pub helper expedition(route: Route, start: Climb) {
 
   fn draw(stroke: Stroke) {
     if not @can_write { return }
-    cell = @selected
+    cell = @selection.cell
     before = @saved.sketch.change(it => {
       found = copy it
       it.draw(cell, stroke)
@@ -126,7 +126,7 @@ pub helper expedition(route: Route, start: Climb) {
       is_explained: is_repeat,
     }
 
-    if next.cell() is some(cell) { @selected = cell }
+    if next.cell() is some(cell) { @selection.select(cell) }
   }
 
   pub fn start_over() {

@@ -8,7 +8,7 @@ import ./relief { Relief }
 pub view Briefing(game: expedition) {
   live width = game.climb.width()
   live here =
-    game.sheet.clues.filter(clue => clue is not :mark(_) and clue.cells().has(game.selected))
+    game.sheet.clues.filter(clue => clue is not :mark(_) and clue.cells().has(game.selection.cell))
 
   <div class="briefing">
     <div class="stack">
@@ -22,7 +22,7 @@ pub view Briefing(game: expedition) {
       </p>
       <p class="here" aria-live="polite">
         if @here.is_empty() {
-          "You have no {clue_noun(game.climb.team)} at {grid.name(game.selected)}."
+          "You have no {clue_noun(game.climb.team)} at {grid.name(game.selection.cell)}."
         } else {
           {@here.map(clue => clue.words()).join(" ")}
         }

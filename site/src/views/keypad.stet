@@ -58,11 +58,7 @@ pub fn commands(width: Width) -> List<Command<Action>> {
 
 pub fn run(game: expedition, command: Action) {
   match command {
-    :move(down, right) => {
-      next = grid.step_from(game.selected, down, right, game.climb.width()) else game.selected
-      game.select(next)
-      Window.focus("cell-{grid.name(next)}")
-    }
+    :move(down, right) => game.selection.move(down, right)
     :write(height) => game.write(height)
     :erase => game.erase()
     :pencil => game.toggle_pencil()

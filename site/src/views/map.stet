@@ -5,20 +5,11 @@ import ../rules/climb { Climb }
 import ../rules/grid { Cell, Height, Mark }
 import ../rules/options
 import ../rules/sketch
+import ../selection { square_id }
 import ./clue_marks { ClueMarks }
 
 pub view PaperMap(game: expedition) {
   live width = game.climb.width()
-
-  // Enter, or coming back from another tab, selects the square that has the focus. So the focus
-  // mustn't stay behind when a hint moves the selection.
-  task keep_focus_on_selection {
-    restart on game.selected
-
-    if Window.find(".square", "id").any(((_, has_focus)) => has_focus) {
-      Window.focus("cell-{grid.name(game.selected)}")
-    }
-  }
 
   <div class="map" style.--width={@width}>
     <div class="letters" aria-hidden="true">
@@ -39,10 +30,10 @@ view Square(game: expedition, cell: Cell) {
   live pencil = options.list(game.sketch.squares[cell].pencil)
   live is_wrong =
     @height is some(height) and sketch.is_in_conflict(game.sheet, game.shown, Mark { cell, height })
-  live is_selected = game.selected == cell
+  live is_selected = game.selection.cell == cell
 
   <button
-    id="cell-{grid.name(cell)}"
+    id={square_id(cell)}
     class="plain square"
     class.selected={@is_selected}
     class.hinted={game.hint?.cell() == cell}
@@ -50,8 +41,8 @@ view Square(game: expedition, cell: Cell) {
     data-band={@height.map(height => band(height, game.climb.width()))}
     tabindex={if @is_selected { 0 } else { -1 }}
     aria-label={describe(cell, @height, @pencil, @is_wrong)}
-    on.click={game.select(cell)}
-    on.focus={game.select(cell)}
+    on.click={game.selection.select(cell)}
+    on.focus={game.selection.select(cell)}
   >
     if @height is some(height) {
       <span class="height">"{height}"</span>
