@@ -1,5 +1,4 @@
 // The state of one player's game, which is saved on their device as it changes.
-import extra/undo
 import ./route { Route }
 import ./rules/arrival
 import ./rules/climb { Climb, Report }
@@ -7,26 +6,24 @@ import ./rules/grid { Height, Mark }
 import ./rules/hints { Hint }
 import ./rules/radio { Call }
 import ./rules/reporting
-import ./rules/sketch { Sketch, Stroke }
 import ./saves { saved_game }
 import ./selection { selected_square }
+import ./sketchpad { sketchpad }
 
 // A hint holds only while the map and the log are as they were when it was asked for.
 data GivenHint { hint: Hint, shown: List<Mark>, reports: Size, is_explained: Bool = false }
 
 pub helper expedition(route: Route, start: Climb) {
   // Undo would erase another tab's work, so it forgets its steps when there's been any.
-  live saved = saved_game(route, on.outside_drawing: @history.clear())
-  var history = undo.History<Sketch>.new()
+  live saved = saved_game(route, on.outside_drawing: @pad.forget_steps())
+  pub live pad = sketchpad(@saved)
   var given: GivenHint? = none
   pub live selection = selected_square(start.width())
-  pub var is_penciling = false
 
   pub live climb = start.resumed(@saved.log.value)
   pub live has_guide = route.has_guide
   pub live sheet = @climb.sheet()
-  pub live sketch = @saved.sketch.value
-  pub live shown = @sketch.shown(@climb)
+  pub live shown = @pad.sketch.shown(@climb)
   pub live arrival = arrival.arrive(@climb, @shown)
   pub live is_at_summit = @arrival is not none
   pub live is_full = @shown.size == start.width() * start.width()
@@ -51,43 +48,12 @@ pub helper expedition(route: Route, start: Climb) {
   pub live can_explain =
     @hint is some(:last_height(_) | :reasoning(_, _)) and @given?.is_explained == false
 
-  pub live can_undo = @history.can_undo()
-  pub live can_redo = @history.can_redo()
-
-  pub fn toggle_pencil() { @is_penciling = not @is_penciling }
-
   pub fn write(height: Height) {
-    draw(if @is_penciling { :pencil(height) } else { :ink(height) })
+    if @can_write { @pad.write(@selection.cell, height) }
   }
 
-  pub fn erase() { draw(:erase) }
-
-  fn draw(stroke: Stroke) {
-    if not @can_write { return }
-    cell = @selection.cell
-    before = @saved.sketch.change(it => {
-      found = copy it
-      it.draw(cell, stroke)
-      found
-    })
-
-    if before != @sketch { @history.record(before) }
-  }
-
-  pub fn undo() {
-    var next = copy @sketch
-    if @history.undo(edit next) { restore(next) }
-  }
-
-  pub fn redo() {
-    var next = copy @sketch
-    if @history.redo(edit next) { restore(next) }
-  }
-
-  // It does nothing if another tab has changed the map since this one last saw it.
-  fn restore(version: Sketch) {
-    seen = copy @sketch
-    @saved.sketch.change(it => if it == seen { it = copy version })
+  pub fn erase() {
+    if @can_write { @pad.erase(@selection.cell) }
   }
 
   pub fn send(mark: Mark) { change_climb(it => it.send(mark)) }
@@ -131,8 +97,7 @@ pub helper expedition(route: Route, start: Climb) {
 
   pub fn start_over() {
     @saved.log.set([])
-    @saved.sketch.set(Sketch {})
-    @history.clear()
+    @pad.wipe()
     @given = none
   }
 }

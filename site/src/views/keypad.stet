@@ -7,7 +7,7 @@ import ../rules/grid { Height, Width }
 pub type Action = move(down: Int, right: Int) | write(Height) | erase | pencil | undo | redo | hint
 
 pub view Keypad(game: expedition) {
-  <div class="keypad" class.penciling={game.is_penciling}>
+  <div class="keypad" class.penciling={game.pad.is_penciling}>
     <div class="heights">
       for height in 1..=game.climb.width() {
         <button
@@ -20,16 +20,16 @@ pub view Keypad(game: expedition) {
       }
     </div>
     <div class="tools">
-      <button aria-pressed={game.is_penciling} on.click={game.toggle_pencil()}>
+      <button aria-pressed={game.pad.is_penciling} on.click={game.pad.toggle_pencil()}>
         <Icon name={icons.pencil}/>"Pencil"
       </button>
       <button disabled={not game.can_write} on.click={game.erase()}>
         <Icon name={icons.eraser}/>"Erase"
       </button>
-      <button disabled={not game.can_undo} on.click={game.undo()}>
+      <button disabled={not game.pad.can_undo} on.click={game.pad.undo()}>
         <Icon name={icons.undo_2}/>"Undo"
       </button>
-      <button disabled={not game.can_redo} on.click={game.redo()}>
+      <button disabled={not game.pad.can_redo} on.click={game.pad.redo()}>
         <Icon name={icons.redo_2}/>"Redo"
       </button>
     </div>
@@ -61,9 +61,9 @@ pub fn run(game: expedition, command: Action) {
     :move(down, right) => game.selection.move(down, right)
     :write(height) => game.write(height)
     :erase => game.erase()
-    :pencil => game.toggle_pencil()
+    :pencil => game.pad.toggle_pencil()
     :hint => game.ask_for_hint()
-    :undo => game.undo()
-    :redo => game.redo()
+    :undo => game.pad.undo()
+    :redo => game.pad.redo()
   }
 }

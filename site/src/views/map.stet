@@ -27,7 +27,7 @@ pub view PaperMap(game: expedition) {
 
 view Square(game: expedition, cell: Cell) {
   live height = sketch.height_at(game.shown, cell)
-  live pencil = options.list(game.sketch.squares[cell].pencil)
+  live pencil = options.list(game.pad.sketch.squares[cell].pencil)
   live is_wrong =
     @height is some(height) and sketch.is_in_conflict(game.sheet, game.shown, Mark { cell, height })
   live is_selected = game.selection.cell == cell
