@@ -1,23 +1,20 @@
-// The state of one player's game, which is saved on their device as it changes.
+// One player's game. It joins the saves, the sketchpad, the selection and the hint to the climb, and
+// works the radio.
+import ./hinting { asked_hint }
 import ./route { Route }
 import ./rules/arrival
 import ./rules/climb { Climb, Report }
 import ./rules/grid { Height, Mark }
-import ./rules/hints { Hint }
 import ./rules/radio { Call }
 import ./rules/reporting
 import ./saves { saved_game }
 import ./selection { selected_square }
 import ./sketchpad { sketchpad }
 
-// A hint holds only while the map and the log are as they were when it was asked for.
-data GivenHint { hint: Hint, shown: List<Mark>, reports: Size, is_explained: Bool = false }
-
 pub helper expedition(route: Route, start: Climb) {
   // Undo would erase another tab's work, so it forgets its steps when there's been any.
   live saved = saved_game(route, on.outside_drawing: @pad.forget_steps())
   pub live pad = sketchpad(@saved)
-  var given: GivenHint? = none
   pub live selection = selected_square(start.width())
 
   pub live climb = start.resumed(@saved.log.value)
@@ -37,16 +34,7 @@ pub helper expedition(route: Route, start: Climb) {
   pub live is_still_needed =
     not route.has_guide and @arrival is some(it) and not it.can_partner_finish()
 
-  pub live hint: Hint? = if @given is some(it)
-      and it.shown == @shown
-      and it.reports == @climb.log.size {
-    it.hint
-  } else {
-    none
-  }
-
-  pub live can_explain =
-    @hint is some(:last_height(_) | :reasoning(_, _)) and @given?.is_explained == false
+  pub live hint = asked_hint(@climb, @shown)
 
   pub fn write(height: Height) {
     if @can_write { @pad.write(@selection.cell, height) }
@@ -81,23 +69,13 @@ pub helper expedition(route: Route, start: Climb) {
     })
   }
 
-  // Asking again gives the reasoning.
   pub fn ask_for_hint() {
-    is_repeat = @hint is not none
-    next = @hint else @climb.hint(@shown)
-    @given = GivenHint {
-      hint: next,
-      shown: @shown,
-      reports: @climb.log.size,
-      is_explained: is_repeat,
-    }
-
-    if next.cell() is some(cell) { @selection.select(cell) }
+    if @hint.ask() is some(cell) { @selection.select(cell) }
   }
 
   pub fn start_over() {
     @saved.log.set([])
     @pad.wipe()
-    @given = none
+    @hint.forget()
   }
 }

@@ -6,18 +6,18 @@ import ../rules/hints { Hint }
 import ../rules/wording
 
 pub view HintNote(game: expedition) {
-  <div class="hint" class.open={game.hint is not none}>
+  <div class="hint" class.open={game.hint.current is not none}>
     <div class="words" aria-live="polite">
-      if game.hint is some(hint) {
+      if game.hint.current is some(hint) {
         <Advice game={game} hint={hint}/>
       } else {
         <p class="muted">"Hints use only your own sheet."</p>
       }
     </div>
-    if game.hint is none or game.can_explain {
+    if game.hint.current is none or game.hint.can_explain {
       <button on.click={game.ask_for_hint()}>
         <Icon name={icons.lightbulb}/>
-        if game.hint is none { "Hint" } else { "Show me why" }
+        if game.hint.current is none { "Hint" } else { "Show me why" }
       </button>
     }
   </div>
@@ -28,7 +28,7 @@ view Advice(game: expedition, hint: Hint) {
     :unproved(mark) => <p>
       "“{mark.words()}” doesn't follow from what you know. Erase it, or keep it in pencil."
     </p>
-    :last_height(mark) | :reasoning(mark, _) if game.can_explain => <p>
+    :last_height(mark) | :reasoning(mark, _) if game.hint.can_explain => <p>
       "You can work out {grid.name(mark.cell)}."
     </p>
     :last_height(mark) => <p>

@@ -36,7 +36,7 @@ view Square(game: expedition, cell: Cell) {
     id={square_id(cell)}
     class="plain square"
     class.selected={@is_selected}
-    class.hinted={game.hint?.cell() == cell}
+    class.hinted={game.hint.current?.cell() == cell}
     class.wrong={@is_wrong}
     data-band={@height.map(height => band(height, game.climb.width()))}
     tabindex={if @is_selected { 0 } else { -1 }}
