@@ -1,9 +1,9 @@
-// One player's game. It joins the saves, the sketchpad, the selection and the hint to the climb, and
-// works the radio.
+// One player's game. It joins the saves, the sketchpad, the selection and the hint to the climb,
+// and works the radio.
 import ./hinting { asked_hint }
 import ./route { Route }
 import ./rules/arrival
-import ./rules/climb { Climb, Report }
+import ./rules/climb { Climb }
 import ./rules/grid { Height, Mark }
 import ./rules/radio { Call }
 import ./rules/reporting

@@ -4,7 +4,6 @@ import ./certainty
 import ./clues { Sheet, Team }
 import ./generator
 import ./glance
-import ./grade { Grade }
 import ./grid { Cell, Heights, Mark, Width }
 import ./hints { Hint }
 import ./options { Chart }
@@ -12,7 +11,6 @@ import ./puzzle { Puzzle }
 import ./radio { Call }
 import ./seed { Seed }
 import ./short
-import ./sketch
 import ./solver
 
 pub data Report { from: Team, mark: Mark }

@@ -2,6 +2,7 @@ import random
 import ./helpers { from_north, from_south, gently, mark, start, steeply, with_log, worked_out }
 import ./novice
 import ./reporting
+import ./sketch
 
 // Its rows are 13452, 24315, 41523, 52134 and 35241. At first north can prove only that B3 is 1.
 fn north_start() -> Climb { start("silent horn 42", :north) }

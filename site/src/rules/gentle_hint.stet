@@ -3,7 +3,6 @@ import ./clues { Sheet }
 import ./glance
 import ./grid { Heights, Mark }
 import ./hints { Hint }
-import ./options { Chart }
 import ./short
 import ./solver
 import ./step { replay }

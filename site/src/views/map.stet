@@ -1,7 +1,6 @@
 // The paper map, on which a player writes heights.
 import icons { Icon }
 import ../expedition { expedition }
-import ../rules/climb { Climb }
 import ../rules/grid { Cell, Height, Mark }
 import ../rules/options
 import ../rules/sketch
